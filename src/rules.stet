@@ -1,0 +1,15 @@
+// The rules that run after every change, whichever route made it. If one is broken, nothing is
+// saved. state.tests breaks each of them on purpose.
+part of state
+
+pub State is saved_state.Stored {
+  keeps_members = true
+
+  fn rules(before: State, after: State, edit tx: Tx) {
+    // A new table won't compile until it's listed here.
+    State { employees } = after
+
+    nobody_is_removed = employees.all_changes(before.employees, (id, _, _) => employees.has(id))
+    tx.guard_rule("an employee is never removed", nobody_is_removed)
+  }
+}

@@ -1,0 +1,25 @@
+// These tests break each rule in rules.stet on purpose. The routes never do, so nothing else would
+// notice if a rule were weakened or removed.
+
+// Hana is in personnel, and Mia manages Ann.
+fn company() -> State {
+  var state = State {}
+  state.employees.insert("hana", Employee { name: "Hana", is_personnel: true })
+  state.employees.insert("mia", Employee { name: "Mia" })
+  state.employees.insert("ann", Employee { name: "Ann", manager: "mia" })
+  state
+}
+
+// Returns the name of the first rule that `user_id` would break by this edit, or "" if none.
+fn broken_rule(user_id: Str, make_edit: fn(edit State)) -> Text {
+  before = company()
+  var after = copy before, tx = saved_state.fake_tx(user_id, Moment.epoch())
+  make_edit(edit after)
+  saved_state.run_rules(before, after, edit tx)
+  if tx.broken_rule is some(failure) { "{failure.text()}" } else { "" }
+}
+
+test "an employee is never removed" {
+  expect broken_rule("hana", state => state.employees.remove("ann"))
+    == "an employee is never removed"
+}
