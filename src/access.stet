@@ -1,10 +1,29 @@
 // Who may do what. Handlers ask these functions, and don't test the caller themselves.
-import ./state { Employee, State }
+import error
+import ./state { State }
 
 // Who is asking.
-pub check Viewer { pub readonly id: Text }
+pub check Viewer { pub readonly id: Text, is_personnel: Bool }
 
 pub fn viewer(state: State, id: Str) -> Viewer {
-  _ = state.employee(id)
-  Viewer { id }
+  Viewer { id, is_personnel: state.is_personnel(id) }
+}
+
+pub fn Viewer.check_personnel(self) {
+  if not @is_personnel {
+    fail error.forbidden("Only personnel may do that.", code: "not_allowed")
+  }
+}
+
+// Someone else has to do it, so that an edit never leaves personnel empty.
+pub fn Viewer.check_may_demote(self, id: Str) {
+  if id == @id {
+    fail error.forbidden("You can't take yourself out of personnel.", code: "not_allowed")
+  }
+}
+
+// An invitation ends with its sender's rights, or they could keep a code as a way back in.
+pub fn check_invitation(state: State, invitee: Str) {
+  if state.employee(invitee).invited_by is some(sender) and state.is_personnel(sender) { return }
+  fail error.forbidden("Ask personnel for a new code.", code: "bad_code")
 }

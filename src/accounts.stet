@@ -1,15 +1,23 @@
-// Logging in and out. Nobody signs up by themselves.
+// Joining by invitation, and logging in and out.
 import error
+import json { Json }
+import server/account
 import server/http { Anyone, NoLimit, Request, Response, SignedIn }
 import server/members
+import server/password_reset
 import server/verbs { Verbs }
+import ./access
 import ./state { database, Employee, Name }
 
 pub fn add_routes(edit router: http.Router<Text>) {
   router.write("POST /logout", log_out)
 
   // These hash a password, so they get a longer time limit.
-  router.with(members.slow, group => { group.write("POST /login", log_in) })
+  router.with(members.slow, group => {
+    group.write("POST /join", join)
+    group.write("POST /login", log_in)
+    group.write("PUT /me/password", change_password)
+  })
 }
 
 // Adds the member of personnel that ADMIN_NAME and ADMIN_PASSWORD describe, if that name is new.
@@ -20,11 +28,33 @@ pub fn add_admin() {
   })
 }
 
-// server/members limits the rate of this itself.
+data Acceptance is Json { code: Text, password: account.Password }
+
+// The library limits the rate of this and of `log_in`.
+fn join(_: Anyone<NoLimit>, request: Request, sent: Acceptance) -> Response {
+  password_reset.finish(request, sent.code, sent.password, database, (draft, member) => {
+    access.check_invitation(draft.state, member.id)
+    http.empty(204)
+  })
+}
+
 fn log_in(_: Anyone<NoLimit>, request: Request) -> Response {
   members.log_in_by_name(request, database)
 }
 
 fn log_out(caller: SignedIn<Text>, request: Request) -> Response {
   members.log_out(request, caller, database)
+}
+
+data PasswordChange is Json { old_password: account.Password, new_password: account.Password }
+
+fn change_password(caller: SignedIn<Text>, request: Request, sent: PasswordChange) -> Response {
+  members.new_password(
+    request,
+    caller,
+    sent.old_password,
+    sent.new_password,
+    database,
+    (_, member) => { member.to_response() },
+  )
 }

@@ -1,11 +1,23 @@
 // The routes for the company's employees.
+import error
 import json { Json }
-import server/http { Request, SignedIn }
+import server/auth
+import server/http { Created, Reply, Request, Response, SignedIn }
+import server/members
+import server/password_reset
 import server/verbs { Verbs }
 import ./access
-import ./state { database, State }
+import ./paging { Page, Paging }
+import ./state { database, Employee, EmployeeSkills, max_employees, Name, State }
 
-pub fn add_routes(edit router: http.Router<Text>) { router.read("GET /me", show_me) }
+pub fn add_routes(edit router: http.Router<Text>) {
+  router.read("GET /me", show_me)
+  router.read("GET /employees", list)
+  router.read("GET /employees/:id", show)
+  router.write("POST /employees", add)
+  router.write("PATCH /employees/:id", change)
+  router.write("POST /employees/:id/invitation", invite_again)
+}
 
 data Profile is Json {
   id: Text,
@@ -28,4 +40,118 @@ fn profile(state: State, id: Str) -> Profile {
 
 fn show_me(caller: SignedIn<Text>, request: Request) -> Profile {
   database.read(request, state => profile(state, access.viewer(state, caller.id).id))
+}
+
+fn show(caller: SignedIn<Text>, request: Request, id: Str) -> Profile {
+  database.read(request, state => {
+    _ = access.viewer(state, caller.id)
+    _ = error.found(state.employees.get(id))
+    profile(state, id)
+  })
+}
+
+fn list(caller: SignedIn<Text>, request: Request, paging: Paging) -> Page<Profile> {
+  database.read(request, state => {
+    _ = access.viewer(state, caller.id)
+    Page.of(state.employees.all().page(paging.from, paging.limit, (id, _) => profile(state, id)))
+  })
+}
+
+data NewEmployee is Json {
+  login: Text,
+  name: Name,
+  skills: EmployeeSkills = [],
+  manager: Text? = none,
+  is_personnel: Bool = false,
+}
+
+// The reply has the code with which the employee chooses their password.
+fn add(caller: SignedIn<Text>, request: Request, new: NewEmployee) -> Response {
+  code = auth.new_token()
+  response = database.write(request, caller, (state, tx) => {
+    access.viewer(state, tx.user_id).check_personnel()
+    if state.employees.size() >= max_employees {
+      fail error.conflict("There are too many employees.", code: "too_many_employees")
+    }
+
+    if tx.members.any_by_name(new.login) is not none {
+      fail error.conflict("That login is taken.", code: "taken")
+    }
+
+    member =
+      password_reset.invite_by_hand(edit tx, new.login, code, members.allowed_by_app(), database)
+    check_manager(state, member.id, new.manager)
+    NewEmployee { name, skills, manager, is_personnel, .. } = new
+    state.employees.insert(member.id, Employee {
+      name,
+      skills,
+      manager,
+      is_personnel,
+      invited_by: tx.user_id,
+    })
+
+    Created(profile(state, member.id)).respond()
+  })
+
+  response.with_token("code", code)
+}
+
+// For a code that was lost or has expired. It can't open the account of someone who has joined.
+fn invite_again(caller: SignedIn<Text>, request: Request, id: Str) -> Response {
+  code = auth.new_token()
+  response = database.write(request, caller, (state, tx) => {
+    access.viewer(state, tx.user_id).check_personnel()
+    member = error.found(tx.members.get(id))
+    if not member.invited {
+      fail error.conflict("They have already joined.", code: "joined")
+    }
+
+    _ = password_reset.invite_by_hand(
+      edit tx,
+      member.name,
+      code,
+      members.allowed_by_app(),
+      database,
+    )
+    _ = state.employees.update(id, employee => { employee.invited_by = tx.user_id })
+    Created(profile(state, id)).respond()
+  })
+
+  response.with_token("code", code)
+}
+
+data Details is Json { name: Name, skills: EmployeeSkills, manager: Text?, is_personnel: Bool }
+
+fn change(
+  caller: SignedIn<Text>,
+  request: Request,
+  id: Str,
+  patch: http.Patch<Details>,
+) -> Response {
+  database.write(request, caller, (state, tx) => {
+    viewer = access.viewer(state, tx.user_id)
+    viewer.check_personnel()
+    was = error.found(state.employees.get(id))
+    Details { name, skills, manager, is_personnel } = patch.applied_to(Details {
+      name: was.name,
+      skills: was.skills,
+      manager: was.manager,
+      is_personnel: was.is_personnel,
+    })
+
+    if manager != was.manager { check_manager(state, id, manager) }
+    if was.is_personnel and not is_personnel {
+      viewer.check_may_demote(id)
+      tx.withhold_stored_responses(id)
+    }
+
+    state.employees.put(id, Employee { ..was, name, skills, manager, is_personnel })
+    http.json_of(200, profile(state, id))
+  })
+}
+
+fn check_manager(state: State, employee: Str, manager: Text?) {
+  if manager is some(id) and (id == employee or not state.employees.has(id)) {
+    fail error.bad_request("The manager has to be another employee.", code: "bad_manager")
+  }
 }

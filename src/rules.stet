@@ -11,5 +11,13 @@ pub State is saved_state.Stored {
 
     nobody_is_removed = employees.all_changes(before.employees, (id, _, _) => employees.has(id))
     tx.guard_rule("an employee is never removed", nobody_is_removed)
+
+    // Only an admin from the server's settings has a role, and they add their own row.
+    by_personnel = before.is_personnel(tx.user_id)
+    edited_by_personnel = employees.all_changes(before.employees, (id, was, _) => {
+      by_personnel or (was is none and id == tx.user_id and tx.role > 0)
+    })
+
+    tx.guard_rule("only personnel add or edit an employee", edited_by_personnel)
   }
 }

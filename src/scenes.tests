@@ -1,6 +1,6 @@
 // Helpers for the tests that run the real server on a simulated network, disk and clock.
 import json
-import server/scenarios { TestClient, anonymous, as_user }
+import server/scenarios { Reply, TestClient, anonymous, as_user }
 import ./main
 
 pub fn with_server(scene: fn()) {
@@ -15,3 +15,23 @@ pub fn log_in(name: Str) -> Person {
   reply = anonymous().post("/login", body)
   Person { id: reply.text_at("id"), client: as_user(name).with_login(reply) }
 }
+
+pub fn invite(by: Person, name: Str, skills: List<Text> = [], manager: Text? = none) -> Reply {
+  body =
+    json.object().put("login", name).put("name", name).put("skills", skills).put("manager", manager)
+  by.client.post("/employees", body.finish())
+}
+
+pub fn join(name: Str, code: Str) -> Reply {
+  anonymous()
+    .post("/join", json.object().put("code", code).put("password", "{name} password").finish())
+}
+
+// Adds an employee, who joins and logs in.
+pub fn hire(by: Person, name: Str, skills: List<Text> = [], manager: Text? = none) -> Person {
+  expect join(name, invite(by, name, skills, manager).text_at("code")).status() == 204
+  log_in(name)
+}
+
+// The status and code of an error, as in "409 taken".
+pub fn refusal(reply: Reply) -> Text { "{reply.status()} {reply.text_at("error")}" }

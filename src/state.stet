@@ -5,6 +5,8 @@ import unicode
 import server/saved_state { Tx }
 import server/store
 
+pub const max_employees = 10_000
+
 pub type Name = Text
   where not it.is_blank() and it.char_count() <= 120, "must have 1 to 120 characters"
 
@@ -21,6 +23,7 @@ pub data Employee {
   skills: EmployeeSkills = [],
   manager: Text? = none,
   is_personnel: Bool = false,
+  invited_by: Text? = none,
 }
 
 pub type State {
@@ -35,3 +38,5 @@ pub const database = saved_state.Database<State>.new()
 pub fn State.employee(self, id: Str) -> Employee {
   @employees.get(id) else panic("every account has an employee")
 }
+
+pub fn State.is_personnel(self, id: Str) -> Bool { @employees.get(id)?.is_personnel == true }

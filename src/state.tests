@@ -23,3 +23,11 @@ test "an employee is never removed" {
   expect broken_rule("hana", state => state.employees.remove("ann"))
     == "an employee is never removed"
 }
+
+test "only personnel add or edit an employee" {
+  rule = "only personnel add or edit an employee"
+  promoted = Employee { name: "Ann", is_personnel: true }
+  expect broken_rule("hana", state => state.employees.put("ann", promoted)) == ""
+  expect broken_rule(each("ann", "mia", ""), state => state.employees.put("ann", promoted)) == rule
+  expect broken_rule("eve", state => state.employees.put("eve", promoted)) == rule
+}

@@ -1,0 +1,83 @@
+import server/scenarios { anonymous, day, wait }
+import ./scenes { hire, invite, join, log_in, refusal, with_server }
+
+with scenarios
+
+test "personnel add an employee, whose code works once" {
+  with_server(() => {
+    hana = log_in("hana")
+    code = invite(hana, "ann", ["sql"], hana.id).text_at("code")
+    expect join("ann", code).status() == 204
+    expect refusal(join("thief", code)) == "403 bad_code"
+
+    ann = log_in("ann")
+    me = ann.client.get("/me")
+    expect me.json_at("skills") == `["sql"]` and me.text_at("manager") == hana.id
+    expect refusal(invite(ann, "bo")) == "403 not_allowed"
+    expect refusal(invite(hana, "ann")) == "409 taken"
+    expect refusal(invite(hana, "bo", manager: "nobody")) == "400 bad_manager"
+    expect invite(hana, "bo", ["SQL"]).status() == 400
+  })
+}
+
+test "an expired code can be replaced, but not once its owner has joined" {
+  with_server(() => {
+    hana = log_in("hana")
+    first = invite(hana, "ann")
+    wait(day * 8)
+    expect refusal(join("ann", first.text_at("code"))) == "403 bad_code"
+
+    path = "/employees/{first.text_at("id")}/invitation"
+    expect join("ann", hana.client.post(path, "").text_at("code")).status() == 204
+    expect refusal(hana.client.post(path, "")) == "409 joined"
+  })
+}
+
+test "an invitation ends when its sender leaves personnel" {
+  with_server(() => {
+    hana = log_in("hana")
+    pat = hire(hana, "pat")
+    expect hana.client.patch("/employees/{pat.id}", `{"is_personnel":true}`).status() == 200
+    code = invite(pat, "ann").text_at("code")
+    expect hana.client.patch("/employees/{pat.id}", `{"is_personnel":false}`).status() == 200
+    expect refusal(join("ann", code)) == "403 bad_code"
+  })
+}
+
+test "only personnel edit an employee" {
+  with_server(() => {
+    hana = log_in("hana")
+    ann = hire(hana, "ann", ["sql"], hana.id)
+    path = "/employees/{ann.id}"
+    expect refusal(ann.client.patch(path, `{"is_personnel":true}`)) == "403 not_allowed"
+    expect refusal(hana.client.patch(path, json.object().put("manager", ann.id).finish()))
+      == "400 bad_manager"
+    expect refusal(hana.client.patch("/employees/{hana.id}", `{"is_personnel":false}`))
+      == "403 not_allowed"
+
+    expect hana.client.patch(path, `{"name":"Ann Lee","manager":null}`).status() == 200
+    seen = ann.client.get(path)
+    expect seen.text_at("name") == "Ann Lee" and seen.json_at("skills") == `["sql"]`
+    expect not seen.contains(hana.id)
+  })
+}
+
+test "the directory comes in pages" {
+  with_server(() => {
+    hana = log_in("hana")
+    for name in ["ann", "bo"] { expect invite(hana, name).status() == 201 }
+    first = hana.client.get("/employees?limit=2")
+    rest = hana.client.get("/employees?from={first.text_at("next")}")
+    expect first.int_at("results.size") == 2 and rest.int_at("results.size") == 1
+  })
+}
+
+test "a new password replaces the old one" {
+  with_server(() => {
+    body = `{"old_password":"hana password","new_password":"a better password"}`
+    expect log_in("hana").client.put("/me/password", body).status() == 200
+    expect anonymous().post("/login", `{"name":"hana","password":"hana password"}`).status() == 401
+    expect anonymous().post("/login", `{"name":"hana","password":"a better password"}`).status()
+      == 200
+  })
+}
