@@ -27,3 +27,17 @@ pub fn check_invitation(state: State, invitee: Str) {
   if state.employee(invitee).invited_by is some(sender) and state.is_personnel(sender) { return }
   fail error.forbidden("Ask personnel for a new code.", code: "bad_code")
 }
+
+// Whether the viewer may see what an employee owns.
+pub fn Viewer.oversees(self, state: State, id: Str) -> Bool {
+  @is_personnel or id == @id or state.employees.get(id)?.manager == @id
+}
+
+// Anyone else gets 404, as for an employee who doesn't exist.
+pub fn Viewer.check_oversees(self, state: State, id: Str) {
+  if not (state.employees.has(id) and @oversees(state, id)) { fail error.not_found() }
+}
+
+pub fn Viewer.check_sees_item(self, state: State, id: Str) {
+  @check_oversees(state, error.found(state.items.get(id)).owner)
+}

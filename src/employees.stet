@@ -25,6 +25,7 @@ data Profile is Json {
   skills: List<Text>,
   manager: Text?,
   is_personnel: Bool,
+  workload: Int,
 }
 
 fn profile(state: State, id: Str) -> Profile {
@@ -35,6 +36,7 @@ fn profile(state: State, id: Str) -> Profile {
     skills: employee.skills,
     manager: employee.manager,
     is_personnel: employee.is_personnel,
+    workload: state.workload(id),
   }
 }
 

@@ -12,11 +12,13 @@ import server/members
 import server/saved_state
 import ./accounts
 import ./employees
+import ./items
 import ./state { database }
 
 fn add_routes(edit router: http.Router<Text>) {
   accounts.add_routes(edit router)
   employees.add_routes(edit router)
+  items.add_routes(edit router)
   router.health("/healthz", () => true)
 }
 

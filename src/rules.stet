@@ -7,7 +7,7 @@ pub State is saved_state.Stored {
 
   fn rules(before: State, after: State, edit tx: Tx) {
     // A new table won't compile until it's listed here.
-    State { employees } = after
+    State { employees, items } = after
 
     nobody_is_removed = employees.all_changes(before.employees, (id, _, _) => employees.has(id))
     tx.guard_rule("an employee is never removed", nobody_is_removed)
@@ -19,5 +19,12 @@ pub State is saved_state.Stored {
     })
 
     tx.guard_rule("only personnel add or edit an employee", edited_by_personnel)
+
+    owners_exist = items.all_new_values(before.items, item => item.owner, id => employees.has(id))
+    tx.guard_rule("an item's owner works here", owners_exist)
+
+    registered_by_personnel =
+      items.all_changes(before.items, (_, was, now) => { by_personnel or was?.about == now?.about })
+    tx.guard_rule("only personnel add, edit or remove an item", registered_by_personnel)
   }
 }

@@ -35,3 +35,22 @@ pub fn hire(by: Person, name: Str, skills: List<Text> = [], manager: Text? = non
 
 // The status and code of an error, as in "409 taken".
 pub fn refusal(reply: Reply) -> Text { "{reply.status()} {reply.text_at("error")}" }
+
+// Registers an item, and returns its id.
+pub fn register(
+  by: Person,
+  owner: Person,
+  name: Str,
+  skills: List<Text> = [],
+  effort: Int = 1,
+  group: Text? = none,
+) -> Text {
+  body = json.object()
+    .put("owner", owner.id)
+    .put("name", name)
+    .put("kind", "system")
+    .put("skills", skills)
+    .put("effort", effort)
+    .put("group", group)
+  by.client.post("/items", body.finish()).text_at("id")
+}

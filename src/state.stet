@@ -1,11 +1,15 @@
 // The stored data. rules.stet has the rules that every change to it has to follow.
 part rules
 
+import json { Json }
 import unicode
 import server/saved_state { Tx }
 import server/store
 
+// These keep the largest handover small enough to plan in one change.
 pub const max_employees = 10_000
+pub const max_items = 100_000
+pub const max_items_each = 1_000
 
 pub type Name = Text
   where not it.is_blank() and it.char_count() <= 120, "must have 1 to 120 characters"
@@ -26,8 +30,33 @@ pub data Employee {
   invited_by: Text? = none,
 }
 
+pub type Kind = customer | system | equipment | signing_duty
+pub type ItemSkills = List<Tag> where it.size <= 10, "must have at most 10 skills"
+pub type Effort = Int where 1 <= it <= 1_000
+
+// What personnel say about an item. Items that have the same `group` are related, and `effort` is
+// what the item adds to its owner's workload.
+pub data Description {
+  name: Name,
+  kind: Kind,
+  skills: ItemSkills = [],
+  effort: Effort = 1,
+  group: Tag? = none,
+}
+
+pub Description is Json
+
+pub data Item { about: Description, owner: Text }
+
+pub data ItemIndexes { owner: store.Index<Text> }
+
+pub ItemIndexes is store.Indexes<Text, Item> {
+  fn add_keys(edit self, _id: Text, item: Item) { @owner.add_amount(item.owner, item.about.effort) }
+}
+
 pub type State {
   pub employees: store.Table<Text, Employee> = store.Table(),  // by the id of their account
+  pub items: store.Table<Text, Item, store.InMemory, ItemIndexes> = store.Table(),
 }
 
 pub State is store.Tables
@@ -39,4 +68,12 @@ pub fn State.employee(self, id: Str) -> Employee {
   @employees.get(id) else panic("every account has an employee")
 }
 
+pub fn State.item(self, id: Str) -> Item { @items.get(id) else panic("the id is a stored item's") }
+
 pub fn State.is_personnel(self, id: Str) -> Bool { @employees.get(id)?.is_personnel == true }
+
+// The total effort of what someone owns.
+pub fn State.workload(self, id: Str) -> Int { @items.sum_by(it => it.owner, id) }
+
+// How many more items someone may be given.
+pub fn State.room(self, id: Str) -> Int { max_items_each - @items.count_by(it => it.owner, id) }

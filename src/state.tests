@@ -1,12 +1,17 @@
 // These tests break each rule in rules.stet on purpose. The routes never do, so nothing else would
 // notice if a rule were weakened or removed.
 
-// Hana is in personnel, and Mia manages Ann.
+fn duty(owner: Str) -> Item {
+  Item { about: Description { name: "Duty", kind: :signing_duty }, owner }
+}
+
+// Hana is in personnel, and Mia manages Ann, who pays the bills.
 fn company() -> State {
   var state = State {}
   state.employees.insert("hana", Employee { name: "Hana", is_personnel: true })
   state.employees.insert("mia", Employee { name: "Mia" })
   state.employees.insert("ann", Employee { name: "Ann", manager: "mia" })
+  state.items.insert("pay", duty("ann"))
   state
 }
 
@@ -30,4 +35,18 @@ test "only personnel add or edit an employee" {
   expect broken_rule("hana", state => state.employees.put("ann", promoted)) == ""
   expect broken_rule(each("ann", "mia", ""), state => state.employees.put("ann", promoted)) == rule
   expect broken_rule("eve", state => state.employees.put("eve", promoted)) == rule
+}
+
+test "an item's owner works here" {
+  expect broken_rule("hana", state => state.items.insert("audit", duty("mia"))) == ""
+  expect broken_rule("hana", state => state.items.insert("audit", duty("nobody")))
+    == "an item's owner works here"
+}
+
+test "only personnel add, edit or remove an item" {
+  rule = "only personnel add, edit or remove an item"
+  expect broken_rule("mia", state => state.items.insert("audit", duty("mia"))) == rule
+  expect broken_rule("mia", state => {
+    _ = state.items.update("pay", item => { item.about.effort = 9 })
+  }) == rule
 }

@@ -1,0 +1,102 @@
+// The routes for the register of who owns what.
+import error
+import json { Json }
+import server/http { Created, Reply, Request, Response, SignedIn }
+import server/verbs { Verbs }
+import ./access
+import ./paging { Page, Paging }
+import ./state {
+  database, Description, Effort, Item, ItemSkills, Kind, max_items, Name, State, Tag,
+}
+
+pub fn add_routes(edit router: http.Router<Text>) {
+  router.read("GET /employees/:id/items", list_owned)
+  router.read("GET /items/:id", show)
+  router.write("POST /items", add)
+  router.write("PATCH /items/:id", change)
+  router.write("DELETE /items/:id", remove)
+}
+
+pub data ItemView {
+  id: Text,
+  name: Text,
+  kind: Kind,
+  skills: List<Text>,
+  effort: Int,
+  group: Text?,
+  owner: Text,
+}
+
+pub ItemView is Json
+
+pub fn view(state: State, id: Str) -> ItemView {
+  item = state.item(id)
+  Description { name, kind, skills, effort, group } = item.about
+  ItemView { id, name, kind, skills, effort, group, owner: item.owner }
+}
+
+fn show(caller: SignedIn<Text>, request: Request, id: Str) -> ItemView {
+  database.read(request, state => {
+    access.viewer(state, caller.id).check_sees_item(state, id)
+    view(state, id)
+  })
+}
+
+fn list_owned(caller: SignedIn<Text>, request: Request, id: Str, paging: Paging) -> Page<ItemView> {
+  database.read(request, state => {
+    access.viewer(state, caller.id).check_oversees(state, id)
+    owned = state.items.all_with_key(it => it.owner, id)
+    Page.of(owned.page(paging.from, paging.limit, (item_id, _) => view(state, item_id)))
+  })
+}
+
+data NewItem is Json {
+  owner: Text,
+  name: Name,
+  kind: Kind,
+  skills: ItemSkills = [],
+  effort: Effort = 1,
+  group: Tag? = none,
+}
+
+fn add(caller: SignedIn<Text>, request: Request, new: NewItem) -> Response {
+  database.write(request, caller, (state, tx) => {
+    access.viewer(state, tx.user_id).check_personnel()
+    NewItem { owner, name, kind, skills, effort, group } = new
+    if not state.employees.has(owner) {
+      fail error.bad_request("The owner has to be an employee.", code: "bad_owner")
+    }
+
+    if state.items.size() >= max_items or state.room(owner) <= 0 {
+      fail error.conflict("There are too many items.", code: "too_many_items")
+    }
+
+    id = tx.new_id()
+    state.items.insert(id, Item { about: Description { name, kind, skills, effort, group }, owner })
+    Created(view(state, id)).respond()
+  })
+}
+
+// The owner isn't part of a Description, since it only changes by a handover.
+fn change(
+  caller: SignedIn<Text>,
+  request: Request,
+  id: Str,
+  patch: http.Patch<Description>,
+) -> Response {
+  database.write(request, caller, (state, tx) => {
+    access.viewer(state, tx.user_id).check_personnel()
+    item = error.found(state.items.get(id))
+    state.items.put(id, Item { ..item, about: patch.applied_to(item.about) })
+    http.json_of(200, view(state, id))
+  })
+}
+
+fn remove(caller: SignedIn<Text>, request: Request, id: Str) -> Response {
+  database.write(request, caller, (state, tx) => {
+    access.viewer(state, tx.user_id).check_personnel()
+    _ = error.found(state.items.get(id))
+    state.items.remove(id)
+    http.empty(204)
+  })
+}
