@@ -25,6 +25,7 @@ pub data ItemView {
   effort: Int,
   group: Text?,
   owner: Text,
+  conflicts: List<Text>,
 }
 
 pub ItemView is Json
@@ -32,7 +33,16 @@ pub ItemView is Json
 pub fn view(state: State, id: Str) -> ItemView {
   item = state.item(id)
   Description { name, kind, skills, effort, group } = item.about
-  ItemView { id, name, kind, skills, effort, group, owner: item.owner }
+  ItemView {
+    id,
+    name,
+    kind,
+    skills,
+    effort,
+    group,
+    owner: item.owner,
+    conflicts: state.conflicts_of(id),
+  }
 }
 
 fn show(caller: SignedIn<Text>, request: Request, id: Str) -> ItemView {
@@ -96,6 +106,7 @@ fn remove(caller: SignedIn<Text>, request: Request, id: Str) -> Response {
   database.write(request, caller, (state, tx) => {
     access.viewer(state, tx.user_id).check_personnel()
     _ = error.found(state.items.get(id))
+    for other in state.conflicts_of(id) { state.remove_conflict(id, other) }
     state.items.remove(id)
     http.empty(204)
   })

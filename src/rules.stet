@@ -7,7 +7,7 @@ pub State is saved_state.Stored {
 
   fn rules(before: State, after: State, edit tx: Tx) {
     // A new table won't compile until it's listed here.
-    State { employees, items } = after
+    State { employees, items, conflicts } = after
 
     nobody_is_removed = employees.all_changes(before.employees, (id, _, _) => employees.has(id))
     tx.guard_rule("an employee is never removed", nobody_is_removed)
@@ -26,5 +26,14 @@ pub State is saved_state.Stored {
     registered_by_personnel =
       items.all_changes(before.items, (_, was, now) => { by_personnel or was?.about == now?.about })
     tx.guard_rule("only personnel add, edit or remove an item", registered_by_personnel)
+
+    marked_by_personnel = conflicts.all_changes(before.conflicts, (_, _, _) => by_personnel)
+    tx.guard_rule("only personnel mark or lift a conflict", marked_by_personnel)
+
+    conflicts_are_mutual = conflicts.all_changes(before.conflicts, ((a, b), _, _) => {
+      a != b and conflicts.has((a, b)) == conflicts.has((b, a))
+    })
+
+    tx.guard_rule("a conflict is between two items, both ways", conflicts_are_mutual)
   }
 }

@@ -54,3 +54,7 @@ pub fn register(
     .put("group", group)
   by.client.post("/items", body.finish()).text_at("id")
 }
+
+pub fn mark_conflict(by: Person, item: Str, other: Str) {
+  expect by.client.put("/items/{item}/conflicts/{other}", "").status() == 204
+}

@@ -10,6 +10,7 @@ import server/store
 pub const max_employees = 10_000
 pub const max_items = 100_000
 pub const max_items_each = 1_000
+pub const max_conflicts_each = 50
 
 pub type Name = Text
   where not it.is_blank() and it.char_count() <= 120, "must have 1 to 120 characters"
@@ -54,9 +55,14 @@ pub ItemIndexes is store.Indexes<Text, Item> {
   fn add_keys(edit self, _id: Text, item: Item) { @owner.add_amount(item.owner, item.about.effort) }
 }
 
+pub data Conflict { marked_by: Text }
+
 pub type State {
   pub employees: store.Table<Text, Employee> = store.Table(),  // by the id of their account
   pub items: store.Table<Text, Item, store.InMemory, ItemIndexes> = store.Table(),
+
+  // By the ids of the two items. Each pair is stored in both orders, so either one finds it.
+  pub conflicts: store.Table<(Text, Text), Conflict> = store.Table(),
 }
 
 pub State is store.Tables
@@ -77,3 +83,12 @@ pub fn State.workload(self, id: Str) -> Int { @items.sum_by(it => it.owner, id) 
 
 // How many more items someone may be given.
 pub fn State.room(self, id: Str) -> Int { max_items_each - @items.count_by(it => it.owner, id) }
+
+pub fn State.conflicts_of(self, id: Str) -> List<Text> {
+  @conflicts.keys_in(:under(id)).map(((_, other)) => other)
+}
+
+pub fn State.remove_conflict(edit self, id: Str, other: Str) {
+  @conflicts.remove((id, other))
+  @conflicts.remove((other, id))
+}

@@ -50,3 +50,20 @@ test "only personnel add, edit or remove an item" {
     _ = state.items.update("pay", item => { item.about.effort = 9 })
   }) == rule
 }
+
+fn add_conflict(edit state: State, id: Str, other: Str) {
+  state.conflicts.put((id, other), Conflict { marked_by: "hana" })
+  state.conflicts.put((other, id), Conflict { marked_by: "hana" })
+}
+
+test "only personnel mark or lift a conflict" {
+  expect broken_rule("hana", state => add_conflict(edit state, "pay", "audit")) == ""
+  expect broken_rule("ann", state => add_conflict(edit state, "pay", "audit"))
+    == "only personnel mark or lift a conflict"
+}
+
+test "a conflict is between two items, both ways" {
+  pair = ("pay", each("pay", "audit"))
+  expect broken_rule("hana", state => state.conflicts.put(pair, Conflict { marked_by: "hana" }))
+    == "a conflict is between two items, both ways"
+}
