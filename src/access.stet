@@ -2,10 +2,14 @@
 import error
 import ./state { State }
 
-// Who is asking.
+// Who is asking. Clearance ends all of their rights, except to see their own profile.
 pub check Viewer { pub readonly id: Text, is_personnel: Bool }
 
 pub fn viewer(state: State, id: Str) -> Viewer {
+  if not state.works_here(id) {
+    fail error.forbidden("You have left the company.", code: "cleared")
+  }
+
   Viewer { id, is_personnel: state.is_personnel(id) }
 }
 
@@ -28,7 +32,7 @@ pub fn check_invitation(state: State, invitee: Str) {
   fail error.forbidden("Ask personnel for a new code.", code: "bad_code")
 }
 
-// Whether the viewer may see what an employee owns.
+// Whether the viewer may see what an employee owns, and whether they have resigned.
 pub fn Viewer.oversees(self, state: State, id: Str) -> Bool {
   @is_personnel or id == @id or state.employees.get(id)?.manager == @id
 }
@@ -40,4 +44,14 @@ pub fn Viewer.check_oversees(self, state: State, id: Str) {
 
 pub fn Viewer.check_sees_item(self, state: State, id: Str) {
   @check_oversees(state, error.found(state.items.get(id)).owner)
+}
+
+// The directory has everyone who works here, and personnel also see those who have left.
+pub fn Viewer.sees_profile(self, state: State, id: Str) -> Bool {
+  state.works_here(id) or (@is_personnel and state.employees.has(id))
+}
+
+pub fn Viewer.check_may_resign(self, state: State, id: Str) {
+  @check_oversees(state, id)
+  if id != @id { @check_personnel() }
 }

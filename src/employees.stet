@@ -8,7 +8,7 @@ import server/password_reset
 import server/verbs { Verbs }
 import ./access
 import ./paging { Page, Paging }
-import ./state { database, Employee, EmployeeSkills, max_employees, Name, State }
+import ./state { database, Employee, EmployeeSkills, max_employees, Name, State, Status }
 
 pub fn add_routes(edit router: http.Router<Text>) {
   router.read("GET /me", show_me)
@@ -26,9 +26,10 @@ data Profile is Json {
   manager: Text?,
   is_personnel: Bool,
   workload: Int,
+  status: Status?,
 }
 
-fn profile(state: State, id: Str) -> Profile {
+fn profile(state: State, id: Str, shows_status: Bool = true) -> Profile {
   employee = state.employee(id)
   Profile {
     id,
@@ -37,25 +38,30 @@ fn profile(state: State, id: Str) -> Profile {
     manager: employee.manager,
     is_personnel: employee.is_personnel,
     workload: state.workload(id),
+    status: if shows_status { state.status(id) } else { none },
   }
 }
 
+fn profile_for(viewer: access.Viewer, state: State, id: Str) -> Profile? {
+  if not viewer.sees_profile(state, id) { return none }
+  profile(state, id, shows_status: viewer.oversees(state, id))
+}
+
 fn show_me(caller: SignedIn<Text>, request: Request) -> Profile {
-  database.read(request, state => profile(state, access.viewer(state, caller.id).id))
+  database.read(request, state => profile(state, caller.id))
 }
 
 fn show(caller: SignedIn<Text>, request: Request, id: Str) -> Profile {
   database.read(request, state => {
-    _ = access.viewer(state, caller.id)
-    _ = error.found(state.employees.get(id))
-    profile(state, id)
+    error.found(profile_for(access.viewer(state, caller.id), state, id))
   })
 }
 
 fn list(caller: SignedIn<Text>, request: Request, paging: Paging) -> Page<Profile> {
   database.read(request, state => {
-    _ = access.viewer(state, caller.id)
-    Page.of(state.employees.all().page(paging.from, paging.limit, (id, _) => profile(state, id)))
+    viewer = access.viewer(state, caller.id)
+    everyone = state.employees.all()
+    Page.of(everyone.page(paging.from, paging.limit, (id, _) => profile_for(viewer, state, id)))
   })
 }
 
@@ -72,7 +78,7 @@ fn add(caller: SignedIn<Text>, request: Request, new: NewEmployee) -> Response {
   code = auth.new_token()
   response = database.write(request, caller, (state, tx) => {
     access.viewer(state, tx.user_id).check_personnel()
-    if state.employees.size() >= max_employees {
+    if state.employees.size() - state.clearances.size() >= max_employees {
       fail error.conflict("There are too many employees.", code: "too_many_employees")
     }
 
@@ -153,7 +159,10 @@ fn change(
 }
 
 fn check_manager(state: State, employee: Str, manager: Text?) {
-  if manager is some(id) and (id == employee or not state.employees.has(id)) {
-    fail error.bad_request("The manager has to be another employee.", code: "bad_manager")
+  if manager is some(id) and (id == employee or not state.works_here(id)) {
+    fail error.bad_request(
+      "The manager has to be someone else who works here.",
+      code: "bad_manager",
+    )
   }
 }

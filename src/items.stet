@@ -73,8 +73,8 @@ fn add(caller: SignedIn<Text>, request: Request, new: NewItem) -> Response {
   database.write(request, caller, (state, tx) => {
     access.viewer(state, tx.user_id).check_personnel()
     NewItem { owner, name, kind, skills, effort, group } = new
-    if not state.employees.has(owner) {
-      fail error.bad_request("The owner has to be an employee.", code: "bad_owner")
+    if not state.works_here(owner) {
+      fail error.bad_request("The owner has to work here.", code: "bad_owner")
     }
 
     if state.items.size() >= max_items or state.room(owner) <= 0 {
@@ -96,7 +96,7 @@ fn change(
 ) -> Response {
   database.write(request, caller, (state, tx) => {
     access.viewer(state, tx.user_id).check_personnel()
-    item = error.found(state.items.get(id))
+    item = editable_item(state, id)
     state.items.put(id, Item { ..item, about: patch.applied_to(item.about) })
     http.json_of(200, view(state, id))
   })
@@ -105,9 +105,19 @@ fn change(
 fn remove(caller: SignedIn<Text>, request: Request, id: Str) -> Response {
   database.write(request, caller, (state, tx) => {
     access.viewer(state, tx.user_id).check_personnel()
-    _ = error.found(state.items.get(id))
+    _ = editable_item(state, id)
     for other in state.conflicts_of(id) { state.remove_conflict(id, other) }
     state.items.remove(id)
     http.empty(204)
   })
+}
+
+// A successor gets what they were shown, and removing an item is no way round handing it over.
+fn editable_item(state: State, id: Str) -> Item {
+  item = error.found(state.items.get(id))
+  if state.is_leaving(item.owner) {
+    fail error.conflict("The item is being handed over.", code: "in_handover")
+  }
+
+  item
 }

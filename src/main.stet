@@ -12,6 +12,7 @@ import server/members
 import server/saved_state
 import ./accounts
 import ./conflicts
+import ./departures
 import ./employees
 import ./items
 import ./state { database }
@@ -21,6 +22,7 @@ fn add_routes(edit router: http.Router<Text>) {
   employees.add_routes(edit router)
   items.add_routes(edit router)
   conflicts.add_routes(edit router)
+  departures.add_routes(edit router)
   router.health("/healthz", () => true)
 }
 

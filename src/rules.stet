@@ -7,7 +7,7 @@ pub State is saved_state.Stored {
 
   fn rules(before: State, after: State, edit tx: Tx) {
     // A new table won't compile until it's listed here.
-    State { employees, items, conflicts } = after
+    State { employees, items, conflicts, departures, clearances } = after
 
     nobody_is_removed = employees.all_changes(before.employees, (id, _, _) => employees.has(id))
     tx.guard_rule("an employee is never removed", nobody_is_removed)
@@ -20,7 +20,8 @@ pub State is saved_state.Stored {
 
     tx.guard_rule("only personnel add or edit an employee", edited_by_personnel)
 
-    owners_exist = items.all_new_values(before.items, item => item.owner, id => employees.has(id))
+    owners_exist =
+      items.all_new_values(before.items, item => item.owner, id => after.works_here(id))
     tx.guard_rule("an item's owner works here", owners_exist)
 
     registered_by_personnel =
@@ -35,5 +36,25 @@ pub State is saved_state.Stored {
     })
 
     tx.guard_rule("a conflict is between two items, both ways", conflicts_are_mutual)
+
+    resigned_rightly =
+      departures.all_changes(before.departures, (id, _, _) => { id == tx.user_id or by_personnel })
+    tx.guard_rule("only the leaver or personnel record a resignation", resigned_rightly)
+
+    cleared_when_done = clearances.all_changes(before.clearances, (id, _, _) => {
+      departures.has(id) and not after.owns_anything(id)
+    })
+
+    tx.guard_rule("only a leaver who owns nothing is cleared", cleared_when_done)
+
+    nobody_waits = departures.all_changes(before.departures, (id, _, _) => not after.is_waiting(id))
+      and items.all_old_rows(before.items, item => not after.is_waiting(item.owner))
+    tx.guard_rule("a leaver who owns nothing is cleared at once", nobody_waits)
+
+    records_are_fixed = departures.all_old_rows(before.departures, _ => false)
+      and clearances.all_old_rows(before.clearances, _ => false)
+    tx.guard_rule("a leaver's record is never rewritten", records_are_fixed)
   }
 }
+
+fn State.is_waiting(self, id: Str) -> Bool { @is_leaving(id) and not @owns_anything(id) }

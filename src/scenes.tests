@@ -58,3 +58,9 @@ pub fn register(
 pub fn mark_conflict(by: Person, item: Str, other: Str) {
   expect by.client.put("/items/{item}/conflicts/{other}", "").status() == 204
 }
+
+pub fn resign(leaver: Person) {
+  expect leaver.client.post("/employees/{leaver.id}/resignation", "").status() == 201
+}
+
+pub fn status_of(leaver: Person) -> Text { leaver.client.get("/me").text_at("status") }

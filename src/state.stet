@@ -57,12 +57,19 @@ pub ItemIndexes is store.Indexes<Text, Item> {
 
 pub data Conflict { marked_by: Text }
 
+pub data Departure { resigned_at: Moment, recorded_by: Text }
+pub data Clearance { name: Text, cleared_at: Moment }
+
 pub type State {
   pub employees: store.Table<Text, Employee> = store.Table(),  // by the id of their account
   pub items: store.Table<Text, Item, store.InMemory, ItemIndexes> = store.Table(),
 
   // By the ids of the two items. Each pair is stored in both orders, so either one finds it.
   pub conflicts: store.Table<(Text, Text), Conflict> = store.Table(),
+
+  // Both by the leaver's id.
+  pub departures: store.Table<Text, Departure> = store.Table(),
+  pub clearances: store.Table<Text, Clearance> = store.Table(),
 }
 
 pub State is store.Tables
@@ -76,7 +83,26 @@ pub fn State.employee(self, id: Str) -> Employee {
 
 pub fn State.item(self, id: Str) -> Item { @items.get(id) else panic("the id is a stored item's") }
 
-pub fn State.is_personnel(self, id: Str) -> Bool { @employees.get(id)?.is_personnel == true }
+// Someone who is leaving still works here until they're cleared.
+pub fn State.works_here(self, id: Str) -> Bool { @employees.has(id) and not @clearances.has(id) }
+
+pub fn State.is_leaving(self, id: Str) -> Bool { @departures.has(id) and not @clearances.has(id) }
+
+pub type Status = employed | leaving | cleared
+
+pub fn State.status(self, id: Str) -> Status {
+  if @clearances.has(id) { :cleared } else if @departures.has(id) { :leaving } else { :employed }
+}
+
+pub fn State.is_personnel(self, id: Str) -> Bool {
+  @works_here(id) and @employees.get(id)?.is_personnel == true
+}
+
+pub fn State.owned_by(self, id: Str) -> List<Text> {
+  @items.all_with_key(it => it.owner, id).keys()
+}
+
+pub fn State.owns_anything(self, id: Str) -> Bool { @items.count_by(it => it.owner, id) > 0 }
 
 // The total effort of what someone owns.
 pub fn State.workload(self, id: Str) -> Int { @items.sum_by(it => it.owner, id) }

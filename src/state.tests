@@ -5,13 +5,28 @@ fn duty(owner: Str) -> Item {
   Item { about: Description { name: "Duty", kind: :signing_duty }, owner }
 }
 
-// Hana is in personnel, and Mia manages Ann, who pays the bills.
+fn add_departure(edit state: State, id: Str) {
+  state.departures.put(id, Departure { resigned_at: Moment.epoch(), recorded_by: id })
+}
+
+fn add_clearance(edit state: State, id: Str) {
+  state.clearances.put(id, Clearance { name: id, cleared_at: Moment.epoch() })
+}
+
+// Hana is in personnel, and Mia manages Ann, who pays the bills. Lee is leaving, and still signs
+// the orders. Gus has gone.
 fn company() -> State {
   var state = State {}
   state.employees.insert("hana", Employee { name: "Hana", is_personnel: true })
   state.employees.insert("mia", Employee { name: "Mia" })
   state.employees.insert("ann", Employee { name: "Ann", manager: "mia" })
   state.items.insert("pay", duty("ann"))
+  state.employees.insert("lee", Employee { name: "Lee", manager: "mia" })
+  state.items.insert("sign", duty("lee"))
+  add_departure(edit state, "lee")
+  state.employees.insert("gus", Employee { name: "Gus" })
+  add_departure(edit state, "gus")
+  add_clearance(edit state, "gus")
   state
 }
 
@@ -39,7 +54,7 @@ test "only personnel add or edit an employee" {
 
 test "an item's owner works here" {
   expect broken_rule("hana", state => state.items.insert("audit", duty("mia"))) == ""
-  expect broken_rule("hana", state => state.items.insert("audit", duty("nobody")))
+  expect broken_rule("hana", state => state.items.insert("audit", duty(each("nobody", "gus"))))
     == "an item's owner works here"
 }
 
@@ -66,4 +81,27 @@ test "a conflict is between two items, both ways" {
   pair = ("pay", each("pay", "audit"))
   expect broken_rule("hana", state => state.conflicts.put(pair, Conflict { marked_by: "hana" }))
     == "a conflict is between two items, both ways"
+}
+
+test "only the leaver or personnel record a resignation" {
+  expect broken_rule(each("ann", "hana"), state => add_departure(edit state, "ann")) == ""
+  expect broken_rule("mia", state => add_departure(edit state, "ann"))
+    == "only the leaver or personnel record a resignation"
+}
+
+test "only a leaver who owns nothing is cleared" {
+  expect broken_rule("hana", state => add_clearance(edit state, each("lee", "mia")))
+    == "only a leaver who owns nothing is cleared"
+}
+
+test "a leaver who owns nothing is cleared at once" {
+  expect broken_rule("mia", state => add_departure(edit state, "mia"))
+    == "a leaver who owns nothing is cleared at once"
+}
+
+test "a leaver's record is never rewritten" {
+  rule = "a leaver's record is never rewritten"
+  expect broken_rule("hana", state => state.departures.remove("lee")) == rule
+  renamed = Clearance { name: "Someone else", cleared_at: Moment.epoch() }
+  expect broken_rule("hana", state => state.clearances.put("gus", renamed)) == rule
 }

@@ -1,0 +1,63 @@
+// The routes for resigning, and for following a departure.
+import error
+import format
+import json { Json }
+import server/http { Created, Reply, Request, Response, SignedIn }
+import server/verbs { Verbs }
+import ./access
+import ./handover
+import ./items { ItemView }
+import ./paging { Page, Paging }
+import ./state { database, State, Status }
+
+// A departure has the id of the employee who is leaving.
+pub fn add_routes(edit router: http.Router<Text>) {
+  router.write("POST /employees/:id/resignation", record_resignation)
+  router.read("GET /departures", list_open)
+  router.read("GET /departures/:id", show)
+}
+
+data Summary is Json { id: Text, name: Text, status: Status, resigned_at: Moment, items_left: Int }
+
+fn summary(state: State, id: Str) -> Summary {
+  Summary {
+    id,
+    name: state.employee(id).name,
+    status: state.status(id),
+    resigned_at: error.found(state.departures.get(id)).resigned_at,
+    items_left: state.items.count_by(it => it.owner, id),
+  }
+}
+
+data Progress is Json { summary: format.Flat<Summary>, items: List<ItemView> }
+
+fn progress(state: State, id: Str) -> Progress {
+  Progress {
+    summary: format.Flat(summary(state, id)),
+    items: state.owned_by(id).map(item_id => items.view(state, item_id)),
+  }
+}
+
+fn record_resignation(caller: SignedIn<Text>, request: Request, id: Str) -> Response {
+  database.write(request, caller, (state, tx) => {
+    access.viewer(state, tx.user_id).check_may_resign(state, id)
+    handover.resign(edit state, edit tx, id)
+    Created(summary(state, id)).respond()
+  })
+}
+
+fn show(caller: SignedIn<Text>, request: Request, id: Str) -> Progress {
+  database.read(request, state => {
+    access.viewer(state, caller.id).check_oversees(state, id)
+    progress(state, id)
+  })
+}
+
+fn list_open(caller: SignedIn<Text>, request: Request, paging: Paging) -> Page<Summary> {
+  database.read(request, state => {
+    viewer = access.viewer(state, caller.id)
+    Page.of(state.departures.all().page(paging.from, paging.limit, (id, _) => {
+      if state.is_leaving(id) and viewer.oversees(state, id) { summary(state, id) } else { none }
+    }))
+  })
+}
