@@ -43,7 +43,8 @@ pub fn Viewer.check_oversees(self, state: State, id: Str) {
 }
 
 pub fn Viewer.check_sees_item(self, state: State, id: Str) {
-  @check_oversees(state, error.found(state.items.get(id)).owner)
+  item = error.found(state.items.get(id))
+  if not item.is_offered_to(@id) { @check_oversees(state, item.owner) }
 }
 
 // The directory has everyone who works here, and personnel also see those who have left.

@@ -3,7 +3,8 @@ import error
 import server/http { Request, Response, SignedIn }
 import server/verbs { Verbs }
 import ./access
-import ./state { Conflict, database, max_conflicts_each, State }
+import ./handover
+import ./state { database, max_conflicts_each, State }
 
 pub fn add_routes(edit router: http.Router<Text>) {
   router.write("PUT /items/:id/conflicts/:other", mark)
@@ -20,8 +21,7 @@ fn mark(caller: SignedIn<Text>, request: Request, id: Str, other: Str) -> Respon
       fail error.conflict("An item has too many conflicts.", code: "too_many_conflicts")
     }
 
-    state.conflicts.put((id, other), Conflict { marked_by: tx.user_id })
-    state.conflicts.put((other, id), Conflict { marked_by: tx.user_id })
+    handover.mark_conflict(edit state, edit tx, id, other)
     http.empty(204)
   })
 }

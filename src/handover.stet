@@ -2,7 +2,8 @@
 // access.stet has already said that the caller may take it.
 import error
 import server/saved_state { Tx }
-import ./state { Clearance, Departure, State }
+import ./planner
+import ./state { Clearance, Conflict, Departure, State }
 
 pub fn resign(edit state: State, edit tx: Tx, leaver: Str) {
   if state.departures.has(leaver) {
@@ -10,7 +11,33 @@ pub fn resign(edit state: State, edit tx: Tx, leaver: Str) {
   }
 
   state.departures.insert(leaver, Departure { resigned_at: tx.now, recorded_by: tx.user_id })
+  promised = state.offered_to(leaver)
+  withdraw(edit state, promised)
+  planner.propose(edit state, edit tx, promised + state.owned_by(leaver))
   clear_if_done(edit state, edit tx, leaver)
+}
+
+// An offer that the new conflict rules out is withdrawn, and its items are proposed afresh.
+pub fn mark_conflict(edit state: State, edit tx: Tx, id: Str, other: Str) {
+  withdrawn = withdraw_if_held(edit state, id, other) + withdraw_if_held(edit state, other, id)
+  state.conflicts.put((id, other), Conflict { marked_by: tx.user_id })
+  state.conflicts.put((other, id), Conflict { marked_by: tx.user_id })
+  planner.propose(edit state, edit tx, withdrawn)
+}
+
+// Withdraws the whole offer that an item is in, if its successor holds `other`. Returns the items.
+fn withdraw_if_held(edit state: State, id: Str, other: Str) -> List<Text> {
+  offer = state.item(id).offer else return []
+  if not state.holds(offer.successor, other) { return [] }
+  ids = state.items_in(offer)
+  withdraw(edit state, ids)
+  ids
+}
+
+fn withdraw(edit state: State, ids: [Text]) {
+  for id in ids {
+    _ = state.items.update(id, item => { item.offer = none })
+  }
 }
 
 fn clear_if_done(edit state: State, edit tx: Tx, leaver: Str) {

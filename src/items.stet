@@ -5,6 +5,7 @@ import server/http { Created, Reply, Request, Response, SignedIn }
 import server/verbs { Verbs }
 import ./access
 import ./paging { Page, Paging }
+import ./planner
 import ./state {
   database, Description, Effort, Item, ItemSkills, Kind, max_items, Name, State, Tag,
 }
@@ -26,6 +27,7 @@ pub data ItemView {
   group: Text?,
   owner: Text,
   conflicts: List<Text>,
+  offered_to: Text?,
 }
 
 pub ItemView is Json
@@ -42,6 +44,7 @@ pub fn view(state: State, id: Str) -> ItemView {
     group,
     owner: item.owner,
     conflicts: state.conflicts_of(id),
+    offered_to: item.offer?.successor,
   }
 }
 
@@ -83,6 +86,7 @@ fn add(caller: SignedIn<Text>, request: Request, new: NewItem) -> Response {
 
     id = tx.new_id()
     state.items.insert(id, Item { about: Description { name, kind, skills, effort, group }, owner })
+    if state.is_leaving(owner) { planner.propose(edit state, edit tx, [copy id]) }
     Created(view(state, id)).respond()
   })
 }

@@ -41,6 +41,25 @@ pub State is saved_state.Stored {
       departures.all_changes(before.departures, (id, _, _) => { id == tx.user_id or by_personnel })
     tx.guard_rule("only the leaver or personnel record a resignation", resigned_rightly)
 
+    only_to_stayers = items.all_changes(before.items, (_, was, now) => {
+      now is not some(item) or receivers(was, item).all(person => after.is_staying(person))
+    })
+      and departures.all_changes(
+        before.departures,
+        (id, _, _) => items.count_by(it => it.successor, id) == 0,
+      )
+    tx.guard_rule("nothing is offered or handed to someone who is leaving", only_to_stayers)
+
+    duties_are_apart = items.all_changes(before.items, (id, was, now) => {
+      now is not some(item)
+        or not receivers(was, item).any(person => after.holds_conflicting(person, id))
+    })
+      and conflicts.all_changes(before.conflicts, ((a, b), _, now) => {
+        now is none or not (items.get(a)?.offer is some(offer) and after.holds(offer.successor, b))
+      })
+
+    tx.guard_rule("nobody is offered or handed conflicting duties", duties_are_apart)
+
     cleared_when_done = clearances.all_changes(before.clearances, (id, _, _) => {
       departures.has(id) and not after.owns_anything(id)
     })
@@ -58,3 +77,11 @@ pub State is saved_state.Stored {
 }
 
 fn State.is_waiting(self, id: Str) -> Bool { @is_leaving(id) and not @owns_anything(id) }
+
+// Whoever an item is offered to after a change, and its new owner if it has changed hands.
+fn receivers(was: Item?, now: Item) -> List<Text> {
+  var people = List<Text>()
+  if now.offer is some(offer) { people.push(offer.successor) }
+  if was is some(earlier) and earlier.owner != now.owner { people.push(now.owner) }
+  people
+}

@@ -64,3 +64,24 @@ pub fn resign(leaver: Person) {
 }
 
 pub fn status_of(leaver: Person) -> Text { leaver.client.get("/me").text_at("status") }
+
+// Hana is in personnel. Mia manages Ann, and Bo and Cy both know SQL.
+pub data Team { hana: Person, mia: Person, ann: Person, bo: Person, cy: Person }
+
+pub fn hire_team() -> Team {
+  hana = log_in("hana")
+  mia = hire(hana, "mia")
+  ann = hire(hana, "ann", ["sql"], mia.id)
+  (bo, cy) = (hire(hana, "bo", ["sql"], mia.id), hire(hana, "cy", ["sql", "tax"], mia.id))
+  Team { hana, mia, ann, bo, cy }
+}
+
+// Who has an item, as in "ann", or "ann -> bo" if it's offered to Bo.
+pub fn whereabouts(hana: Person, item: Str) -> Text {
+  seen = json.parse(hana.client.get("/items/{item}").body)
+  owner = name_of(hana, seen.at("owner").text())
+  successor = seen.at("offered_to").opt_text() else return owner
+  "{owner} -> {name_of(hana, successor)}"
+}
+
+fn name_of(hana: Person, id: Str) -> Text { hana.client.get("/employees/{id}").text_at("name") }

@@ -47,12 +47,37 @@ pub data Description {
 
 pub Description is Json
 
-pub data Item { about: Description, owner: Text }
+// Items that are offered together have the same `id`, and get one answer.
+pub data Offer { id: Text, successor: Text }
 
-pub data ItemIndexes { owner: store.Index<Text> }
+// An offer doesn't change the owner. Only its acceptance does.
+pub data Item { about: Description, owner: Text, offer: Offer? = none }
+
+pub fn Item.is_offered_to(self, person: Str) -> Bool {
+  @offer is some(offer) and offer.successor == person
+}
+
+// An item's holders are its owner, and whoever it's offered to.
+pub fn Item.holders(self) -> List<Text> {
+  if @offer is some(offer) { [@owner, offer.successor] } else { [@owner] }
+}
+
+pub data ItemIndexes {
+  owner: store.Index<Text>,
+  successor: store.Index<Text>,
+  offer: store.Index<Text>,
+  group: store.Index<Text>,
+}
 
 pub ItemIndexes is store.Indexes<Text, Item> {
-  fn add_keys(edit self, _id: Text, item: Item) { @owner.add_amount(item.owner, item.about.effort) }
+  fn add_keys(edit self, _id: Text, item: Item) {
+    @owner.add_amount(item.owner, item.about.effort)
+    if item.about.group is some(group) { @group.add(group) }
+    if item.offer is some(offer) {
+      @successor.add_amount(offer.successor, item.about.effort)
+      @offer.add(offer.id)
+    }
+  }
 }
 
 pub data Conflict { marked_by: Text }
@@ -86,6 +111,8 @@ pub fn State.item(self, id: Str) -> Item { @items.get(id) else panic("the id is 
 // Someone who is leaving still works here until they're cleared.
 pub fn State.works_here(self, id: Str) -> Bool { @employees.has(id) and not @clearances.has(id) }
 
+pub fn State.is_staying(self, id: Str) -> Bool { @works_here(id) and not @departures.has(id) }
+
 pub fn State.is_leaving(self, id: Str) -> Bool { @departures.has(id) and not @clearances.has(id) }
 
 pub type Status = employed | leaving | cleared
@@ -104,11 +131,32 @@ pub fn State.owned_by(self, id: Str) -> List<Text> {
 
 pub fn State.owns_anything(self, id: Str) -> Bool { @items.count_by(it => it.owner, id) > 0 }
 
-// The total effort of what someone owns.
-pub fn State.workload(self, id: Str) -> Int { @items.sum_by(it => it.owner, id) }
+pub fn State.offered_to(self, id: Str) -> List<Text> {
+  @items.all_with_key(it => it.successor, id).keys()
+}
 
-// How many more items someone may be given.
-pub fn State.room(self, id: Str) -> Int { max_items_each - @items.count_by(it => it.owner, id) }
+pub fn State.items_in(self, offer: Offer) -> List<Text> {
+  @items.all_with_key(it => it.offer, offer.id).keys()
+}
+
+// The total effort of what someone owns or has been offered.
+pub fn State.workload(self, id: Str) -> Int {
+  @items.sum_by(it => it.owner, id) + @items.sum_by(it => it.successor, id)
+}
+
+// How many more items someone may be given or offered.
+pub fn State.room(self, id: Str) -> Int {
+  max_items_each - @items.count_by(it => it.owner, id) - @items.count_by(it => it.successor, id)
+}
+
+pub fn State.holds(self, person: Str, id: Str) -> Bool {
+  @items.get(id) is some(item) and (item.owner == person or item.is_offered_to(person))
+}
+
+// Whether `person` owns, or has been offered, something that conflicts with an item.
+pub fn State.holds_conflicting(self, person: Str, id: Str) -> Bool {
+  @conflicts_of(id).any(other => @holds(person, other))
+}
 
 pub fn State.conflicts_of(self, id: Str) -> List<Text> {
   @conflicts.keys_in(:under(id)).map(((_, other)) => other)

@@ -32,7 +32,12 @@ fn company() -> State {
 
 // Returns the name of the first rule that `user_id` would break by this edit, or "" if none.
 fn broken_rule(user_id: Str, make_edit: fn(edit State)) -> Text {
-  before = company()
+  broken_rule_after(_ => {}, user_id, make_edit)
+}
+
+fn broken_rule_after(set_up: fn(edit State), user_id: Str, make_edit: fn(edit State)) -> Text {
+  var before = company()
+  set_up(edit before)
   var after = copy before, tx = saved_state.fake_tx(user_id, Moment.epoch())
   make_edit(edit after)
   saved_state.run_rules(before, after, edit tx)
@@ -104,4 +109,34 @@ test "a leaver's record is never rewritten" {
   expect broken_rule("hana", state => state.departures.remove("lee")) == rule
   renamed = Clearance { name: "Someone else", cleared_at: Moment.epoch() }
   expect broken_rule("hana", state => state.clearances.put("gus", renamed)) == rule
+}
+
+fn offer_to(edit state: State, id: Str, successor: Str) {
+  _ = state.items.update(id, item => { item.offer = Offer { id: "offer", successor } })
+}
+
+test "nothing is offered to someone who is leaving" {
+  rule = "nothing is offered or handed to someone who is leaving"
+  expect broken_rule("mia", state => offer_to(edit state, "sign", "ann")) == ""
+  expect broken_rule("mia", state => offer_to(edit state, "sign", each("lee", "gus", "nobody")))
+    == rule
+  expect broken_rule_after(
+    state => offer_to(edit state, "sign", "ann"),
+    "ann",
+    state => add_departure(edit state, "ann"),
+  ) == rule
+}
+
+test "nobody is offered conflicting duties" {
+  rule = "nobody is offered or handed conflicting duties"
+  expect broken_rule_after(
+    state => add_conflict(edit state, "sign", "pay"),
+    "mia",
+    state => offer_to(edit state, "sign", "ann"),
+  ) == rule
+  expect broken_rule_after(
+    state => offer_to(edit state, "sign", "ann"),
+    "hana",
+    state => add_conflict(edit state, "sign", "pay"),
+  ) == rule
 }

@@ -1,0 +1,106 @@
+// Proposes successors. Items are gathered into bundles, and each bundle is offered to one person.
+import server/saved_state { Tx }
+import ./ranking { Candidate, Vacancy }
+import ./state { Offer, State }
+
+// Offers each of these items, which have no offer now, to a successor. One that nobody can take is
+// left for its owner's manager.
+pub fn propose(edit state: State, edit tx: Tx, ids: [Text]) {
+  if ids.is_empty() { return }
+  var candidates = stayers(state), bundles = gather(state, ids)
+  put_hardest_first(edit bundles, candidates)
+  familiar = holders_by_group(state, bundles)
+  for bundle in bundles {
+    vacancy = Vacancy {
+      skills: bundle.skills.keys(),
+      item_count: bundle.items.size,
+      barred: barred_from(state, bundle),
+      familiar: if bundle.group is some(group) { familiar[group] } else { Set() },
+    }
+
+    at = ranking.choose(candidates, vacancy) else continue
+    make_offer(edit state, bundle, Offer { id: tx.new_id(), successor: candidates[at].id })
+    candidates[at].workload += bundle.effort
+    candidates[at].room -= bundle.items.size
+  }
+}
+
+fn make_offer(edit state: State, bundle: Bundle, offer: Offer) {
+  for id in bundle.items {
+    _ = state.items.update(id, item => { item.offer = offer })
+  }
+}
+
+// Everyone who hasn't resigned, in order of name, since that's what breaks a tie.
+fn stayers(state: State) -> List<Candidate> {
+  var employees = state.employees.all().to_list().filter(((id, _)) => state.is_staying(id))
+  employees.sort_by(((_, employee)) => employee.name[..])
+  employees.map(((id, employee)) => Candidate {
+    id,
+    skills: Set.of(employee.skills),
+    workload: state.workload(id),
+    room: state.room(id),
+  })
+}
+
+// Related items, no two of which conflict. `skills` and `effort` are for all of them together.
+data Bundle { group: Text?, items: Set<Text> = Set(), skills: Set<Text> = Set(), effort: Int = 0 }
+
+// A group makes one bundle, unless its own items conflict. An item with no group goes alone.
+fn gather(state: State, ids: [Text]) -> List<Bundle> {
+  var bundles = List<Bundle>()
+  for id in ids {
+    (about, conflicts) = (state.item(id).about, state.conflicts_of(id))
+    fitting = bundles.find_where(bundle => {
+      about.group is not none
+        and bundle.group == about.group
+        and not conflicts.any(other => bundle.items.has(other))
+    })
+
+    if fitting is none { bundles.push(Bundle { group: about.group }) }
+    edit bundle = bundles[fitting else (bundles.size - 1)]
+    bundle.items.add(id)
+    bundle.skills.extend(about.skills)
+    bundle.effort += about.effort
+  }
+
+  bundles
+}
+
+// Bundles that need a rare skill go first, so that its few holders aren't given work that anyone
+// could do, or a duty that would bar them. Then larger go before smaller, which evens out the load.
+fn put_hardest_first(edit bundles: List<Bundle>, candidates: [Candidate]) {
+  var supply = Map<Text, Int>()
+  for candidate in candidates {
+    for skill in candidate.skills { supply.increment(skill) }
+  }
+
+  bundles.sort_by(bundle => {
+    rarest = bundle.skills.map(skill => supply.get(skill) else 0).min() else candidates.size
+    (rarest, -bundle.effort)
+  })
+}
+
+// For each of the bundles' groups, who owns or has been offered any item in it.
+fn holders_by_group(state: State, bundles: [Bundle]) -> Map<Text, Set<Text>> {
+  var holders = Map<Text, Set<Text>>()
+  for group in Set.of(bundles.filter_map(bundle => bundle.group)) {
+    var people = Set<Text>()
+    for row in state.items.all_with_key(it => it.group, group) {
+      people.extend(row.value().holders())
+    }
+
+    holders[group] = people
+  }
+
+  holders
+}
+
+fn barred_from(state: State, bundle: Bundle) -> Set<Text> {
+  var barred = Set<Text>()
+  for id in bundle.items {
+    for other in state.conflicts_of(id) { barred.extend(state.item(other).holders()) }
+  }
+
+  barred
+}
