@@ -56,3 +56,11 @@ pub fn Viewer.check_may_resign(self, state: State, id: Str) {
   @check_oversees(state, id)
   if id != @id { @check_personnel() }
 }
+
+// Only its successor may answer an offer. One that's been answered or withdrawn no longer exists.
+pub fn Viewer.check_may_answer(self, state: State, offer_id: Str) {
+  ids = state.items_in(offer_id)
+  if ids.is_empty() or not ids.all(id => state.item(id).is_offered_to(@id)) {
+    fail error.not_found()
+  }
+}

@@ -3,7 +3,7 @@
 import error
 import server/saved_state { Tx }
 import ./planner
-import ./state { Clearance, Conflict, Departure, State }
+import ./state { Clearance, Conflict, Decision, Departure, Handover, Item, State }
 
 pub fn resign(edit state: State, edit tx: Tx, leaver: Str) {
   if state.departures.has(leaver) {
@@ -15,6 +15,20 @@ pub fn resign(edit state: State, edit tx: Tx, leaver: Str) {
   withdraw(edit state, promised)
   planner.propose(edit state, edit tx, promised + state.owned_by(leaver))
   clear_if_done(edit state, edit tx, leaver)
+}
+
+pub fn accept(edit state: State, edit tx: Tx, offer_id: Str) {
+  for id in state.items_in(offer_id) { hand_over(edit state, edit tx, id, tx.user_id, :accepted) }
+}
+
+// The items are left for their owner's manager.
+pub fn decline(edit state: State, tx: Tx, offer_id: Str) {
+  for id in state.items_in(offer_id) {
+    _ = state.items.update(id, item => {
+      item.offer = none
+      item.declined_by.push(tx.user_id)
+    })
+  }
 }
 
 // An offer that the new conflict rules out is withdrawn, and its items are proposed afresh.
@@ -29,7 +43,7 @@ pub fn mark_conflict(edit state: State, edit tx: Tx, id: Str, other: Str) {
 fn withdraw_if_held(edit state: State, id: Str, other: Str) -> List<Text> {
   offer = state.item(id).offer else return []
   if not state.holds(offer.successor, other) { return [] }
-  ids = state.items_in(offer)
+  ids = state.items_in(offer.id)
   withdraw(edit state, ids)
   ids
 }
@@ -38,6 +52,23 @@ fn withdraw(edit state: State, ids: [Text]) {
   for id in ids {
     _ = state.items.update(id, item => { item.offer = none })
   }
+}
+
+// This is the only place where an item's owner changes.
+fn hand_over(edit state: State, edit tx: Tx, id: Str, successor: Str, decision: Decision) {
+  Item { about, owner: leaver, .. } = state.item(id)
+  state.handovers.insert((leaver, id), Handover {
+    item_name: about.name,
+    kind: about.kind,
+    successor,
+    successor_name: state.employee(successor).name,
+    decision,
+    decided_by: tx.user_id,
+    at: tx.now,
+  })
+
+  state.items.put(id, Item { about, owner: successor })
+  clear_if_done(edit state, edit tx, leaver)
 }
 
 fn clear_if_done(edit state: State, edit tx: Tx, leaver: Str) {

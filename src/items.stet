@@ -28,6 +28,7 @@ pub data ItemView {
   owner: Text,
   conflicts: List<Text>,
   offered_to: Text?,
+  declined_by: List<Text>,
 }
 
 pub ItemView is Json
@@ -45,6 +46,7 @@ pub fn view(state: State, id: Str) -> ItemView {
     owner: item.owner,
     conflicts: state.conflicts_of(id),
     offered_to: item.offer?.successor,
+    declined_by: item.declined_by,
   }
 }
 

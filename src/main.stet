@@ -15,6 +15,7 @@ import ./conflicts
 import ./departures
 import ./employees
 import ./items
+import ./offers
 import ./state { database }
 
 fn add_routes(edit router: http.Router<Text>) {
@@ -23,6 +24,7 @@ fn add_routes(edit router: http.Router<Text>) {
   items.add_routes(edit router)
   conflicts.add_routes(edit router)
   departures.add_routes(edit router)
+  offers.add_routes(edit router)
   router.health("/healthz", () => true)
 }
 

@@ -96,9 +96,11 @@ fn holders_by_group(state: State, bundles: [Bundle]) -> Map<Text, Set<Text>> {
   holders
 }
 
+// Those who have declined one of the items, or who hold something that conflicts with one.
 fn barred_from(state: State, bundle: Bundle) -> Set<Text> {
   var barred = Set<Text>()
   for id in bundle.items {
+    barred.extend(state.item(id).declined_by)
     for other in state.conflicts_of(id) { barred.extend(state.item(other).holders()) }
   }
 

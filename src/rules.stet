@@ -7,7 +7,7 @@ pub State is saved_state.Stored {
 
   fn rules(before: State, after: State, edit tx: Tx) {
     // A new table won't compile until it's listed here.
-    State { employees, items, conflicts, departures, clearances } = after
+    State { employees, items, conflicts, departures, clearances, handovers } = after
 
     nobody_is_removed = employees.all_changes(before.employees, (id, _, _) => employees.has(id))
     tx.guard_rule("an employee is never removed", nobody_is_removed)
@@ -60,6 +60,23 @@ pub State is saved_state.Stored {
 
     tx.guard_rule("nobody is offered or handed conflicting duties", duties_are_apart)
 
+    moved_by_consent = items.all_changes(before.items, (_, was, now) => {
+      was is not some(item)
+        or now?.owner == item.owner
+        or before.may_move(tx.user_id, item, now?.owner)
+    })
+
+    tx.guard_rule("a leaver's item moves only when it's accepted", moved_by_consent)
+
+    moves_are_recorded = items.all_changes(before.items, (id, was, now) => {
+      was is not some(item)
+        or now is not some(moved)
+        or moved.owner == item.owner
+        or handovers.get((item.owner, id))?.successor == moved.owner
+    })
+
+    tx.guard_rule("every handover is on the leaver's record", moves_are_recorded)
+
     cleared_when_done = clearances.all_changes(before.clearances, (id, _, _) => {
       departures.has(id) and not after.owns_anything(id)
     })
@@ -72,8 +89,15 @@ pub State is saved_state.Stored {
 
     records_are_fixed = departures.all_old_rows(before.departures, _ => false)
       and clearances.all_old_rows(before.clearances, _ => false)
+      and handovers.all_old_rows(before.handovers, _ => false)
     tx.guard_rule("a leaver's record is never rewritten", records_are_fixed)
   }
+}
+
+// Whether `user` may give an item a new owner, or remove it if `to` is none.
+fn State.may_move(self, user: Str, item: Item, to: Text?) -> Bool {
+  successor = to else return not @departures.has(item.owner)
+  user == successor and item.is_offered_to(user)
 }
 
 fn State.is_waiting(self, id: Str) -> Bool { @is_leaving(id) and not @owns_anything(id) }

@@ -85,3 +85,10 @@ pub fn whereabouts(hana: Person, item: Str) -> Text {
 }
 
 fn name_of(hana: Person, id: Str) -> Text { hana.client.get("/employees/{id}").text_at("name") }
+
+pub fn first_offer(person: Person) -> Text { person.client.get("/offers").text_at("results.0.id") }
+
+// `verb` is "accept" or "decline". Returns the reply's status.
+pub fn answer(person: Person, offer: Str, verb: Str) -> Int {
+  person.client.post("/offers/{offer}/{verb}", "").status()
+}

@@ -50,8 +50,13 @@ pub Description is Json
 // Items that are offered together have the same `id`, and get one answer.
 pub data Offer { id: Text, successor: Text }
 
-// An offer doesn't change the owner. Only its acceptance does.
-pub data Item { about: Description, owner: Text, offer: Offer? = none }
+// An offer doesn't change the owner. `declined_by` is for the present owner's departure alone.
+pub data Item {
+  about: Description,
+  owner: Text,
+  offer: Offer? = none,
+  declined_by: List<Text> = [],
+}
 
 pub fn Item.is_offered_to(self, person: Str) -> Bool {
   @offer is some(offer) and offer.successor == person
@@ -83,6 +88,20 @@ pub ItemIndexes is store.Indexes<Text, Item> {
 pub data Conflict { marked_by: Text }
 
 pub data Departure { resigned_at: Moment, recorded_by: Text }
+
+pub type Decision = accepted | settled
+
+// It has its own copy of the names, so it stays true if they're edited or the item is removed.
+pub data Handover {
+  item_name: Text,
+  kind: Kind,
+  successor: Text,
+  successor_name: Text,
+  decision: Decision,
+  decided_by: Text,
+  at: Moment,
+}
+
 pub data Clearance { name: Text, cleared_at: Moment }
 
 pub type State {
@@ -95,6 +114,9 @@ pub type State {
   // Both by the leaver's id.
   pub departures: store.Table<Text, Departure> = store.Table(),
   pub clearances: store.Table<Text, Clearance> = store.Table(),
+
+  // By the leaver's id and the item's. An item never goes back to a leaver, so each comes up once.
+  pub handovers: store.Table<(Text, Text), Handover> = store.Table(),
 }
 
 pub State is store.Tables
@@ -135,8 +157,8 @@ pub fn State.offered_to(self, id: Str) -> List<Text> {
   @items.all_with_key(it => it.successor, id).keys()
 }
 
-pub fn State.items_in(self, offer: Offer) -> List<Text> {
-  @items.all_with_key(it => it.offer, offer.id).keys()
+pub fn State.items_in(self, offer_id: Str) -> List<Text> {
+  @items.all_with_key(it => it.offer, offer_id).keys()
 }
 
 // The total effort of what someone owns or has been offered.

@@ -140,3 +140,49 @@ test "nobody is offered conflicting duties" {
     state => add_conflict(edit state, "sign", "pay"),
   ) == rule
 }
+
+// Gives Lee's only item to a successor, with all that has to go with that.
+fn move_to(edit state: State, successor: Str) {
+  state.items.put("sign", duty(successor))
+  add_clearance(edit state, "lee")
+  state.handovers.put(("lee", "sign"), Handover {
+    item_name: "Duty",
+    kind: :signing_duty,
+    successor,
+    successor_name: successor,
+    decision: :accepted,
+    decided_by: successor,
+    at: Moment.epoch(),
+  })
+}
+
+fn broken_rule_once_offered(user_id: Str, make_edit: fn(edit State)) -> Text {
+  broken_rule_after(state => offer_to(edit state, "sign", "ann"), user_id, make_edit)
+}
+
+test "a leaver's item moves only when it's accepted" {
+  rule = "a leaver's item moves only when it's accepted"
+  expect broken_rule_once_offered("ann", state => move_to(edit state, "ann")) == ""
+  expect broken_rule_once_offered(each("lee", "hana"), state => move_to(edit state, "ann")) == rule
+  expect broken_rule_once_offered("ann", state => move_to(edit state, "mia")) == rule
+  expect broken_rule("ann", state => move_to(edit state, "ann")) == rule
+  expect broken_rule("hana", state => state.items.remove("sign")) == rule
+}
+
+test "a handover is recorded for good, and the last one brings the clearance" {
+  expect broken_rule_once_offered("ann", state => {
+    move_to(edit state, "ann")
+    state.handovers.clear()
+  }) == "every handover is on the leaver's record"
+
+  expect broken_rule_once_offered("ann", state => {
+    move_to(edit state, "ann")
+    state.clearances.remove("lee")
+  }) == "a leaver who owns nothing is cleared at once"
+
+  expect broken_rule_after(
+    state => move_to(edit state, "ann"),
+    "hana",
+    state => state.handovers.remove(("lee", "sign")),
+  ) == "a leaver's record is never rewritten"
+}

@@ -1,0 +1,46 @@
+// The routes with which a successor sees and answers their offers.
+import json { Json }
+import server/http { Request, Response, SignedIn }
+import server/verbs { Verbs }
+import ./access
+import ./handover
+import ./items { ItemView }
+import ./state { database }
+
+pub fn add_routes(edit router: http.Router<Text>) {
+  router.read("GET /offers", list)
+  router.write("POST /offers/:id/accept", accept)
+  router.write("POST /offers/:id/decline", decline)
+}
+
+data OfferView is Json { id: Text, items: List<ItemView> }
+data Offers is Json { results: List<OfferView> }
+
+fn list(caller: SignedIn<Text>, request: Request) -> Offers {
+  database.read(request, state => {
+    viewer = access.viewer(state, caller.id)
+    var offers = Map<Text, OfferView>()
+    for item_id in state.offered_to(viewer.id) {
+      id = state.item(item_id).offer?.id else panic("it was found by its offer")
+      offers.get_or_insert(id, OfferView { id, items: [] }).items.push(items.view(state, item_id))
+    }
+
+    Offers { results: offers.values() }
+  })
+}
+
+fn accept(caller: SignedIn<Text>, request: Request, id: Str) -> Response {
+  database.write(request, caller, (state, tx) => {
+    access.viewer(state, tx.user_id).check_may_answer(state, id)
+    handover.accept(edit state, edit tx, id)
+    http.empty(204)
+  })
+}
+
+fn decline(caller: SignedIn<Text>, request: Request, id: Str) -> Response {
+  database.write(request, caller, (state, tx) => {
+    access.viewer(state, tx.user_id).check_may_answer(state, id)
+    handover.decline(edit state, tx, id)
+    http.empty(204)
+  })
+}
