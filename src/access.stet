@@ -64,3 +64,11 @@ pub fn Viewer.check_may_answer(self, state: State, offer_id: Str) {
     fail error.not_found()
   }
 }
+
+pub fn Viewer.check_may_settle(self, state: State, leaver: Str) {
+  @check_oversees(state, leaver)
+  if not state.departures.has(leaver) { fail error.not_found() }
+  if not state.may_settle(@id, leaver) {
+    fail error.forbidden("That's for the leaver's manager to do.", code: "not_allowed")
+  }
+}

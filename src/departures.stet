@@ -1,4 +1,4 @@
-// The routes for resigning, and for following a departure.
+// The routes for resigning, and for following and settling a departure.
 import error
 import format
 import json { Json }
@@ -15,6 +15,8 @@ pub fn add_routes(edit router: http.Router<Text>) {
   router.write("POST /employees/:id/resignation", record_resignation)
   router.read("GET /departures", list_open)
   router.read("GET /departures/:id", show)
+  router.write("POST /departures/:id/proposals", propose_rest)
+  router.write("POST /departures/:id/settlements", settle)
 }
 
 data Summary is Json { id: Text, name: Text, status: Status, resigned_at: Moment, items_left: Int }
@@ -59,5 +61,24 @@ fn list_open(caller: SignedIn<Text>, request: Request, paging: Paging) -> Page<S
     Page.of(state.departures.all().page(paging.from, paging.limit, (id, _) => {
       if state.is_leaving(id) and viewer.oversees(state, id) { summary(state, id) } else { none }
     }))
+  })
+}
+
+fn propose_rest(caller: SignedIn<Text>, request: Request, id: Str) -> Response {
+  database.write(request, caller, (state, tx) => {
+    access.viewer(state, tx.user_id).check_may_settle(state, id)
+    handover.propose_rest(edit state, edit tx, id)
+    http.json_of(200, summary(state, id))
+  })
+}
+
+type ItemIds = List<Text> where not it.is_empty(), "must name an item"
+data Settlement is Json { successor: Text, items: ItemIds }
+
+fn settle(caller: SignedIn<Text>, request: Request, id: Str, sent: Settlement) -> Response {
+  database.write(request, caller, (state, tx) => {
+    access.viewer(state, tx.user_id).check_may_settle(state, id)
+    handover.settle(edit state, edit tx, id, sent.successor, Set.of(sent.items).keys())
+    http.json_of(200, summary(state, id))
   })
 }

@@ -31,6 +31,42 @@ pub fn decline(edit state: State, tx: Tx, offer_id: Str) {
   }
 }
 
+// The manager's choice needs no acceptance, and replaces any offer. If one item is refused, the
+// change fails, so none of them move.
+pub fn settle(edit state: State, edit tx: Tx, leaver: Str, successor: Str, ids: [Text]) {
+  if not state.is_staying(successor) {
+    fail error.conflict("The successor has to be someone who is staying.", code: "not_staying")
+  }
+
+  for id in ids {
+    if state.items.get(id)?.owner != leaver {
+      fail error.conflict("The leaver doesn't own one of the items.", code: "not_owned")
+    }
+
+    if state.holds_conflicting(successor, id) {
+      fail error.conflict(
+        "The successor would have conflicting duties.",
+        code: "conflicting_duties",
+      )
+    }
+
+    hand_over(edit state, edit tx, id, successor, :settled)
+  }
+
+  if state.room(successor) < 0 {
+    fail error.conflict("The successor would have too many items.", code: "too_many_items")
+  }
+}
+
+// Looks again for successors for whatever has no offer.
+pub fn propose_rest(edit state: State, edit tx: Tx, leaver: Str) {
+  planner.propose(
+    edit state,
+    edit tx,
+    state.owned_by(leaver).filter(id => state.item(id).offer is none),
+  )
+}
+
 // An offer that the new conflict rules out is withdrawn, and its items are proposed afresh.
 pub fn mark_conflict(edit state: State, edit tx: Tx, id: Str, other: Str) {
   withdrawn = withdraw_if_held(edit state, id, other) + withdraw_if_held(edit state, other, id)

@@ -66,7 +66,7 @@ pub State is saved_state.Stored {
         or before.may_move(tx.user_id, item, now?.owner)
     })
 
-    tx.guard_rule("a leaver's item moves only when it's accepted", moved_by_consent)
+    tx.guard_rule("a leaver's item moves only when it's accepted or settled", moved_by_consent)
 
     moves_are_recorded = items.all_changes(before.items, (id, was, now) => {
       was is not some(item)
@@ -97,7 +97,8 @@ pub State is saved_state.Stored {
 // Whether `user` may give an item a new owner, or remove it if `to` is none.
 fn State.may_move(self, user: Str, item: Item, to: Text?) -> Bool {
   successor = to else return not @departures.has(item.owner)
-  user == successor and item.is_offered_to(user)
+  (user == successor and item.is_offered_to(user))
+    or (@departures.has(item.owner) and @may_settle(user, item.owner))
 }
 
 fn State.is_waiting(self, id: Str) -> Bool { @is_leaving(id) and not @owns_anything(id) }

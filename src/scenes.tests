@@ -92,3 +92,8 @@ pub fn first_offer(person: Person) -> Text { person.client.get("/offers").text_a
 pub fn answer(person: Person, offer: Str, verb: Str) -> Int {
   person.client.post("/offers/{offer}/{verb}", "").status()
 }
+
+pub fn settle(by: Person, leaver: Person, successor: Person, items: List<Text>) -> Reply {
+  body = json.object().put("successor", successor.id).put("items", items).finish()
+  by.client.post("/departures/{leaver.id}/settlements", body)
+}

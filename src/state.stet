@@ -147,6 +147,16 @@ pub fn State.is_personnel(self, id: Str) -> Bool {
   @works_here(id) and @employees.get(id)?.is_personnel == true
 }
 
+// That's for the leaver's manager. Personnel stand in if they have none who still works here.
+pub fn State.may_settle(self, user: Str, leaver: Str) -> Bool {
+  if user == leaver { return false }
+  if @employees.get(leaver)?.manager is some(manager) and @works_here(manager) {
+    user == manager
+  } else {
+    @is_personnel(user)
+  }
+}
+
 pub fn State.owned_by(self, id: Str) -> List<Text> {
   @items.all_with_key(it => it.owner, id).keys()
 }

@@ -160,8 +160,8 @@ fn broken_rule_once_offered(user_id: Str, make_edit: fn(edit State)) -> Text {
   broken_rule_after(state => offer_to(edit state, "sign", "ann"), user_id, make_edit)
 }
 
-test "a leaver's item moves only when it's accepted" {
-  rule = "a leaver's item moves only when it's accepted"
+test "a leaver's item moves only when it's accepted or settled" {
+  rule = "a leaver's item moves only when it's accepted or settled"
   expect broken_rule_once_offered("ann", state => move_to(edit state, "ann")) == ""
   expect broken_rule_once_offered(each("lee", "hana"), state => move_to(edit state, "ann")) == rule
   expect broken_rule_once_offered("ann", state => move_to(edit state, "mia")) == rule
@@ -185,4 +185,20 @@ test "a handover is recorded for good, and the last one brings the clearance" {
     "hana",
     state => state.handovers.remove(("lee", "sign")),
   ) == "a leaver's record is never rewritten"
+}
+
+test "a settlement is held to the same rules as an offer" {
+  expect broken_rule("mia", state => move_to(edit state, "ann")) == ""
+  expect broken_rule("mia", state => state.items.put("pay", duty("hana")))
+    == "a leaver's item moves only when it's accepted or settled"
+  expect broken_rule_after(
+    state => add_departure(edit state, "ann"),
+    "mia",
+    state => move_to(edit state, "ann"),
+  ) == "nothing is offered or handed to someone who is leaving"
+  expect broken_rule_after(
+    state => add_conflict(edit state, "sign", "pay"),
+    "mia",
+    state => move_to(edit state, "ann"),
+  ) == "nobody is offered or handed conflicting duties"
 }

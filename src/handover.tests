@@ -1,0 +1,76 @@
+import server/scenarios
+import ./scenes {
+  answer, first_offer, hire, hire_team, refusal, register, status_of, Team, whereabouts,
+  with_server,
+}
+
+with scenarios
+
+test "the manager settles what was declined, unanswered or never offered" {
+  with_server(() => {
+    Team { hana, mia, ann, bo, cy } = hire_team()
+    ids = ["sql", "tax", "law"].map(skill => register(hana, ann, skill, [copy skill]))
+    scenes.resign(ann)
+    expect answer(bo, first_offer(bo), "decline") == 204
+    unanswered = first_offer(cy)
+
+    expect scenes.settle(mia, ann, bo, [ids[0], ids[1], ids[0]]).int_at("items_left") == 1
+    expect answer(cy, unanswered, "accept") == 404
+    expect scenes.settle(mia, ann, mia, [ids[2]]).text_at("status") == "cleared"
+    expect ids.map(id => whereabouts(hana, id)) == ["bo", "bo", "mia"]
+  })
+}
+
+test "a settlement that would break a rule moves nothing" {
+  with_server(() => {
+    Team { hana, mia, ann, bo, cy } = hire_team()
+    (pay, audit) = (register(hana, ann, "Pay", ["tax"]), register(hana, ann, "Audit", ["law"]))
+    van = register(hana, bo, "Van", ["driving"])
+    scenes.mark_conflict(hana, pay, audit)
+    for leaver in [ann, bo] { scenes.resign(leaver) }
+
+    expect refusal(scenes.settle(mia, ann, mia, [pay, audit])) == "409 conflicting_duties"
+    expect refusal(scenes.settle(mia, ann, cy, [audit])) == "409 conflicting_duties"
+    expect refusal(scenes.settle(mia, ann, bo, [pay])) == "409 not_staying"
+    expect refusal(scenes.settle(mia, ann, ann, [pay])) == "409 not_staying"
+    expect refusal(scenes.settle(mia, ann, mia, [pay, van])) == "409 not_owned"
+    expect [pay, audit, van].map(id => whereabouts(hana, id)) == ["ann -> cy", "ann", "bo"]
+  })
+}
+
+test "personnel settle only once the manager has gone, and never for themselves" {
+  with_server(() => {
+    Team { hana, mia, ann, bo, .. } = hire_team()
+    (van, files) = (register(hana, ann, "Van", ["law"]), register(hana, hana, "Files", ["law"]))
+    expect scenes.settle(mia, ann, bo, [van]).status() == 404
+    scenes.resign(ann)
+    expect scenes.settle(bo, ann, bo, [van]).status() == 404
+    for other in [ann, hana] {
+      expect refusal(scenes.settle(other, ann, bo, [van])) == "403 not_allowed"
+    }
+
+    scenes.resign(mia)
+    expect refusal(scenes.settle(mia, ann, bo, [van])) == "403 cleared"
+    expect scenes.settle(hana, ann, bo, [van]).status() == 200 and status_of(ann) == "cleared"
+
+    scenes.resign(hana)
+    expect refusal(scenes.settle(hana, hana, bo, [files])) == "403 not_allowed"
+  })
+}
+
+test "fresh proposals pass over those who declined, and leave open offers alone" {
+  with_server(() => {
+    Team { hana, mia, ann, bo, cy } = hire_team()
+    ids = ["sql", "tax", "law"].map(skill => register(hana, ann, skill, [copy skill]))
+    scenes.resign(ann)
+    expect answer(bo, first_offer(bo), "decline") == 204
+    open_offer = first_offer(cy)
+    _ = hire(hana, "di", ["law"])
+
+    path = "/departures/{ann.id}/proposals"
+    expect refusal(ann.client.post(path, "")) == "403 not_allowed"
+    expect mia.client.post(path, "").status() == 200
+    expect ids.map(id => whereabouts(hana, id)) == ["ann -> cy", "ann -> cy", "ann -> di"]
+    expect answer(cy, open_offer, "accept") == 204
+  })
+}
