@@ -5,6 +5,7 @@ import json { Json }
 import server/http { Created, Reply, Request, Response, SignedIn }
 import server/verbs { Verbs }
 import ./access
+import ./clearances { HandoverView }
 import ./handover
 import ./items { ItemView }
 import ./paging { Page, Paging }
@@ -31,12 +32,17 @@ fn summary(state: State, id: Str) -> Summary {
   }
 }
 
-data Progress is Json { summary: format.Flat<Summary>, items: List<ItemView> }
+data Progress is Json {
+  summary: format.Flat<Summary>,
+  items: List<ItemView>,
+  handovers: List<HandoverView>,
+}
 
 fn progress(state: State, id: Str) -> Progress {
   Progress {
     summary: format.Flat(summary(state, id)),
     items: state.owned_by(id).map(item_id => items.view(state, item_id)),
+    handovers: clearances.handovers_by(state, id),
   }
 }
 

@@ -11,6 +11,7 @@ import server/http
 import server/members
 import server/saved_state
 import ./accounts
+import ./clearances
 import ./conflicts
 import ./departures
 import ./employees
@@ -25,6 +26,7 @@ fn add_routes(edit router: http.Router<Text>) {
   conflicts.add_routes(edit router)
   departures.add_routes(edit router)
   offers.add_routes(edit router)
+  clearances.add_routes(edit router)
   router.health("/healthz", () => true)
 }
 

@@ -103,6 +103,11 @@ pub data Handover {
 }
 
 pub data Clearance { name: Text, cleared_at: Moment }
+pub data ClearanceIndexes { cleared_at: store.Index<Moment> }
+
+pub ClearanceIndexes is store.Indexes<Text, Clearance> {
+  fn add_keys(edit self, _id: Text, clearance: Clearance) { @cleared_at.add(clearance.cleared_at) }
+}
 
 pub type State {
   pub employees: store.Table<Text, Employee> = store.Table(),  // by the id of their account
@@ -113,7 +118,7 @@ pub type State {
 
   // Both by the leaver's id.
   pub departures: store.Table<Text, Departure> = store.Table(),
-  pub clearances: store.Table<Text, Clearance> = store.Table(),
+  pub clearances: store.Table<Text, Clearance, store.InMemory, ClearanceIndexes> = store.Table(),
 
   // By the leaver's id and the item's. An item never goes back to a leaver, so each comes up once.
   pub handovers: store.Table<(Text, Text), Handover> = store.Table(),
