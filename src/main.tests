@@ -1,6 +1,13 @@
 // Tests of the server as a whole.
+import json
+import tasks
+import server/access_test { Customer }
+import server/request_search
 import server/scenarios { anonymous, kill, start }
-import ./scenes { log_in, with_server }
+import ./scenes {
+  answer, first_offer, hire, hire_team, log_in, mark_conflict, register, resign, settle, status_of,
+  Team, whereabouts, with_server,
+}
 
 test "the admin is added once, as a member of personnel" with scenarios {
   with_server(() => {
@@ -10,5 +17,128 @@ test "the admin is added once, as a member of personnel" with scenarios {
     me = hana.client.get("/me")
     expect me.text_at("id") == hana.id and me.json_at("is_personnel") == "true"
     expect anonymous().get("/me").status() == 401
+  })
+}
+
+test "an acceptance, a settlement and the successor's resignation can come in any order"
+    with scenarios {
+  with_server(() => {
+    Team { hana, mia, ann, bo, .. } = hire_team()
+    reports = register(hana, ann, "Reports", ["sql"])
+    resign(ann)
+    offer = first_offer(bo)
+    statuses = simulate(only: [], () => tasks.map_index(3, turn => match turn {
+      0 => answer(bo, offer, "accept")
+      1 => settle(mia, ann, mia, [reports]).status()
+      else => hana.client.post("/employees/{bo.id}/resignation", "").status()
+    }))
+
+    if statuses[0] == 204 {
+      expect statuses == [204, 409, 201] and whereabouts(hana, reports) == "bo -> cy"
+      expect status_of(bo) == "leaving"
+    } else {
+      // Bo gets 403 if he has been cleared by then, and otherwise finds the offer gone.
+      expect statuses == [403, 200, 201] or statuses == [404, 200, 201]
+      expect whereabouts(hana, reports) == "mia" and status_of(bo) == "cleared"
+    }
+
+    expect hana.client.get("/clearances/{ann.id}").int_at("handovers.size") == 1
+  })
+}
+
+test "two leavers who resign together don't give one person conflicting duties" with scenarios {
+  with_server(() => {
+    Team { hana, ann, bo, .. } = hire_team()
+    (pay, audit) = (register(hana, ann, "Pay", ["tax"]), register(hana, bo, "Audit", ["tax"]))
+    mark_conflict(hana, pay, audit)
+    _ = simulate(only: [], () => tasks.map([ann, bo], leaver => resign(leaver)))
+    found = [pay, audit].map(id => whereabouts(hana, id))
+    expect found == ["ann -> cy", "bo"] or found == ["ann", "bo -> cy"]
+  })
+}
+
+test "whatever fails, a handover and its clearance are saved together, and once" with scenarios {
+  set_time_limit(5m)
+  with_server(() => {
+    hana = log_in("hana")
+    ann = hire(hana, "ann")
+    ids = ["Acme", "Portal"].map(name => register(hana, ann, name, group: "acme"))
+    resign(ann)
+    (client, path) =
+      (hana.client.with_header("idempotency-key", "k"), "/offers/{first_offer(hana)}/accept")
+    reply = simulate(() => client.post(path, ""))
+
+    is_saved = status_of(ann) == "cleared"
+    if reply.end is :status(204) { expect is_saved }
+    expect ids.all(id => whereabouts(hana, id) == if is_saved { "hana" } else { "ann -> hana" })
+
+    expect client.post(path, "").status() == 204
+    expect hana.client.get("/clearances/{ann.id}").int_at("handovers.size") == 2
+  })
+}
+
+// Adds a team that has one departure finished and one under way, using every route on the way.
+// Successors are sought across the company, so the team's items need a skill that only it has.
+fn set_up_team(name: Str) -> Customer {
+  hana = log_in("hana")
+  manager = hire(hana, "{name}-manager")
+  (heir, leaver, gone) = (
+    hire(hana, "{name}-heir", [copy name], manager.id),
+    hire(hana, "{name}-leaver", manager: manager.id),
+    hire(hana, "{name}-gone", manager: manager.id),
+  )
+
+  invitation = json.object()
+    .put("login", "{name}-newcomer")
+    .put("name", name)
+    .put("skills", ["tax", "law"])
+    .put("is_personnel", false)
+  newcomer = hana.client.post("/employees", invitation.finish()).text_at("id")
+  expect hana.client.post("/employees/{newcomer}/invitation", "").status() == 201
+  expect hana.client.patch("/employees/{newcomer}", `{"skills":["sql"]}`).status() == 200
+
+  van = register(hana, gone, "{name}'s van", [copy name])
+  resign(gone)
+  expect settle(manager, gone, heir, [van]).status() == 200
+  expect hana.client.patch("/items/{van}", `{"effort":2}`).status() == 200
+
+  duties = List.filled_by(5, n => register(hana, leaver, "{name}'s duty {n}", [copy name]))
+  mark_conflict(hana, duties[3], duties[4])
+  resign(leaver)
+  for verb in ["accept", "decline"] { expect answer(heir, first_offer(heir), verb) == 204 }
+  expect manager.client.post("/departures/{leaver.id}/proposals", "").status() == 200
+  expect manager.client.get("/employees/{leaver.id}/items").contains(name)
+
+  Customer {
+    people: [manager.client, heir.client, leaver.client],
+    staff: [hana.client],
+    staff_only: [
+      "POST /employees",
+      "PATCH /employees/:id",
+      "POST /employees/:id/invitation",
+      "POST PUT PATCH DELETE /items/*",
+      "/clearances/*",
+    ],
+    refused: [(gone.client, "/* except /me/* /login /logout /join /healthz")],
+  }
+}
+
+test "each route keeps teams apart, and refuses those whom it isn't for" with scenarios {
+  set_time_limit(5m)
+  access_test.run(with_server, set_up_team, [
+    // The directory is for the whole company.
+    :shared_reply("GET /employees"),
+    :shared_input("GET /employees/:id", "id"),
+
+    // An invitation's code works for whoever it's handed to.
+    :shared_input("POST /join", "code"),
+  ])
+}
+
+test "no sequence of requests breaks a rule" (seed: request_search.Seed) with scenarios {
+  set_time_limit(5m)
+  request_search.run(with_server, seed, name => {
+    team = set_up_team(name)
+    Customer { people: team.staff + team.people }
   })
 }
