@@ -22,11 +22,17 @@ import ./state { database }
 fn add_routes(edit router: http.Router<Text>) {
   accounts.add_routes(edit router)
   employees.add_routes(edit router)
-  items.add_routes(edit router)
-  conflicts.add_routes(edit router)
-  departures.add_routes(edit router)
-  offers.add_routes(edit router)
   clearances.add_routes(edit router)
+
+  // These plan or move up to a thousand items in one change. The limit leaves a wide margin, so
+  // that a slow machine doesn't refuse the largest resignation.
+  router.with(http.Options { cpu: 10s }, group => {
+    items.add_routes(edit group)
+    conflicts.add_routes(edit group)
+    departures.add_routes(edit group)
+    offers.add_routes(edit group)
+  })
+
   router.health("/healthz", () => true)
 }
 

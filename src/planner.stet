@@ -1,14 +1,14 @@
 // Proposes successors. Items are gathered into bundles, and each bundle is offered to one person.
 import server/saved_state { Tx }
-import ./ranking { Candidate, Vacancy }
+import ./ranking { Candidate, Roster, Vacancy }
 import ./state { Offer, State }
 
 // Offers each of these items, which have no offer now, to a successor. One that nobody can take is
 // left for its owner's manager.
 pub fn propose(edit state: State, edit tx: Tx, ids: [Text]) {
   if ids.is_empty() { return }
-  var candidates = stayers(state), bundles = gather(state, ids)
-  put_hardest_first(edit bundles, candidates)
+  var roster = stayers(state), bundles = gather(state, ids)
+  put_hardest_first(edit bundles, roster)
   familiar = holders_by_group(state, bundles)
   for bundle in bundles {
     vacancy = Vacancy {
@@ -18,10 +18,9 @@ pub fn propose(edit state: State, edit tx: Tx, ids: [Text]) {
       familiar: if bundle.group is some(group) { familiar[group] } else { Set() },
     }
 
-    at = ranking.choose(candidates, vacancy) else continue
-    make_offer(edit state, bundle, Offer { id: tx.new_id(), successor: candidates[at].id })
-    candidates[at].workload += bundle.effort
-    candidates[at].room -= bundle.items.size
+    at = roster.choose(vacancy) else continue
+    make_offer(edit state, bundle, Offer { id: tx.new_id(), successor: roster.candidates[at].id })
+    roster.add_load(at, bundle.effort, bundle.items.size)
   }
 }
 
@@ -32,15 +31,16 @@ fn make_offer(edit state: State, bundle: Bundle, offer: Offer) {
 }
 
 // Everyone who hasn't resigned, in order of name, since that's what breaks a tie.
-fn stayers(state: State) -> List<Candidate> {
-  var employees = state.employees.all().to_list().filter(((id, _)) => state.is_staying(id))
+fn stayers(state: State) -> Roster {
+  var employees = state.employees.all().to_list(), roster = Roster()
   employees.sort_by(((_, employee)) => employee.name[..])
-  employees.map(((id, employee)) => Candidate {
-    id,
-    skills: Set.of(employee.skills),
-    workload: state.workload(id),
-    room: state.room(id),
-  })
+  for (id, employee) in take employees {
+    if not state.is_staying(id) { continue }
+    (workload, room) = (state.workload(id), state.room(id))
+    roster.add(Candidate { id, skills: employee.skills, workload, room })
+  }
+
+  roster
 }
 
 // Related items, no two of which conflict. `skills` and `effort` are for all of them together.
@@ -69,14 +69,9 @@ fn gather(state: State, ids: [Text]) -> List<Bundle> {
 
 // Bundles that need a rare skill go first, so that its few holders aren't given work that anyone
 // could do, or a duty that would bar them. Then larger go before smaller, which evens out the load.
-fn put_hardest_first(edit bundles: List<Bundle>, candidates: [Candidate]) {
-  var supply = Map<Text, Int>()
-  for candidate in candidates {
-    for skill in candidate.skills { supply.increment(skill) }
-  }
-
+fn put_hardest_first(edit bundles: List<Bundle>, roster: Roster) {
   bundles.sort_by(bundle => {
-    rarest = bundle.skills.map(skill => supply.get(skill) else 0).min() else candidates.size
+    rarest = bundle.skills.map(skill => roster.supply(skill)).min() else roster.candidates.size
     (rarest, -bundle.effort)
   })
 }

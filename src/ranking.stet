@@ -1,7 +1,7 @@
 // Chooses one successor, by skill and workload.
 
 // `room` is how many more items they may be given.
-pub data Candidate { id: Text, skills: Set<Text>, workload: Int, room: Int }
+pub data Candidate { id: Text, skills: List<Text>, workload: Int, room: Int }
 
 // What a successor is wanted for. Those in `barred` can't have it, and those in `familiar` already
 // have something that's related to it.
@@ -26,35 +26,78 @@ spec fn is_better(a: Candidate, b: Candidate, vacancy: Vacancy) -> Bool {
   }
 }
 
+// `skilled` has the positions of the candidates with each skill. Looking each skill up for each
+// candidate took seconds, for a large handover in a large company.
+pub type Roster {
+  pub readonly candidates: List<Candidate> = [],
+  skilled: Map<Text, List<Size>> = Map(),
+}
+  claim every skill: Text, at: Size {
+    (@skilled.get(skill) is some(positions) and positions.has(at))
+      == (at < @candidates.size and @candidates[at].skills.has(skill))
+  }
+
+pub fn Roster.new() -> Roster { Roster {} }
+
+pub fn Roster.add(edit self, take candidate: Candidate) {
+  claim @candidates == old @candidates + [candidate]
+
+  for done, skill in candidate.skills {
+    invariant every other: Text, at: Size {
+      (@skilled.get(other) is some(positions) and positions.has(at))
+        == if at < @candidates.size {
+          @candidates[at].skills.has(other)
+        } else {
+          at == @candidates.size and candidate.skills[..done].has(other)
+        }
+    }
+
+    @skilled.get_or_insert(skill, []).push(@candidates.size)
+  }
+
+  @candidates.push(candidate)
+}
+
+// How many candidates have a skill.
+pub fn Roster.supply(self, skill: Str) -> Int { @skilled.get(skill)?.size else 0 }
+
+// Counts an offer toward a candidate's load, so that later choices allow for it.
+pub fn Roster.add_load(edit self, at: Size, effort: Int, item_count: Int) {
+  @candidates[at].workload += effort
+  @candidates[at].room -= item_count
+}
+
 // Returns the position of the best candidate. A tie goes to the earlier one.
-pub fn choose(candidates: [Candidate], vacancy: Vacancy) -> Size? {
+pub fn Roster.choose(self, vacancy: Vacancy) -> Size? {
   claim if result is some(at) {
-    at < candidates.size and is_eligible(candidates[at], vacancy)
+    at < @candidates.size and is_eligible(@candidates[at], vacancy)
   }
 
-  claim every other in candidates {
+  claim every other in @candidates {
     if is_eligible(other, vacancy) {
-      result is some(at) and not is_better(other, candidates[at], vacancy)
+      result is some(at) and not is_better(other, @candidates[at], vacancy)
     }
   }
 
+  is_qualified = @have_all(vacancy.skills)
   var best: Size? = none, best_rank = (false, 0)
-  for at, candidate in candidates {
+  for at, candidate in @candidates {
     invariant if best is some(chosen) {
-      chosen < candidates.size
+      chosen < @candidates.size
+        and is_eligible(@candidates[chosen], vacancy)
         and best_rank
-          == (not vacancy.familiar.has(candidates[chosen].id), candidates[chosen].workload)
+          == (not vacancy.familiar.has(@candidates[chosen].id), @candidates[chosen].workload)
     }
 
-    invariant every other in candidates[..at] {
+    invariant every other in @candidates[..at] {
       if is_eligible(other, vacancy) {
-        best is some(chosen) and not is_better(other, candidates[chosen], vacancy)
+        best is some(chosen) and not is_better(other, @candidates[chosen], vacancy)
       }
     }
 
-    // Comparing ranks is cheaper than comparing skills, so it comes first.
+    if not is_qualified[at] or candidate.room < vacancy.item_count { continue }
     rank = (not vacancy.familiar.has(candidate.id), candidate.workload)
-    if (best is none or rank < best_rank) and can_fill(candidate, vacancy) {
+    if (best is none or rank < best_rank) and not vacancy.barred.has(candidate.id) {
       best = at
       best_rank = rank
     }
@@ -63,8 +106,38 @@ pub fn choose(candidates: [Candidate], vacancy: Vacancy) -> Size? {
   best
 }
 
-fn can_fill(candidate: Candidate, vacancy: Vacancy) -> Bool {
-  candidate.room >= vacancy.item_count
-    and vacancy.skills.all(skill => candidate.skills.has(skill))
-    and not vacancy.barred.has(candidate.id)
+// For each candidate, whether they have all of these skills.
+fn Roster.have_all(self, skills: [Text]) -> List<Bool> {
+  claim result.size == @candidates.size
+  claim every at, candidate in @candidates {
+    result[at] == every skill in skills { candidate.skills.has(skill) }
+  }
+
+  var have_all = List.filled(@candidates.size, true)
+  for done, skill in skills {
+    invariant have_all.size == @candidates.size
+    invariant every at, candidate in @candidates {
+      have_all[at] == every earlier in skills[..done] { candidate.skills.has(earlier) }
+    }
+
+    have_all =
+      keep_only(have_all, if @skilled.get(skill) is some(positions) { positions[..] } else { [] })
+  }
+
+  have_all
+}
+
+fn keep_only(flags: [Bool], positions: [Size]) -> List<Bool> {
+  claim result.size == flags.size
+  claim every at in 0..flags.size { result[at] == (flags[at] and positions.has(at)) }
+
+  var kept = List.filled(flags.size, false)
+  for done, position in positions {
+    invariant kept.size == flags.size
+    invariant every at in 0..flags.size { kept[at] == (flags[at] and positions[..done].has(at)) }
+
+    kept[position] = flags[position]
+  }
+
+  kept
 }

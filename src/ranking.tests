@@ -1,5 +1,5 @@
 fn candidate(id: Str, skills: List<Text>, workload: Int, room: Int = 9) -> Candidate {
-  Candidate { id, skills: Set.of(skills), workload, room }
+  Candidate { id, skills, workload, room }
 }
 
 fn chosen(vacancy: Vacancy) -> Text {
@@ -10,7 +10,9 @@ fn chosen(vacancy: Vacancy) -> Text {
     candidate("di", [], 0, room: 1),
   ]
 
-  if choose(candidates, vacancy) is some(at) { candidates[at].id } else { "nobody" }
+  var roster = Roster()
+  for one in candidates { roster.add(one) }
+  if roster.choose(vacancy) is some(at) { candidates[at].id } else { "nobody" }
 }
 
 test "the least busy of those with every skill is chosen, and the first in a tie" {
@@ -18,7 +20,7 @@ test "the least busy of those with every skill is chosen, and the first in a tie
   expect chosen(Vacancy { skills: ["sql"] }) == "bo"
   expect chosen(Vacancy { skills: ["sql", "tax"] }) == "ann"
   expect chosen(Vacancy { skills: ["sql", "law"] }) == "nobody"
-  expect choose([], Vacancy {}) is none
+  expect Roster().choose(Vacancy {}) is none
 }
 
 test "someone who is barred, or has no room, is passed over" {

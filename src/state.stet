@@ -18,8 +18,15 @@ pub type Name = Text
 // A skill, or the name of a group of related items. Tags are matched exactly, so each has only one
 // spelling.
 pub type Tag = Text
-  where 1 <= it.char_count() <= 40 and it == unicode.lower(unicode.trim(it)),
+  where 1 <= it.char_count() <= 40 and is_lower_and_trimmed(it),
     "must have 1 to 40 characters, in lower case, with no space at either end"
+
+// This runs each time that a row is unpacked, so the usual case allocates nothing.
+fn is_lower_and_trimmed(text: Str) -> Bool {
+  unicode.trim(text).size == text.size
+    and (text.bytes.all(byte => byte < 128 and byte is not 'A'..='Z')
+      or text == unicode.lower(text))
+}
 
 pub type EmployeeSkills = List<Tag> where it.size <= 50, "must have at most 50 skills"
 

@@ -202,3 +202,11 @@ test "a settlement is held to the same rules as an offer" {
     state => move_to(edit state, "ann"),
   ) == "nobody is offered or handed conflicting duties"
 }
+
+test is_lower_and_trimmed {
+  "tax law"  => true
+  "français" => true
+  "SQL"      => false
+  "État"     => false
+  "sql "     => false
+}
