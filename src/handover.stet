@@ -3,9 +3,11 @@
 import error
 import server/saved_state { Tx }
 import ./planner
-import ./state { Clearance, Conflict, Decision, Departure, Handover, Item, State }
+import ./state { is_safe_step, Clearance, Conflict, Decision, Departure, Handover, Item, State }
 
 pub fn resign(edit state: State, edit tx: Tx, leaver: Str) {
+  claim if succeeds and (old state).is_sound() { is_safe_step(old state, state) }
+
   if state.departures.has(leaver) {
     fail error.conflict("They have already resigned.", code: "already_resigned")
   }
@@ -13,17 +15,37 @@ pub fn resign(edit state: State, edit tx: Tx, leaver: Str) {
   state.departures.insert(leaver, Departure { resigned_at: tx.now, recorded_by: tx.user_id })
   promised = state.offered_to(leaver)
   withdraw(edit state, promised)
-  planner.propose(edit state, edit tx, promised + state.owned_by(leaver))
+  ids = promised + state.owned_by(leaver)
+  prove if (old state).is_sound() { state.is_sound() }
+  prove if (old state).is_sound() {
+    every id in ids { state.is_leavers_item(id) }
+  }
+
+  planner.propose(edit state, edit tx, ids)
+  prove if (old state).is_sound() { state.is_sound() }
+  prove state.keeps_owners(old state)
   clear_if_done(edit state, edit tx, leaver)
 }
 
 pub fn accept(edit state: State, edit tx: Tx, offer_id: Str) {
-  for id in state.items_in(offer_id) { hand_over(edit state, edit tx, id, tx.user_id, :accepted) }
+  claim if succeeds and (old state).is_sound() { is_safe_step(old state, state) }
+
+  for id in state.items_in(offer_id) {
+    invariant if (old state).is_sound() { is_safe_step(old state, state) }
+
+    offer = state.item(id).offer else panic("it was found by its offer")
+    hand_over(edit state, edit tx, id, offer.successor, :accepted)
+  }
 }
 
 // The items are left for their owner's manager.
 pub fn decline(edit state: State, tx: Tx, offer_id: Str) {
+  claim if succeeds and (old state).is_sound() { is_safe_step(old state, state) }
+
   for id in state.items_in(offer_id) {
+    invariant state.changes_only_offers(old state)
+    invariant if (old state).is_sound() { state.is_sound() }
+
     _ = state.items.update(id, item => {
       item.offer = none
       item.declined_by.push(tx.user_id)
@@ -34,11 +56,21 @@ pub fn decline(edit state: State, tx: Tx, offer_id: Str) {
 // The manager's choice needs no acceptance, and replaces any offer. If one item is refused, the
 // change fails, so none of them move.
 pub fn settle(edit state: State, edit tx: Tx, leaver: Str, successor: Str, ids: [Text]) {
+  claim if succeeds and (old state).is_sound() and (old state).has_resigned(leaver) {
+    is_safe_step(old state, state)
+  }
+
   if not state.is_staying(successor) {
     fail error.conflict("The successor has to be someone who is staying.", code: "not_staying")
   }
 
   for id in ids {
+    invariant identical(state.employees, old state.employees)
+      and identical(state.departures, old state.departures)
+    invariant if (old state).is_sound() and (old state).has_resigned(leaver) {
+      is_safe_step(old state, state)
+    }
+
     if state.items.get(id)?.owner != leaver {
       fail error.conflict("The leaver doesn't own one of the items.", code: "not_owned")
     }
@@ -60,15 +92,18 @@ pub fn settle(edit state: State, edit tx: Tx, leaver: Str, successor: Str, ids: 
 
 // Looks again for successors for whatever has no offer.
 pub fn propose_rest(edit state: State, edit tx: Tx, leaver: Str) {
-  planner.propose(
-    edit state,
-    edit tx,
-    state.owned_by(leaver).filter(id => state.item(id).offer is none),
-  )
+  claim if (old state).is_sound() and (old state).has_resigned(leaver) {
+    is_safe_step(old state, state)
+  }
+
+  unoffered = state.owned_by(leaver).filter(id => state.items.get(id)?.offer is none)
+  planner.propose(edit state, edit tx, unoffered)
 }
 
 // An offer that the new conflict rules out is withdrawn, and its items are proposed afresh.
 pub fn mark_conflict(edit state: State, edit tx: Tx, id: Str, other: Str) {
+  claim if (old state).is_sound() and id != other { is_safe_step(old state, state) }
+
   withdrawn = withdraw_if_held(edit state, id, other) + withdraw_if_held(edit state, other, id)
   state.conflicts.put((id, other), Conflict { marked_by: tx.user_id })
   state.conflicts.put((other, id), Conflict { marked_by: tx.user_id })
@@ -77,6 +112,13 @@ pub fn mark_conflict(edit state: State, edit tx: Tx, id: Str, other: Str) {
 
 // Withdraws the whole offer that an item is in, if its successor holds `other`. Returns the items.
 fn withdraw_if_held(edit state: State, id: Str, other: Str) -> List<Text> {
+  claim only_withdraws(old state, state)
+  claim state.items.row(id) is some(item)
+    and (item.offer is not some(kept) or not state.has(kept.successor, other))
+  claim if (old state).is_sound() {
+    every one in result { state.is_leavers_item(one) }
+  }
+
   offer = state.item(id).offer else return []
   if not state.holds(offer.successor, other) { return [] }
   ids = state.items_in(offer.id)
@@ -84,8 +126,20 @@ fn withdraw_if_held(edit state: State, id: Str, other: Str) -> List<Text> {
   ids
 }
 
+spec fn only_withdraws(before: State, after: State) -> Bool {
+  after.changes_only_offers(before) and every id: Text {
+    after.items.row(id)?.offer is none or after.items.row(id)?.offer == before.items.row(id)?.offer
+  }
+}
+
 fn withdraw(edit state: State, ids: [Text]) {
-  for id in ids {
+  claim only_withdraws(old state, state)
+  claim every id in ids { state.items.row(id)?.offer is none }
+
+  for done, id in ids {
+    invariant only_withdraws(old state, state)
+    invariant every earlier in ids[..done] { state.items.row(earlier)?.offer is none }
+
     _ = state.items.update(id, item => { item.offer = none })
   }
 }
@@ -108,6 +162,9 @@ fn hand_over(edit state: State, edit tx: Tx, id: Str, successor: Str, decision: 
 }
 
 fn clear_if_done(edit state: State, edit tx: Tx, leaver: Str) {
+  claim identical(state, State { ..old state, clearances: state.clearances })
+  claim if (old state).is_sound() and (old state).has_resigned(leaver) { state.is_sound() }
+
   if state.owns_anything(leaver) { return }
   state.clearances.insert(leaver, Clearance {
     name: state.employee(leaver).name,

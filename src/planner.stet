@@ -6,11 +6,21 @@ import ./state { Offer, State }
 // Offers each of these items, which have no offer now, to a successor. One that nobody can take is
 // left for its owner's manager.
 pub fn propose(edit state: State, edit tx: Tx, ids: [Text]) {
+  claim state.changes_only_offers(old state)
+  claim if (old state).is_sound() and every id in ids { (old state).is_leavers_item(id) } {
+    state.is_sound()
+  }
+
   if ids.is_empty() { return }
+  spec is_valid = state.is_sound() and every id in ids { state.is_leavers_item(id) }
   var roster = stayers(state), bundles = gather(state, ids)
   put_hardest_first(edit bundles, roster)
   familiar = holders_by_group(state, bundles)
   for bundle in bundles {
+    invariant state.changes_only_offers(old state)
+    invariant if is_valid { state.is_sound() }
+    invariant every candidate in roster.candidates { (old state).stays(candidate.id) }
+
     vacancy = Vacancy {
       skills: bundle.skills.keys(),
       item_count: bundle.items.size,
@@ -25,13 +35,28 @@ pub fn propose(edit state: State, edit tx: Tx, ids: [Text]) {
 }
 
 fn make_offer(edit state: State, bundle: Bundle, offer: Offer) {
+  claim state.changes_only_offers(old state)
+  claim if (old state).is_sound()
+      and is_offerable(old state, bundle)
+      and every id in bundle.items { (old state).can_be_given(offer.successor, id) } {
+    state.is_sound()
+  }
+
   for id in bundle.items {
+    invariant state.changes_only_offers(old state)
+    invariant every other: Text {
+      state.items.row(other)?.offer == (old state).items.row(other)?.offer
+        or (bundle.items.has(other) and state.items.row(other)?.offer == offer)
+    }
+
     _ = state.items.update(id, item => { item.offer = offer })
   }
 }
 
 // Everyone who hasn't resigned, in order of name, since that's what breaks a tie.
 fn stayers(state: State) -> Roster {
+  claim every candidate in result.candidates { state.stays(candidate.id) }
+
   var employees = state.employees.all().to_list(), roster = Roster()
   employees.sort_by(((_, employee)) => employee.name[..])
   for (id, employee) in take employees {
@@ -46,10 +71,24 @@ fn stayers(state: State) -> Roster {
 // Related items, no two of which conflict. `skills` and `effort` are for all of them together.
 data Bundle { group: Text?, items: Set<Text> = Set(), skills: Set<Text> = Set(), effort: Int = 0 }
 
+spec fn is_offerable(state: State, bundle: Bundle) -> Bool {
+  every a in bundle.items {
+    state.is_leavers_item(a) and every b in bundle.items { not state.in_conflict(a, b) }
+  }
+}
+
 // A group makes one bundle, unless its own items conflict. An item with no group goes alone.
 fn gather(state: State, ids: [Text]) -> List<Bundle> {
+  claim if state.conflicts_are_mutual() and every id in ids { state.is_leavers_item(id) } {
+    every bundle in result { is_offerable(state, bundle) }
+  }
+
   var bundles = List<Bundle>()
   for id in ids {
+    invariant if state.conflicts_are_mutual() and every one in ids { state.is_leavers_item(one) } {
+      every bundle in bundles { is_offerable(state, bundle) }
+    }
+
     (about, conflicts) = (state.item(id).about, state.conflicts_of(id))
     fitting = bundles.find_where(bundle => {
       about.group is not none
@@ -70,6 +109,8 @@ fn gather(state: State, ids: [Text]) -> List<Bundle> {
 // Bundles that need a rare skill go first, so that its few holders aren't given work that anyone
 // could do, or a duty that would bar them. Then larger go before smaller, which evens out the load.
 fn put_hardest_first(edit bundles: List<Bundle>, roster: Roster) {
+  claim is_permutation(bundles, old bundles)
+
   bundles.sort_by(bundle => {
     rarest = bundle.skills.map(skill => roster.supply(skill)).min() else roster.candidates.size
     (rarest, -bundle.effort)
@@ -93,11 +134,42 @@ fn holders_by_group(state: State, bundles: [Bundle]) -> Map<Text, Set<Text>> {
 
 // Those who have declined one of the items, or who hold something that conflicts with one.
 fn barred_from(state: State, bundle: Bundle) -> Set<Text> {
+  claim every id in bundle.items { has_all_clashing(state, id, result) }
+
   var barred = Set<Text>()
   for id in bundle.items {
+    invariant every done in bundle.items {
+      _rest.has(done) or has_all_clashing(state, done, barred)
+    }
+
     barred.extend(state.item(id).declined_by)
-    for other in state.conflicts_of(id) { barred.extend(state.item(other).holders()) }
+    barred.extend(clashing(state, id))
   }
 
   barred
+}
+
+// Everyone who holds something that conflicts with an item.
+fn clashing(state: State, id: Str) -> List<Text> {
+  claim every person: Text, other: Text {
+    if state.in_conflict(id, other) and state.has(person, other) { result.has(person) }
+  }
+
+  var people = List<Text>()
+  conflicts = state.conflicts_of(id)
+  for done, other in conflicts {
+    invariant every person: Text, earlier: Text {
+      if conflicts[..done].has(earlier) and state.has(person, earlier) { people.has(person) }
+    }
+
+    people += state.item(other).holders()
+  }
+
+  people
+}
+
+spec fn has_all_clashing(state: State, id: Str, people: Set<Text>) -> Bool {
+  every person: Text, other: Text {
+    if state.in_conflict(id, other) and state.has(person, other) { people.has(person) }
+  }
 }

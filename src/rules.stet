@@ -91,6 +91,10 @@ pub State is saved_state.Stored {
       and clearances.all_old_rows(before.clearances, _ => false)
       and handovers.all_old_rows(before.handovers, _ => false)
     tx.guard_rule("a leaver's record is never rewritten", records_are_fixed)
+
+    if not tx.skips_proof {
+      proved require if before.is_sound() { is_safe_step(before, after) }
+    }
   }
 }
 

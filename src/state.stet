@@ -1,5 +1,5 @@
 // The stored data. rules.stet has the rules that every change to it has to follow.
-part rules
+part rules, safety
 
 import json { Json }
 import unicode
@@ -170,16 +170,30 @@ pub fn State.may_settle(self, user: Str, leaver: Str) -> Bool {
 }
 
 pub fn State.owned_by(self, id: Str) -> List<Text> {
+  claim every item: Text { result.has(item) == (@items.row(item)?.owner == id) }
+
   @items.all_with_key(it => it.owner, id).keys()
 }
 
-pub fn State.owns_anything(self, id: Str) -> Bool { @items.count_by(it => it.owner, id) > 0 }
+pub fn State.owns_anything(self, id: Str) -> Bool {
+  claim result or every item: Text { @items.row(item)?.owner != id }
+
+  @items.count_by(it => it.owner, id) > 0
+}
 
 pub fn State.offered_to(self, id: Str) -> List<Text> {
+  claim every item: Text {
+    result.has(item) == (@items.row(item)?.offer?.successor == id)
+  }
+
   @items.all_with_key(it => it.successor, id).keys()
 }
 
 pub fn State.items_in(self, offer_id: Str) -> List<Text> {
+  claim every item: Text {
+    result.has(item) == (@items.row(item)?.offer?.id == offer_id)
+  }
+
   @items.all_with_key(it => it.offer, offer_id).keys()
 }
 
@@ -203,6 +217,8 @@ pub fn State.holds_conflicting(self, person: Str, id: Str) -> Bool {
 }
 
 pub fn State.conflicts_of(self, id: Str) -> List<Text> {
+  claim every other: Text { result.has(other) == @in_conflict(id, other) }
+
   @conflicts.keys_in(:under(id)).map(((_, other)) => other)
 }
 
