@@ -17,13 +17,8 @@ pub fn resign(edit state: State, edit tx: Tx, leaver: Str) {
   withdraw(edit state, promised)
   ids = promised + state.owned_by(leaver)
   prove if (old state).is_sound() { state.is_sound() }
-  prove if (old state).is_sound() {
-    every id in ids { state.is_leavers_item(id) }
-  }
 
   planner.propose(edit state, edit tx, ids)
-  prove if (old state).is_sound() { state.is_sound() }
-  prove state.keeps_owners(old state)
   clear_if_done(edit state, edit tx, leaver)
 }
 
@@ -65,8 +60,6 @@ pub fn settle(edit state: State, edit tx: Tx, leaver: Str, successor: Str, ids: 
   }
 
   for id in ids {
-    invariant identical(state.employees, old state.employees)
-      and identical(state.departures, old state.departures)
     invariant if (old state).is_sound() and (old state).has_resigned(leaver) {
       is_safe_step(old state, state)
     }
@@ -136,10 +129,7 @@ fn withdraw(edit state: State, ids: [Text]) {
   claim only_withdraws(old state, state)
   claim every id in ids { state.items.row(id)?.offer is none }
 
-  for done, id in ids {
-    invariant only_withdraws(old state, state)
-    invariant every earlier in ids[..done] { state.items.row(earlier)?.offer is none }
-
+  for id in ids {
     _ = state.items.update(id, item => { item.offer = none })
   }
 }

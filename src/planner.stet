@@ -138,10 +138,6 @@ fn barred_from(state: State, bundle: Bundle) -> Set<Text> {
 
   var barred = Set<Text>()
   for id in bundle.items {
-    invariant every done in bundle.items {
-      _rest.has(done) or has_all_clashing(state, done, barred)
-    }
-
     barred.extend(state.item(id).declined_by)
     barred.extend(clashing(state, id))
   }

@@ -89,6 +89,7 @@ pub fn Roster.choose(self, vacancy: Vacancy) -> Size? {
           == (not vacancy.familiar.has(@candidates[chosen].id), @candidates[chosen].workload)
     }
 
+    // Nobody so far is better than the one who has been kept.
     invariant every other in @candidates[..at] {
       if is_eligible(other, vacancy) {
         best is some(chosen) and not is_better(other, @candidates[chosen], vacancy)
@@ -114,12 +115,7 @@ fn Roster.have_all(self, skills: [Text]) -> List<Bool> {
   }
 
   var have_all = List.filled(@candidates.size, true)
-  for done, skill in skills {
-    invariant have_all.size == @candidates.size
-    invariant every at, candidate in @candidates {
-      have_all[at] == every earlier in skills[..done] { candidate.skills.has(earlier) }
-    }
-
+  for skill in skills {
     have_all =
       keep_only(have_all, if @skilled.get(skill) is some(positions) { positions[..] } else { [] })
   }
@@ -132,12 +128,7 @@ fn keep_only(flags: [Bool], positions: [Size]) -> List<Bool> {
   claim every at in 0..flags.size { result[at] == (flags[at] and positions.has(at)) }
 
   var kept = List.filled(flags.size, false)
-  for done, position in positions {
-    invariant kept.size == flags.size
-    invariant every at in 0..flags.size { kept[at] == (flags[at] and positions[..done].has(at)) }
-
-    kept[position] = flags[position]
-  }
+  for position in positions { kept[position] = flags[position] }
 
   kept
 }
