@@ -38,9 +38,15 @@ test "an invitation ends when its sender leaves personnel" {
     hana = log_in("hana")
     pat = hire(hana, "pat")
     expect hana.client.patch("/employees/{pat.id}", `{"is_personnel":true}`).status() == 200
-    code = invite(pat, "ann").text_at("code")
+    invited = invite(pat, "ann")
+    code = invited.text_at("code")
     expect hana.client.patch("/employees/{pat.id}", `{"is_personnel":false}`).status() == 200
     expect refusal(join("ann", code)) == "403 bad_code"
+
+    // A new invitation doesn't bring the old code back.
+    renewed = hana.client.post("/employees/{invited.text_at("id")}/invitation", "")
+    expect refusal(join("ann", code)) == "403 bad_code"
+    expect join("ann", renewed.text_at("code")).status() == 204
   })
 }
 

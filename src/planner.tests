@@ -85,3 +85,12 @@ test "what was promised to someone who then resigns is reassigned" {
     expect whereabouts(hana, reports) == "ann"
   })
 }
+
+test "a group that nobody has all the skills for is left whole for the manager" {
+  with_server(() => {
+    Team { hana, ann, .. } = hire_team()
+    ids = ["sql", "law"].map(skill => register(hana, ann, skill, [copy skill], group: "acme"))
+    resign(ann)
+    expect ids.all(id => whereabouts(hana, id) == "ann")
+  })
+}

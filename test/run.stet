@@ -94,6 +94,11 @@ fn main() {
   // own. Cy's are in those groups too, and anyone could take them. Bo's are all one group, and each
   // conflicts with as many of Ann's as it may.
   anns = add_items(hana, items_each, n => new_item(ann.id, "unknown", "g{n}"))
+  expect_status(
+    409,
+    "one too many for Ann",
+    () => hana.send("/items", post(new_item(ann.id, "other", "g0"))),
+  )
   _ = add_items(hana, items_each, n => new_item(cy.id, "skill 9", "g{n}"))
   bos = add_items(hana, items_each, _ => new_item(bo.id, "rare", "bo"))
   _ = add_items(
