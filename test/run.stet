@@ -1,155 +1,4 @@
-// Takes the built server through its hardest departures, at the largest sizes that it allows, and
-// checks that the result outlasts a kill.
-import exec
-import json { Json }
-import settings
-import tasks
-import web
+// The largest handovers in the largest company. slow/largest.stet also fills the register.
+import ./support/load
 
-const employee_count = 10_000
-const item_count = 100_000
-const items_each = 1_000
-const conflicts_each = 50
-const password = "a long password"
-
-data Added is Json { id: Text, code: Text = "" }
-data Session is Json { token: Text }
-data Offers is Json { results: List<Added> }
-data Record is Json { handovers: List<json.RawJson> }
-
-// Starts the server, and waits until it says that it's ready. Its log of each write is left out.
-fn start() -> exec.Child {
-  program = settings.program("PROGRAM") else panic("PROGRAM isn't set")
-  options = exec.Start {
-    output: :pipe,
-    overrides: exec.any_environment(),
-    env: [
-      exec.Variable { name: "ADMIN_NAME", value: "hana" },
-      exec.Variable { name: "ADMIN_PASSWORD", value: password },
-    ],
-  }
-
-  :started(server) = exec.start(program, options) else panic("the server didn't start")
-  if Exec.stream(server, :output)?.next() is none { panic("the server didn't start") }
-  server
-}
-
-fn log_in(name: Str) -> web.Client {
-  url = settings.url("URL") else panic("URL isn't set")
-  api = web.Client { site: web.site(url) }
-  body = json.object().put("name", name).put("password", password).finish()
-  token = api.post_json<Session>("/login", body).token
-  web.Client { ..api, auth: web.bearer_from_secret(copy token, url) }
-}
-
-fn skills(count: Int) -> List<Text> { List.filled_by(count, n => "skill {n}") }
-
-fn add_employee(hana: web.Client, name: Str, last_skill: Str) -> Added {
-  body =
-    json.object().put("login", name).put("name", name).put("skills", skills(49) + [copy last_skill])
-  hana.post_json<Added>("/employees", body.finish())
-}
-
-fn new_item(owner: Str, last_skill: Str, group: Str) -> Text {
-  json.object()
-    .put("owner", owner)
-    .put("name", "i".repeat(120))
-    .put("kind", "system")
-    .put("skills", skills(9) + [copy last_skill])
-    .put("group", group)
-    .finish()
-}
-
-fn add_items(hana: web.Client, count: Int, body: concurrent fn(Int) -> Text) -> List<Text> {
-  tasks.map_index(count, max_tasks: 64, n => hana.post_json<Added>("/items", body(n)).id)
-}
-
-fn expect_status(status: Int, what: Str, send: fn() -> web.SendResult) {
-  began = Clock.monotonic()
-  if send() is not :response(response) or response.status != status {
-    panic("{what} didn't get {status}")
-  }
-
-  Console.print("{what}: {Clock.monotonic() - began}")
-}
-
-fn post(body: json.Whole = "\{}") -> web.Request {
-  web.Request { method: "POST", body: :json(body) }
-}
-
-fn main() {
-  var server = start()
-  hana = log_in("hana")
-  (ann, bo) = (add_employee(hana, "ann", "other"), add_employee(hana, "bo", "other"))
-  cy = add_employee(hana, "cy", "other")
-  (heir, spare) = (add_employee(hana, "heir", "rare"), add_employee(hana, "spare", "other"))
-  _ = hana.request(
-    "/join",
-    post(json.object().put("code", heir.code).put("password", password).finish()),
-  )
-  others =
-    tasks.map_index(employee_count - 6, max_tasks: 64, n => add_employee(hana, "e{n}", "other").id)
-
-  // Everyone has all but one of the skills for Ann's items, and each is in a large group of its
-  // own. Cy's are in those groups too, and anyone could take them. Bo's are all one group, and each
-  // conflicts with as many of Ann's as it may.
-  anns = add_items(hana, items_each, n => new_item(ann.id, "unknown", "g{n}"))
-  expect_status(
-    409,
-    "one too many for Ann",
-    () => hana.send("/items", post(new_item(ann.id, "other", "g0"))),
-  )
-  _ = add_items(hana, items_each, n => new_item(cy.id, "skill 9", "g{n}"))
-  bos = add_items(hana, items_each, _ => new_item(bo.id, "rare", "bo"))
-  _ = add_items(
-    hana,
-    item_count - 3 * items_each,
-    n => new_item(others[n % others.size], "other", "g{n % items_each}"),
-  )
-  _ = tasks.map_index(items_each * conflicts_each, max_tasks: 64, n => {
-    (at, step) = (n / conflicts_each, n % conflicts_each)
-    _ = hana.request("/items/{anns[at]}/conflicts/{bos[(at + step) % items_each]}", web.Request {
-      method: "PUT",
-    })
-  })
-
-  one_more = json.object().put("login", "extra").put("name", "Extra").finish()
-  expect_status(409, "one employee too many", () => hana.send("/employees", post(one_more)))
-  expect_status(
-    409,
-    "one item too many",
-    () => hana.send("/items", post(new_item(spare.id, "other", "g0"))),
-  )
-  expect_status(
-    201,
-    "Ann's resignation",
-    () => hana.send("/employees/{ann.id}/resignation", post()),
-  )
-  expect_status(200, "fresh proposals", () => hana.send("/departures/{ann.id}/proposals", post()))
-  expect_status(200, "Ann's departure", () => hana.send("/departures/{ann.id}", web.Request {}))
-  expect_status(201, "Bo's resignation", () => hana.send("/employees/{bo.id}/resignation", post()))
-
-  successor = log_in("heir")
-  offer = successor.get_json<Offers>("/offers").results[0]
-  expect_status(204, "the acceptance", () => successor.send("/offers/{offer.id}/accept", post()))
-  for (status, id) in [(409, others[0]), (200, spare.id)] {
-    settlement = json.object().put("successor", id).put("items", anns).finish()
-    expect_status(
-      status,
-      "a settlement",
-      () => hana.send("/departures/{ann.id}/settlements", post(settlement)),
-    )
-  }
-
-  expect_status(201, "Cy's resignation", () => hana.send("/employees/{cy.id}/resignation", post()))
-
-  _ = exec.stop(server, :kill, 0s)
-  server = start()
-  for leaver in [ann, bo] {
-    if hana.get_json<Record>("/clearances/{leaver.id}").handovers.size != items_each {
-      panic("a handover is lost")
-    }
-  }
-
-  if exec.stop(server, :term, 10s) is not :exited(0) { panic("the server didn't stop cleanly") }
-}
+fn main() { load.run(item_count: 15_000, conflicts_each: 3) }
