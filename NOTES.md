@@ -21,3 +21,37 @@ SPEC.md leaves these open. Each has the answer that the service gives today.
 4. Nobody is cleared while they own anything, and no leaver who owns nothing is kept waiting.
 5. An item changes hands only when its successor accepts it, or the leaver's manager settles it.
 6. Every handover is on the leaver's record, and that record is never rewritten.
+
+## Other rules
+Proposals
+- A successor needs every skill of every item in the offer. Of those who do, someone who owns or is
+  offered a related item comes first, then the lowest workload, then the first by name.
+- Workload is the total effort of what someone owns and has been offered.
+- Anyone who hasn't resigned can be proposed, even if they haven't used their invitation yet.
+- Related items that are proposed at the same time make one offer, even if they're from two leavers.
+  Only a conflict among them splits it. If nobody can take them all, they're left for the manager.
+- Offers that need a rare skill are placed first, and then larger ones. Earlier choices aren't
+  revisited, so an item can be left over that another arrangement would have placed.
+- A declined item waits for the manager. It's never offered to that person again in that departure.
+- An open offer stands if skills or workloads change. It's withdrawn whole, and proposed afresh, if
+  its successor resigns or a newly marked conflict rules it out.
+
+Settling
+- A manager may split an offer or a group. An item that's settled drops out of its offer.
+- Personnel settle only for a leaver who has no manager, or whose manager has been cleared. Nobody
+  settles their own departure.
+
+The register
+- Personnel may record an item that a leaver turns out to own, until they're cleared. It's proposed at
+  once, by itself.
+- A leaver's items can't be edited or deleted. Items don't move between people outside a departure.
+- Skills and groups are written in lower case, in up to 40 characters. Names have up to 120.
+- There may be 10,000 employees who haven't been cleared, and 100,000 items. One person may own or be
+  offered 1,000 items, and have 50 skills. An item may need 10 skills, and have 50 conflicts.
+
+Accounts
+- Someone who is cleared can still log in and see their own profile, but nothing else.
+- Nobody can take themselves out of personnel.
+- An invitation stops working when it's replaced, or while its sender isn't in personnel. Whoever
+  holds its code can use it, so personnel are trusted to pass it on.
+- A forgotten password can't be reset, since the service sends no mail.

@@ -1,4 +1,89 @@
 # Departing Employee Handover
 
 An HTTP service that finds successors for everything a departing employee owns, and grants final
-clearance once each handover has been accepted.
+clearance once each handover has been accepted. One server is for one company.
+
+Personnel keep a register of employees, items and conflicting duties. When someone resigns, their
+items are offered to colleagues. Each successor accepts or declines, the manager settles what is
+left, and personnel get a clearance record. NOTES.md has the rules in detail.
+
+## Running it
+
+    stet build
+    ADMIN_NAME=hana ADMIN_PASSWORD='a long password' tmp/main
+
+It listens on `HOST` and `PORT` (127.0.0.1:8080), and saves its data in the folder `DATA` (data/).
+The admin is the first member of personnel. If personnel are ever all locked out or gone, start it
+with a new `ADMIN_NAME`.
+
+This takes Ann from her hiring to her clearance. It needs curl and jq.
+
+```sh
+api() { token=$1 path=$2; shift 2; curl -s "127.0.0.1:8080$path" ${token:+--oauth2-bearer "$token"} "$@"; }
+log_in() { api '' /login --json '{"name": "'$1'", "password": "a long password"}' | jq -r .token; }
+
+hana=$(log_in hana)
+ann=$(api $hana /employees --json '{"login": "ann", "name": "Ann Lee"}' | jq -r .id)
+code=$(api $hana /employees --json '{"login": "bo", "name": "Bo Ek", "skills": ["sql"]}' | jq -r .code)
+api '' /join --json '{"code": "'$code'", "password": "a long password"}'
+bo=$(log_in bo)
+
+api $hana /items --json '{"owner": "'$ann'", "name": "Billing", "kind": "system", "skills": ["sql"]}'
+api $hana /employees/$ann/resignation -X POST
+offer=$(api $bo /offers | jq -r '.results[0].id')
+api $bo /offers/$offer/accept -X POST
+api $hana /clearances/$ann
+```
+
+## Routes
+
+Bodies are JSON, and a `?` marks an optional field. Send the token from `/login` as a bearer token.
+An employee's *overseers* are themselves, their manager and personnel.
+
+| Route | Who | What it takes or does |
+|-|-|-|
+| `POST /join` | Anyone | `code`, `password`. A code works once, within a week |
+| `POST /login`, `POST /logout` | Anyone | Logging in takes `name` (the login) and `password` |
+| `GET /me`, `PUT /me/password` | Everyone | The second takes `old_password`, `new_password` |
+| `GET /employees`, `GET /employees/:id` | Everyone | Skills, manager and workload. Only overseers see `status` |
+| `POST /employees` | Personnel | `login`, `name`, `skills?`, `manager?`, `is_personnel?`. Returns a `code` to give them |
+| `PATCH /employees/:id` | Personnel | Any of those but `login` |
+| `POST /employees/:id/invitation` | Personnel | A new `code`, for someone who hasn't joined |
+| `POST /items` | Personnel | `owner`, `name`, `kind`, `skills?`, `effort?` (1 to 1,000), `group?` |
+| `PATCH`, `DELETE /items/:id` | Personnel | An edit takes any of those but `owner` |
+| `PUT`, `DELETE /items/:id/conflicts/:other` | Personnel | Marks two items as conflicting, or lifts that |
+| `GET /employees/:id/items`, `GET /items/:id` | Overseers | An item is also shown to whoever it's offered to |
+| `POST /employees/:id/resignation` | Self, personnel | Starts the departure, and makes the offers |
+| `GET /offers` | Everyone | Their own offers, each with its items |
+| `POST /offers/:id/accept`, `/decline` | Its successor | Answers for all of its items |
+| `GET /departures`, `GET /departures/:id` | Overseers | The open ones, or one's remaining items and handovers |
+| `POST /departures/:id/proposals` | The manager | Looks again for successors for items with no offer |
+| `POST /departures/:id/settlements` | The manager | `successor`, `items`. Hands over all of them or none |
+| `GET /clearances`, `GET /clearances/:id` | Personnel | The newest first, or one's record of every handover |
+| `GET /healthz` | Anyone | Whether the server is up |
+
+- A `kind` is `customer`, `system`, `equipment` or `signing_duty`. Items with the same `group` are related.
+- A departure and a clearance have the leaver's id.
+- A list is `{"results": […], "next": "…"}`. For more, pass `next` as `?from=`, and `limit` up to 200.
+  Offers all come at once.
+- An error is `{"error": "code", "message": "…"}`.
+- To retry a write safely, send an `idempotency-key` header.
+
+## What's proved, and what's tested
+
+**Proved** for every route, taking the store's library on trust (src/safety.stet):
+- Every item has one owner, who is an employee and hasn't been cleared. So nobody is cleared while
+  they own anything. Only someone who has resigned is cleared, and a leaver's item is never deleted.
+- No offer or handover gives someone an item that conflicts with one that they own or are offered.
+- No offer or handover goes to someone who has resigned, and no offer to them stays open.
+
+It's also proved that, from the candidates it's given, the ranking picks one who has the skills and
+whom no other outranks, and picks one whenever any is eligible (src/ranking.stet). Working out its
+inputs, such as workloads, needed skills and who has declined, is only tested.
+
+**Checked before every change is saved** (src/rules.stet), but not proved: an item moves only by its
+successor's acceptance or a settlement by whoever may settle; every handover is recorded, and records
+are never rewritten; a leaver who owns nothing is cleared at once; only personnel edit the register.
+
+**Only tested:** that related items stay together, that returned items are offered again, that valid
+requests succeed, who may see what, and races, crashes and the largest sizes.
