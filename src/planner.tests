@@ -1,5 +1,9 @@
+import json
 import server/scenarios
-import ./scenes { hire_team, mark_conflict, register, resign, Team, whereabouts, with_server }
+import ./scenes {
+  answer, first_offer, hire_team, invite, log_in, mark_conflict, refusal, register, resign, settle,
+  Team, whereabouts, with_server,
+}
 
 with scenarios
 
@@ -92,5 +96,56 @@ test "a group that nobody has all the skills for is left whole for the manager" 
     ids = ["sql", "law"].map(skill => register(hana, ann, skill, [copy skill], group: "acme"))
     resign(ann)
     expect ids.all(id => whereabouts(hana, id) == "ann")
+  })
+}
+
+test "a tie goes to the first by name, whoever is shorter or was hired first" {
+  with_server(() => {
+    hana = log_in("hana")
+    for name in ["zo", "bea", "abigail", "christopher"] { _ = invite(hana, name, ["sql"]) }
+    ids = List.filled_by(4, _ => register(hana, hana, "Reports", ["sql"]))
+    resign(hana)
+    expect ids.map(id => whereabouts(hana, id))
+      == ["hana -> abigail", "hana -> bea", "hana -> christopher", "hana -> zo"]
+  })
+}
+
+test "someone who declined an item can be offered it in its next owner's departure" {
+  with_server(() => {
+    Team { hana, mia, ann, bo, cy } = hire_team()
+    reports = register(hana, ann, "Reports", ["sql"])
+    resign(ann)
+    expect answer(bo, first_offer(bo), "decline") == 204
+    if each(true, false) {
+      expect settle(mia, ann, cy, [reports]).status() == 200
+    } else {
+      expect mia.client.post("/departures/{ann.id}/proposals", "").status() == 200
+      expect answer(cy, first_offer(cy), "accept") == 204
+    }
+
+    expect cy.client.get("/items/{reports}").json_at("declined_by") == "[]"
+    resign(cy)
+    expect whereabouts(hana, reports) == "cy -> bo"
+  })
+}
+
+test "what someone has been offered counts toward their 1,000 items" {
+  set_time_limit(2m)
+  with_server(() => {
+    Team { hana, mia, ann, cy, .. } = hire_team()
+    for _ in 0..998 { _ = register(hana, cy, "Key") }
+    ids = List.filled_by(3, _ => register(hana, ann, "Returns", ["tax"]))
+    resign(ann)
+    expect mia.client.post("/departures/{ann.id}/proposals", "").status() == 200
+    expect ids.map(id => whereabouts(hana, id)) == ["ann -> cy", "ann -> cy", "ann"]
+
+    key = json.object().put("owner", cy.id).put("name", "Key").put("kind", "equipment").finish()
+    expect refusal(hana.client.post("/items", key)) == "409 too_many_items"
+    expect refusal(settle(mia, ann, cy, [ids[2]])) == "409 too_many_items"
+
+    // Taking what was offered needs no more room, and declining it makes some.
+    expect settle(mia, ann, cy, [ids[0]]).status() == 200
+    expect answer(cy, first_offer(cy), "decline") == 204
+    expect settle(mia, ann, cy, [ids[2]]).status() == 200
   })
 }
