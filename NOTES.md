@@ -30,11 +30,14 @@ Proposals
 - Anyone who hasn't resigned can be proposed, even if they haven't used their invitation yet.
 - Related items that are proposed at the same time make one offer, even if they're from two leavers.
   Only a conflict among them splits it. If nobody can take them all, they're left for the manager.
-- Offers that need a rare skill are placed first, and then larger ones. Earlier choices aren't
-  revisited, so an item can be left over that another arrangement would have placed.
+- Offers that need a rare skill are placed first, and then those of more effort. In a tie, what was
+  promised to the leaver goes before their own items, and each in the order it was registered.
+- Earlier choices aren't revisited, so an item can be left over that another arrangement would have
+  placed.
 - A declined item waits for the manager. It's never offered to that person again in that departure.
 - An open offer stands if skills or workloads change. It's withdrawn whole, and proposed afresh, if
-  its successor resigns or a newly marked conflict rules it out.
+  its successor resigns or a newly marked conflict rules it out. If the conflict is between two
+  offers to one person, only that of the item named first is withdrawn.
 
 Settling
 - A manager may split an offer or a group. An item that's settled drops out of its offer.

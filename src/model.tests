@@ -1,164 +1,287 @@
-// Takes generated steps on the real server, and after each one checks all that it reports against
-// SPEC.md. The model shares no code with the server. It doesn't predict who is proposed, but checks
-// that each proposal is allowed, and that nothing is left over which someone could have had.
+// Takes generated steps on the real server, and after each one compares all that it reports with a
+// plain model of NOTES.md. The model shares no code with the server, and predicts every offer. It
+// leaves out the limit of 1,000 items, which planner.tests reaches.
 import json { Json }
 import server/scenarios
-import ./scenes { Person, Team }
+import ./scenes { Person }
 
-// Mia, who is person 0, manages the others, and never resigns.
-type Who = Int where 0 <= it < 4
-type Leaver = Int where 1 <= it < 4
-type Which = Int where 0 <= it < 5
+// Hana is in personnel, and Mia manages the rest. Neither resigns. The names are in order neither
+// of hiring nor of length.
+const names: List<Text> = ["hana", "mia", "zo", "abigail", "cy", "bea"]
+type Who = Int where 0 <= it < 6
+type Leaver = Int where 2 <= it < 6
+
+// Chooses among whatever a step could apply to, so that few steps do nothing.
+type Pick = Int where 0 <= it < 12
+
 type Skill = sql | tax
 type Group = acme | bolt
-
-data Thing { owner: Leaver, skill: Skill, group: Group? }
+type Effort = Int where 1 <= it <= 3
+data Thing { owner: Leaver, skills: Set<Skill>, effort: Effort, group: Group? }
 
 type Step =
   | resign(Leaver)
-  | accept(Who)
-  | decline(Who)
-  | settle(Which, Who)
-  | propose(Leaver)
-  | mark(Which, Which)
+  | accept(Pick)
+  | decline(Pick)
+  | settle(Pick, Who)
+  | propose(Pick)
+  | mark(Pick, Pick)
+  | lift(Pick)
+  | register(Thing)
+  | retrain(Who, Set<Skill>)
 
-type Steps = List<Step> where it.size <= 14
+// The rest is the model. It knows people and items by their positions in these lists.
+data Colleague { name: Text, skills: List<Skill>, has_resigned: Bool = false }
+data Promise { successor: Int, items: List<Int> }
+data Entry { thing: Thing, owner: Int, declined_by: List<Int> = [] }
+data Move { item: Int, leaver: Int, successor: Int, decision: Text }
 
 type Model {
-  team: Team,
-  people: List<Person>,
-  ids: List<Text>,
-  things: List<Thing>,
-  owners: List<Int>,
-  offered_to: List<Int?>,  // as the server last said
-  resigned: Set<Int> = Set(),
-  conflicts: Set<(Int, Int)> = Set(),
-  declined: Set<(Int, Int)> = Set(),  // by item and person
+  people: List<Colleague>,
+  items: List<Entry> = [],
+  offers: List<Promise> = [],
+  conflicts: List<(Int, Int)> = [],
+  moves: List<Move> = [],
 }
 
-fn has_skill(person: Int, skill: Skill) -> Bool { person == 3 or (person != 0 and skill is :sql) }
+fn up_to(count: Int) -> List<Int> { List.filled_by(count, at => at) }
 
-fn Model.would_clash(self, item: Int, person: Int) -> Bool {
-  @conflicts.any(((a, b)) => a == item and (@owners[b] == person or @offered_to[b] == person))
+fn Model.items_where(self, is_wanted: fn(Int) -> Bool) -> List<Int> {
+  up_to(@items.size).filter(item => is_wanted(item))
 }
 
-fn Model.could_take(self, item: Int, person: Int) -> Bool {
-  has_skill(person, @things[item].skill)
-    and not @resigned.has(person)
-    and not @declined.has((item, person))
-    and not @would_clash(item, person)
+fn Model.offered_to(self, item: Int) -> Int? {
+  @offers.first_where(offer => offer.items.has(item))?.successor
 }
 
-fn Model.move(edit self, item: Int, person: Int) {
-  @owners[item] = person
-  @declined.retain(((declined_item, _)) => declined_item != item)
+fn Model.held_by(self, person: Int) -> List<Int> {
+  @items_where(item => @items[item].owner == person or @offered_to(item) == person)
 }
 
-fn Model.answer(edit self, person: Int, verb: Str) {
-  if not @offered_to.has(person) { return }
-  offers = json.parse(@people[person].client.get("/offers").body)
-  offer = offers.at("results").item(0)
-  expect scenes.answer(@people[person], offer.at("id").text(), verb) == 204
-  for entry in offer.at("items").items() {
-    item = @ids.find(entry.at("id").text()) else panic("an unknown item was offered")
-    expect @offered_to[item] == person
-    if verb == "accept" { @move(item, person) } else { @declined.add((item, person)) }
+fn Model.effort(self, items: [Int]) -> Int { items.sum(item => @items[item].thing.effort) }
+
+fn Model.clashes(self, item: Int, others: [Int]) -> Bool {
+  others.any(other => @conflicts.has((item, other)) or @conflicts.has((other, item)))
+}
+
+fn Model.has_related(self, item: Int, others: [Int]) -> Bool {
+  group = @items[item].thing.group else return false
+  others.any(other => @items[other].thing.group == group)
+}
+
+fn Model.status(self, person: Int) -> Text {
+  if not @people[person].has_resigned { return "employed" }
+  if @items.any(entry => entry.owner == person) { "leaving" } else { "cleared" }
+}
+
+fn Model.can_be_given(self, person: Int, item: Int) -> Bool {
+  not @people[person].has_resigned and not @clashes(item, @held_by(person))
+}
+
+fn Model.can_be_offered(self, person: Int, item: Int) -> Bool {
+  @can_be_given(person, item)
+    and not @items[item].declined_by.has(person)
+    and @items[item].thing.skills.all(skill => @people[person].skills.has(skill))
+}
+
+// How few of those who are staying have one of the skills that these items need.
+fn Model.rarest(self, items: [Int]) -> Int {
+  stayers = @people.filter(person => not person.has_resigned)
+  skills = items.flat_map(item => @items[item].thing.skills.keys())
+  skills.map(skill => stayers.count(person => person.skills.has(skill))).min() else stayers.size
+}
+
+fn Model.propose(edit self, items: [Int]) {
+  var lots = List<List<Int>>()
+  for item in items {
+    match lots.find_where(lot => @has_related(item, lot) and not @clashes(item, lot)) {
+      some(at) => lots[at].push(item)
+      none => lots.push([item])
+    }
+  }
+
+  for lot in lots.sorted_by(lot => (@rarest(lot), -@effort(lot))) {
+    eligible = up_to(@people.size).filter(person => lot.all(item => @can_be_offered(person, item)))
+    best = eligible.min_by(person => {
+      held = @held_by(person)
+      (not @has_related(lot[0], held), @effort(held), @people[person].name[..])
+    })
+
+    if best is some(successor) { @offers.push(Promise { successor, items: lot.sorted() }) }
   }
 }
 
-fn Model.take_step(edit self, step: Step) {
+fn Model.resign(edit self, leaver: Int) {
+  @people[leaver].has_resigned = true
+  promised = @items_where(item => @offered_to(item) == leaver)
+  @offers.retain(offer => offer.successor != leaver)
+  @propose(promised + @items_where(item => @items[item].owner == leaver))
+}
+
+fn Model.move(edit self, item: Int, successor: Int, decision: Str) {
+  @moves.push(Move { item, leaver: @items[item].owner, successor, decision })
+  @items[item].owner = successor
+  @items[item].declined_by.clear()
+  for edit offer in @offers { offer.items.retain(other => other != item) }
+  @offers.retain(offer => not offer.items.is_empty())
+}
+
+fn Model.mark(edit self, a: Int, b: Int) {
+  @conflicts.push((a, b))
+  var withdrawn = List<Int>()
+  for item in [a, b] {
+    at = @offers.find_where(offer => offer.items.has(item)) else continue
+    if @clashes(item, @held_by(@offers[at].successor)) { withdrawn += @offers.remove(at).items }
+  }
+
+  @propose(withdrawn)
+}
+
+// The server's people and items, in the model's order.
+type Trial { model: Model, people: List<Person>, ids: List<Text> = [] }
+
+fn pick_from<T: Copy>(choices: [T], pick: Pick) -> T? {
+  if choices.is_empty() { none } else { copy choices[pick % choices.size] }
+}
+
+fn words(skills: [Skill]) -> List<Text> { skills.map(skill => copy skill.name) }
+
+fn Trial.answer(edit self, pick: Pick, verb: Str) {
+  offer = pick_from(@model.offers, pick) else return
+  successor = @people[offer.successor]
+  seen = offers_to(successor).first_where(one => one.items[0].id == @ids[offer.items[0]])
+  expect scenes.answer(successor, seen?.id else "missing", verb) == 204
+  @model.offers.retain(other => other != offer)
+  for item in offer.items {
+    if verb == "accept" {
+      @model.move(item, offer.successor, "accepted")
+    } else {
+      @model.items[item].declined_by.push(offer.successor)
+    }
+  }
+}
+
+fn Trial.take_step(edit self, step: Step) {
+  (hana, mia) = (copy @people[0], copy @people[1])
+  leavers = up_to(@people.size).filter(person => @model.people[person].has_resigned)
   match step {
-    :resign(person) => if not @resigned.has(person) {
-      scenes.resign(@people[person])
-      @resigned.add(person)
+    :resign(leaver) => if not leavers.has(leaver) {
+      scenes.resign(@people[leaver])
+      @model.resign(leaver)
     }
-    :accept(person) => @answer(person, "accept")
-    :decline(person) => @answer(person, "decline")
-    :settle(item, person) => if @resigned.has(@owners[item]) {
-      is_allowed = not @resigned.has(person) and not @would_clash(item, person)
-      reply = scenes.settle(@team.mia, @people[@owners[item]], @people[person], [@ids[item]])
+    :accept(pick) => @answer(pick, "accept")
+    :decline(pick) => @answer(pick, "decline")
+    :settle(pick, successor) => {
+      unsettled = @model.items_where(one => leavers.has(@model.items[one].owner))
+      item = pick_from(unsettled, pick) else return
+      is_allowed = @model.can_be_given(successor, item)
+      reply =
+        scenes.settle(mia, @people[@model.items[item].owner], @people[successor], [@ids[item]])
       expect reply.status() == if is_allowed { 200 } else { 409 }
-      if is_allowed { @move(item, person) }
+      if is_allowed { @model.move(item, successor, "settled") }
     }
-    :propose(person) => if @resigned.has(person) {
-      expect @team.mia.client.post("/departures/{@people[person].id}/proposals", "").status() == 200
+    :propose(pick) => {
+      leaver = pick_from(leavers, pick) else return
+      expect mia.client.post("/departures/{@people[leaver].id}/proposals", "").status() == 200
+      @model.propose(@model.items_where(item => {
+        @model.items[item].owner == leaver and @model.offered_to(item) is none
+      }))
     }
-    :mark(a, b) => if a != b {
-      scenes.mark_conflict(@team.hana, @ids[a], @ids[b])
-      @conflicts.extend([(a, b), (b, a)])
+    :mark(first, second) => {
+      (a, b) = (first % @ids.size, second % @ids.size)
+      if a == b { return }
+      scenes.mark_conflict(hana, @ids[a], @ids[b])
+      @model.mark(a, b)
+    }
+    :lift(pick) => {
+      (a, b) = pick_from(@model.conflicts, pick) else return
+      expect hana.client.delete("/items/{@ids[b]}/conflicts/{@ids[a]}").status() == 204
+      @model.conflicts.retain(pair => pair != (a, b) and pair != (b, a))
+    }
+    :register(thing) => if @model.status(thing.owner) != "cleared" {
+      (skills, group) = (words(thing.skills.keys()), thing.group.map(one => copy one.name))
+      @ids.push(scenes.register(hana, @people[thing.owner], "Thing", skills, thing.effort, group))
+      @model.items.push(Entry { thing, owner: thing.owner })
+      if leavers.has(thing.owner) { @model.propose([@ids.size - 1]) }
+    }
+    :retrain(person, skills) => {
+      body = json.object().put("skills", words(skills.keys())).finish()
+      expect hana.client.patch("/employees/{@people[person].id}", body).status() == 200
+      @model.people[person].skills = skills.keys()
     }
   }
 }
 
-data Seen is Json { owner: Text, offered_to: Text? }
+data SeenItem is Json { id: Text, owner: Text, offered_to: Text?, declined_by: List<Text> }
+data SeenOffer is Json { id: Text, items: List<SeenItem> }
+data SeenMove is Json { item: Text, successor: Text, decision: Text }
 
-fn Model.check(edit self, step: Step) {
-  earlier = @offered_to
-  for item in 0..@ids.size {
-    seen = json.decode<Seen>(@team.hana.client.get("/items/{@ids[item]}").body)
-    expect seen.owner == @people[@owners[item]].id
-    @offered_to[item] = @people.find_where(person => person.id == seen.offered_to)
-    expect (@offered_to[item] is none) == (seen.offered_to is none)
-  }
+fn offers_to(person: Person) -> List<SeenOffer> {
+  json.decode<List<SeenOffer>>(person.client.get("/offers").json_at("results"))
+}
 
-  for item, successor in @offered_to {
-    if successor is some(person) {
-      expect @resigned.has(@owners[item]) and @could_take(item, person)
-      continue
-    }
-
-    was_planned = match step {
-      :propose(leaver) => @owners[item] == leaver and @resigned.has(leaver)
-      :resign(leaver) => earlier[item] == leaver
-      else => false
-    }
-
-    if was_planned and @things[item].group is none {
-      for person in 0..@people.size { expect not @could_take(item, person) }
+fn Trial.check(self) {
+  hana = @people[0]
+  for item, entry in @model.items {
+    expect json.decode<SeenItem>(hana.client.get("/items/{@ids[item]}").body) == SeenItem {
+      id: @ids[item],
+      owner: @people[entry.owner].id,
+      offered_to: @model.offered_to(item).map(person => @people[person].id),
+      declined_by: entry.declined_by.map(person => @people[person].id),
     }
   }
 
   for at, person in @people {
-    status = if not @resigned.has(at) {
-      "employed"
-    } else if @owners.has(at) {
-      "leaving"
-    } else {
-      "cleared"
-    }
-
-    expect scenes.status_of(person) == status
+    me = person.client.get("/me")
+    expect me.text_at("status") == @model.status(at)
+    expect me.int_at("workload") == @model.effort(@model.held_by(at))
+    if @model.people[at].has_resigned { @check_record(at) } else { @check_offers(at) }
   }
 }
 
-test "the server agrees with a plain model" (things: [Thing; 5], first: Leaver, steps: Steps)
-    with scenarios {
+fn Trial.check_offers(self, person: Int) {
+  offers = @model.offers.filter(offer => offer.successor == person)
+  expect offers_to(@people[person]).map(offer => offer.items.map(item => item.id)).sorted()
+    == offers.map(offer => offer.items.map(item => @ids[item])).sorted()
+}
+
+fn Trial.check_record(self, leaver: Int) {
+  record = @people[0].client.get("/departures/{@people[leaver].id}").json_at("handovers")
+  moves = @model.moves.filter(move => move.leaver == leaver).sorted_by(move => move.item)
+  expect json.decode<List<SeenMove>>(record) == moves.map(move => SeenMove {
+    item: @ids[move.item],
+    successor: @people[move.successor].id,
+    decision: move.decision,
+  })
+}
+
+fn hire_everyone(skills: [Set<Skill>; 4]) -> Trial {
+  hana = scenes.log_in("hana")
+  var people: List<Person> = [hana, scenes.hire(hana, "mia")]
+  var model = Model { people: names.map(name => Colleague { name, skills: [] }) }
+  for at in 2..names.size {
+    model.people[at].skills = skills[at - 2].keys()
+    people.push(scenes.hire(hana, names[at], words(model.people[at].skills), people[1].id))
+  }
+
+  Trial { model, people }
+}
+
+test "the server agrees with a plain model" (
+  skills: [Set<Skill>; 4],
+  things: [Thing; 8],
+  conflicts: [(Pick, Pick); 2],
+  first: Leaver,
+  steps: [Step; 14],
+) with scenarios {
   set_time_limit(2m)
   scenes.with_server(() => {
-    team = scenes.hire_team()
-    people: List<Person> = [team.mia, team.ann, team.bo, team.cy]
-    ids = things.map(thing => {
-      scenes.register(
-        team.hana,
-        people[thing.owner],
-        "Thing",
-        [copy thing.skill.name],
-        group: thing.group.map(group => copy group.name),
-      )
-    })
-
-    var model = Model {
-      team,
-      people,
-      ids,
-      things: copy things[..],
-      owners: things.map(thing => Int(thing.owner)),
-      offered_to: List.filled(5, none),
-    }
-
-    for step in [Step.resign(first)] + steps {
-      model.take_step(step)
-      model.check(step)
+    var trial = hire_everyone(skills)
+    for thing in things { trial.take_step(:register(thing)) }
+    for (a, b) in conflicts { trial.take_step(:mark(a, b)) }
+    for step in [Step.resign(first)] + steps[..] {
+      trial.take_step(step)
+      trial.check()
     }
   })
 }
