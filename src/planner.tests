@@ -149,3 +149,18 @@ test "what someone has been offered counts toward their 1,000 items" {
     expect settle(mia, ann, cy, [ids[2]]).status() == 200
   })
 }
+
+test "a skill that someone lists twice is no less rare" {
+  with_server(() => {
+    hana = log_in("hana")
+    for (name, skills) in [("bo", "sql tax tax tax"), ("cy", "sql")] {
+      _ = invite(hana, name, skills.words().map(skill => copy skill))
+    }
+
+    (reports, returns) =
+      (register(hana, hana, "Reports", ["sql"]), register(hana, hana, "Returns", ["tax"]))
+    mark_conflict(hana, reports, returns)
+    resign(hana)
+    expect [reports, returns].map(id => whereabouts(hana, id)) == ["hana -> cy", "hana -> bo"]
+  })
+}

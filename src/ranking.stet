@@ -52,7 +52,9 @@ pub fn Roster.add(edit self, take candidate: Candidate) {
         }
     }
 
-    @skilled.get_or_insert(skill, []).push(@candidates.size)
+    // A skill may be listed twice, and `supply` has to count its holder once.
+    edit holders = @skilled.get_or_insert(skill, [])
+    if holders.last() != @candidates.size { holders.push(@candidates.size) }
   }
 
   @candidates.push(candidate)
