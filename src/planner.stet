@@ -1,7 +1,7 @@
 // Proposes successors. Items are gathered into bundles, and each bundle is offered to one person.
 import server/saved_state { Tx }
 import ./ranking { Candidate, Roster, Vacancy }
-import ./state { Offer, State }
+import ./state { max_items_each, Offer, State }
 
 // Offers each of these items, which have no offer now, to a successor. One that nobody can take is
 // left for its owner's manager.
@@ -56,10 +56,30 @@ fn make_offer(edit state: State, bundle: Bundle, offer: Offer) {
 // Everyone who hasn't resigned, in order of name, since that's what breaks a tie.
 fn stayers(state: State) -> Roster {
   claim every candidate in result.candidates { state.stays(candidate.id) }
+  claim every candidate in result.candidates { is_true_to(state, candidate) }
+  claim if state.only_leavers_are_cleared() {
+    every id: Text {
+      if state.stays(id) { result.candidates.any(candidate => candidate.id == id) }
+    }
+  }
+
+  claim is_in_name_order(state, result.candidates)
 
   var employees = state.employees.all().to_list(), roster = Roster()
   employees.sort_by(((_, employee)) => employee.name[..])
-  for (id, employee) in take employees {
+  for done, (id, employee) in employees {
+    invariant every candidate in roster.candidates { is_true_to(state, candidate) }
+    invariant is_in_name_order(state, roster.candidates)
+    invariant every candidate in roster.candidates {
+      every (_, later) in employees[done..] { name_of(state, candidate.id) <= later.name }
+    }
+
+    invariant every (earlier, _) in employees[..done] {
+      if state.only_leavers_are_cleared() and state.stays(earlier) {
+        roster.candidates.any(candidate => candidate.id == earlier)
+      }
+    }
+
     if not state.is_staying(id) { continue }
     (workload, room) = (state.workload(id), state.room(id))
     roster.add(Candidate { id, skills: employee.skills, workload, room })
@@ -67,6 +87,20 @@ fn stayers(state: State) -> Roster {
 
   roster
 }
+
+spec fn is_true_to(state: State, candidate: Candidate) -> Bool {
+  state.employees.row(candidate.id) is some(employee)
+    and candidate.skills == employee.skills
+    and candidate.room == max_items_each - state.held_count(candidate.id)
+}
+
+spec fn is_in_name_order(state: State, candidates: [Candidate]) -> Bool {
+  every at in 1..candidates.size {
+    name_of(state, candidates[at - 1].id) <= name_of(state, candidates[at].id)
+  }
+}
+
+spec fn name_of(state: State, id: Str) -> Text { state.employees.row(id)?.name else "" }
 
 // Related items, no two of which conflict. `skills` and `effort` are for all of them together.
 data Bundle { group: Text?, items: Set<Text> = Set(), skills: Set<Text> = Set(), effort: Int = 0 }

@@ -81,6 +81,12 @@ pub fn Roster.choose(self, vacancy: Vacancy) -> Size? {
     }
   }
 
+  claim if result is some(at) {
+    every earlier in @candidates[..at] {
+      if is_eligible(earlier, vacancy) { is_better(@candidates[at], earlier, vacancy) }
+    }
+  }
+
   is_qualified = @have_all(vacancy.skills)
   var best: Size? = none, best_rank = (false, 0)
   for at, candidate in @candidates {
@@ -95,6 +101,12 @@ pub fn Roster.choose(self, vacancy: Vacancy) -> Size? {
     invariant every other in @candidates[..at] {
       if is_eligible(other, vacancy) {
         best is some(chosen) and not is_better(other, @candidates[chosen], vacancy)
+      }
+    }
+
+    invariant if best is some(chosen) {
+      every earlier in @candidates[..chosen] {
+        if is_eligible(earlier, vacancy) { is_better(@candidates[chosen], earlier, vacancy) }
       }
     }
 

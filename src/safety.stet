@@ -71,6 +71,12 @@ pub spec fn State.has(self, person: Str, id: Str) -> Bool {
   @items.row(id) is some(item) and (item.owner == person or item.offer?.successor == person)
 }
 
+// How many items someone owns or has been offered. The store stops counting at 2^50.
+pub spec fn State.held_count(self, person: Text) -> Int {
+  min(@items.rows_with(it => it.owner, person).size(), 1 << 50)
+    + min(@items.rows_with(it => it.successor, person).size(), 1 << 50)
+}
+
 pub spec fn State.is_leavers_item(self, id: Str) -> Bool {
   @items.row(id) is some(item) and @has_resigned(item.owner)
 }
