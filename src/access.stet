@@ -59,6 +59,8 @@ pub fn Viewer.check_may_resign(self, state: State, id: Str) {
 
 // Only its successor may answer an offer. One that's been answered or withdrawn no longer exists.
 pub fn Viewer.check_may_answer(self, state: State, offer_id: Str) {
+  claim if succeeds { state.is_offer_to(@id, offer_id) }
+
   ids = state.items_in(offer_id)
   if ids.is_empty() or not ids.all(id => state.item(id).is_offered_to(@id)) {
     fail error.not_found()

@@ -1,12 +1,17 @@
 // The steps of a departure, from the resignation to the clearance. Each is part of one change, and
 // access.stet has already said that the caller may take it.
+part handover_proofs
+
 import error
 import server/saved_state { Tx }
 import ./planner
-import ./state { is_safe_step, Clearance, Conflict, Decision, Departure, Handover, Item, State }
+import ./state {
+  is_safe_step, moves_are_safe, moves_are_agreed, records_are_kept, records_are_true, Clearance,
+  Conflict, Decision, Departure, Handover, Item, State,
+}
 
 pub fn resign(edit state: State, edit tx: Tx, leaver: Str) {
-  claim if succeeds and (old state).is_sound() { is_safe_step(old state, state) }
+  claim if succeeds and (old state).is_sound() { is_safe_step(old state, state, tx.user_id) }
 
   if state.departures.has(leaver) {
     fail error.conflict("They have already resigned.", code: "already_resigned")
@@ -23,19 +28,26 @@ pub fn resign(edit state: State, edit tx: Tx, leaver: Str) {
 }
 
 pub fn accept(edit state: State, edit tx: Tx, offer_id: Str) {
-  claim if succeeds and (old state).is_sound() { is_safe_step(old state, state) }
+  spec is_valid = (old state).is_sound() and (old state).is_offer_to((old tx).user_id, offer_id)
+  claim if succeeds and is_valid { is_safe_step(old state, state, tx.user_id) }
 
-  for id in state.items_in(offer_id) {
-    invariant if (old state).is_sound() { is_safe_step(old state, state) }
+  ids = state.items_in(offer_id)
+  for id in ids {
+    invariant tx.user_id == (old tx).user_id
+    invariant if is_valid { only_hands_over(old state, state, tx.user_id) }
 
     offer = state.item(id).offer else panic("it was found by its offer")
+    spec earlier = state
     hand_over(edit state, edit tx, id, offer.successor, :accepted)
+    prove if is_valid { only_hands_over(old state, state, tx.user_id) } by {
+      one_more_move(old state, earlier, state, id, offer.successor, :accepted, tx.user_id)
+    }
   }
 }
 
 // The items are left for their owner's manager.
 pub fn decline(edit state: State, tx: Tx, offer_id: Str) {
-  claim if succeeds and (old state).is_sound() { is_safe_step(old state, state) }
+  claim if succeeds and (old state).is_sound() { is_safe_step(old state, state, tx.user_id) }
 
   for id in state.items_in(offer_id) {
     invariant state.changes_only_offers(old state)
@@ -51,18 +63,18 @@ pub fn decline(edit state: State, tx: Tx, offer_id: Str) {
 // The manager's choice needs no acceptance, and replaces any offer. If one item is refused, the
 // change fails, so none of them move.
 pub fn settle(edit state: State, edit tx: Tx, leaver: Str, successor: Str, ids: [Text]) {
-  claim if succeeds and (old state).is_sound() and (old state).has_resigned(leaver) {
-    is_safe_step(old state, state)
-  }
+  spec is_valid = (old state).is_sound()
+    and (old state).has_resigned(leaver)
+    and (old state).settles_for((old tx).user_id, leaver)
+  claim if succeeds and is_valid { is_safe_step(old state, state, tx.user_id) }
 
   if not state.is_staying(successor) {
     fail error.conflict("The successor has to be someone who is staying.", code: "not_staying")
   }
 
   for id in ids {
-    invariant if (old state).is_sound() and (old state).has_resigned(leaver) {
-      is_safe_step(old state, state)
-    }
+    invariant tx.user_id == (old tx).user_id
+    invariant if is_valid { only_hands_over(old state, state, tx.user_id) }
 
     if state.items.get(id)?.owner != leaver {
       fail error.conflict("The leaver doesn't own one of the items.", code: "not_owned")
@@ -75,7 +87,11 @@ pub fn settle(edit state: State, edit tx: Tx, leaver: Str, successor: Str, ids: 
       )
     }
 
+    spec earlier = state
     hand_over(edit state, edit tx, id, successor, :settled)
+    prove if is_valid { only_hands_over(old state, state, tx.user_id) } by {
+      one_more_move(old state, earlier, state, id, successor, :settled, tx.user_id)
+    }
   }
 
   if state.room(successor) < 0 {
@@ -86,7 +102,7 @@ pub fn settle(edit state: State, edit tx: Tx, leaver: Str, successor: Str, ids: 
 // Looks again for successors for whatever has no offer.
 pub fn propose_rest(edit state: State, edit tx: Tx, leaver: Str) {
   claim if (old state).is_sound() and (old state).has_resigned(leaver) {
-    is_safe_step(old state, state)
+    is_safe_step(old state, state, tx.user_id)
   }
 
   unoffered = state.owned_by(leaver).filter(id => state.items.get(id)?.offer is none)
@@ -95,7 +111,7 @@ pub fn propose_rest(edit state: State, edit tx: Tx, leaver: Str) {
 
 // An offer that the new conflict rules out is withdrawn, and its items are proposed afresh.
 pub fn mark_conflict(edit state: State, edit tx: Tx, id: Str, other: Str) {
-  claim if (old state).is_sound() and id != other { is_safe_step(old state, state) }
+  claim if (old state).is_sound() and id != other { is_safe_step(old state, state, tx.user_id) }
 
   withdrawn = withdraw_if_held(edit state, id, other) + withdraw_if_held(edit state, other, id)
   state.conflicts.put((id, other), Conflict { marked_by: tx.user_id })
@@ -136,6 +152,8 @@ fn withdraw(edit state: State, ids: [Text]) {
 
 // This is the only place where an item's owner changes.
 fn hand_over(edit state: State, edit tx: Tx, id: Str, successor: Str, decision: Decision) {
+  claim is_handover(old state, state, id, successor, decision, tx.user_id)
+
   Item { about, owner: leaver, .. } = state.item(id)
   state.handovers.insert((leaver, id), Handover {
     item_name: about.name,
@@ -153,7 +171,7 @@ fn hand_over(edit state: State, edit tx: Tx, id: Str, successor: Str, decision: 
 
 fn clear_if_done(edit state: State, edit tx: Tx, leaver: Str) {
   claim identical(state, State { ..old state, clearances: state.clearances })
-  claim if (old state).is_sound() and (old state).has_resigned(leaver) { state.is_sound() }
+  claim clears_if_done(old state, state, leaver)
 
   if state.owns_anything(leaver) { return }
   state.clearances.insert(leaver, Clearance {

@@ -93,7 +93,7 @@ pub State is saved_state.Stored {
     tx.guard_rule("a leaver's record is never rewritten", records_are_fixed)
 
     if not tx.skips_proof {
-      proved require if before.is_sound() { is_safe_step(before, after) }
+      proved require if before.is_sound() { is_safe_step(before, after, tx.user_id) }
     }
   }
 }

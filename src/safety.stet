@@ -12,8 +12,17 @@ pub spec fn State.is_sound(self) -> Bool {
     and @only_leavers_are_cleared()
 }
 
-pub spec fn is_safe_step(before: State, after: State) -> Bool {
-  after.is_sound() and every id: Text {
+// `user` is whoever makes the change.
+pub spec fn is_safe_step(before: State, after: State, user: Str) -> Bool {
+  after.is_sound()
+    and moves_are_safe(before, after)
+    and moves_are_agreed(before, after, user)
+    and records_are_kept(before, after)
+    and records_are_true(before, after)
+}
+
+pub spec fn moves_are_safe(before: State, after: State) -> Bool {
+  every id: Text {
     if before.items.row(id) is some(was) {
       if after.items.row(id) is some(now) {
         now.owner == was.owner or after.can_be_given(now.owner, id)
@@ -24,11 +33,52 @@ pub spec fn is_safe_step(before: State, after: State) -> Bool {
   }
 }
 
+// Only a leaver's item moves, by the act of someone who may move it, and their record says so.
+pub spec fn moves_are_agreed(before: State, after: State, user: Str) -> Bool {
+  every id: Text {
+    if before.items.row(id) is some(was)
+        and after.items.row(id) is some(now)
+        and now.owner != was.owner {
+      before.has_resigned(was.owner)
+        and identical(now, Item { about: was.about, owner: now.owner })
+        and after.handovers.row((was.owner, id)) is some(record)
+        and record.item_name == was.about.name
+        and record.kind == was.about.kind
+        and record.successor == now.owner
+        and record.decided_by == user
+        and match record.decision {
+          :accepted => user == now.owner and was.offer?.successor == user
+          :settled => before.settles_for(user, was.owner)
+        }
+    }
+  }
+}
+
+pub spec fn records_are_kept(before: State, after: State) -> Bool {
+  every leaver: Text, id: Text {
+    keeps(before.departures.row(leaver), after.departures.row(leaver))
+      and keeps(before.clearances.row(leaver), after.clearances.row(leaver))
+      and keeps(before.handovers.row((leaver, id)), after.handovers.row((leaver, id)))
+  }
+}
+
+spec fn keeps<T: Exact>(was: T?, now: T?) -> Bool { was is none or identical(now, was) }
+
+// A handover is recorded only by the change that makes it.
+pub spec fn records_are_true(before: State, after: State) -> Bool {
+  every leaver: Text, id: Text {
+    if before.handovers.row((leaver, id)) is none
+        and after.handovers.row((leaver, id)) is not none {
+      before.items.row(id)?.owner == leaver
+        and after.items.row(id) is some(now)
+        and now.owner != leaver
+    }
+  }
+}
+
 pub spec fn State.owners_are_here(self) -> Bool {
   every id: Text {
-    if @items.row(id) is some(item) {
-      @employees.row(item.owner) is not none and @clearances.row(item.owner) is none
-    }
+    if @items.row(id) is some(item) { @is_here(item.owner) }
   }
 }
 
@@ -62,6 +112,21 @@ pub spec fn State.stays(self, person: Str) -> Bool {
   @employees.row(person) is not none and not @has_resigned(person)
 }
 
+// That's the leaver's manager, or personnel if they have none who is still here.
+pub spec fn State.settles_for(self, user: Str, leaver: Str) -> Bool {
+  user != leaver
+    and @is_here(user)
+    and if @employees.row(leaver)?.manager is some(manager) and @is_here(manager) {
+      user == manager
+    } else {
+      @employees.row(user)?.is_personnel == true
+    }
+}
+
+pub spec fn State.is_here(self, person: Str) -> Bool {
+  @employees.row(person) is not none and @clearances.row(person) is none
+}
+
 pub spec fn State.has_resigned(self, person: Str) -> Bool { @departures.row(person) is not none }
 
 pub spec fn State.in_conflict(self, a: Str, b: Str) -> Bool { @conflicts.row((a, b)) is not none }
@@ -75,6 +140,12 @@ pub spec fn State.has(self, person: Str, id: Str) -> Bool {
 pub spec fn State.held_count(self, person: Text) -> Int {
   min(@items.rows_with(it => it.owner, person).size(), 1 << 50)
     + min(@items.rows_with(it => it.successor, person).size(), 1 << 50)
+}
+
+pub spec fn State.is_offer_to(self, person: Str, offer_id: Str) -> Bool {
+  every id: Text {
+    if @items.row(id)?.offer is some(offer) and offer.id == offer_id { offer.successor == person }
+  }
 }
 
 pub spec fn State.is_leavers_item(self, id: Str) -> Bool {
