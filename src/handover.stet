@@ -6,8 +6,8 @@ import error
 import server/saved_state { Tx }
 import ./planner
 import ./state {
-  is_safe_step, moves_are_safe, moves_are_agreed, records_are_kept, records_are_true, Clearance,
-  Conflict, Decision, Departure, Handover, Item, State,
+  is_safe_step, keeps_nobody_waiting, moves_are_safe, moves_are_agreed, records_are_kept,
+  records_are_true, Clearance, Conflict, Decision, Departure, Handover, Item, State,
 }
 
 pub fn resign(edit state: State, edit tx: Tx, leaver: Str) {

@@ -39,7 +39,7 @@ spec fn keeps_register(before: State, after: State) -> Bool {
 }
 
 spec fn clears_if_done(before: State, after: State, leaver: Str) -> Bool {
-  every person: Text {
+  not after.waits_for_nothing(leaver) and every person: Text {
     identical(after.clearances.row(person), before.clearances.row(person))
       or (person == leaver
         and before.clearances.row(person) is none
@@ -99,4 +99,5 @@ proof fn one_more_move(
   prove moves_are_agreed(start, after, user)
   prove records_are_kept(start, after)
   prove records_are_true(start, after)
+  prove keeps_nobody_waiting(before, after)
 }

@@ -3,7 +3,10 @@
 // helper with the code that they judge.
 part of state
 
-pub proof fn new_state_is_sound() { claim State {}.is_sound() }
+pub proof fn new_state_is_sound() {
+  claim State {}.is_sound()
+  claim every person: Text { not State {}.waits_for_nothing(person) }
+}
 
 pub spec fn State.is_sound(self) -> Bool {
   @owners_are_here()
@@ -19,6 +22,7 @@ pub spec fn is_safe_step(before: State, after: State, user: Str) -> Bool {
     and moves_are_agreed(before, after, user)
     and records_are_kept(before, after)
     and records_are_true(before, after)
+    and keeps_nobody_waiting(before, after)
 }
 
 pub spec fn moves_are_safe(before: State, after: State) -> Bool {
@@ -74,6 +78,20 @@ pub spec fn records_are_true(before: State, after: State) -> Bool {
         and now.owner != leaver
     }
   }
+}
+
+// Nobody is waiting in a new State, so by this, nobody ever is.
+pub spec fn keeps_nobody_waiting(before: State, after: State) -> Bool {
+  every person: Text {
+    if after.waits_for_nothing(person) { before.waits_for_nothing(person) }
+  }
+}
+
+// Whether someone has resigned and owns nothing, but hasn't been cleared.
+pub spec fn State.waits_for_nothing(self, person: Str) -> Bool {
+  @has_resigned(person)
+    and @clearances.row(person) is none
+    and every id: Text { @items.row(id)?.owner != person }
 }
 
 pub spec fn State.owners_are_here(self) -> Bool {

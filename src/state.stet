@@ -176,7 +176,7 @@ pub fn State.owned_by(self, id: Str) -> List<Text> {
 }
 
 pub fn State.owns_anything(self, id: Str) -> Bool {
-  claim result or every item: Text { @items.row(item)?.owner != id }
+  claim result == any item: Text { @items.row(item)?.owner == id }
 
   @items.count_by(it => it.owner, id) > 0
 }
