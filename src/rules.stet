@@ -94,6 +94,11 @@ pub State is saved_state.Stored {
 
     if not tx.skips_proof {
       proved require if before.is_sound() { is_safe_step(before, after, tx.user_id) }
+      proved require nobody_is_removed
+      proved require edited_by_personnel
+      proved require registered_by_personnel
+      proved require marked_by_personnel
+      proved require resigned_rightly
     }
   }
 }

@@ -156,6 +156,8 @@ pub fn State.status(self, id: Str) -> Status {
 }
 
 pub fn State.is_personnel(self, id: Str) -> Bool {
+  claim result == (@is_here(id) and @employees.row(id)?.is_personnel == true)
+
   @works_here(id) and @employees.get(id)?.is_personnel == true
 }
 
