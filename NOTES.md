@@ -21,6 +21,7 @@ SPEC.md leaves these open. Each has the answer that the service gives today.
 4. Nobody is cleared while they own anything, and no leaver who owns nothing is kept waiting.
 5. An item changes hands only when its successor accepts it, or the leaver's manager settles it.
 6. Every handover is on the leaver's record, and that record is never rewritten.
+7. Nobody owns and is offered more than 1,000 items in all.
 
 ## Other rules
 Proposals
@@ -49,8 +50,8 @@ The register
   once, by itself.
 - A leaver's items can't be edited or deleted. Items don't move between people outside a departure.
 - Skills and groups are written in lower case, in up to 40 characters. Names have up to 120.
-- There may be 10,000 employees who haven't been cleared, and 100,000 items. One person may own or be
-  offered 1,000 items, and have 50 skills. An item may need 10 skills, and have 50 conflicts.
+- There may be 10,000 employees who haven't been cleared, and 100,000 items. One person may have
+  50 skills. An item may need 10 skills, and have 50 conflicts.
 
 Accounts
 - Someone who is cleared can still log in and see their own profile, but nothing else.

@@ -60,6 +60,12 @@ pub State is saved_state.Stored {
 
     tx.guard_rule("nobody is offered or handed conflicting duties", duties_are_apart)
 
+    within_limit = items.all_changes(before.items, (_, _, now) => {
+      now is not some(item) or item.holders().all(person => not after.has_too_many(person))
+    })
+
+    tx.guard_rule("nobody owns or is offered too many items", within_limit)
+
     moved_by_consent = items.all_changes(before.items, (_, was, now) => {
       was is not some(item)
         or now?.owner == item.owner
@@ -108,6 +114,11 @@ fn State.may_move(self, user: Str, item: Item, to: Text?) -> Bool {
   successor = to else return not @departures.has(item.owner)
   (user == successor and item.is_offered_to(user))
     or (@departures.has(item.owner) and @may_settle(user, item.owner))
+}
+
+// This doesn't call `room`, so that a slip there is caught here.
+fn State.has_too_many(self, id: Str) -> Bool {
+  @items.count_by(it => it.owner, id) + @items.count_by(it => it.successor, id) > max_items_each
 }
 
 fn State.is_waiting(self, id: Str) -> Bool { @is_leaving(id) and not @owns_anything(id) }

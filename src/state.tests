@@ -141,6 +141,24 @@ test "nobody is offered conflicting duties" {
   ) == rule
 }
 
+fn add_duties(edit state: State, owner: Str, count: Int) {
+  for n in 0..count { state.items.insert("duty {n}", duty(owner)) }
+}
+
+test "nobody owns or is offered too many items" {
+  (count, expected) = each((999, ""), (1_000, "nobody owns or is offered too many items"))
+  expect broken_rule_after(
+    state => add_duties(edit state, "mia", count),
+    "mia",
+    state => offer_to(edit state, "sign", "mia"),
+  ) == expected
+  expect broken_rule_after(
+    state => offer_to(edit state, "sign", "mia"),
+    "hana",
+    state => add_duties(edit state, "mia", count),
+  ) == expected
+}
+
 // Gives Lee's only item to a successor, with all that has to go with that.
 fn move_to(edit state: State, successor: Str) {
   state.items.put("sign", duty(successor))
