@@ -42,6 +42,7 @@ Proposals
 
 Settling
 - A manager may split an offer or a group. An item that's settled drops out of its offer.
+- A settlement that names an item which the leaver doesn't own is refused for that reason first.
 - Personnel settle only for a leaver who has no manager, or whose manager has been cleared. Nobody
   settles their own departure.
 

@@ -84,7 +84,7 @@ data Settlement is Json { successor: Text, items: ItemIds }
 fn settle(caller: SignedIn<Text>, request: Request, id: Str, sent: Settlement) -> Response {
   database.write(request, caller, (state, tx) => {
     access.viewer(state, tx.user_id).check_may_settle(state, id)
-    handover.settle(edit state, edit tx, id, sent.successor, Set.of(sent.items).keys())
+    handover.settle(edit state, edit tx, id, sent.successor, Set.of(sent.items))
     http.json_of(200, summary(state, id))
   })
 }

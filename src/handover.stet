@@ -62,11 +62,16 @@ pub fn decline(edit state: State, tx: Tx, offer_id: Str) {
 
 // The manager's choice needs no acceptance, and replaces any offer. If one item is refused, the
 // change fails, so none of them move.
-pub fn settle(edit state: State, edit tx: Tx, leaver: Str, successor: Str, ids: [Text]) {
+pub fn settle(edit state: State, edit tx: Tx, leaver: Str, successor: Str, ids: Set<Text>) {
   spec is_valid = (old state).is_sound()
     and (old state).has_resigned(leaver)
     and (old state).settles_for((old tx).user_id, leaver)
   claim if succeeds and is_valid { is_safe_step(old state, state, tx.user_id) }
+
+  // This comes first, or a manager could name a made-up item to ask who has resigned.
+  if ids.any(id => state.items.get(id)?.owner != leaver) {
+    fail error.conflict("The leaver doesn't own one of the items.", code: "not_owned")
+  }
 
   if not state.is_staying(successor) {
     fail error.conflict("The successor has to be someone who is staying.", code: "not_staying")
@@ -75,9 +80,8 @@ pub fn settle(edit state: State, edit tx: Tx, leaver: Str, successor: Str, ids: 
   for id in ids {
     invariant tx.user_id == (old tx).user_id
     invariant if is_valid { only_hands_over(old state, state, tx.user_id) }
-
-    if state.items.get(id)?.owner != leaver {
-      fail error.conflict("The leaver doesn't own one of the items.", code: "not_owned")
+    invariant every later in ids {
+      if _rest.has(later) { state.items.row(later)?.owner == leaver }
     }
 
     if state.holds_conflicting(successor, id) {

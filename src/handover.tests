@@ -38,6 +38,23 @@ test "a settlement that would break a rule moves nothing" {
   })
 }
 
+test "a settlement that names the wrong item tells nothing about its successor" {
+  with_server(() => {
+    Team { hana, ann, bo, cy, .. } = hire_team()
+    max = hire(hana, "max")
+    lee = hire(hana, "lee", manager: max.id)
+    pay = register(hana, lee, "Pay", ["law"])
+    scenes.mark_conflict(hana, pay, register(hana, cy, "Audit"))
+    _ = register(hana, ann, "Van", ["law"])
+    for leaver in [ann, lee] { scenes.resign(leaver) }
+
+    // Max oversees none of them, so he mustn't learn that Ann is leaving, or that Cy audits.
+    for successor in [ann, bo, cy] {
+      expect refusal(scenes.settle(max, lee, successor, [pay, "made up"])) == "409 not_owned"
+    }
+  })
+}
+
 test "personnel settle only once the manager has gone, and never for themselves" {
   with_server(() => {
     Team { hana, mia, ann, bo, .. } = hire_team()
