@@ -13,6 +13,9 @@ SPEC.md leaves these open. Each has the answer that the service gives today.
 4. **May someone already own two duties that are then marked as conflicting?** Yes. The register
    records what is so, and the two are parted when that person leaves.
 5. **Can a resignation be taken back?** No.
+6. **Should everyone see workloads?** They do, so that a manager can choose any colleague as a
+   successor. But a change in them can hint at a resignation. If that matters more, show them only to
+   overseers.
 
 ## What must always hold
 1. Every item has exactly one owner at every moment, and that owner hasn't been cleared.
@@ -22,6 +25,8 @@ SPEC.md leaves these open. Each has the answer that the service gives today.
 5. An item changes hands only when its successor accepts it, or the leaver's manager settles it.
 6. Every handover is on the leaver's record, and that record is never rewritten.
 7. Nobody owns and is offered more than 1,000 items in all.
+8. Only someone's overseers are shown that they have resigned, and what they own. README.md lists
+   what others can still learn.
 
 ## Other rules
 Proposals

@@ -69,6 +69,20 @@ An employee's *overseers* are themselves, their manager and personnel.
 - An error is `{"error": "code", "message": "…"}`.
 - To retry a write safely, send an `idempotency-key` header.
 
+## What a colleague can still learn
+
+Only someone's overseers are shown that they have resigned, and what they own. But others can learn:
+- **Their workload,** which is in the directory. It gives away the total effort of what they own and
+  are offered. A resignation moves the successors' workloads at once, so someone who watches the
+  directory can guess who is leaving.
+- **That they have gone.** Once cleared, they drop out of the directory.
+- **What an offer shows.** Its successor sees its items, the leaver who owns them, and who declined them.
+- **What a departure shows.** Its overseers see who is offered each item, and who got it. If an offer
+  moves on or skips someone, they can guess that the person has resigned or has a conflicting duty.
+- **Why a settlement is refused.** A manager who tries to settle a leaver's items on someone is told
+  if that person is leaving, has a conflicting duty, or has no room.
+- **The ids of conflicting items,** on an item that they may see. An id tells when it was registered.
+
 ## What's proved, and what's tested
 
 **Proved** for every route, taking the store's library on trust (src/safety.stet):

@@ -1,0 +1,142 @@
+// Most of these play a scene twice, with a secret about Ann and without it. Those who don't oversee
+// her then try every route, and have to be sent the same bytes both times.
+import json
+import server/scenarios { Reply, TestClient, anonymous }
+import server/two_worlds
+import ./scenes {
+  answer, first_offer, hire, log_in, mark_conflict, Person, refusal, register, resign, settle,
+  with_server,
+}
+
+with scenarios
+
+// Hana is in personnel, Mia manages Ann, and only Cy knows tax. The outsiders are as close to
+// overseeing Ann as one can be.
+data Office {
+  hana: Person,
+  mia: Person,
+  ann: Person,
+  cy: Person,
+  max: Person,
+  outsiders: List<TestClient>,
+}
+
+fn open_office() -> Office {
+  hana = log_in("hana")
+  max = hire(hana, "max")
+  mia = hire(hana, "mia", manager: max.id)
+  ann = hire(hana, "ann", manager: max.id)
+  (cy, report) = (hire(hana, "cy", ["tax"]), hire(hana, "report", manager: ann.id))
+
+  // Max used to manage Ann, and now manages her manager. He has settled the departure of Gus, who
+  // was in personnel.
+  edit_employee(hana, ann, json.object().put("manager", mia.id).finish())
+  gus = hire(hana, "gus", manager: max.id)
+  edit_employee(hana, gus, `{"is_personnel":true}`)
+  van = register(hana, gus, "Van", ["driving"])
+  resign(gus)
+  expect settle(max, gus, hana, [van]).status() == 200
+
+  Office {
+    hana,
+    mia,
+    ann,
+    cy,
+    max,
+    outsiders: [max.client, report.client, gus.client, anonymous()],
+  }
+}
+
+fn edit_employee(hana: Person, employee: Person, patch: Str) {
+  expect hana.client.patch("/employees/{employee.id}", patch).status() == 200
+}
+
+fn resignation(leaver: Person) -> Reply {
+  leaver.client.post("/employees/{leaver.id}/resignation", "")
+}
+
+fn new_item(hana: Person, owner: Person, name: Str, kind: Str, effort: Int) -> Reply {
+  body = json.object().put("owner", owner.id).put("name", name).put("kind", kind)
+  hana.client.post("/items", body.put("effort", effort).put("group", name.lower_ascii()).finish())
+}
+
+test "a colleague can't tell that someone has resigned" {
+  set_time_limit(5m)
+  two_worlds.run(with_server, worlds => {
+    Office { hana, ann, cy, outsiders, .. } = open_office()
+    _ = register(hana, ann, "Lawsuits", ["law"])
+    _ = worlds.secretly(ann.client, outsiders + [cy.client], () => resignation(ann))
+  })
+}
+
+test "an offer shows only as workload, which new work would add too" {
+  set_time_limit(5m)
+  two_worlds.run(with_server, worlds => {
+    Office { hana, ann, cy, outsiders, .. } = open_office()
+    _ = register(hana, ann, "Returns", ["tax"], effort: 3)
+    _ = worlds.secretly_either(
+      ann.client,
+      outsiders,
+      () => resignation(ann),
+      () => new_item(hana, cy, "Audit", "signing_duty", 3),
+    )
+  })
+}
+
+test "a colleague can't tell what someone owns, or how many things, but only the total effort" {
+  set_time_limit(5m)
+  two_worlds.run(with_server, worlds => {
+    Office { hana, ann, cy, outsiders, .. } = open_office()
+    _ = worlds.secretly_either(
+      ann.client,
+      outsiders + [cy.client],
+      () => new_item(hana, ann, "Acme", "customer", 3),
+      () => {
+        mark_conflict(hana, register(hana, ann, "Pay", ["tax"]), register(hana, ann, "Audit"))
+        new_item(hana, ann, "Laptop", "equipment", 1)
+      },
+    )
+  })
+}
+
+test "a manager's pages of departures have no trace of anyone else's" {
+  set_time_limit(5m)
+
+  // Settling an item on Ann does tell. The last test has that.
+  two_worlds.run(with_server, except: ["POST /departures/:id/settlements"], scene: worlds => {
+    hana = log_in("hana")
+    max = hire(hana, "max")
+    (bo, ann) = (hire(hana, "bo", manager: max.id), hire(hana, "ann"))
+    (cy, di) = (hire(hana, "cy", manager: max.id), hire(hana, "di"))
+    for person in [bo, ann, cy, di] { _ = register(hana, person, "Lawsuits", ["law"]) }
+    for leaver in [bo, cy] { resign(leaver) }
+
+    // Rows are in order of hiring, so Ann's comes between the two that Max sees, and Di's after.
+    _ = worlds.secretly(ann.client, [max.client, bo.client], () => {
+      resign(di)
+      resignation(ann)
+    })
+
+    next = max.client.get("/departures?limit=1").text_at("next")
+    worlds.also_get(["/departures?limit=1&from={next}", "/departures?limit=2"])
+  })
+}
+
+test "what a colleague can still learn, as README.md lists it" {
+  with_server(() => {
+    Office { hana, ann, cy, max, .. } = open_office()
+    _ = register(hana, ann, "Returns", ["tax"], effort: 3)
+    resign(ann)
+    expect max.client.get("/employees/{cy.id}").int_at("workload") == 3
+    expect cy.client.get("/offers").text_at("results.0.items.0.owner") == ann.id
+
+    lee = hire(hana, "lee", manager: max.id)
+    keys = register(hana, lee, "Keys", ["law"])
+    resign(lee)
+    expect refusal(settle(max, lee, ann, [keys])) == "409 not_staying"
+
+    expect max.client.get("/employees/{ann.id}").status() == 200
+    expect answer(cy, first_offer(cy), "accept") == 204
+    expect max.client.get("/employees/{ann.id}").status() == 404
+  })
+}
