@@ -14,7 +14,7 @@ pub fn add_routes(edit router: http.Router<Text>) {
   router.read("GET /clearances/:id", show)
 }
 
-data Summary is Json { id: Text, name: Text, resigned_at: Moment, cleared_at: Moment }
+pub data Summary is Json { id: Text, name: Text, resigned_at: Moment, cleared_at: Moment }
 
 fn summary(state: State, id: Str, clearance: Clearance) -> Summary {
   departure = state.departures.get(id) else panic("only a leaver is cleared")
@@ -27,13 +27,15 @@ fn summary(state: State, id: Str, clearance: Clearance) -> Summary {
 }
 
 fn list(caller: SignedIn<Text>, request: Request, paging: Paging) -> Page<Summary> {
-  database.read(request, state => {
-    access.viewer(state, caller.id).check_personnel()
-    newest_first = state.clearances.all_by(it => it.cleared_at).reversed()
-    Page.of(
-      newest_first.page(paging.from, paging.limit, (id, clearance) => summary(state, id, clearance))
-    )
-  })
+  database.read(request, state => summaries(state, caller.id, paging))
+}
+
+pub fn summaries(state: State, user: Str, paging: Paging) -> Page<Summary> {
+  access.viewer(state, user).check_personnel()
+  newest_first = state.clearances.all_by(it => it.cleared_at).reversed()
+  Page.of(
+    newest_first.page(paging.from, paging.limit, (id, clearance) => summary(state, id, clearance))
+  )
 }
 
 pub data HandoverView {
@@ -63,15 +65,14 @@ pub fn handovers_by(state: State, leaver: Str) -> List<HandoverView> {
   })
 }
 
-data Record is Json { summary: format.Flat<Summary>, handovers: List<HandoverView> }
+pub data Record is Json { summary: format.Flat<Summary>, handovers: List<HandoverView> }
 
 fn show(caller: SignedIn<Text>, request: Request, id: Str) -> Record {
-  database.read(request, state => {
-    access.viewer(state, caller.id).check_personnel()
-    clearance = error.found(state.clearances.get(id))
-    Record {
-      summary: format.Flat(summary(state, id, clearance)),
-      handovers: handovers_by(state, id),
-    }
-  })
+  database.read(request, state => record(state, caller.id, id))
+}
+
+pub fn record(state: State, user: Str, id: Str) -> Record {
+  access.viewer(state, user).check_personnel()
+  clearance = error.found(state.clearances.get(id))
+  Record { summary: format.Flat(summary(state, id, clearance)), handovers: handovers_by(state, id) }
 }

@@ -20,7 +20,13 @@ pub fn add_routes(edit router: http.Router<Text>) {
   router.write("POST /departures/:id/settlements", settle)
 }
 
-data Summary is Json { id: Text, name: Text, status: Status, resigned_at: Moment, items_left: Int }
+pub data Summary is Json {
+  id: Text,
+  name: Text,
+  status: Status,
+  resigned_at: Moment,
+  items_left: Int,
+}
 
 fn summary(state: State, id: Str) -> Summary {
   Summary {
@@ -32,13 +38,14 @@ fn summary(state: State, id: Str) -> Summary {
   }
 }
 
-data Progress is Json {
+pub data Progress is Json {
   summary: format.Flat<Summary>,
   items: List<ItemView>,
   handovers: List<HandoverView>,
 }
 
-fn progress(state: State, id: Str) -> Progress {
+pub fn progress(state: State, user: Str, id: Str) -> Progress {
+  access.viewer(state, user).check_oversees(state, id)
   Progress {
     summary: format.Flat(summary(state, id)),
     items: state.owned_by(id).map(item_id => items.view(state, item_id)),
@@ -55,19 +62,18 @@ fn record_resignation(caller: SignedIn<Text>, request: Request, id: Str) -> Resp
 }
 
 fn show(caller: SignedIn<Text>, request: Request, id: Str) -> Progress {
-  database.read(request, state => {
-    access.viewer(state, caller.id).check_oversees(state, id)
-    progress(state, id)
-  })
+  database.read(request, state => progress(state, caller.id, id))
 }
 
 fn list_open(caller: SignedIn<Text>, request: Request, paging: Paging) -> Page<Summary> {
-  database.read(request, state => {
-    viewer = access.viewer(state, caller.id)
-    Page.of(state.departures.all().page(paging.from, paging.limit, (id, _) => {
-      if state.is_leaving(id) and viewer.oversees(state, id) { summary(state, id) } else { none }
-    }))
-  })
+  database.read(request, state => open_departures(state, caller.id, paging))
+}
+
+pub fn open_departures(state: State, user: Str, paging: Paging) -> Page<Summary> {
+  viewer = access.viewer(state, user)
+  Page.of(state.departures.all().page(paging.from, paging.limit, (id, _) => {
+    if state.is_leaving(id) and viewer.oversees(state, id) { summary(state, id) } else { none }
+  }))
 }
 
 fn propose_rest(caller: SignedIn<Text>, request: Request, id: Str) -> Response {

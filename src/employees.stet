@@ -19,7 +19,7 @@ pub fn add_routes(edit router: http.Router<Text>) {
   router.write("POST /employees/:id/invitation", invite_again)
 }
 
-data Profile is Json {
+pub data Profile is Json {
   id: Text,
   name: Text,
   skills: List<Text>,
@@ -42,27 +42,38 @@ fn profile(state: State, id: Str, shows_status: Bool = true) -> Profile {
   }
 }
 
-fn profile_for(viewer: access.Viewer, state: State, id: Str) -> Profile? {
-  if not viewer.sees_profile(state, id) { return none }
+fn profile_for(viewer: access.Viewer, state: State, id: Str) -> Profile {
   profile(state, id, shows_status: viewer.oversees(state, id))
 }
 
 fn show_me(caller: SignedIn<Text>, request: Request) -> Profile {
-  database.read(request, state => profile(state, caller.id))
+  database.read(request, state => own_profile(state, caller.id))
 }
 
+pub fn own_profile(state: State, user: Str) -> Profile { profile(state, user) }
+
 fn show(caller: SignedIn<Text>, request: Request, id: Str) -> Profile {
-  database.read(request, state => {
-    error.found(profile_for(access.viewer(state, caller.id), state, id))
-  })
+  database.read(request, state => find_profile(state, caller.id, id))
+}
+
+pub fn find_profile(state: State, user: Str, id: Str) -> Profile {
+  viewer = access.viewer(state, user)
+  if not viewer.sees_profile(state, id) { fail error.not_found() }
+  profile_for(viewer, state, id)
 }
 
 fn list(caller: SignedIn<Text>, request: Request, paging: Paging) -> Page<Profile> {
-  database.read(request, state => {
-    viewer = access.viewer(state, caller.id)
-    everyone = state.employees.all()
-    Page.of(everyone.page(paging.from, paging.limit, (id, _) => profile_for(viewer, state, id)))
+  database.read(request, state => directory(state, caller.id, paging))
+}
+
+// Who is on the page is decided first, so that the proof in privacy.stet can follow the walk.
+pub fn directory(state: State, user: Str, paging: Paging) -> Page<Profile> {
+  viewer = access.viewer(state, user)
+  ids = state.employees.all().page(paging.from, paging.limit, (id, _) => {
+    if viewer.sees_profile(state, id) { copy id } else { none }
   })
+
+  Page { results: ids.items.map(id => profile_for(viewer, state, id)), next: ids.next }
 }
 
 data NewEmployee is Json {

@@ -51,18 +51,22 @@ pub fn view(state: State, id: Str) -> ItemView {
 }
 
 fn show(caller: SignedIn<Text>, request: Request, id: Str) -> ItemView {
-  database.read(request, state => {
-    access.viewer(state, caller.id).check_sees_item(state, id)
-    view(state, id)
-  })
+  database.read(request, state => find_item(state, caller.id, id))
+}
+
+pub fn find_item(state: State, user: Str, id: Str) -> ItemView {
+  access.viewer(state, user).check_sees_item(state, id)
+  view(state, id)
 }
 
 fn list_owned(caller: SignedIn<Text>, request: Request, id: Str, paging: Paging) -> Page<ItemView> {
-  database.read(request, state => {
-    access.viewer(state, caller.id).check_oversees(state, id)
-    owned = state.items.all_with_key(it => it.owner, id)
-    Page.of(owned.page(paging.from, paging.limit, (item_id, _) => view(state, item_id)))
-  })
+  database.read(request, state => owned_items(state, caller.id, id, paging))
+}
+
+pub fn owned_items(state: State, user: Str, owner: Str, paging: Paging) -> Page<ItemView> {
+  access.viewer(state, user).check_oversees(state, owner)
+  owned = state.items.all_with_key(it => it.owner, owner)
+  Page.of(owned.page(paging.from, paging.limit, (id, _) => view(state, id)))
 }
 
 data NewItem is Json {

@@ -17,6 +17,7 @@ import ./departures
 import ./employees
 import ./items
 import ./offers
+import ./privacy
 import ./state { database }
 
 fn add_routes(edit router: http.Router<Text>) {

@@ -5,7 +5,7 @@ import server/verbs { Verbs }
 import ./access
 import ./handover
 import ./items { ItemView }
-import ./state { database }
+import ./state { database, State }
 
 pub fn add_routes(edit router: http.Router<Text>) {
   router.read("GET /offers", list)
@@ -13,20 +13,22 @@ pub fn add_routes(edit router: http.Router<Text>) {
   router.write("POST /offers/:id/decline", decline)
 }
 
-data OfferView is Json { id: Text, items: List<ItemView> }
-data Offers is Json { results: List<OfferView> }
+pub data OfferView is Json { id: Text, items: List<ItemView> }
+pub data Offers is Json { results: List<OfferView> }
 
 fn list(caller: SignedIn<Text>, request: Request) -> Offers {
-  database.read(request, state => {
-    viewer = access.viewer(state, caller.id)
-    var offers = Map<Text, OfferView>()
-    for item_id in state.offered_to(viewer.id) {
-      id = state.item(item_id).offer?.id else panic("it was found by its offer")
-      offers.get_or_insert(id, OfferView { id, items: [] }).items.push(items.view(state, item_id))
-    }
+  database.read(request, state => open_offers(state, caller.id))
+}
 
-    Offers { results: offers.values() }
-  })
+pub fn open_offers(state: State, user: Str) -> Offers {
+  viewer = access.viewer(state, user)
+  var offers = Map<Text, OfferView>()
+  for item_id in state.offered_to(viewer.id) {
+    id = state.item(item_id).offer?.id else panic("it was found by its offer")
+    offers.get_or_insert(id, OfferView { id, items: [] }).items.push(items.view(state, item_id))
+  }
+
+  Offers { results: offers.values() }
 }
 
 fn accept(caller: SignedIn<Text>, request: Request, id: Str) -> Response {

@@ -141,6 +141,12 @@ pub spec fn State.settles_for(self, user: Str, leaver: Str) -> Bool {
     }
 }
 
+pub spec fn State.is_overseer(self, user: Str, person: Str) -> Bool {
+  user == person
+    or @employees.row(person)?.manager == user
+    or (@is_here(user) and @employees.row(user)?.is_personnel == true)
+}
+
 pub spec fn State.is_here(self, person: Str) -> Bool {
   @employees.row(person) is not none and @clearances.row(person) is none
 }

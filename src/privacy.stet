@@ -1,0 +1,60 @@
+// Proves that the record of a resignation changes nothing that a colleague reads. Nothing calls
+// this code.
+import error
+import json
+import ./clearances
+import ./departures
+import ./employees
+import ./items
+import ./offers
+import ./paging { Paging }
+import ./state { Departure, State }
+
+// Every GET route that reads the stored data, but for GET /departures, which walks the very table
+// that changes. Add a case for each new one.
+pub type Get =
+  | me
+  | directory(Paging)
+  | profile(id: Text)
+  | owned_items(owner: Text, paging: Paging)
+  | item(id: Text)
+  | offers
+  | departure(id: Text)
+  | clearances(Paging)
+  | clearance(id: Text)
+
+fn reply_to(state: State, user: Str, get: Get) -> Text {
+  match get {
+    :me => json.encode(employees.own_profile(state, user))
+    :directory(paging) => json.encode(employees.directory(state, user, paging))
+    :profile(id) => json.encode(employees.find_profile(state, user, id))
+    :owned_items(owner, paging) => json.encode(items.owned_items(state, user, owner, paging))
+    :item(id) => json.encode(items.find_item(state, user, id))
+    :offers => json.encode(offers.open_offers(state, user))
+    :departure(id) => json.encode(departures.progress(state, user, id))
+    :clearances(paging) => json.encode(clearances.summaries(state, user, paging))
+    :clearance(id) => json.encode(clearances.record(state, user, id))
+  }
+}
+
+type Outcome = replied(Text) | refused(error.Error)
+
+fn outcome_of(state: State, user: Str, get: Get) -> Outcome {
+  :replied(reply_to(state, user, get) catch refusal { return :refused(refusal) })
+}
+
+// The offers and the clearance that follow a resignation do show, as README.md says.
+pub fn resignation_changes_no_reply(
+  edit state: State,
+  user: Str,
+  get: Get,
+  leaver: Text,
+  departure: Departure,
+) -> ProofOnly<Bool> fails nothing {
+  claim if not (old state).is_overseer(user, leaver) { result }
+
+  before = outcome_of(state, user, get)
+  state.departures.put(leaver, departure)
+  after = outcome_of(state, user, get)
+  proof_only(identical(before, after))
+}
