@@ -31,6 +31,8 @@ fn list(caller: SignedIn<Text>, request: Request, paging: Paging) -> Page<Summar
 }
 
 pub fn summaries(state: State, user: Str, paging: Paging) -> Page<Summary> {
+  claim succeeds == state.is_personnel(user)
+
   access.viewer(state, user).check_personnel()
   newest_first = state.clearances.all_by(it => it.cleared_at).reversed()
   Page.of(
@@ -72,6 +74,8 @@ fn show(caller: SignedIn<Text>, request: Request, id: Str) -> Record {
 }
 
 pub fn record(state: State, user: Str, id: Str) -> Record {
+  claim succeeds == (state.is_personnel(user) and state.clearances.row(id) is not none)
+
   access.viewer(state, user).check_personnel()
   clearance = error.found(state.clearances.get(id))
   Record { summary: format.Flat(summary(state, id, clearance)), handovers: handovers_by(state, id) }

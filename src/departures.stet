@@ -29,11 +29,12 @@ pub data Summary is Json {
 }
 
 fn summary(state: State, id: Str) -> Summary {
+  departure = state.departures.get(id) else panic("the id is a leaver's")
   Summary {
     id,
     name: state.employee(id).name,
     status: state.status(id),
-    resigned_at: error.found(state.departures.get(id)).resigned_at,
+    resigned_at: departure.resigned_at,
     items_left: state.items.count_by(it => it.owner, id),
   }
 }
@@ -45,7 +46,13 @@ pub data Progress is Json {
 }
 
 pub fn progress(state: State, user: Str, id: Str) -> Progress {
+  claim succeeds == (state.may_look_at(user, id) and state.has_resigned(id))
+  claim if succeeds {
+    every item in result.items { item.owner == id }
+  }
+
   access.viewer(state, user).check_oversees(state, id)
+  if not state.departures.has(id) { fail error.not_found() }
   Progress {
     summary: format.Flat(summary(state, id)),
     items: state.owned_by(id).map(item_id => items.view(state, item_id)),
@@ -70,10 +77,16 @@ fn list_open(caller: SignedIn<Text>, request: Request, paging: Paging) -> Page<S
 }
 
 pub fn open_departures(state: State, user: Str, paging: Paging) -> Page<Summary> {
+  claim if succeeds {
+    every leaver in result.results { state.is_here(user) and state.is_overseer(user, leaver.id) }
+  }
+
   viewer = access.viewer(state, user)
-  Page.of(state.departures.all().page(paging.from, paging.limit, (id, _) => {
-    if state.is_leaving(id) and viewer.oversees(state, id) { summary(state, id) } else { none }
-  }))
+  ids = state.departures.all().page(paging.from, paging.limit, (id, _) => {
+    if state.is_leaving(id) and viewer.oversees(state, id) { copy id } else { none }
+  })
+
+  Page.of_ids(ids, id => summary(state, id))
 }
 
 fn propose_rest(caller: SignedIn<Text>, request: Request, id: Str) -> Response {

@@ -66,14 +66,13 @@ fn list(caller: SignedIn<Text>, request: Request, paging: Paging) -> Page<Profil
   database.read(request, state => directory(state, caller.id, paging))
 }
 
-// Who is on the page is decided first, so that the proof in privacy.stet can follow the walk.
 pub fn directory(state: State, user: Str, paging: Paging) -> Page<Profile> {
   viewer = access.viewer(state, user)
   ids = state.employees.all().page(paging.from, paging.limit, (id, _) => {
     if viewer.sees_profile(state, id) { copy id } else { none }
   })
 
-  Page { results: ids.items.map(id => profile_for(viewer, state, id)), next: ids.next }
+  Page.of_ids(ids, id => profile_for(viewer, state, id))
 }
 
 data NewEmployee is Json {

@@ -55,6 +55,12 @@ fn show(caller: SignedIn<Text>, request: Request, id: Str) -> ItemView {
 }
 
 pub fn find_item(state: State, user: Str, id: Str) -> ItemView {
+  claim if succeeds {
+    result.id == id and state.is_here(user) and state.may_see_item(user, id)
+  }
+
+  claim if state.is_sound() and state.is_here(user) and state.may_see_item(user, id) { succeeds }
+
   access.viewer(state, user).check_sees_item(state, id)
   view(state, id)
 }
@@ -64,9 +70,14 @@ fn list_owned(caller: SignedIn<Text>, request: Request, id: Str, paging: Paging)
 }
 
 pub fn owned_items(state: State, user: Str, owner: Str, paging: Paging) -> Page<ItemView> {
+  claim succeeds == state.may_look_at(user, owner)
+  claim if succeeds {
+    every item in result.results { item.owner == owner }
+  }
+
   access.viewer(state, user).check_oversees(state, owner)
   owned = state.items.all_with_key(it => it.owner, owner)
-  Page.of(owned.page(paging.from, paging.limit, (id, _) => view(state, id)))
+  Page.of_ids(owned.page(paging.from, paging.limit, (id, _) => copy id), id => view(state, id))
 }
 
 data NewItem is Json {

@@ -21,9 +21,19 @@ fn list(caller: SignedIn<Text>, request: Request) -> Offers {
 }
 
 pub fn open_offers(state: State, user: Str) -> Offers {
+  claim if succeeds {
+    every offer in result.results {
+      every item in offer.items { item.offered_to == user }
+    }
+  }
+
   viewer = access.viewer(state, user)
   var offers = Map<Text, OfferView>()
   for item_id in state.offered_to(viewer.id) {
+    invariant every _, offer in offers {
+      every item in offer.items { item.offered_to == user }
+    }
+
     id = state.item(item_id).offer?.id else panic("it was found by its offer")
     offers.get_or_insert(id, OfferView { id, items: [] }).items.push(items.view(state, item_id))
   }

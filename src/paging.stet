@@ -15,3 +15,8 @@ pub Page<T: Json> is Json
 pub fn Page.of<T: Owned>(take page: store.Page<T>) -> Page<T> {
   Page { results: page.items, next: page.next }
 }
+
+// A proof can follow what this makes of each id, which it can't inside the store's `page`.
+pub fn Page.of_ids<T: Owned>(ids: store.Page<Text>, show: fn(Str) -> T) -> Page<T> {
+  Page { results: ids.items.map(id => show(id)), next: ids.next }
+}

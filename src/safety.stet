@@ -147,6 +147,14 @@ pub spec fn State.is_overseer(self, user: Str, person: Str) -> Bool {
     or (@is_here(user) and @employees.row(user)?.is_personnel == true)
 }
 
+pub spec fn State.may_look_at(self, user: Str, person: Str) -> Bool {
+  @is_here(user) and @employees.row(person) is not none and @is_overseer(user, person)
+}
+
+pub spec fn State.may_see_item(self, user: Str, id: Str) -> Bool {
+  @items.row(id) is some(item) and (@is_overseer(user, item.owner) or item.offer?.successor == user)
+}
+
 pub spec fn State.is_here(self, person: Str) -> Bool {
   @employees.row(person) is not none and @clearances.row(person) is none
 }

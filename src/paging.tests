@@ -1,0 +1,25 @@
+import server/scenarios
+import ./scenes { hire_team, Person, register, resign, Team, with_server }
+
+with scenarios
+
+// The name on each of two pages that have one result each, and are the whole list.
+fn two_pages(reader: Person, path: Str) -> List<Text> {
+  first = reader.client.get("{path}?limit=1")
+  last = reader.client.get("{path}?limit=1&from={first.text_at("next")}")
+  expect not last.contains("next")
+  [first.text_at("results.0.name"), last.text_at("results.0.name")]
+}
+
+test "items and departures come in pages" {
+  with_server(() => {
+    Team { hana, mia, ann, bo, cy } = hire_team()
+    for name in ["Van", "Keys"] { _ = register(hana, ann, name, ["law"]) }
+    _ = register(hana, cy, "Files", ["law"])
+    expect two_pages(mia, "/employees/{ann.id}/items") == ["Van", "Keys"]
+
+    // Bo is cleared at once, so his departure isn't open.
+    for leaver in [ann, bo, cy] { resign(leaver) }
+    expect two_pages(mia, "/departures") == ["ann", "cy"]
+  })
+}
