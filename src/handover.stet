@@ -12,6 +12,8 @@ import ./state {
 
 pub fn resign(edit state: State, edit tx: Tx, leaver: Str) {
   claim if succeeds and (old state).is_sound() { is_safe_step(old state, state, tx.user_id) }
+  claim fails == (old state).has_resigned(leaver)
+  claim state.has_resigned(leaver)
 
   if state.departures.has(leaver) {
     fail error.conflict("They have already resigned.", code: "already_resigned")
@@ -30,9 +32,20 @@ pub fn resign(edit state: State, edit tx: Tx, leaver: Str) {
 pub fn accept(edit state: State, edit tx: Tx, offer_id: Str) {
   spec is_valid = (old state).is_sound() and (old state).is_offer_to((old tx).user_id, offer_id)
   claim if succeeds and is_valid { is_safe_step(old state, state, tx.user_id) }
+  claim if succeeds and is_valid {
+    every id: Text {
+      if (old state).items.row(id)?.offer?.id == offer_id {
+        state.items.row(id)?.owner == tx.user_id
+      }
+    }
+  }
 
   ids = state.items_in(offer_id)
-  for id in ids {
+  for done, id in ids {
+    invariant if is_valid {
+      every moved in ids[..done] { state.items.row(moved)?.owner == tx.user_id }
+    }
+
     invariant tx.user_id == (old tx).user_id
     invariant if is_valid { only_hands_over(old state, state, tx.user_id) }
 
@@ -67,6 +80,9 @@ pub fn settle(edit state: State, edit tx: Tx, leaver: Str, successor: Str, ids: 
     and (old state).has_resigned(leaver)
     and (old state).settles_for((old tx).user_id, leaver)
   claim if succeeds and is_valid { is_safe_step(old state, state, tx.user_id) }
+  claim if succeeds {
+    every id in ids { state.items.row(id)?.owner == successor }
+  }
 
   // This comes first, or a manager could name a made-up item to ask who has resigned.
   if ids.any(id => state.items.get(id)?.owner != leaver) {
@@ -80,8 +96,8 @@ pub fn settle(edit state: State, edit tx: Tx, leaver: Str, successor: Str, ids: 
   for id in ids {
     invariant tx.user_id == (old tx).user_id
     invariant if is_valid { only_hands_over(old state, state, tx.user_id) }
-    invariant every later in ids {
-      if _rest.has(later) { state.items.row(later)?.owner == leaver }
+    invariant every one in ids {
+      state.items.row(one)?.owner == if _rest.has(one) { leaver } else { successor }
     }
 
     if state.holds_conflicting(successor, id) {
