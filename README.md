@@ -85,19 +85,46 @@ Only someone's overseers are shown that they have resigned, and what they own. B
 
 ## What's proved, and what's tested
 
-**Proved** for every route, taking the store's library on trust (src/safety.stet):
+**Proved for every change that any route saves** (src/safety.stet and src/rules.stet). The proofs
+take the store's library on trust, and start from data that this server wrote.
 - Every item has one owner, who is an employee and hasn't been cleared. So nobody is cleared while
   they own anything. Only someone who has resigned is cleared, and a leaver's item is never deleted.
+- A leaver who owns nothing is cleared in that same change.
 - No offer or handover gives someone an item that conflicts with one that they own or are offered.
 - No offer or handover goes to someone who has resigned, and no offer to them stays open.
+- Only a leaver's item changes hands, and only when the person it's offered to accepts it, or the
+  leaver's manager settles it. Personnel stand in for a manager as NOTES.md says.
+- Each handover goes on the leaver's record, with its item, its successor, and who decided it and
+  how. No handover is made up, and no resignation, handover or clearance is edited or removed. The
+  record's times, and its copies of people's names, are only tested.
+- Only personnel edit employees, items and conflicts, except that the admin from the settings adds
+  themselves. Only the leaver or personnel record a resignation.
 
-It's also proved that, from the candidates it's given, the ranking picks one who has the skills and
-whom no other outranks, and picks one whenever any is eligible (src/ranking.stet). Working out its
-inputs, such as workloads, needed skills and who has declined, is only tested.
+**Proved of a departure's steps** (src/handover.stet): a resignation is recorded, and an acceptance or
+a settlement that succeeds moves every one of its items. That the routes let valid requests through
+is only tested.
 
-**Checked before every change is saved** (src/rules.stet), but not proved: an item moves only by its
-successor's acceptance or a settlement by whoever may settle; every handover is recorded, and records
-are never rewritten; a leaver who owns nothing is cleared at once; only personnel edit the register.
+**Proved of proposals** (src/planner.stet and src/ranking.stet): everyone who is staying starts as a
+candidate, with their true skills and room, in order of name. The ranking picks one who is eligible
+and whom no other outranks, picks the first in a tie, and picks one whenever any is eligible. Its other
+inputs are only tested: workloads, needed skills, who has declined, who has a related item, and the
+room that's left after each offer.
 
-**Only tested:** that related items stay together, that returned items are offered again, that valid
-requests succeed, who may see what, and races, crashes and the largest sizes.
+**Proved of what people read** (src/privacy.stet, and the function behind each GET). These trust each
+handler to pass the real caller.
+- An item is shown only to its owner's overseers and whoever it's offered to, a departure only to the
+  leaver's overseers, and a clearance only to personnel.
+- For anyone but the leaver's overseers, the record of a resignation changes no GET's reply or
+  refusal. That leaves out the offers and the clearance that follow it, and `GET /departures`. That
+  list is proved to name nobody else's departure, but its paging is only tested.
+
+**Checked before every change is saved** (src/rules.stet), but not proved: nobody owns and is offered
+more than 1,000 items in all.
+
+**Only tested:**
+- Who is offered what, that related items stay together, and that a leaver's items and returned ones
+  get offers. src/model.tests predicts every offer, workload and handover, on generated steps.
+- That no other reply depends on a resignation or on what someone owns, beyond what's listed above.
+  src/privacy.tests compares colleagues' reads and writes with each secret and without it. Nothing
+  checks how long a reply takes.
+- Accounts and invitations, races, crashes and the largest sizes.
