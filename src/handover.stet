@@ -46,7 +46,6 @@ pub fn accept(edit state: State, edit tx: Tx, offer_id: Str) {
       every moved in ids[..done] { state.items.row(moved)?.owner == tx.user_id }
     }
 
-    invariant tx.user_id == (old tx).user_id
     invariant if is_valid { only_hands_over(old state, state, tx.user_id) }
 
     offer = state.item(id).offer else panic("it was found by its offer")

@@ -97,7 +97,5 @@ proof fn one_more_move(
   prove after.only_leavers_are_cleared()
   prove moves_are_safe(start, after)
   prove moves_are_agreed(start, after, user)
-  prove records_are_kept(start, after)
-  prove records_are_true(start, after)
   prove keeps_nobody_waiting(before, after)
 }

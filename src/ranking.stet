@@ -104,6 +104,7 @@ pub fn Roster.choose(self, vacancy: Vacancy) -> Size? {
       }
     }
 
+    // The one who has been kept beat all before them, which is why a tie goes to the earlier.
     invariant if best is some(chosen) {
       every earlier in @candidates[..chosen] {
         if is_eligible(earlier, vacancy) { is_better(@candidates[chosen], earlier, vacancy) }
