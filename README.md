@@ -89,7 +89,7 @@ Only someone's overseers are shown that they have resigned, and what they own. B
 take the store's library on trust, and start from data that this server wrote.
 - Every item has one owner, who is an employee and hasn't been cleared. So nobody is cleared while
   they own anything. Only someone who has resigned is cleared, and a leaver's item is never deleted.
-- A leaver who owns nothing is cleared in that same change.
+- A leaver is cleared as soon as they own nothing, in the same change.
 - No offer or handover gives someone an item that conflicts with one that they own or are offered.
 - No offer or handover goes to someone who has resigned, and no offer to them stays open.
 - Only a leaver's item changes hands, and only when the person it's offered to accepts it, or the
@@ -113,7 +113,8 @@ room that's left after each offer.
 **Proved of what people read** (src/privacy.stet, and the function behind each GET). These trust each
 handler to pass the real caller.
 - An item is shown only to its owner's overseers and whoever it's offered to, a departure only to the
-  leaver's overseers, and a clearance only to personnel.
+  leaver's overseers, and a clearance record only to personnel. A departure still names the items
+  that were handed over.
 - For anyone but the leaver's overseers, the record of a resignation changes no GET's reply or
   refusal. That leaves out the offers and the clearance that follow it, and `GET /departures`. That
   list is proved to name nobody else's departure, but its paging is only tested.
