@@ -55,6 +55,23 @@ test "a settlement that names the wrong item tells nothing about its successor" 
   })
 }
 
+test "a settlement that nobody could take doesn't tell who is leaving" {
+  with_server(() => {
+    Team { hana, ann, bo, .. } = hire_team()
+    max = hire(hana, "max")
+    lee = hire(hana, "lee", manager: max.id)
+    (pay, audit) = (register(hana, lee, "Pay", ["law"]), register(hana, lee, "Audit", ["law"]))
+    scenes.mark_conflict(hana, pay, audit)
+    _ = register(hana, ann, "Van", ["law"])
+    for leaver in [ann, lee] { scenes.resign(leaver) }
+
+    // Nothing moves, so Max could try this on the whole directory.
+    for successor in [bo, ann] {
+      expect refusal(scenes.settle(max, lee, successor, [pay, audit])) == "409 conflicting_duties"
+    }
+  })
+}
+
 test "personnel settle only once the manager has gone, and never for themselves" {
   with_server(() => {
     Team { hana, mia, ann, bo, .. } = hire_team()
