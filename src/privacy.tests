@@ -1,12 +1,15 @@
 // Most of these play a scene twice, with a secret about Ann and without it. Those who don't oversee
 // her then try every route, and have to be sent the same bytes both times.
 import json
+import server/saved_state
 import server/scenarios { Reply, TestClient, anonymous }
 import server/two_worlds
+import ./handover
 import ./scenes {
   answer, first_offer, hire, log_in, mark_conflict, Person, refusal, register, resign, settle,
   with_server,
 }
+import ./state { Conflict, Description, Employee, Item, max_items_each }
 
 with scenarios
 
@@ -102,7 +105,7 @@ test "a colleague can't tell what someone owns, or how many things, but only the
 test "a manager's pages of departures have no trace of anyone else's" {
   set_time_limit(5m)
 
-  // Settling an item on Ann does tell. The last test has that.
+  // Settling an item on Ann does tell. The last two tests say when.
   two_worlds.run(with_server, except: ["POST /departures/:id/settlements"], scene: worlds => {
     hana = log_in("hana")
     max = hire(hana, "max")
@@ -139,4 +142,56 @@ test "what a colleague can still learn, as README.md lists it" {
     expect answer(cy, first_offer(cy), "accept") == 204
     expect max.client.get("/employees/{ann.id}").status() == 404
   })
+}
+
+// Lee is leaving, and Max tries to settle his keys on Ann, along with each duty that `is_named`.
+data Duty { is_named: Bool, is_leavers: Bool, clashes_with_anns: Bool }
+type Position = Int where 0 <= it < 3
+
+fn add_item(edit state: State, id: Str, owner: Str) {
+  about = Description { name: "Duty", kind: :signing_duty, skills: ["law"] }
+  state.items.insert(id, Item { about, owner })
+}
+
+fn add_conflict(edit state: State, id: Str, other: Str) {
+  for pair in [(id, other), (other, id)] {
+    state.conflicts.put(pair, Conflict { marked_by: "max" })
+  }
+}
+
+// The code of the refusal, or "" if the settlement goes through.
+fn try_settling(take state: State, ids: Set<Text>) -> Text {
+  var tx = saved_state.fake_tx("max", Moment.epoch())
+  handover.settle(edit state, edit tx, "lee", "ann", ids) catch refusal {
+    return copy refusal.client_code()
+  }
+
+  ""
+}
+
+test "a resignation changes a settlement's answer only if it would have gone through" (
+  duties: [Duty; 3],
+  conflicts: [(Position, Position); 2],
+  room: Position?,
+) {
+  var state = State {}, ids = Set<Text>(), tx = saved_state.fake_tx("max", Moment.epoch())
+  for name in ["max", "lee", "ann"] { state.employees.insert(name, Employee { name }) }
+  anns_count = if room is some(left) { max_items_each - left } else { 1 }
+  for n in 0..anns_count { add_item(edit state, "ann's {n}", "ann") }
+  add_item(edit state, "keys", "lee")
+  ids.add("keys")
+  for n, duty in duties {
+    add_item(edit state, "duty {n}", if duty.is_leavers { "lee" } else { "max" })
+    if duty.is_named { ids.add("duty {n}") }
+    if duty.clashes_with_anns { add_conflict(edit state, "duty {n}", "ann's 0") }
+  }
+
+  for (a, b) in conflicts {
+    if a != b { add_conflict(edit state, "duty {a}", "duty {b}") }
+  }
+
+  handover.resign(edit state, edit tx, "lee")
+  if_staying = try_settling(copy state, ids)
+  handover.resign(edit state, edit tx, "ann")
+  expect try_settling(state, ids) == if if_staying == "" { "not_staying" } else { if_staying }
 }
