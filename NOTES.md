@@ -47,7 +47,8 @@ Proposals
 
 Settling
 - A manager may split an offer or a group. An item that's settled drops out of its offer.
-- A settlement that names an item which the leaver doesn't own is refused for that reason first.
+- A settlement is refused for the first of these that applies: an item that the leaver doesn't own,
+  conflicting duties, too many items, and a successor who isn't staying.
 - Personnel settle only for a leaver who has no manager, or whose manager has been cleared. Nobody
   settles their own departure.
 

@@ -80,7 +80,8 @@ Only someone's overseers are shown that they have resigned, and what they own. B
 - **What a departure shows.** Its overseers see who is offered each item, and who got it. If an offer
   moves on or skips someone, they can guess that the person has resigned or has a conflicting duty.
 - **Why a settlement is refused.** A manager who tries to settle a leaver's items on someone is told
-  if that person is leaving, has a conflicting duty, or has no room.
+  if that person has a conflicting duty or no room. They're told that the person is leaving only if
+  nothing else is in the way, so asking that of someone who is staying hands the items over.
 - **The ids of conflicting items,** on an item that they may see. An id tells when it was registered.
 
 ## What's proved, and what's tested

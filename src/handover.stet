@@ -72,8 +72,8 @@ pub fn decline(edit state: State, tx: Tx, offer_id: Str) {
   }
 }
 
-// The manager's choice needs no acceptance, and replaces any offer. If one item is refused, the
-// change fails, so none of them move.
+// The manager's choice needs no acceptance, and replaces any offer. If one item is refused, none
+// of them move.
 pub fn settle(edit state: State, edit tx: Tx, leaver: Str, successor: Str, ids: Set<Text>) {
   spec is_valid = (old state).is_sound()
     and (old state).has_resigned(leaver)
@@ -83,11 +83,13 @@ pub fn settle(edit state: State, edit tx: Tx, leaver: Str, successor: Str, ids: 
     every id in ids { state.items.row(id)?.owner == successor }
   }
 
-  // This comes first, or a manager could name a made-up item to ask who has resigned.
   if ids.any(id => state.items.get(id)?.owner != leaver) {
     fail error.conflict("The leaver doesn't own one of the items.", code: "not_owned")
   }
 
+  if successor != leaver { check_can_take(state, successor, ids) }
+
+  // This comes last, or a manager could use a hopeless settlement to ask who has resigned.
   if not state.is_staying(successor) {
     fail error.conflict("The successor has to be someone who is staying.", code: "not_staying")
   }
@@ -99,11 +101,8 @@ pub fn settle(edit state: State, edit tx: Tx, leaver: Str, successor: Str, ids: 
       state.items.row(one)?.owner == if _rest.has(one) { leaver } else { successor }
     }
 
-    if state.holds_conflicting(successor, id) {
-      fail error.conflict(
-        "The successor would have conflicting duties.",
-        code: "conflicting_duties",
-      )
+    invariant every other: Text {
+      ids.has(other) or identical(state.items.row(other), (old state).items.row(other))
     }
 
     spec earlier = state
@@ -112,8 +111,28 @@ pub fn settle(edit state: State, edit tx: Tx, leaver: Str, successor: Str, ids: 
       one_more_move(old state, earlier, state, id, successor, :settled, tx.user_id)
     }
   }
+}
 
-  if state.room(successor) < 0 {
+fn check_can_take(state: State, successor: Str, ids: Set<Text>) {
+  claim if succeeds {
+    every id: Text, other: Text {
+      if ids.has(id) and state.in_conflict(id, other) {
+        not ids.has(other) and not state.has(successor, other)
+      }
+    }
+  }
+
+  for id in ids {
+    if state.conflicts_of(id).any(other => ids.has(other) or state.holds(successor, other)) {
+      fail error.conflict(
+        "The successor would have conflicting duties.",
+        code: "conflicting_duties",
+      )
+    }
+  }
+
+  // What they have been offered already takes up room.
+  if ids.count(id => not state.holds(successor, id)) > state.room(successor) {
     fail error.conflict("The successor would have too many items.", code: "too_many_items")
   }
 }
