@@ -164,3 +164,27 @@ test "a skill that someone lists twice is no less rare" {
     expect [reports, returns].map(id => whereabouts(hana, id)) == ["hana -> cy", "hana -> bo"]
   })
 }
+
+// Keyboards and systems differ in whether they send an accent as a character of its own.
+fn cafe_either_way() -> Text { each("caf\u{e9}", "cafe\u{301}") }
+
+test "a skill matches, however its accents were typed" {
+  with_server(() => {
+    hana = log_in("hana")
+    _ = invite(hana, "bo", [cafe_either_way()])
+    till = register(hana, hana, "Till", [cafe_either_way()])
+    resign(hana)
+    expect whereabouts(hana, till) == "hana -> bo"
+  })
+}
+
+test "items are related, however their group's accents were typed" {
+  with_server(() => {
+    Team { hana, ann, cy, .. } = hire_team()
+    _ = register(hana, cy, "Lease", effort: 9, group: cafe_either_way())
+    for name in ["Till", "Keys"] { _ = register(hana, ann, name, group: cafe_either_way()) }
+    resign(ann)
+    expect cy.client.get("/offers").int_at("results.size") == 1
+    expect cy.client.get("/offers").int_at("results.0.items.size") == 2
+  })
+}
