@@ -57,6 +57,7 @@ The register
   once, by itself.
 - A leaver's items can't be edited or deleted. Items don't move between people outside a departure.
 - Skills and groups are written in lower case, in up to 40 characters. Names have up to 120.
+- A skill or a group is the same whether an accented letter is sent as one character or as two.
 - There may be 10,000 employees who haven't been cleared, and 100,000 items. One person may have
   50 skills. An item may need 10 skills, and have 50 conflicts.
 

@@ -1,7 +1,7 @@
 // Proposes successors. Items are gathered into bundles, and each bundle is offered to one person.
 import server/saved_state { Tx }
 import ./ranking { Candidate, Roster, Vacancy }
-import ./state { max_items_each, Offer, State }
+import ./state { max_items_each, Offer, State, tag_key }
 
 // Offers each of these items, which have no offer now, to a successor. One that nobody can take is
 // left for its owner's manager.
@@ -82,7 +82,12 @@ fn stayers(state: State) -> Roster {
 
     if not state.is_staying(id) { continue }
     (workload, room) = (state.workload(id), state.room(id))
-    roster.add(Candidate { id, skills: employee.skills, workload, room })
+    roster.add(Candidate {
+      id,
+      skills: employee.skills.map(skill => tag_key(skill)),
+      workload,
+      room,
+    })
   }
 
   roster
@@ -90,7 +95,7 @@ fn stayers(state: State) -> Roster {
 
 spec fn is_true_to(state: State, candidate: Candidate) -> Bool {
   state.employees.row(candidate.id) is some(employee)
-    and candidate.skills == employee.skills
+    and candidate.skills == employee.skills.map(skill => tag_key(skill))
     and candidate.room == max_items_each - state.held_count(candidate.id)
 }
 
@@ -103,6 +108,7 @@ spec fn is_in_name_order(state: State, candidates: [Candidate]) -> Bool {
 spec fn name_of(state: State, id: Str) -> Text { state.employees.row(id)?.name else "" }
 
 // Related items, no two of which conflict. `skills` and `effort` are for all of them together.
+// The group and the skills are tags' keys.
 data Bundle { group: Text?, items: Set<Text> = Set(), skills: Set<Text> = Set(), effort: Int = 0 }
 
 spec fn is_offerable(state: State, bundle: Bundle) -> Bool {
@@ -124,16 +130,17 @@ fn gather(state: State, ids: [Text]) -> List<Bundle> {
     }
 
     (about, conflicts) = (state.item(id).about, state.conflicts_of(id))
+    group = about.group.map(tag => tag_key(tag))
     fitting = bundles.find_where(bundle => {
-      about.group is not none
-        and bundle.group == about.group
+      group is not none
+        and bundle.group == group
         and not conflicts.any(other => bundle.items.has(other))
     })
 
-    if fitting is none { bundles.push(Bundle { group: about.group }) }
+    if fitting is none { bundles.push(Bundle { group }) }
     edit bundle = bundles[fitting else (bundles.size - 1)]
     bundle.items.add(id)
-    bundle.skills.extend(about.skills)
+    for skill in about.skills { bundle.skills.add(tag_key(skill)) }
     bundle.effort += about.effort
   }
 

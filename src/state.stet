@@ -15,8 +15,8 @@ pub const max_conflicts_each = 50
 pub type Name = Text
   where not it.is_blank() and it.char_count() <= 120, "must have 1 to 120 characters"
 
-// A skill, or the name of a group of related items. Tags are matched exactly, so each has only one
-// spelling.
+// A skill, or the name of a group of related items. It's kept as it was typed, so match it by
+// `tag_key`.
 pub type Tag = Text
   where 1 <= it.char_count() <= 40 and is_lower_and_trimmed(it),
     "must have 1 to 40 characters, in lower case, with no space at either end"
@@ -27,6 +27,9 @@ fn is_lower_and_trimmed(text: Str) -> Bool {
     and (text.bytes.all(byte => byte < 128 and byte is not 'A'..='Z')
       or text == unicode.lower(text))
 }
+
+// It's the same whether an accented letter was typed as one character or as two.
+pub fn tag_key(tag: Str) -> Text { unicode.nfc(tag) }
 
 pub type EmployeeSkills = List<Tag> where it.size <= 50, "must have at most 50 skills"
 
@@ -84,7 +87,7 @@ pub data ItemIndexes {
 pub ItemIndexes is store.Indexes<Text, Item> {
   fn add_keys(edit self, _id: Text, item: Item) {
     @owner.add_amount(item.owner, item.about.effort)
-    if item.about.group is some(group) { @group.add(group) }
+    if item.about.group is some(group) { @group.add(tag_key(group)) }
     if item.offer is some(offer) {
       @successor.add_amount(offer.successor, item.about.effort)
       @offer.add(offer.id)
