@@ -1,0 +1,49 @@
+// Those who have left are kept for good, and nothing limits how many there are. So no request
+// may hold them all at once. These tests scale down both the history and the limit.
+import tasks
+import server/saved_state { Tx }
+import ./handover
+import ./state { Clearance, Departure, Description, Employee, Item, State, Tag }
+
+// The history takes over 4 MB, and counts toward the limit, which has no room for a second copy.
+const former_count = 500
+const memory_limit = 7 << 20
+
+// Hana is in personnel and has the keys, and Ann owns a van.
+fn old_company() -> State {
+  var state = State {}
+  at = Moment.epoch()
+  skills = List.filled(50, Tag("\u{20000}".repeat(40)))
+  for n in 0..former_count {
+    id = "former {n}"
+    state.employees.insert(id, Employee { name: "Gus", skills })
+    state.departures.insert(id, Departure { resigned_at: at, recorded_by: id })
+    state.clearances.insert(id, Clearance { name: "Gus", cleared_at: at })
+  }
+
+  state.employees.insert("hana", Employee { name: "Hana", is_personnel: true })
+  state.employees.insert("ann", Employee { name: "Ann" })
+  state.items.insert("van", Item {
+    about: Description { name: "Van", kind: :equipment },
+    owner: "ann",
+  })
+
+  state.items.insert("keys", Item {
+    about: Description { name: "Keys", kind: :equipment },
+    owner: "hana",
+  })
+
+  state
+}
+
+fn as_hana() -> Tx { saved_state.fake_tx("hana", Moment.epoch()) }
+
+test "a resignation fits in memory, however many have left before" {
+  successor = tasks.isolated(limits: tasks.Limits { memory: memory_limit }, () => {
+    var state = old_company(), tx = as_hana()
+    handover.resign(edit state, edit tx, "ann")
+    state.item("van").offer?.successor
+  })
+
+  expect successor == "hana"
+}
