@@ -2,7 +2,13 @@
 // may hold them all at once. These tests scale down both the history and the limit.
 import tasks
 import server/saved_state { Tx }
+import ./clearances
+import ./departures
+import ./employees
 import ./handover
+import ./items
+import ./offers
+import ./paging { Paging }
 import ./state { Clearance, Departure, Description, Employee, Item, State, Tag }
 
 // The history takes over 4 MB, and counts toward the limit, which has no room for a second copy.
@@ -46,4 +52,46 @@ test "a resignation fits in memory, however many have left before" {
   })
 
   expect successor == "hana"
+}
+
+type Step = accept | decline | settle | propose | mark_conflict | resign_too | read_all
+
+fn take_step(edit state: State, edit tx: Tx, step: Step) {
+  offer = state.item("van").offer?.id else panic("the van is offered to Hana")
+  match step {
+    :accept => handover.accept(edit state, edit tx, offer)
+    :decline => handover.decline(edit state, tx, offer)
+    :settle => handover.settle(edit state, edit tx, "ann", "hana", Set.of(["van"]))
+    :propose => {
+      handover.decline(edit state, tx, offer)
+      handover.propose_rest(edit state, edit tx, "ann")
+    }
+    :mark_conflict => handover.mark_conflict(edit state, edit tx, "van", "keys")
+    :resign_too => handover.resign(edit state, edit tx, "hana")
+    :read_all => {
+      for user in ["hana", "ann"] {
+        _ = employees.directory(state, user, Paging { limit: 2 })
+        _ = items.owned_items(state, user, "ann", Paging { limit: 2 })
+        _ = offers.open_offers(state, user)
+        _ = departures.open_departures(state, user, Paging { limit: 2 })
+        _ = departures.progress(state, user, "ann")
+      }
+
+      _ = clearances.summaries(state, "hana", Paging { limit: 2 })
+      _ = clearances.record(state, "hana", "former 0")
+    }
+  }
+}
+
+test "every later step and every list fits in memory, however many have left before" {
+  for step in Step.all {
+    owner = tasks.isolated(limits: tasks.Limits { memory: memory_limit }, () => {
+      var state = old_company(), tx = as_hana()
+      handover.resign(edit state, edit tx, "ann")
+      take_step(edit state, edit tx, step)
+      state.item("van").owner
+    })
+
+    expect owner == if step is :accept | :settle { "hana" } else { "ann" }
+  }
 }
