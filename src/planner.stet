@@ -1,7 +1,7 @@
 // Proposes successors. Items are gathered into bundles, and each bundle is offered to one person.
 import server/saved_state { Tx }
 import ./ranking { Candidate, Roster, Vacancy }
-import ./state { max_items_each, Offer, State, tag_key }
+import ./state { Employee, max_items_each, Offer, State, tag_key }
 
 // Offers each of these items, which have no offer now, to a successor. One that nobody can take is
 // left for its owner's manager.
@@ -65,7 +65,7 @@ fn stayers(state: State) -> Roster {
 
   claim is_in_name_order(state, result.candidates)
 
-  var employees = state.employees.all().to_list(), roster = Roster()
+  var employees = staying_employees(state), roster = Roster()
   employees.sort_by(((_, employee)) => employee.name[..])
   for done, (id, employee) in employees {
     invariant every candidate in roster.candidates { is_true_to(state, candidate) }
@@ -75,12 +75,9 @@ fn stayers(state: State) -> Roster {
     }
 
     invariant every (earlier, _) in employees[..done] {
-      if state.only_leavers_are_cleared() and state.stays(earlier) {
-        roster.candidates.any(candidate => candidate.id == earlier)
-      }
+      roster.candidates.any(candidate => candidate.id == earlier)
     }
 
-    if not state.is_staying(id) { continue }
     (workload, room) = (state.workload(id), state.room(id))
     roster.add(Candidate {
       id,
@@ -91,6 +88,24 @@ fn stayers(state: State) -> Roster {
   }
 
   roster
+}
+
+// Former employees are skipped on the way, since there may be too many to hold at once.
+fn staying_employees(state: State) -> List<(Text, Employee)> {
+  claim every (id, employee) in result {
+    state.stays(id) and identical(state.employees.row(id), some(employee))
+  }
+
+  claim every id: Text {
+    if state.only_leavers_are_cleared() and state.stays(id) { result.any(((one, _)) => one == id) }
+  }
+
+  var found = List<(Text, Employee)>()
+  for row in state.employees.all() {
+    if state.is_staying(row.key()) { found.push((row.key(), row.value())) }
+  }
+
+  found
 }
 
 spec fn is_true_to(state: State, candidate: Candidate) -> Bool {
