@@ -2,4 +2,6 @@
 // built server's path in PROGRAM, a free port in PORT, and that port's address in URL.
 import ../test/support/load
 
-fn main() { load.run(item_count: load.max_items, conflicts_each: 50) }
+fn main() {
+  load.run(item_count: load.max_items, conflicts_each: 50, long_skills_each: 39)
+}

@@ -43,9 +43,14 @@ fn log_in(name: Str) -> web.Client {
 
 fn skills(count: Int) -> List<Text> { List.filled_by(count, n => "skill {n}") }
 
-fn add_employee(hana: web.Client, name: Str, last_skill: Str) -> Added {
-  body =
-    json.object().put("login", name).put("name", name).put("skills", skills(49) + [copy last_skill])
+// Nobody else has these skills. The musical note is the character whose key takes the most bytes.
+fn longest_skills(count: Int, name: Str) -> List<Text> {
+  List.filled_by(count, n => "{name} {n}" + "\u{1D160}".repeat(31))
+}
+
+fn add_employee(hana: web.Client, name: Str, last_skill: Str, long_count: Int = 0) -> Added {
+  all = skills(49 - long_count) + longest_skills(long_count, name) + [copy last_skill]
+  body = json.object().put("login", name).put("name", name).put("skills", all)
   hana.post_json<Added>("/employees", body.finish())
 }
 
@@ -76,7 +81,7 @@ fn post(body: json.Whole = "\{}") -> web.Request {
   web.Request { method: "POST", body: :json(body) }
 }
 
-pub fn run(item_count: Int, conflicts_each: Int) {
+pub fn run(item_count: Int, conflicts_each: Int, long_skills_each: Int = 0) {
   var server = start()
   hana = log_in("hana")
   (ann, bo) = (add_employee(hana, "ann", "other"), add_employee(hana, "bo", "other"))
@@ -86,8 +91,11 @@ pub fn run(item_count: Int, conflicts_each: Int) {
     "/join",
     post(json.object().put("code", heir.code).put("password", password).finish()),
   )
-  others =
-    tasks.map_index(employee_count - 6, max_tasks: 64, n => add_employee(hana, "e{n}", "other").id)
+  others = tasks.map_index(
+    employee_count - 6,
+    max_tasks: 64,
+    n => add_employee(hana, "e{n}", "other", long_skills_each).id,
+  )
 
   // Everyone has all but one of the skills for Ann's items, and each is in a group of its
   // own. Cy's are in those groups too, and anyone could take them. Bo's are all one group, and each
