@@ -25,9 +25,9 @@ fn add_routes(edit router: http.Router<Text>) {
   employees.add_routes(edit router)
   clearances.add_routes(edit router)
 
-  // These plan or move up to a thousand items in one change. The limit leaves a wide margin, so
-  // that a slow machine doesn't refuse the largest resignation.
-  router.with(http.Options { cpu: 10s }, group => {
+  // These plan or move up to a thousand items in one change. The limits leave a wide margin, so
+  // that neither a slow machine nor 10,000 people's longest skills get a resignation refused.
+  router.with(http.Options { cpu: 10s, memory: 1 << 30 }, group => {
     items.add_routes(edit group)
     conflicts.add_routes(edit group)
     departures.add_routes(edit group)
