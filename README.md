@@ -89,15 +89,16 @@ Only someone's overseers are shown that they have resigned, and what they own. B
 **Proved for every change that any route saves** (src/safety.stet and src/rules.stet). The proofs
 take the store's library on trust, and start from data that this server wrote.
 - Every item has one owner, who is an employee and hasn't been cleared. So nobody is cleared while
-  they own anything. Only someone who has resigned is cleared, and a leaver's item is never deleted.
+  they own anything. Only someone who has resigned is cleared.
+- A leaver's item is never edited or deleted, even by the change that records the resignation.
 - A leaver is cleared as soon as they own nothing, in the same change.
 - No offer or handover gives someone an item that conflicts with one that they own or are offered.
 - No offer or handover goes to someone who has resigned, and no offer to them stays open.
 - Only a leaver's item changes hands, and only when the person it's offered to accepts it, or the
   leaver's manager settles it. Personnel stand in for a manager as NOTES.md says.
-- Each handover goes on the leaver's record, with its item, its successor, and who decided it and
-  how. No handover is made up, and no resignation, handover or clearance is edited or removed. The
-  record's times, and its copies of people's names, are only tested.
+- Each handover goes on the leaver's record, with its item, its successor and their name, and who
+  decided it and how. No handover is made up, and no resignation, handover or clearance is edited or
+  removed. The record's times, and its copy of the leaver's name, are only tested.
 - Only personnel edit employees, items and conflicts, except that the admin from the settings adds
   themselves. Only the leaver or personnel record a resignation.
 

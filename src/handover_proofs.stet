@@ -23,6 +23,7 @@ spec fn is_handover(
     and record.item_name == was.about.name
     and record.kind == was.about.kind
     and record.successor == successor
+    and record.successor_name == before.employees.row(successor)?.name
     and record.decision == decision
     and record.decided_by == user
     and (every leaver: Text, other: Text {

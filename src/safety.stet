@@ -19,6 +19,7 @@ pub spec fn State.is_sound(self) -> Bool {
 pub spec fn is_safe_step(before: State, after: State, user: Str) -> Bool {
   after.is_sound()
     and moves_are_safe(before, after)
+    and leavers_items_are_fixed(before, after)
     and moves_are_agreed(before, after, user)
     and records_are_kept(before, after)
     and records_are_true(before, after)
@@ -27,12 +28,18 @@ pub spec fn is_safe_step(before: State, after: State, user: Str) -> Bool {
 
 pub spec fn moves_are_safe(before: State, after: State) -> Bool {
   every id: Text {
-    if before.items.row(id) is some(was) {
-      if after.items.row(id) is some(now) {
-        now.owner == was.owner or after.can_be_given(now.owner, id)
-      } else {
-        not before.has_resigned(was.owner)
-      }
+    if before.items.row(id) is some(was) and after.items.row(id) is some(now) {
+      now.owner == was.owner or after.can_be_given(now.owner, id)
+    }
+  }
+}
+
+// They aren't edited or removed, even by the change that records the resignation.
+pub spec fn leavers_items_are_fixed(before: State, after: State) -> Bool {
+  every id: Text {
+    if before.items.row(id) is some(was)
+        and (before.has_resigned(was.owner) or after.has_resigned(was.owner)) {
+      after.items.row(id) is some(now) and identical(now.about, was.about)
     }
   }
 }
@@ -49,6 +56,7 @@ pub spec fn moves_are_agreed(before: State, after: State, user: Str) -> Bool {
         and record.item_name == was.about.name
         and record.kind == was.about.kind
         and record.successor == now.owner
+        and record.successor_name == before.employees.row(now.owner)?.name
         and record.decided_by == user
         and match record.decision {
           :accepted => user == now.owner and was.offer?.successor == user
@@ -184,11 +192,14 @@ pub spec fn State.is_leavers_item(self, id: Str) -> Bool {
   @items.row(id) is some(item) and @has_resigned(item.owner)
 }
 
-// Whether there are the same items as before, with the same owners.
-pub spec fn State.keeps_owners(self, before: State) -> Bool {
-  every id: Text { @items.row(id)?.owner == before.items.row(id)?.owner }
+// Whether there are the same items as before, with the same owners and descriptions.
+pub spec fn State.keeps_items(self, before: State) -> Bool {
+  every id: Text {
+    @items.row(id)?.owner == before.items.row(id)?.owner
+      and identical(@items.row(id)?.about, before.items.row(id)?.about)
+  }
 }
 
 pub spec fn State.changes_only_offers(self, before: State) -> Bool {
-  identical(self, State { ..before, items: @items }) and @keeps_owners(before)
+  identical(self, State { ..before, items: @items }) and @keeps_items(before)
 }
