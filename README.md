@@ -94,8 +94,9 @@ take the store's library on trust, and start from data that this server wrote.
 - A leaver is cleared as soon as they own nothing, in the same change.
 - No offer or handover gives someone an item that conflicts with one that they own or are offered.
 - No offer or handover goes to someone who has resigned, and no offer to them stays open.
-- Only a leaver's item changes hands, and only when the person it's offered to accepts it, or the
-  leaver's manager settles it. Personnel stand in for a manager as NOTES.md says.
+- Only a leaver's item changes hands, and only by the act of the person it's offered to, who gets it,
+  or of the leaver's manager. Personnel stand in for a manager as NOTES.md says.
+- Nobody is marked as having declined an item, but by their own act while it's offered to them.
 - Each handover goes on the leaver's record, with its item, its successor and their name, and who
   decided it and how. No handover is made up, and no resignation, handover or clearance is edited or
   removed. The record's times, and its copy of the leaver's name, are only tested.
@@ -103,7 +104,8 @@ take the store's library on trust, and start from data that this server wrote.
   themselves. Only the leaver or personnel record a resignation.
 
 **Proved of a departure's steps** (src/handover.stet): a resignation is recorded, and an acceptance or
-a settlement that succeeds moves every one of its items. That the routes let valid requests through
+a settlement that succeeds moves every one of its items. A decline ends the offer, is marked on each
+of its items, and moves none. That each route takes the right step, and lets valid requests through,
 is only tested.
 
 **Proved of proposals** (src/planner.stet and src/ranking.stet): everyone who is staying starts as a

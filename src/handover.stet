@@ -6,8 +6,9 @@ import error
 import server/saved_state { Tx }
 import ./planner
 import ./state {
-  is_safe_step, keeps_nobody_waiting, moves_are_safe, moves_are_agreed, records_are_kept,
-  records_are_true, Clearance, Conflict, Decision, Departure, Handover, Item, State,
+  declines_are_true, is_safe_step, keeps_nobody_waiting, moves_are_safe, moves_are_agreed,
+  records_are_kept, records_are_true, Clearance, Conflict, Decision, Departure, Handover, Item,
+  State,
 }
 
 pub fn resign(edit state: State, edit tx: Tx, leaver: Str) {
@@ -59,11 +60,25 @@ pub fn accept(edit state: State, edit tx: Tx, offer_id: Str) {
 
 // The items are left for their owner's manager.
 pub fn decline(edit state: State, tx: Tx, offer_id: Str) {
-  claim if succeeds and (old state).is_sound() { is_safe_step(old state, state, tx.user_id) }
+  spec is_valid = (old state).is_sound() and (old state).is_offer_to(tx.user_id, offer_id)
+  claim if is_valid { is_safe_step(old state, state, tx.user_id) }
+  claim state.changes_only_answers(old state)
+  claim every id: Text {
+    if (old state).items.row(id)?.offer?.id == offer_id {
+      state.items.row(id)?.offer is none and state.has_declined(tx.user_id, id)
+    }
+  }
 
-  for id in state.items_in(offer_id) {
-    invariant state.changes_only_offers(old state)
-    invariant if (old state).is_sound() { state.is_sound() }
+  ids = state.items_in(offer_id)
+  for done, id in ids {
+    invariant state.changes_only_answers(old state)
+    invariant if is_valid {
+      state.is_sound() and declines_are_true(old state, state, tx.user_id)
+    }
+
+    invariant every one in ids[..done] {
+      state.items.row(one)?.offer is none and state.has_declined(tx.user_id, one)
+    }
 
     _ = state.items.update(id, item => {
       item.offer = none

@@ -21,6 +21,7 @@ pub spec fn is_safe_step(before: State, after: State, user: Str) -> Bool {
     and moves_are_safe(before, after)
     and leavers_items_are_fixed(before, after)
     and moves_are_agreed(before, after, user)
+    and declines_are_true(before, after, user)
     and records_are_kept(before, after)
     and records_are_true(before, after)
     and keeps_nobody_waiting(before, after)
@@ -62,6 +63,15 @@ pub spec fn moves_are_agreed(before: State, after: State, user: Str) -> Bool {
           :accepted => user == now.owner and was.offer?.successor == user
           :settled => before.settles_for(user, was.owner)
         }
+    }
+  }
+}
+
+// Someone is marked as having declined an item only by their own act, while it's offered to them.
+pub spec fn declines_are_true(before: State, after: State, user: Str) -> Bool {
+  every id: Text, person: Text {
+    if after.has_declined(person, id) and not before.has_declined(person, id) {
+      person == user and before.items.row(id)?.offer?.successor == user
     }
   }
 }
@@ -176,6 +186,10 @@ pub spec fn State.has(self, person: Str, id: Str) -> Bool {
   @items.row(id) is some(item) and (item.owner == person or item.offer?.successor == person)
 }
 
+pub spec fn State.has_declined(self, person: Str, id: Str) -> Bool {
+  @items.row(id) is some(item) and item.declined_by.has(person)
+}
+
 // How many items someone owns or has been offered. The store stops counting at 2^50.
 pub spec fn State.held_count(self, person: Text) -> Int {
   min(@items.rows_with(it => it.owner, person).size(), 1 << 50)
@@ -192,14 +206,16 @@ pub spec fn State.is_leavers_item(self, id: Str) -> Bool {
   @items.row(id) is some(item) and @has_resigned(item.owner)
 }
 
-// Whether there are the same items as before, with the same owners and descriptions.
-pub spec fn State.keeps_items(self, before: State) -> Bool {
-  every id: Text {
+// Whether all is as it was, but for offers and who has declined them.
+pub spec fn State.changes_only_answers(self, before: State) -> Bool {
+  identical(self, State { ..before, items: @items }) and every id: Text {
     @items.row(id)?.owner == before.items.row(id)?.owner
       and identical(@items.row(id)?.about, before.items.row(id)?.about)
   }
 }
 
 pub spec fn State.changes_only_offers(self, before: State) -> Bool {
-  identical(self, State { ..before, items: @items }) and @keeps_items(before)
+  @changes_only_answers(before) and every id: Text {
+    identical(@items.row(id)?.declined_by, before.items.row(id)?.declined_by)
+  }
 }
