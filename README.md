@@ -116,9 +116,11 @@ room that's left after each offer.
 
 **Proved of what people read** (src/privacy.stet, and the function behind each GET). These trust each
 handler to pass the real caller.
-- An item is shown only to its owner's overseers and whoever it's offered to, a departure only to the
-  leaver's overseers, and a clearance record only to personnel. A departure still names the items
-  that were handed over.
+- The GETs that return items show one only to its owner's overseers and whoever it's offered to. That
+  no other reply gives an item away is only tested.
+- A departure is shown only to the leaver's overseers, and a clearance record only to personnel. Each
+  has all of that leaver's handovers as they were recorded, and nobody else's. So a departure still
+  names the items that were handed over.
 - For anyone but the leaver's overseers, the record of a resignation changes no GET's reply or
   refusal. That leaves out the offers and the clearance that follow it, and `GET /departures`. That
   list is proved to name nobody else's departure, but its paging is only tested.

@@ -55,6 +55,8 @@ pub HandoverView is Json
 
 // What a leaver has handed over so far.
 pub fn handovers_by(state: State, leaver: Str) -> List<HandoverView> {
+  claim shows_handovers(state, leaver, result)
+
   state.handovers.all().under(leaver).to_list().map((((_, item), handover)) => HandoverView {
     item,
     item_name: handover.item_name,
@@ -67,6 +69,23 @@ pub fn handovers_by(state: State, leaver: Str) -> List<HandoverView> {
   })
 }
 
+// Whether these are all of a leaver's handovers, as they were recorded, and nobody else's.
+pub spec fn shows_handovers(state: State, leaver: Str, views: [HandoverView]) -> Bool {
+  (every view in views {
+    state.handovers.row((leaver, view.item)) is some(saved)
+      and view.item_name == saved.item_name
+      and view.kind == saved.kind
+      and view.successor == saved.successor
+      and view.successor_name == saved.successor_name
+      and view.decision == saved.decision
+      and view.decided_by == saved.decided_by
+      and view.at == saved.at
+  })
+    and every item: Text {
+      if state.handovers.row((leaver, item)) is not none { views.any(view => view.item == item) }
+    }
+}
+
 pub data Record is Json { summary: format.Flat<Summary>, handovers: List<HandoverView> }
 
 fn show(caller: SignedIn<Text>, request: Request, id: Str) -> Record {
@@ -75,6 +94,7 @@ fn show(caller: SignedIn<Text>, request: Request, id: Str) -> Record {
 
 pub fn record(state: State, user: Str, id: Str) -> Record {
   claim succeeds == (state.is_personnel(user) and state.clearances.row(id) is not none)
+  claim if succeeds { shows_handovers(state, id, result.handovers) }
 
   access.viewer(state, user).check_personnel()
   clearance = error.found(state.clearances.get(id))

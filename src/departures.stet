@@ -47,6 +47,7 @@ pub data Progress is Json {
 
 pub fn progress(state: State, user: Str, id: Str) -> Progress {
   claim succeeds == (state.may_look_at(user, id) and state.has_resigned(id))
+  claim if succeeds { clearances.shows_handovers(state, id, result.handovers) }
   claim if succeeds {
     every item in result.items { item.owner == id }
   }
