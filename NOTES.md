@@ -16,6 +16,11 @@ SPEC.md leaves these open. Each has the answer that the service gives today.
 6. **Should everyone see workloads?** They do, so that a manager can choose any colleague as a
    successor. But a change in them can hint at a resignation. If that matters more, show them only to
    overseers.
+7. **May a manager learn that the successor they chose is leaving?** Yes, since the settlement has to
+   be refused. One vague refusal for every reason would hide more, but leave managers guessing.
+8. **Is an open offer redone when a related item turns up?** No. The new item is proposed by itself,
+   so it can go to someone else, even if that person could have taken them all. Proposing the group
+   afresh would keep it together, but would withdraw an offer that its successor may be about to accept.
 
 ## What must always hold
 1. Every item has exactly one owner at every moment, and that owner hasn't been cleared.
@@ -31,7 +36,8 @@ SPEC.md leaves these open. Each has the answer that the service gives today.
 ## Other rules
 Proposals
 - A successor needs every skill of every item in the offer. Of those who do, someone who owns or is
-  offered a related item comes first, then the lowest workload, then the first by name.
+  offered a related item comes first, then the lowest workload, then the first by name. Names are
+  ordered by code point, so "Zoe" comes before "adam" and "Émile".
 - Workload is the total effort of what someone owns and has been offered.
 - Anyone who hasn't resigned can be proposed, even if they haven't used their invitation yet.
 - Related items that are proposed at the same time make one offer, even if they're from two leavers.
@@ -63,6 +69,7 @@ The register
 
 Accounts
 - Someone who is cleared can still log in and see their own profile, but nothing else.
+- A login is never freed, so someone who is hired again needs a new one.
 - Nobody can take themselves out of personnel.
 - An invitation stops working when it's replaced, or while its sender isn't in personnel. Whoever
   holds its code can use it, so personnel are trusted to pass it on.

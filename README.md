@@ -111,8 +111,8 @@ is only tested.
 **Proved of proposals** (src/planner.stet and src/ranking.stet): everyone who is staying starts as a
 candidate, with their true skills and room, in order of name. The ranking picks one who is eligible
 and whom no other outranks, picks the first in a tie, and picks one whenever any is eligible. Its other
-inputs are only tested: workloads, needed skills, who has declined, who has a related item, and the
-room that's left after each offer.
+inputs are only tested: workloads, needed skills, who has declined, who has a related item, the
+room that's left after each offer, and which spellings of a skill count as the same.
 
 **Proved of what people read** (src/privacy.stet, and the function behind each GET). These trust each
 handler to pass the real caller.
@@ -134,4 +134,5 @@ more than 1,000 items in all.
 - That no other reply depends on a resignation or on what someone owns, beyond what's listed above.
   src/privacy.tests compares colleagues' reads and writes with each secret and without it. Nothing
   checks how long a reply takes.
-- Accounts and invitations, races, crashes and the largest sizes.
+- Accounts and invitations, races, crashes, the largest sizes, and that no request has to hold every
+  former employee in memory.
