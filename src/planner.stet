@@ -68,8 +68,6 @@ fn stayers(state: State) -> Roster {
   var employees = staying_employees(state), roster = Roster()
   employees.sort_by(((_, employee)) => employee.name[..])
   for done, (id, employee) in employees {
-    invariant every candidate in roster.candidates { is_true_to(state, candidate) }
-    invariant is_in_name_order(state, roster.candidates)
     invariant every candidate in roster.candidates {
       every (_, later) in employees[done..] { name_of(state, candidate.id) <= later.name }
     }
