@@ -1,26 +1,11 @@
 # Notes
 
 ## Open questions
-SPEC.md leaves these open. Each has the answer that the service gives today.
+Each has the answer that the service gives today.
 
-1. **When does an item change hands?** At the moment its successor accepts it. Until then it is only
-   "promised". If they resign after accepting, it is handed on with everything else that they own.
-2. **Does a manager's settlement need accepting?** No. It is final, even for someone who declined or
-   lacks the skills, since otherwise nothing would be settled. A manager may also settle an item
-   whose offer is unanswered, so that a silent successor can't hold up a clearance.
-3. **Does anyone sign off a clearance?** No. The service grants it as soon as the leaver owns nothing,
-   which is at once for someone who resigns owning nothing. It ends their use of the service.
-4. **May someone already own two duties that are then marked as conflicting?** Yes. The register
-   records what is so, and the two are parted when that person leaves.
-5. **Can a resignation be taken back?** No.
-6. **Should everyone see workloads?** They do, so that a manager can choose any colleague as a
-   successor. But a change in them can hint at a resignation. If that matters more, show them only to
-   overseers.
-7. **May a manager learn that the successor they chose is leaving?** Yes, since the settlement has to
-   be refused. One vague refusal for every reason would hide more, but leave managers guessing.
-8. **Is an open offer redone when a related item turns up?** No. The new item is proposed by itself,
-   so it can go to someone else, even if that person could have taken them all. Proposing the group
-   afresh would keep it together, but would withdraw an offer that its successor may be about to accept.
+1. **Should a new invitation after a reset leave a trace too?** It leaves none, since the list is of
+   resets alone. So if Pat resets Bo's password and Hana invites him again before he joins, Hana holds
+   the code that opens his account, and the list names only Pat.
 
 ## What must always hold
 1. Every item has exactly one owner at every moment, and that owner hasn't been cleared.
@@ -32,8 +17,19 @@ SPEC.md leaves these open. Each has the answer that the service gives today.
 7. Nobody owns and is offered more than 1,000 items in all.
 8. Only someone's overseers are shown that they have resigned, and what they own. README.md lists
    what others can still learn.
+9. Nobody is shown a workload but that person's overseers and the manager of someone who is leaving.
+10. Only personnel can reset a password, and afterwards no earlier password, token or code opens that
+    account.
+11. Every reset is on record, and that record is never edited or removed.
 
 ## Other rules
+Departures
+- A resignation can't be taken back.
+- An offered item changes hands at the moment its successor accepts it. Until then it's only
+  promised. If they resign after accepting, it's handed on with everything else that they own.
+- Nobody signs off a clearance. The service grants it as soon as the leaver owns nothing, which is at
+  once for someone who resigns owning nothing. It ends their use of the service.
+
 Proposals
 - A successor needs every skill of every item in the offer. Of those who do, someone who owns or is
   offered a related item comes first, then the lowest workload, then the first by name. Names are
@@ -50,11 +46,17 @@ Proposals
 - An open offer stands if skills or workloads change. It's withdrawn whole, and proposed afresh, if
   its successor resigns or a newly marked conflict rules it out. If the conflict is between two
   offers to one person, only that of the item named first is withdrawn.
+- An open offer isn't redone when a related item turns up. The new item is proposed by itself, so it
+  can go to someone else, even if that person could have taken them all.
 
 Settling
+- A settlement needs no accepting. It's final, even for someone who declined or lacks the skills.
+- A manager may settle an item whose offer is unanswered, so that a silent successor can't hold up a
+  clearance.
 - A manager may split an offer or a group. An item that's settled drops out of its offer.
 - A settlement is refused for the first of these that applies: an item that the leaver doesn't own,
-  conflicting duties, too many items, and a successor who isn't staying.
+  conflicting duties, too many items, and a successor who isn't staying. So a manager may learn that
+  the successor they chose is leaving.
 - Personnel settle only for a leaver who has no manager, or whose manager has been cleared. Nobody
   settles their own departure.
 
@@ -73,4 +75,10 @@ Accounts
 - Nobody can take themselves out of personnel.
 - An invitation stops working when it's replaced, or while its sender isn't in personnel. Whoever
   holds its code can use it, so personnel are trusted to pass it on.
-- A forgotten password can't be reset, since the service sends no mail.
+- The code from a password reset is an invitation from whoever made the reset. A new invitation can
+  replace it until it's used.
+- Personnel may reset the password of the admin, of a leaver, and of someone who hasn't joined yet.
+- Invitations that someone has sent still work after their own password is reset.
+
+Privacy
+- How long a reply takes needn't hide anything.
