@@ -1,5 +1,8 @@
+import json
 import server/scenarios { anonymous, day, wait }
-import ./scenes { hire, invite, join, log_in, refusal, with_server }
+import ./scenes {
+  Firm, hire, hire_firm, invite, join, log_in, Person, refusal, resign, with_server,
+}
 
 with scenarios
 
@@ -85,5 +88,32 @@ test "a new password replaces the old one" {
     expect anonymous().post("/login", `{"name":"hana","password":"hana password"}`).status() == 401
     expect anonymous().post("/login", `{"name":"hana","password":"a better password"}`).status()
       == 200
+  })
+}
+
+// The workloads that the directory shows someone, as in "mia 0, ann 7". Each profile has to be the
+// same when it's read by itself.
+fn workloads_shown(reader: Person) -> Text {
+  var shown = List<Text>()
+  page = json.parse(reader.client.get("/employees").body)
+  for entry in page.at("results").items() {
+    expect reader.client.get("/employees/{entry.at("id").text()}").body == entry.json()
+    workload = entry.at("workload").opt_int() else continue
+    shown.push("{entry.at("name").text()} {workload}")
+  }
+
+  shown.join(", ")
+}
+
+test "an offer to someone else changes nothing in a colleague's directory" {
+  with_server(() => {
+    Firm { hana, ann, bo, cy, .. } = hire_firm()
+    paths: List<Text> = ["/employees", "/employees/{ann.id}", "/employees/{bo.id}"]
+    before = paths.map(path => cy.client.get(path).body)
+    resign(ann)
+    expect paths.map(path => cy.client.get(path).body) == before
+    expect workloads_shown(cy) == "cy 0"
+    expect not cy.client.get("/employees/{bo.id}").contains("workload")
+    expect workloads_shown(hana) == "hana 0, pat 0, mia 0, ann 7, bo 7, cy 0"
   })
 }

@@ -6,8 +6,8 @@ import server/scenarios { Reply, TestClient, anonymous }
 import server/two_worlds
 import ./handover
 import ./scenes {
-  answer, first_offer, hire, log_in, mark_conflict, Person, refusal, register, resign, settle,
-  with_server,
+  answer, edit_employee, first_offer, hire, log_in, mark_conflict, Person, refusal, register,
+  resign, settle, with_server,
 }
 import ./state { Conflict, Description, Employee, Item, max_items_each }
 
@@ -48,10 +48,6 @@ fn open_office() -> Office {
     max,
     outsiders: [max.client, report.client, gus.client, anonymous()],
   }
-}
-
-fn edit_employee(hana: Person, employee: Person, patch: Str) {
-  expect hana.client.patch("/employees/{employee.id}", patch).status() == 200
 }
 
 fn resignation(leaver: Person) -> Reply {

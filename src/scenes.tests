@@ -76,6 +76,23 @@ pub fn hire_team() -> Team {
   Team { hana, mia, ann, bo, cy }
 }
 
+pub fn edit_employee(by: Person, employee: Person, patch: Str) {
+  expect by.client.patch("/employees/{employee.id}", patch).status() == 200
+}
+
+// Hana and Pat are in personnel, and Mia manages Ann. The only item is Ann's Billing, of effort 7,
+// and only Bo has its skill.
+pub data Firm { hana: Person, pat: Person, mia: Person, ann: Person, bo: Person, cy: Person }
+
+pub fn hire_firm() -> Firm {
+  hana = log_in("hana")
+  (pat, mia) = (hire(hana, "pat"), hire(hana, "mia"))
+  edit_employee(hana, pat, `{"is_personnel":true}`)
+  ann = hire(hana, "ann", manager: mia.id)
+  _ = register(hana, ann, "Billing", ["sql"], effort: 7)
+  Firm { hana, pat, mia, ann, bo: hire(hana, "bo", ["sql"]), cy: hire(hana, "cy") }
+}
+
 // Who has an item, as in "ann", or "ann -> bo" if it's offered to Bo.
 pub fn whereabouts(hana: Person, item: Str) -> Text {
   seen = json.parse(hana.client.get("/items/{item}").body)
