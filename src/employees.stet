@@ -25,8 +25,14 @@ pub data Profile is Json {
   skills: List<Text>,
   manager: Text?,
   is_personnel: Bool,
-  workload: Int,
+  workload: Int?,
   status: Status?,
+}
+
+// The workload and the status are each true if `user` may see them, and otherwise left out.
+spec fn Profile.is_right_for(self, state: State, user: Str) -> Bool {
+  @workload == (if state.may_see_workload(user, @id) { some(state.workload(@id)) } else { none })
+    and @status == (if state.is_overseer(user, @id) { some(state.status(@id)) } else { none })
 }
 
 fn profile(state: State, id: Str, shows_status: Bool = true) -> Profile {
@@ -50,13 +56,19 @@ fn show_me(caller: SignedIn<Text>, request: Request) -> Profile {
   database.read(request, state => own_profile(state, caller.id))
 }
 
-pub fn own_profile(state: State, user: Str) -> Profile { profile(state, user) }
+pub fn own_profile(state: State, user: Str) -> Profile {
+  claim result.id == user and result.is_right_for(state, user)
+
+  profile(state, user)
+}
 
 fn show(caller: SignedIn<Text>, request: Request, id: Str) -> Profile {
   database.read(request, state => find_profile(state, caller.id, id))
 }
 
 pub fn find_profile(state: State, user: Str, id: Str) -> Profile {
+  claim if succeeds { result.id == id and result.is_right_for(state, user) }
+
   viewer = access.viewer(state, user)
   if not viewer.sees_profile(state, id) { fail error.not_found() }
   profile_for(viewer, state, id)
@@ -67,6 +79,10 @@ fn list(caller: SignedIn<Text>, request: Request, paging: Paging) -> Page<Profil
 }
 
 pub fn directory(state: State, user: Str, paging: Paging) -> Page<Profile> {
+  claim if succeeds {
+    every shown in result.results { shown.is_right_for(state, user) }
+  }
+
   viewer = access.viewer(state, user)
   ids = state.employees.all().page(paging.from, paging.limit, (id, _) => {
     if viewer.sees_profile(state, id) { copy id } else { none }

@@ -68,6 +68,19 @@ test "a colleague can't tell that someone has resigned" {
   })
 }
 
+test "a colleague can't tell that someone owns anything, or that it's offered, declined or handed on" {
+  set_time_limit(5m)
+  two_worlds.run(with_server, worlds => {
+    Office { hana, ann, cy, outsiders, .. } = open_office()
+    _ = worlds.secretly(ann.client, outsiders, () => {
+      for effort in [1, 2, 4] { _ = register(hana, ann, "Returns", ["tax"], effort) }
+      reply = resignation(ann)
+      for verb in ["accept", "decline"] { expect answer(cy, first_offer(cy), verb) == 204 }
+      reply
+    })
+  })
+}
+
 test "an offer shows only as workload, which new work would add too" {
   set_time_limit(5m)
   two_worlds.run(with_server, worlds => {

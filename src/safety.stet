@@ -173,6 +173,16 @@ pub spec fn State.may_see_item(self, user: Str, id: Str) -> Bool {
   @items.row(id) is some(item) and (@is_overseer(user, item.owner) or item.offer?.successor == user)
 }
 
+pub spec fn State.may_see_workload(self, user: Str, person: Str) -> Bool {
+  @is_overseer(user, person) or @is_a_leavers_manager(user)
+}
+
+pub spec fn State.is_a_leavers_manager(self, user: Str) -> Bool {
+  any leaver: Text {
+    @employees.row(leaver)?.manager == user and @has_resigned(leaver) and @is_here(leaver)
+  }
+}
+
 pub spec fn State.is_here(self, person: Str) -> Bool {
   @employees.row(person) is not none and @clearances.row(person) is none
 }
