@@ -45,7 +45,7 @@ An employee's *overseers* are themselves, their manager and personnel.
 | `POST /join` | Anyone | `code`, `password`. A code works once, within a week |
 | `POST /login`, `POST /logout` | Anyone | Logging in takes `name` (the login) and `password` |
 | `GET /me`, `PUT /me/password` | Everyone | The second takes `old_password`, `new_password` |
-| `GET /employees`, `GET /employees/:id` | Everyone | Skills, manager and workload. Only overseers see `status` |
+| `GET /employees`, `GET /employees/:id` | Everyone | Skills and manager. Only overseers see `status`. For `workload`, see below |
 | `POST /employees` | Personnel | `login`, `name`, `skills?`, `manager?`, `is_personnel?`. Returns a `code` to give them |
 | `PATCH /employees/:id` | Personnel | Any of those but `login` |
 | `POST /employees/:id/invitation` | Personnel | A new `code`, for someone who hasn't joined |
@@ -63,6 +63,8 @@ An employee's *overseers* are themselves, their manager and personnel.
 | `GET /healthz` | Anyone | Whether the server is up |
 
 - A `kind` is `customer`, `system`, `equipment` or `signing_duty`. Items with the same `group` are related.
+- Someone's `workload` is shown to their overseers, and to the manager of anyone who has resigned and
+  isn't yet cleared. For everyone else the field is left out.
 - A departure and a clearance have the leaver's id.
 - A list is `{"results": […], "next": "…"}`. For more, pass `next` as `?from=`, and `limit` up to 200.
   Offers all come at once.
@@ -72,9 +74,12 @@ An employee's *overseers* are themselves, their manager and personnel.
 ## What a colleague can still learn
 
 Only someone's overseers are shown that they have resigned, and what they own. But others can learn:
-- **Their workload,** which is in the directory. It gives away the total effort of what they own and
-  are offered. A resignation moves the successors' workloads at once, so someone who watches the
-  directory can guess who is leaving.
+- **Every workload, while they manage a leaver.** A workload is the total effort of what someone owns
+  and is offered. When anyone else resigns, the successors' workloads rise at once, by up to the
+  leaver's own, which then falls with each handover. So such a manager can guess who else is leaving.
+- **That someone they manage has an offer.** Any manager sees that person's workload rise,
+  with no new item to explain it. So they can tell that someone has resigned, and may guess who
+  from the skills in the directory.
 - **That they have gone.** Once cleared, they drop out of the directory.
 - **What an offer shows.** Its successor sees its items, the leaver who owns them, and who declined them.
 - **What a departure shows.** Its overseers see who is offered each item, and who got it. If an offer
@@ -118,6 +123,9 @@ room that's left after each offer, and which spellings of a skill count as the s
 handler to pass the real caller.
 - The GETs that return items show one only to its owner's overseers and whoever it's offered to. That
   no other reply gives an item away is only tested.
+- A profile from a GET has the workload exactly when the reader is one of that person's overseers or
+  manages someone who is leaving, and the status exactly when they're an overseer. That the writes
+  which return a profile answer only personnel is tested.
 - A departure is shown only to the leaver's overseers, and a clearance record only to personnel. Each
   has all of that leaver's handovers as they were recorded, and nobody else's. So a departure still
   names the items that were handed over.

@@ -52,6 +52,11 @@ pub fn Viewer.sees_profile(self, state: State, id: Str) -> Bool {
   state.works_here(id) or (@is_personnel and state.employees.has(id))
 }
 
+// Workloads give a resignation away, but a leaver's manager needs them all to choose successors.
+pub fn Viewer.sees_every_workload(self, state: State) -> Bool {
+  @is_personnel or state.manages_a_leaver(@id)
+}
+
 pub fn Viewer.check_may_resign(self, state: State, id: Str) {
   @check_oversees(state, id)
   if id != @id { @check_personnel() }

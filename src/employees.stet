@@ -35,7 +35,8 @@ spec fn Profile.is_right_for(self, state: State, user: Str) -> Bool {
     and @status == (if state.is_overseer(user, @id) { some(state.status(@id)) } else { none })
 }
 
-fn profile(state: State, id: Str, shows_status: Bool = true) -> Profile {
+// All of it, which is only for the employee's overseers.
+fn profile(state: State, id: Str) -> Profile {
   employee = state.employee(id)
   Profile {
     id,
@@ -44,12 +45,19 @@ fn profile(state: State, id: Str, shows_status: Bool = true) -> Profile {
     manager: employee.manager,
     is_personnel: employee.is_personnel,
     workload: state.workload(id),
-    status: if shows_status { state.status(id) } else { none },
+    status: state.status(id),
   }
 }
 
-fn profile_for(viewer: access.Viewer, state: State, id: Str) -> Profile {
-  profile(state, id, shows_status: viewer.oversees(state, id))
+// `sees_every_workload` takes a walk of the viewer's reports, so a list works it out just once.
+fn profile_for(viewer: access.Viewer, state: State, id: Str, sees_every_workload: Bool) -> Profile {
+  whole = profile(state, id)
+  if viewer.oversees(state, id) { return whole }
+  Profile {
+    ..whole,
+    workload: if sees_every_workload { whole.workload } else { none },
+    status: none,
+  }
 }
 
 fn show_me(caller: SignedIn<Text>, request: Request) -> Profile {
@@ -71,7 +79,7 @@ pub fn find_profile(state: State, user: Str, id: Str) -> Profile {
 
   viewer = access.viewer(state, user)
   if not viewer.sees_profile(state, id) { fail error.not_found() }
-  profile_for(viewer, state, id)
+  profile_for(viewer, state, id, viewer.sees_every_workload(state))
 }
 
 fn list(caller: SignedIn<Text>, request: Request, paging: Paging) -> Page<Profile> {
@@ -88,7 +96,8 @@ pub fn directory(state: State, user: Str, paging: Paging) -> Page<Profile> {
     if viewer.sees_profile(state, id) { copy id } else { none }
   })
 
-  Page.of_ids(ids, id => profile_for(viewer, state, id))
+  sees_every_workload = viewer.sees_every_workload(state)
+  Page.of_ids(ids, id => profile_for(viewer, state, id, sees_every_workload))
 }
 
 data NewEmployee is Json {

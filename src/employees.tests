@@ -1,7 +1,8 @@
 import json
 import server/scenarios { anonymous, day, wait }
 import ./scenes {
-  Firm, hire, hire_firm, invite, join, log_in, Person, refusal, resign, with_server,
+  answer, edit_employee, Firm, first_offer, hire, hire_firm, invite, join, log_in, Person, refusal,
+  resign, with_server,
 }
 
 with scenarios
@@ -115,5 +116,30 @@ test "an offer to someone else changes nothing in a colleague's directory" {
     expect workloads_shown(cy) == "cy 0"
     expect not cy.client.get("/employees/{bo.id}").contains("workload")
     expect workloads_shown(hana) == "hana 0, pat 0, mia 0, ann 7, bo 7, cy 0"
+  })
+}
+
+test "a manager sees every workload, but no more statuses, until their leaver is cleared" {
+  with_server(() => {
+    Firm { mia, ann, bo, .. } = hire_firm()
+    expect workloads_shown(mia) == "mia 0, ann 7"
+
+    resign(ann)
+    expect workloads_shown(mia) == "hana 0, pat 0, mia 0, ann 7, bo 7, cy 0"
+    expect not mia.client.get("/employees/{bo.id}").contains("status")
+    expect workloads_shown(ann) == "ann 7"
+
+    expect answer(bo, first_offer(bo), "accept") == 204
+    expect workloads_shown(mia) == "mia 0"
+  })
+}
+
+test "a leaver's new manager sees every workload, and the old one stops" {
+  with_server(() => {
+    Firm { hana, mia, ann, cy, .. } = hire_firm()
+    resign(ann)
+    edit_employee(hana, ann, json.object().put("manager", cy.id).finish())
+    expect workloads_shown(cy) == "hana 0, pat 0, mia 0, ann 7, bo 7, cy 0"
+    expect workloads_shown(mia) == "mia 0"
   })
 }

@@ -15,14 +15,14 @@ import ./state { Clearance, Departure, Description, Employee, Item, State, Tag }
 const former_count = 500
 const memory_limit = 7 << 20
 
-// Hana is in personnel and has the keys, and Ann owns a van.
+// Hana is in personnel and has the keys, and Ann owns a van. Ann managed all who have left.
 fn old_company() -> State {
   var state = State {}
   at = Moment.epoch()
   skills = List.filled(50, Tag("\u{20000}".repeat(40)))
   for n in 0..former_count {
     id = "former {n}"
-    state.employees.insert(id, Employee { name: "Gus", skills })
+    state.employees.insert(id, Employee { name: "Gus", skills, manager: "ann" })
     state.departures.insert(id, Departure { resigned_at: at, recorded_by: id })
     state.clearances.insert(id, Clearance { name: "Gus", cleared_at: at })
   }

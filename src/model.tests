@@ -74,6 +74,15 @@ fn Model.status(self, person: Int) -> Text {
   if @items.any(entry => entry.owner == person) { "leaving" } else { "cleared" }
 }
 
+// Mia oversees everyone but Hana, and manages whoever is leaving.
+fn Model.sees_workload(self, reader: Int, person: Int) -> Bool {
+  match reader {
+    0 => true
+    1 => person != 0 or up_to(@people.size).any(one => @status(one) == "leaving")
+    else => person == reader
+  }
+}
+
 fn Model.can_be_given(self, person: Int, item: Int) -> Bool {
   not @people[person].has_resigned and not @clashes(item, @held_by(person))
 }
@@ -214,6 +223,7 @@ fn Trial.take_step(edit self, step: Step) {
 
 data SeenItem is Json { id: Text, owner: Text, offered_to: Text?, declined_by: List<Text> }
 data SeenOffer is Json { id: Text, items: List<SeenItem> }
+data SeenProfile is Json { id: Text, workload: Int? }
 data SeenMove is Json { item: Text, successor: Text, decision: Text }
 
 fn offers_to(person: Person) -> List<SeenOffer> {
@@ -236,7 +246,21 @@ fn Trial.check(self) {
     expect me.text_at("status") == @model.status(at)
     expect me.int_at("workload") == @model.effort(@model.held_by(at))
     if @model.people[at].has_resigned { @check_record(at) } else { @check_offers(at) }
+    if @model.status(at) != "cleared" { @check_directory(at) }
   }
+}
+
+fn Trial.check_directory(self, reader: Int) {
+  page = @people[reader].client.get("/employees").json_at("results")
+  listed = up_to(@people.size).filter(at => reader == 0 or @model.status(at) != "cleared")
+  expect json.decode<List<SeenProfile>>(page) == listed.map(at => SeenProfile {
+    id: @people[at].id,
+    workload: if @model.sees_workload(reader, at) {
+      @model.effort(@model.held_by(at))
+    } else {
+      none
+    },
+  })
 }
 
 fn Trial.check_offers(self, person: Int) {

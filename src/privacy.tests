@@ -81,10 +81,21 @@ test "a colleague can't tell that someone owns anything, or that it's offered, d
   })
 }
 
-test "an offer shows only as workload, which new work would add too" {
+// Lee resigns, so `manager` sees every workload. Returns Lee and his keys, which nobody can take.
+fn add_leaver(hana: Person, manager: Person) -> (Person, Text) {
+  lee = hire(hana, "lee", manager: manager.id)
+  keys = register(hana, lee, "Keys", ["law"])
+  resign(lee)
+  (lee, keys)
+}
+
+test "to another leaver's manager, an offer shows only as workload, which new work would add too" {
   set_time_limit(5m)
-  two_worlds.run(with_server, worlds => {
-    Office { hana, ann, cy, outsiders, .. } = open_office()
+
+  // Settling an item on Ann does tell. The last two tests say when.
+  two_worlds.run(with_server, except: ["POST /departures/:id/settlements"], scene: worlds => {
+    Office { hana, ann, cy, max, outsiders, .. } = open_office()
+    _ = add_leaver(hana, max)
     _ = register(hana, ann, "Returns", ["tax"], effort: 3)
     _ = worlds.secretly_either(
       ann.client,
@@ -95,10 +106,11 @@ test "an offer shows only as workload, which new work would add too" {
   })
 }
 
-test "a colleague can't tell what someone owns, or how many things, but only the total effort" {
+test "another leaver's manager can't tell what someone owns, but only the total effort" {
   set_time_limit(5m)
   two_worlds.run(with_server, worlds => {
-    Office { hana, ann, cy, outsiders, .. } = open_office()
+    Office { hana, ann, cy, max, outsiders, .. } = open_office()
+    _ = add_leaver(hana, max)
     _ = worlds.secretly_either(
       ann.client,
       outsiders + [cy.client],
@@ -137,14 +149,15 @@ test "a manager's pages of departures have no trace of anyone else's" {
 test "what a colleague can still learn, as README.md lists it" {
   with_server(() => {
     Office { hana, ann, cy, max, .. } = open_office()
+    di = hire(hana, "di")
+    edit_employee(hana, cy, json.object().put("manager", di.id).finish())
     _ = register(hana, ann, "Returns", ["tax"], effort: 3)
     resign(ann)
-    expect max.client.get("/employees/{cy.id}").int_at("workload") == 3
+    expect di.client.get("/employees/{cy.id}").int_at("workload") == 3
     expect cy.client.get("/offers").text_at("results.0.items.0.owner") == ann.id
 
-    lee = hire(hana, "lee", manager: max.id)
-    keys = register(hana, lee, "Keys", ["law"])
-    resign(lee)
+    (lee, keys) = add_leaver(hana, max)
+    expect max.client.get("/employees/{cy.id}").int_at("workload") == 3
     expect refusal(settle(max, lee, ann, [keys])) == "409 not_staying"
 
     expect max.client.get("/employees/{ann.id}").status() == 200

@@ -41,6 +41,14 @@ pub data Employee {
   invited_by: Text? = none,
 }
 
+pub data EmployeeIndexes { manager: store.Index<Text> }
+
+pub EmployeeIndexes is store.Indexes<Text, Employee> {
+  fn add_keys(edit self, _id: Text, employee: Employee) {
+    if employee.manager is some(manager) { @manager.add(manager) }
+  }
+}
+
 pub type Kind = customer | system | equipment | signing_duty
 pub type ItemSkills = List<Tag> where it.size <= 10, "must have at most 10 skills"
 pub type Effort = Int where 1 <= it <= 1_000
@@ -120,7 +128,9 @@ pub ClearanceIndexes is store.Indexes<Text, Clearance> {
 }
 
 pub type State {
-  pub employees: store.Table<Text, Employee> = store.Table(),  // by the id of their account
+  // By the id of their account.
+  pub employees: store.Table<Text, Employee, store.InMemory, EmployeeIndexes> = store.Table(),
+
   pub items: store.Table<Text, Item, store.InMemory, ItemIndexes> = store.Table(),
 
   // By the ids of the two items. Each pair is stored in both orders, so either one finds it.
@@ -162,6 +172,16 @@ pub fn State.is_personnel(self, id: Str) -> Bool {
   claim result == (@is_here(id) and @employees.row(id)?.is_personnel == true)
 
   @works_here(id) and @employees.get(id)?.is_personnel == true
+}
+
+pub fn State.manages_a_leaver(self, id: Str) -> Bool {
+  claim result == @is_a_leavers_manager(id)
+
+  for report in @employees.all_with_key(it => it.manager, id) {
+    if @is_leaving(report.key()) { return true }
+  }
+
+  false
 }
 
 // That's for the leaver's manager. Personnel stand in if they have none who still works here.
