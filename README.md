@@ -49,6 +49,7 @@ An employee's *overseers* are themselves, their manager and personnel.
 | `POST /employees` | Personnel | `login`, `name`, `skills?`, `manager?`, `is_personnel?`. Returns a `code` to give them |
 | `PATCH /employees/:id` | Personnel | Any of those but `login` |
 | `POST /employees/:id/invitation` | Personnel | A new `code`, for someone who hasn't joined |
+| `POST /employees/:id/password-resets` | Personnel | Ends someone else's password, tokens and codes. Returns a `code` with which they join again |
 | `POST /items` | Personnel | `owner`, `name`, `kind`, `skills?`, `effort?` (1 to 1,000), `group?` |
 | `PATCH`, `DELETE /items/:id` | Personnel | An edit takes any of those but `owner` |
 | `PUT`, `DELETE /items/:id/conflicts/:other` | Personnel | Marks two items as conflicting, or lifts that |

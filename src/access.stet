@@ -26,6 +26,14 @@ pub fn Viewer.check_may_demote(self, id: Str) {
   }
 }
 
+pub fn Viewer.check_may_reset(self, state: State, id: Str) {
+  @check_personnel()
+  if not state.employees.has(id) { fail error.not_found() }
+  if id == @id {
+    fail error.forbidden("You can't reset your own password.", code: "not_allowed")
+  }
+}
+
 // An invitation ends with its sender's rights, or they could keep a code as a way back in.
 pub fn check_invitation(state: State, invitee: Str) {
   if state.employee(invitee).invited_by is some(sender) and state.is_personnel(sender) { return }

@@ -1,10 +1,12 @@
 // The routes for the company's employees.
 import error
 import json { Json }
+import client/new_token { NewToken }
 import server/auth
 import server/http { Created, Reply, Request, Response, SignedIn }
 import server/members
 import server/password_reset
+import server/saved_state { Tx }
 import server/verbs { Verbs }
 import ./access
 import ./paging { Page, Paging }
@@ -143,24 +145,23 @@ fn add(caller: SignedIn<Text>, request: Request, new: NewEmployee) -> Response {
 fn invite_again(caller: SignedIn<Text>, request: Request, id: Str) -> Response {
   code = auth.new_token()
   response = database.write(request, caller, (state, tx) => {
-    access.viewer(state, tx.user_id).check_personnel()
-    member = error.found(tx.members.get(id))
-    if not member.invited {
-      fail error.conflict("They have already joined.", code: "joined")
-    }
-
-    _ = password_reset.invite_by_hand(
-      edit tx,
-      member.name,
-      code,
-      members.allowed_by_app(),
-      database,
-    )
-    _ = state.employees.update(id, employee => { employee.invited_by = tx.user_id })
-    Created(profile(state, id)).respond()
+    renew_invitation(edit state, edit tx, id, code)
   })
 
   response.with_token("code", code)
+}
+
+// Makes `code` the only one that works for an employee, and returns their profile.
+pub fn renew_invitation(edit state: State, edit tx: Tx, id: Str, code: NewToken) -> Response {
+  access.viewer(state, tx.user_id).check_personnel()
+  member = error.found(tx.members.get(id))
+  if not member.invited {
+    fail error.conflict("They have already joined.", code: "joined")
+  }
+
+  _ = password_reset.invite_by_hand(edit tx, member.name, code, members.allowed_by_app(), database)
+  _ = state.employees.update(id, employee => { employee.invited_by = tx.user_id })
+  Created(profile(state, id)).respond()
 }
 
 data Details is Json { name: Name, skills: EmployeeSkills, manager: Text?, is_personnel: Bool }

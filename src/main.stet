@@ -18,11 +18,13 @@ import ./employees
 import ./items
 import ./offers
 import ./privacy
+import ./resets
 import ./state { database }
 
 fn add_routes(edit router: http.Router<Text>) {
   accounts.add_routes(edit router)
   employees.add_routes(edit router)
+  resets.add_routes(edit router)
   clearances.add_routes(edit router)
 
   // These plan or move up to a thousand items in one change. The limits leave a wide margin, so

@@ -95,6 +95,7 @@ fn set_up_team(name: Str) -> Customer {
     .put("is_personnel", false)
   newcomer = hana.client.post("/employees", invitation.finish()).text_at("id")
   expect hana.client.post("/employees/{newcomer}/invitation", "").status() == 201
+  expect hana.client.post("/employees/{newcomer}/password-resets", "").status() == 201
   expect hana.client.patch("/employees/{newcomer}", `{"skills":["sql"]}`).status() == 200
 
   van = register(hana, gone, "{name}'s van", [copy name])
@@ -116,6 +117,7 @@ fn set_up_team(name: Str) -> Customer {
       "POST /employees",
       "PATCH /employees/:id",
       "POST /employees/:id/invitation",
+      "POST /employees/:id/password-resets",
       "POST PUT PATCH DELETE /items/*",
       "/clearances/*",
     ],

@@ -7,7 +7,7 @@ pub State is saved_state.Stored {
 
   fn rules(before: State, after: State, edit tx: Tx) {
     // A new table won't compile until it's listed here.
-    State { employees, items, conflicts, departures, clearances, handovers } = after
+    State { employees, items, conflicts, departures, clearances, handovers, resets } = after
 
     nobody_is_removed = employees.all_changes(before.employees, (id, _, _) => employees.has(id))
     tx.guard_rule("an employee is never removed", nobody_is_removed)
@@ -97,6 +97,16 @@ pub State is saved_state.Stored {
       and clearances.all_old_rows(before.clearances, _ => false)
       and handovers.all_old_rows(before.handovers, _ => false)
     tx.guard_rule("a leaver's record is never rewritten", records_are_fixed)
+
+    reset_by_personnel = resets.all_new_values(
+      before.resets,
+      reset => reset.by,
+      id => by_personnel and id == tx.user_id,
+    )
+    tx.guard_rule("only personnel record a reset, in their own name", reset_by_personnel)
+
+    resets_are_fixed = resets.all_old_rows(before.resets, _ => false)
+    tx.guard_rule("a reset's record is never rewritten", resets_are_fixed)
 
     if not tx.skips_proof {
       proved require if before.is_sound() { is_safe_step(before, after, tx.user_id) }

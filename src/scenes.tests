@@ -10,8 +10,8 @@ pub fn with_server(scene: fn()) {
 // An employee who is logged in.
 pub data Person { id: Text, client: TestClient }
 
-pub fn log_in(name: Str) -> Person {
-  body = json.object().put("name", name).put("password", "{name} password").finish()
+pub fn log_in(name: Str, password: Text? = none) -> Person {
+  body = json.object().put("name", name).put("password", password else "{name} password").finish()
   reply = anonymous().post("/login", body)
   Person { id: reply.text_at("id"), client: as_user(name).with_login(reply) }
 }

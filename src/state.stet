@@ -127,6 +127,9 @@ pub ClearanceIndexes is store.Indexes<Text, Clearance> {
   fn add_keys(edit self, _id: Text, clearance: Clearance) { @cleared_at.add(clearance.cleared_at) }
 }
 
+// Who reset someone's password, and when.
+pub data Reset { by: Text, at: Moment }
+
 pub type State {
   // By the id of their account.
   pub employees: store.Table<Text, Employee, store.InMemory, EmployeeIndexes> = store.Table(),
@@ -142,6 +145,9 @@ pub type State {
 
   // By the leaver's id and the item's. An item never goes back to a leaver, so each comes up once.
   pub handovers: store.Table<(Text, Text), Handover> = store.Table(),
+
+  // By the employee's id and one of the reset's own, so each person's come oldest first.
+  pub resets: store.Table<(Text, Text), Reset> = store.Table(),
 }
 
 pub State is store.Tables

@@ -221,6 +221,28 @@ test "a settlement is held to the same rules as an offer" {
   ) == "nobody is offered or handed conflicting duties"
 }
 
+fn add_reset(edit state: State, by: Str, at: Moment = Moment.epoch()) {
+  state.resets.put(("ann", "first"), Reset { by, at })
+}
+
+test "only personnel record a reset, in their own name" {
+  rule = "only personnel record a reset, in their own name"
+  expect broken_rule("hana", state => add_reset(edit state, "hana")) == ""
+  expect broken_rule("hana", state => add_reset(edit state, "mia")) == rule
+  expect broken_rule("mia", state => add_reset(edit state, each("mia", "hana"))) == rule
+}
+
+test "a reset's record is never rewritten" {
+  is_removed = each(true, false)
+  expect broken_rule_after(state => add_reset(edit state, "hana"), "hana", state => {
+    if is_removed {
+      state.resets.clear()
+    } else {
+      add_reset(edit state, "hana", Moment.epoch() + 1s)
+    }
+  }) == "a reset's record is never rewritten"
+}
+
 test is_lower_and_trimmed {
   "tax law"  => true
   "français" => true

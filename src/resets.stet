@@ -1,0 +1,36 @@
+// The routes with which personnel let someone back in who has forgotten their password.
+import error
+import server/auth
+import server/http { Request, Response, SignedIn }
+import server/members
+import server/saved_state { Tx }
+import server/verbs { Verbs }
+import ./access
+import ./employees
+import ./state { database, Reset, State }
+
+pub fn add_routes(edit router: http.Router<Text>) {
+  router.write("POST /employees/:id/password-resets", add)
+}
+
+// The reply has the code with which the employee chooses a new password.
+fn add(caller: SignedIn<Text>, request: Request, id: Str) -> Response {
+  code = auth.new_token()
+  response = database.write(request, caller, (state, tx) => {
+    reset_password(edit state, edit tx, id)
+    employees.renew_invitation(edit state, edit tx, id, code)
+  })
+
+  response.with_token("code", code)
+}
+
+// Ends their password, tokens and codes, which leaves them as someone who hasn't joined.
+fn reset_password(edit state: State, edit tx: Tx, id: Str) {
+  access.viewer(state, tx.user_id).check_may_reset(state, id)
+  if not state.works_here(id) {
+    fail error.conflict("They have left the company.", code: "cleared")
+  }
+
+  state.resets.insert((id, tx.new_id()), Reset { by: tx.user_id, at: tx.now })
+  members.set_password(edit tx, id, members.no_password(), members.allowed_by_app(), database)
+}
