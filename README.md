@@ -16,6 +16,9 @@ It listens on `HOST` and `PORT` (127.0.0.1:8080), and saves its data in the fold
 The admin is the first member of personnel. If personnel are ever all locked out or gone, start it
 with a new `ADMIN_NAME`.
 
+If someone forgets their password, personnel reset it and hand them a code. Whoever holds that code
+can act in their name, so each reset is listed for them and their other overseers.
+
 This takes Ann from her hiring to her clearance. It needs curl and jq.
 
 ```sh
@@ -50,6 +53,7 @@ An employee's *overseers* are themselves, their manager and personnel.
 | `PATCH /employees/:id` | Personnel | Any of those but `login` |
 | `POST /employees/:id/invitation` | Personnel | A new `code`, for someone who hasn't joined |
 | `POST /employees/:id/password-resets` | Personnel | Ends someone else's password, tokens and codes. Returns a `code` with which they join again |
+| `GET /employees/:id/password-resets` | Overseers | Who made each reset (`by`) and when (`at`), oldest first |
 | `POST /items` | Personnel | `owner`, `name`, `kind`, `skills?`, `effort?` (1 to 1,000), `group?` |
 | `PATCH`, `DELETE /items/:id` | Personnel | An edit takes any of those but `owner` |
 | `PUT`, `DELETE /items/:id/conflicts/:other` | Personnel | Marks two items as conflicting, or lifts that |

@@ -92,10 +92,12 @@ fn set_up_team(name: Str) -> Customer {
     .put("login", "{name}-newcomer")
     .put("name", name)
     .put("skills", ["tax", "law"])
+    .put("manager", manager.id)
     .put("is_personnel", false)
   newcomer = hana.client.post("/employees", invitation.finish()).text_at("id")
   expect hana.client.post("/employees/{newcomer}/invitation", "").status() == 201
   expect hana.client.post("/employees/{newcomer}/password-resets", "").status() == 201
+  expect manager.client.get("/employees/{newcomer}/password-resets").int_at("results.size") == 1
   expect hana.client.patch("/employees/{newcomer}", `{"skills":["sql"]}`).status() == 200
 
   van = register(hana, gone, "{name}'s van", [copy name])

@@ -8,6 +8,7 @@ import ./employees
 import ./items
 import ./offers
 import ./paging { Paging }
+import ./resets
 import ./state { Departure, State }
 
 // Every GET route that reads the stored data, but for GET /departures, which walks the very table
@@ -16,6 +17,7 @@ pub type Get =
   | me
   | directory(Paging)
   | profile(id: Text)
+  | resets(id: Text, paging: Paging)
   | owned_items(owner: Text, paging: Paging)
   | item(id: Text)
   | offers
@@ -28,6 +30,7 @@ fn reply_to(state: State, user: Str, get: Get) -> Text {
     :me => json.encode(employees.own_profile(state, user))
     :directory(paging) => json.encode(employees.directory(state, user, paging))
     :profile(id) => json.encode(employees.find_profile(state, user, id))
+    :resets(id, paging) => json.encode(resets.resets_of(state, user, id, paging))
     :owned_items(owner, paging) => json.encode(items.owned_items(state, user, owner, paging))
     :item(id) => json.encode(items.find_item(state, user, id))
     :offers => json.encode(offers.open_offers(state, user))

@@ -1,5 +1,6 @@
 // The routes with which personnel let someone back in who has forgotten their password.
 import error
+import json { Json }
 import server/auth
 import server/http { Request, Response, SignedIn }
 import server/members
@@ -7,10 +8,12 @@ import server/saved_state { Tx }
 import server/verbs { Verbs }
 import ./access
 import ./employees
+import ./paging { Page, Paging }
 import ./state { database, Reset, State }
 
 pub fn add_routes(edit router: http.Router<Text>) {
   router.write("POST /employees/:id/password-resets", add)
+  router.read("GET /employees/:id/password-resets", list)
 }
 
 // The reply has the code with which the employee chooses a new password.
@@ -33,4 +36,21 @@ fn reset_password(edit state: State, edit tx: Tx, id: Str) {
 
   state.resets.insert((id, tx.new_id()), Reset { by: tx.user_id, at: tx.now })
   members.set_password(edit tx, id, members.no_password(), members.allowed_by_app(), database)
+}
+
+pub data ResetView is Json { by: Text, at: Moment }
+
+fn list(caller: SignedIn<Text>, request: Request, id: Str, paging: Paging) -> Page<ResetView> {
+  database.read(request, state => resets_of(state, caller.id, id, paging))
+}
+
+pub fn resets_of(state: State, user: Str, id: Str, paging: Paging) -> Page<ResetView> {
+  claim succeeds == state.may_look_at(user, id)
+
+  access.viewer(state, user).check_oversees(state, id)
+  oldest_first = state.resets.all().under(id)
+  Page.of(oldest_first.page(paging.from, paging.limit, (_, reset) => ResetView {
+    by: reset.by,
+    at: reset.at,
+  }))
 }

@@ -16,6 +16,12 @@ fn login_status(name: Str, password: Str) -> Int {
     .status()
 }
 
+// Who made each of someone's resets.
+fn resetters(reader: Person, person: Person) -> List<Text> {
+  page = reader.client.get("/employees/{person.id}/password-resets")
+  json.decode<List<ResetView>>(page.json_at("results")).map(one => one.by)
+}
+
 fn restart() {
   kill()
   start([])
@@ -64,6 +70,7 @@ test "a reset's code ends when its sender leaves personnel, and an invitation re
     invited = hana.client.post("/employees/{bo.id}/invitation", "")
     expect invited.status() == 201 and refusal(join("thief", code)) == "403 bad_code"
     expect join("fresh", invited.text_at("code")).status() == 204
+    expect resetters(hana, bo) == [pat.id]
   })
 }
 
@@ -91,7 +98,9 @@ test "a refused reset changes nothing" {
     expect reset(hana, "nobody").status() == 404
     expect refusal(reset(hana, hana.id)) == "403 not_allowed"
     expect refusal(reset(hana, cy.id)) == "409 cleared"
-    for person in [hana, pat, mia, ann, bo, cy] { expect person.client.get("/me").status() == 200 }
+    for person in [hana, pat, mia, ann, bo, cy] {
+      expect person.client.get("/me").status() == 200 and resetters(hana, person).is_empty()
+    }
   })
 }
 
@@ -113,6 +122,50 @@ test "a login that is an address, or has capitals, still works after a reset" {
     for login in ["bo@example.com", "Cy"] {
       expect join("fresh", reset(hana, hire(hana, login).id).text_at("code")).status() == 204
       expect login_status(login, "fresh password") == 200
+    }
+  })
+}
+
+test "overseers read someone's resets, oldest first, and nobody else does" {
+  with_server(() => {
+    Firm { hana, pat, mia, bo, cy, .. } = hire_firm()
+    (first, second) = (reset(hana, bo.id).text_at("code"), reset(pat, bo.id).text_at("code"))
+    expect refusal(join("bo", first)) == "403 bad_code" and join("bo", second).status() == 204
+    edit_employee(hana, bo, json.object().put("manager", mia.id).finish())
+    overseers = [log_in("bo"), hana, mia]
+    for _ in 0..2 {
+      for reader in overseers { expect resetters(reader, bo) == [hana.id, pat.id] }
+      restart()
+    }
+
+    expect cy.client.get("/employees/{bo.id}/password-resets").status() == 404
+    expect hana.client.get("/employees/nobody/password-resets").status() == 404
+    expect resetters(hana, cy).is_empty()
+
+    resign(overseers[0])
+    expect refusal(overseers[0].client.get("/employees/{bo.id}/password-resets")) == "403 cleared"
+    expect resetters(hana, bo) == [hana.id, pat.id]
+  })
+}
+
+test "resets come in pages, with their times, and a cursor leads to nobody else's" {
+  with_server(() => {
+    Firm { hana, pat, ann, bo, cy, .. } = hire_firm()
+    for by in [pat, hana] {
+      expect reset(by, bo.id).status() == 201
+      wait(1h)
+    }
+
+    first = hana.client.get("/employees/{bo.id}/password-resets?limit=1")
+    query = "password-resets?limit=1&from={first.text_at("next")}"
+    last = hana.client.get("/employees/{bo.id}/{query}")
+    expect first.text_at("results.0.by") == pat.id and last.text_at("results.0.by") == hana.id
+    expect not last.contains("next")
+    gap = json.decode<ResetView>(last.json_at("results.0")).at
+      - json.decode<ResetView>(first.json_at("results.0")).at
+    expect 1h <= gap < 1h + 1m
+    for other in [ann, cy] {
+      expect other.client.get("/employees/{other.id}/{query}").int_at("results.size") == 0
     }
   })
 }
