@@ -64,6 +64,8 @@ The register
 - Personnel may record an item that a leaver turns out to own, until they're cleared. It's proposed at
   once, by itself.
 - A leaver's items can't be edited or deleted. Items don't move between people outside a departure.
+- Two duties that one person already owns may be marked as conflicting. They're parted when that
+  person leaves.
 - Skills and groups are written in lower case, in up to 40 characters. Names have up to 120.
 - A skill or a group is the same whether an accented letter is sent as one character or as two.
 - There may be 10,000 employees who haven't been cleared, and 100,000 items. One person may have
