@@ -112,6 +112,13 @@ take the store's library on trust, and start from data that this server wrote.
   removed. The record's times, and its copy of the leaver's name, are only tested.
 - Only personnel edit employees, items and conflicts, except that the admin from the settings adds
   themselves. Only the leaver or personnel record a resignation.
+- Only personnel record a password reset, in their own name, and that record is never edited or removed.
+
+**Proved of a password reset** (src/resets.stet and src/main.stet): only personnel make one, and only
+for someone else who hasn't been cleared. It adds a record of who made it and when, in the same change,
+and no other code calls the library to take a password away. Its list is shown exactly to that person's
+overseers who still work here. What the list holds is only tested, and so is that a valid reset goes
+through and ends every earlier password, token and code.
 
 **Proved of a departure's steps** (src/handover.stet): a resignation is recorded, and an acceptance or
 a settlement that succeeds moves every one of its items. A decline ends the offer, is marked on each

@@ -21,6 +21,9 @@ import ./privacy
 import ./resets
 import ./state { database }
 
+// Nothing else takes a password away, so every reset is checked and recorded.
+claim never uses members.set_password except [resets.reset_password]
+
 fn add_routes(edit router: http.Router<Text>) {
   accounts.add_routes(edit router)
   employees.add_routes(edit router)

@@ -29,6 +29,18 @@ fn add(caller: SignedIn<Text>, request: Request, id: Str) -> Response {
 
 // Ends their password, tokens and codes, which leaves them as someone who hasn't joined.
 fn reset_password(edit state: State, edit tx: Tx, id: Str) {
+  spec is_allowed = (old state).may_reset((old tx).user_id, id)
+  claim before members.set_password(_, member) { member == id and is_allowed }
+  claim if succeeds { is_allowed and members.set_password returned _ }
+  claim if succeeds {
+    any key: Text {
+      (old state).resets.row((id, key)) is none
+        and state.resets.row((id, key)) is some(reset)
+        and reset.by == (old tx).user_id
+        and reset.at == (old tx).now
+    }
+  }
+
   access.viewer(state, tx.user_id).check_may_reset(state, id)
   if not state.works_here(id) {
     fail error.conflict("They have left the company.", code: "cleared")

@@ -110,6 +110,7 @@ pub State is saved_state.Stored {
 
     if not tx.skips_proof {
       proved require if before.is_sound() { is_safe_step(before, after, tx.user_id) }
+      proved require resets_are_true(before, after, tx.user_id)
       proved require nobody_is_removed
       proved require edited_by_personnel
       proved require registered_by_personnel

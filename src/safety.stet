@@ -98,6 +98,16 @@ pub spec fn records_are_true(before: State, after: State) -> Bool {
   }
 }
 
+// A reset is recorded only by a member of personnel, in their own name, and then never changes.
+pub spec fn resets_are_true(before: State, after: State, user: Str) -> Bool {
+  every person: Text, id: Text {
+    identical(after.resets.row((person, id)), before.resets.row((person, id)))
+      or (before.resets.row((person, id)) is none
+        and after.resets.row((person, id))?.by == user
+        and before.is_in_personnel(user))
+  }
+}
+
 // Nobody is waiting in a new State, so by this, nobody ever is.
 pub spec fn keeps_nobody_waiting(before: State, after: State) -> Bool {
   every person: Text {
@@ -160,9 +170,15 @@ pub spec fn State.settles_for(self, user: Str, leaver: Str) -> Bool {
 }
 
 pub spec fn State.is_overseer(self, user: Str, person: Str) -> Bool {
-  user == person
-    or @employees.row(person)?.manager == user
-    or (@is_here(user) and @employees.row(user)?.is_personnel == true)
+  user == person or @employees.row(person)?.manager == user or @is_in_personnel(user)
+}
+
+pub spec fn State.is_in_personnel(self, user: Str) -> Bool {
+  @is_here(user) and @employees.row(user)?.is_personnel == true
+}
+
+pub spec fn State.may_reset(self, user: Str, person: Str) -> Bool {
+  @is_in_personnel(user) and @is_here(person) and person != user
 }
 
 pub spec fn State.may_look_at(self, user: Str, person: Str) -> Bool {

@@ -175,7 +175,7 @@ pub fn State.status(self, id: Str) -> Status {
 }
 
 pub fn State.is_personnel(self, id: Str) -> Bool {
-  claim result == (@is_here(id) and @employees.row(id)?.is_personnel == true)
+  claim result == @is_in_personnel(id)
 
   @works_here(id) and @employees.get(id)?.is_personnel == true
 }
