@@ -74,7 +74,8 @@ An employee's *overseers* are themselves, their manager and personnel.
 - A list is `{"results": […], "next": "…"}`. For more, pass `next` as `?from=`, and `limit` up to 200.
   Offers all come at once.
 - An error is `{"error": "code", "message": "…"}`.
-- To retry a write safely, send an `idempotency-key` header.
+- To retry a write safely, send an `idempotency-key` header. A `code` is sent only once, so a retry
+  of a write that made one gets 409 `already_done`. A new invitation then gives another.
 
 ## What a colleague can still learn
 

@@ -1,5 +1,6 @@
 import json
-import server/scenarios { Reply, anonymous, day, kill, start, wait }
+import tasks
+import server/scenarios { Reply, anonymous, as_user, day, kill, start, wait }
 import ./scenes {
   answer, edit_employee, Firm, first_offer, hire, hire_firm, invite, join, log_in, Person, refusal,
   resign, with_server,
@@ -167,5 +168,104 @@ test "resets come in pages, with their times, and a cursor leads to nobody else'
     for other in [ann, cy] {
       expect other.client.get("/employees/{other.id}/{query}").int_at("results.size") == 0
     }
+  })
+}
+
+test "someone who has been guessing their password can log in after a reset" {
+  with_server(() => {
+    hana = log_in("hana")
+    bo = hire(hana, "bo")
+    for n in 0..8 { expect login_status("bo", "wrong guess {n}") == 401 }
+    expect join("fresh", reset(hana, bo.id).text_at("code")).status() == 204
+    expect login_status("bo", "fresh password") == 200
+  })
+}
+
+// Hana and Pat alone, since a shorter scene gets tried in more orders.
+fn hire_personnel() -> (Person, Person) {
+  hana = log_in("hana")
+  pat = hire(hana, "pat")
+  edit_employee(hana, pat, `{"is_personnel":true}`)
+  (hana, pat)
+}
+
+type WayIn = password | token | code
+
+test "a password, token or code that's used during a reset leaves no way in" {
+  set_time_limit(5m)
+  with_server(() => {
+    (hana, way) = (log_in("hana"), each(WayIn.all))
+    bo = hire(hana, "bo")
+    earlier_code = if way is :code { reset(hana, bo.id).text_at("code") } else { "" }
+    change = `{"old_password":"bo password","new_password":"thief password"}`
+    (attempt, reply) = simulate(
+      only: [],
+      () => tasks.all(
+        () => match way {
+          :password => anonymous().post("/login", `{"name":"bo","password":"bo password"}`)
+          :token => bo.client.put("/me/password", change)
+          :code => join("thief", earlier_code)
+        },
+        () => reset(hana, bo.id),
+      ),
+    )
+
+    if attempt.status() == 200 {
+      expect as_user("thief").with_login(attempt).get("/me").status() == 401
+    }
+
+    expect bo.client.get("/me").status() == 401
+    for password in ["bo password", "thief password"] { expect login_status("bo", password) == 401 }
+    expect join("fresh", reply.text_at("code")).status() == 204
+  })
+}
+
+test "of two resets at once, both are listed, and only the later one's code works" {
+  with_server(() => {
+    (hana, pat) = hire_personnel()
+    bo = hire(hana, "bo")
+    codes = simulate(only: [], () => tasks.map([hana, pat], by => reset(by, bo.id).text_at("code")))
+    order = resetters(hana, bo)
+    expect order == [hana.id, pat.id] or order == [pat.id, hana.id]
+    later = if order[1] == hana.id { 0 } else { 1 }
+    expect refusal(join("thief", codes[1 - later])) == "403 bad_code"
+    expect join("fresh", codes[later]).status() == 204
+  })
+}
+
+test "two members of personnel who reset each other at once aren't both shut out" {
+  with_server(() => {
+    (hana, pat) = hire_personnel()
+    (by_hana, _) =
+      simulate(only: [], () => tasks.all(() => reset(hana, pat.id), () => reset(pat, hana.id)))
+    (first, second) = if by_hana.status() == 201 { (hana, pat) } else { (pat, hana) }
+    expect second.client.get("/me").status() == 401
+    expect resetters(first, second) == [first.id] and resetters(first, first).is_empty()
+  })
+}
+
+test "whatever fails, a reset and its record are saved together, and once" {
+  set_time_limit(5m)
+  with_server(() => {
+    hana = log_in("hana")
+    bo = hire(hana, "bo")
+    retrying = Person { ..hana, client: hana.client.with_header("idempotency-key", "k") }
+    reply = simulate(() => reset(retrying, bo.id))
+
+    is_saved = not resetters(hana, bo).is_empty()
+    if reply.end is :status(201) { expect is_saved }
+    status = if is_saved { 401 } else { 200 }
+    expect bo.client.get("/me").status() == status and login_status("bo", "bo password") == status
+
+    // A code is only shown once, so if its reply was lost, personnel send a new invitation.
+    retry = reset(retrying, bo.id)
+    if is_saved {
+      expect refusal(retry) == "409 already_done"
+    } else {
+      expect retry.status() == 201
+    }
+
+    expect resetters(hana, bo) == [hana.id]
+    if reply.end is :status(201) { expect join("fresh", reply.text_at("code")).status() == 204 }
   })
 }
