@@ -136,6 +136,9 @@ test "each route keeps teams apart, and refuses those whom it isn't for" with sc
 
     // An invitation's code works for whoever it's handed to.
     :shared_input("POST /join", "code"),
+
+    // Any text will do as a new password, even another team's code.
+    :shared_input("PUT /me/password", "new_password"),
   ])
 }
 
