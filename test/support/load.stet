@@ -9,12 +9,15 @@ import web
 const employee_count = 10_000
 pub const max_items = 100_000
 const items_each = 1_000
+const reset_count = 1_000
 const password = "a long password"
 
 data Added is Json { id: Text, code: Text = "" }
 data Session is Json { token: Text }
 data Offers is Json { results: List<Added> }
 data Record is Json { handovers: List<json.RawJson> }
+data Entry is Json { workload: Int? = none }
+data Entries is Json { results: List<Entry>, next: Text? = none }
 
 // Starts the server, and waits until it says that it's ready. Its log of each write is left out.
 fn start() -> exec.Child {
@@ -48,9 +51,21 @@ fn longest_skills(count: Int, name: Str) -> List<Text> {
   List.filled_by(count, n => "{name} {n}" + "\u{1D160}".repeat(31))
 }
 
-fn add_employee(hana: web.Client, name: Str, last_skill: Str, long_count: Int = 0) -> Added {
+fn join(hana: web.Client, code: Str) {
+  body = json.object().put("code", code).put("password", password).finish()
+  _ = hana.request("/join", post(body))
+}
+
+fn add_employee(
+  hana: web.Client,
+  name: Str,
+  last_skill: Str,
+  long_count: Int = 0,
+  manager: Text? = none,
+) -> Added {
   all = skills(49 - long_count) + longest_skills(long_count, name) + [copy last_skill]
-  body = json.object().put("login", name).put("name", name).put("skills", all)
+  body =
+    json.object().put("login", name).put("name", name).put("skills", all).put("manager", manager)
   hana.post_json<Added>("/employees", body.finish())
 }
 
@@ -81,20 +96,31 @@ fn post(body: json.Whole = "\{}") -> web.Request {
   web.Request { method: "POST", body: :json(body) }
 }
 
+// Reads every page of a list.
+fn read_all(reader: web.Client, path: Url, what: Str) -> List<Entry> {
+  began = Clock.monotonic()
+  var entries = List<Entry>(), from = ""
+  loop {
+    page = reader.get_json<Entries>("{path}?limit=200&from={from}")
+    entries.extend(page.results)
+    from = page.next else break
+  }
+
+  Console.print("{what}: {Clock.monotonic() - began}")
+  entries
+}
+
 pub fn run(item_count: Int, conflicts_each: Int, long_skills_each: Int = 0) {
   var server = start()
   hana = log_in("hana")
   (ann, bo) = (add_employee(hana, "ann", "other"), add_employee(hana, "bo", "other"))
   cy = add_employee(hana, "cy", "other")
   (heir, spare) = (add_employee(hana, "heir", "rare"), add_employee(hana, "spare", "other"))
-  _ = hana.request(
-    "/join",
-    post(json.object().put("code", heir.code).put("password", password).finish()),
-  )
+  join(hana, heir.code)
   others = tasks.map_index(
     employee_count - 6,
     max_tasks: 64,
-    n => add_employee(hana, "e{n}", "other", long_skills_each).id,
+    n => add_employee(hana, "e{n}", "other", long_skills_each, manager: heir.id).id,
   )
 
   // Everyone has all but one of the skills for Ann's items, and each is in a group of its
@@ -139,7 +165,18 @@ pub fn run(item_count: Int, conflicts_each: Int, long_skills_each: Int = 0) {
   expect_status(200, "Ann's departure", () => hana.send("/departures/{ann.id}", web.Request {}))
   expect_status(201, "Bo's resignation", () => hana.send("/employees/{bo.id}/resignation", post()))
 
+  resets: Url = "/employees/{heir.id}/password-resets"
+  _ = tasks.map_index(reset_count - 1, max_tasks: 64, _ => hana.post_json<Added>(resets, "\{}").id)
+  join(hana, hana.post_json<Added>(resets, "\{}").code)
+
+  // The heir manages nearly everyone, but no leaver, so each page has to check all of them.
   successor = log_in("heir")
+  directory = read_all(successor, "/employees", "the whole directory")
+  if directory.size != employee_count
+      or directory.count(it => it.workload is not none) != others.size + 1 {
+    panic("the directory shows the wrong workloads")
+  }
+
   offer = successor.get_json<Offers>("/offers").results[0]
   expect_status(204, "the acceptance", () => successor.send("/offers/{offer.id}/accept", post()))
   for (status, id) in [(409, others[0]), (200, spare.id)] {
@@ -160,6 +197,8 @@ pub fn run(item_count: Int, conflicts_each: Int, long_skills_each: Int = 0) {
       panic("a handover is lost")
     }
   }
+
+  if read_all(hana, resets, "all the resets").size != reset_count { panic("a reset is lost") }
 
   if exec.stop(server, :term, 10s) is not :exited(0) { panic("the server didn't stop cleanly") }
 }
