@@ -3,9 +3,11 @@
 ## Open questions
 Each has the answer that the service gives today.
 
-1. **Should a new invitation after a reset leave a trace too?** It leaves none, since the list is of
-   resets alone. So if Pat resets Bo's password and Hana invites him again before he joins, Hana holds
-   the code that opens his account, and the list names only Pat.
+1. **Who reads the reason for a decline that covers two leavers' items?** One leaver may be the
+   other's manager, or in personnel. Neither of them is shown it, even in the other's leftovers,
+   since a reason is never for the leaver. They see that decline with no reason.
+2. **Should a leaver in personnel keep the right to hire and to reset passwords?** They keep it until
+   they're cleared. So they could read reasons through someone else's account, or one they made up.
 
 ## What must always hold
 1. Every item has exactly one owner at every moment, and that owner hasn't been cleared.
@@ -21,6 +23,9 @@ Each has the answer that the service gives today.
 10. Only personnel can reset a password, and afterwards no earlier password, token or code opens that
     account.
 11. Every reset is on record, and that record is never edited or removed.
+12. A proposal leaves none of its items without an offer if anyone can still take it.
+13. An answer accepts or declines only the items that it covers.
+14. A decline's reason is shown only to the leaver's manager and personnel, and never to the leaver.
 
 ## Other rules
 Departures
@@ -31,23 +36,43 @@ Departures
   once for someone who resigns owning nothing. It ends their use of the service.
 
 Proposals
-- A successor needs every skill of every item in the offer. Of those who do, someone who owns or is
-  offered a related item comes first, then the lowest workload, then the first by name. Names are
-  ordered by code point, so "Zoe" comes before "adam" and "Émile".
+- Someone can take an item if they're staying, have its skills and room for it, haven't declined it
+  in this departure, and neither own nor are offered a conflicting one.
+- Related items that are proposed at the same time make one lot, even if they're from two leavers.
+  Only a conflict among them makes another.
+- Whoever can take the most of a lot's items gets one offer of just those. Someone short of room
+  counts only as many as fit, and gets those registered first. That's repeated with the rest until
+  nobody can take any, and each offer counts towards later choices.
+- In a tie, someone who owns or is offered a related item comes first, then the lowest workload, then
+  the first by name. Names are ordered by code point, so "Zoe" comes before "adam" and "Émile".
 - Workload is the total effort of what someone owns and has been offered.
 - Anyone who hasn't resigned can be proposed, even if they haven't used their invitation yet.
-- Related items that are proposed at the same time make one offer, even if they're from two leavers.
-  Only a conflict among them splits it. If nobody can take them all, they're left for the manager.
-- Offers that need a rare skill are placed first, and then those of more effort. In a tie, what was
+- Lots that need a rare skill are placed first, and then those of more effort. In a tie, what was
   promised to the leaver goes before their own items, and each in the order it was registered.
 - Earlier choices aren't revisited, so an item can be left over that another arrangement would have
   placed.
-- A declined item waits for the manager. It's never offered to that person again in that departure.
 - An open offer stands if skills or workloads change. It's withdrawn whole, and proposed afresh, if
   its successor resigns or a newly marked conflict rules it out. If the conflict is between two
   offers to one person, only that of the item named first is withdrawn.
 - An open offer isn't redone when a related item turns up. The new item is proposed by itself, so it
   can go to someone else, even if that person could have taken them all.
+
+Answers
+- An answer may cover part of an offer. The rest stays on offer under the same id.
+- An answer is refused for the first of these that applies: a bad body, a caller who has been cleared,
+  an offer that isn't theirs, and an id outside that offer, whether or not it exists.
+- A null `items` or `reason` counts as left out. Any other field is refused, as is a `reason` in an
+  acceptance, so that a misspelled `items` doesn't answer for the whole offer.
+- A decline's items are proposed afresh at once, together, in the order they were registered. No other
+  waiting item is. One that now has three declines or more in this departure waits for the manager.
+  That limit doesn't hold back the manager's proposals, or an offer that's withdrawn.
+- A reason is kept with each declined item until that's handed over.
+
+Leftovers
+- An item with no offer is left for the first of these that's true when it's read. `no_skills`: nobody
+  else who works here, leaving or not, has all its skills. `declined`: it has three declines or more,
+  or everyone else here with its skills has declined it. `unplaced`: anything else.
+- So `why` doesn't tell whether a colleague is leaving or has a conflicting duty.
 
 Settling
 - A settlement needs no accepting. It's final, even for someone who declined or lacks the skills.
@@ -79,6 +104,8 @@ Accounts
   holds its code can use it, so personnel are trusted to pass it on.
 - The code from a password reset is an invitation from whoever made the reset. A new invitation can
   replace it until it's used.
+- A new invitation for someone whose password has ever been reset is listed as a reset too, by its
+  sender. Those that were sent before this rule aren't.
 - Personnel may reset the password of the admin, of a leaver, and of someone who hasn't joined yet.
 - Invitations that someone has sent still work after their own password is reset.
 
