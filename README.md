@@ -51,7 +51,7 @@ An employee's *overseers* are themselves, their manager and personnel.
 | `GET /employees`, `GET /employees/:id` | Everyone | Skills and manager. Only overseers see `status`. For `workload`, see below |
 | `POST /employees` | Personnel | `login`, `name`, `skills?`, `manager?`, `is_personnel?`. Returns a `code` to give them |
 | `PATCH /employees/:id` | Personnel | Any of those but `login` |
-| `POST /employees/:id/invitation` | Personnel | A new `code`, for someone who hasn't joined |
+| `POST /employees/:id/invitation` | Personnel | A new `code`, for someone who hasn't joined. If their password has ever been reset, it's listed as a reset too |
 | `POST /employees/:id/password-resets` | Personnel | Ends someone else's password, tokens and codes. Returns a `code` with which they join again |
 | `GET /employees/:id/password-resets` | Overseers | Who made each reset (`by`) and when (`at`), oldest first |
 | `POST /items` | Personnel | `owner`, `name`, `kind`, `skills?`, `effort?` (1 to 1,000), `group?` |

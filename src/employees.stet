@@ -10,7 +10,7 @@ import server/saved_state { Tx }
 import server/verbs { Verbs }
 import ./access
 import ./paging { Page, Paging }
-import ./state { database, Employee, EmployeeSkills, max_employees, Name, State, Status }
+import ./state { database, Employee, EmployeeSkills, max_employees, Name, Reset, State, Status }
 
 pub fn add_routes(edit router: http.Router<Text>) {
   router.read("GET /me", show_me)
@@ -145,10 +145,20 @@ fn add(caller: SignedIn<Text>, request: Request, new: NewEmployee) -> Response {
 fn invite_again(caller: SignedIn<Text>, request: Request, id: Str) -> Response {
   code = auth.new_token()
   response = database.write(request, caller, (state, tx) => {
-    renew_invitation(edit state, edit tx, id, code)
+    replace_invitation(edit state, edit tx, id, code)
   })
 
   response.with_token("code", code)
+}
+
+// After a reset, a new code opens the account just as the reset's did, so it's listed as one too.
+fn replace_invitation(edit state: State, edit tx: Tx, id: Str, code: NewToken) -> Response {
+  response = renew_invitation(edit state, edit tx, id, code)
+  if state.resets.count_under(id) > 0 {
+    state.resets.insert((id, tx.new_id()), Reset { by: tx.user_id, at: tx.now })
+  }
+
+  response
 }
 
 // Makes `code` the only one that works for an employee, and returns their profile.

@@ -71,7 +71,26 @@ test "a reset's code ends when its sender leaves personnel, and an invitation re
     invited = hana.client.post("/employees/{bo.id}/invitation", "")
     expect invited.status() == 201 and refusal(join("thief", code)) == "403 bad_code"
     expect join("fresh", invited.text_at("code")).status() == 204
-    expect resetters(hana, bo) == [pat.id]
+    expect resetters(hana, bo) == [pat.id, hana.id]
+  })
+}
+
+fn invite_again(by: Person, id: Str) -> Reply { by.client.post("/employees/{id}/invitation", "") }
+
+test "a new invitation is listed as a reset, but only for someone who has had one" {
+  with_server(() => {
+    Firm { hana, pat, mia, bo, .. } = hire_firm()
+    expect reset(pat, bo.id).status() == 201
+    expect refusal(invite_again(mia, bo.id)) == "403 not_allowed"
+    invited = invite_again(hana, bo.id)
+    expect invited.status() == 201 and join("bo", invited.text_at("code")).status() == 204
+    expect resetters(log_in("bo"), bo) == [pat.id, hana.id]
+    expect refusal(invite_again(hana, bo.id)) == "409 joined"
+    expect resetters(hana, bo) == [pat.id, hana.id]
+
+    flo = invite(hana, "flo").text_at("id")
+    expect join("flo", invite_again(hana, flo).text_at("code")).status() == 204
+    expect resetters(hana, log_in("flo")).is_empty()
   })
 }
 

@@ -127,7 +127,7 @@ pub ClearanceIndexes is store.Indexes<Text, Clearance> {
   fn add_keys(edit self, _id: Text, clearance: Clearance) { @cleared_at.add(clearance.cleared_at) }
 }
 
-// Who reset someone's password, and when.
+// Who reset someone's password, or sent them a new invitation after that, and when.
 pub data Reset { by: Text, at: Moment }
 
 pub type State {
