@@ -109,14 +109,24 @@ fn Model.propose(edit self, items: [Int]) {
     }
   }
 
-  for lot in lots.sorted_by(lot => (@rarest(lot), -@effort(lot))) {
-    eligible = up_to(@people.size).filter(person => lot.all(item => @can_be_offered(person, item)))
-    best = eligible.min_by(person => {
-      held = @held_by(person)
-      (not @has_related(lot[0], held), @effort(held), @people[person].name[..])
+  for lot in lots.sorted_by(lot => (@rarest(lot), -@effort(lot))) { @share_out(lot.sorted()) }
+}
+
+fn Model.share_out(edit self, lot: [Int]) {
+  loop {
+    rest = lot.filter(item => @offered_to(item) is none)
+    shares = up_to(@people.size).map(person => Promise {
+      successor: person,
+      items: rest.filter(item => @can_be_offered(person, item)),
     })
 
-    if best is some(successor) { @offers.push(Promise { successor, items: lot.sorted() }) }
+    best = shares.filter(share => not share.items.is_empty()).min_by(share => {
+      held = @held_by(share.successor)
+      name = @people[share.successor].name[..]
+      (-share.items.size, not @has_related(lot[0], held), @effort(held), name)
+    })
+
+    @offers.push(copy (best else return))
   }
 }
 

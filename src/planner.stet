@@ -1,6 +1,7 @@
-// Proposes successors. Items are gathered into bundles, and each bundle is offered to one person.
+// Proposes successors. Items are gathered into lots, and each lot is shared out among as few
+// people as it takes.
 import server/saved_state { Tx }
-import ./ranking { Candidate, Roster, Vacancy }
+import ./ranking { Candidate, Pool, Roster, Vacancy }
 import ./state { Employee, max_items_each, Offer, State, tag_key }
 
 // Offers each of these items, which have no offer now, to a successor. One that nobody can take is
@@ -13,40 +14,58 @@ pub fn propose(edit state: State, edit tx: Tx, ids: [Text]) {
 
   if ids.is_empty() { return }
   spec is_valid = state.is_sound() and every id in ids { state.is_leavers_item(id) }
-  var roster = stayers(state), bundles = gather(state, ids)
-  put_hardest_first(edit bundles, roster)
-  familiar = holders_by_group(state, bundles)
-  for bundle in bundles {
+  var roster = stayers(state), lots = gather(state, ids)
+  put_hardest_first(edit lots, roster)
+  var holders = holders_by_group(state, lots)
+  for lot in lots {
     invariant state.changes_only_offers(old state)
     invariant if is_valid { state.is_sound() }
     invariant every candidate in roster.candidates { (old state).stays(candidate.id) }
 
-    vacancy = Vacancy {
-      skills: bundle.skills.keys(),
-      item_count: bundle.items.size,
-      barred: barred_from(state, bundle),
-      familiar: if bundle.group is some(group) { familiar[group] } else { Set() },
-    }
-
-    at = roster.choose(vacancy) else continue
-    make_offer(edit state, bundle, Offer { id: tx.new_id(), successor: roster.candidates[at].id })
-    roster.add_load(at, bundle.effort, bundle.items.size)
+    familiar = if lot.group is some(group) { holders[group] } else { Set() }
+    successors = share_out(edit state, edit tx, edit roster, lot, familiar)
+    if lot.group is some(group) { holders[group].extend(successors) }
   }
 }
 
-fn make_offer(edit state: State, bundle: Bundle, offer: Offer) {
+// Offers a lot to whoever can take the most of it, and then the rest likewise. `familiar` is who
+// has something related to it. Returns those who got an offer, none of whom can take any more of
+// it.
+fn share_out(
+  edit state: State,
+  edit tx: Tx,
+  edit roster: Roster,
+  lot: Lot,
+  familiar: Set<Text>,
+) -> List<Text> {
+  // A lot's items don't conflict, so an offer of some changes nobody's right to the others.
+  var pool = Pool(roster.candidates.size), successors = List<Text>()
+  for id in lot.items.keys().sorted() { pool.add(id, roster.takers(vacancy(state, id))) }
+
+  while roster.choose(pool.counts, familiar) is some(at) {
+    successor = roster.candidates[at].id
+    share = pool.remove_share(at, roster.candidates[at].room)
+    make_offer(edit state, share, Offer { id: tx.new_id(), successor })
+    roster.add_load(at, share.sum(id => state.item(id).about.effort), share.size)
+    successors.push(successor)
+  }
+
+  successors
+}
+
+fn make_offer(edit state: State, ids: [Text], offer: Offer) {
   claim state.changes_only_offers(old state)
   claim if (old state).is_sound()
-      and is_offerable(old state, bundle)
-      and every id in bundle.items { (old state).can_be_given(offer.successor, id) } {
+      and is_offerable(old state, Set.of(ids))
+      and every id in ids { (old state).can_be_given(offer.successor, id) } {
     state.is_sound()
   }
 
-  for id in bundle.items {
+  for id in ids {
     invariant state.changes_only_offers(old state)
     invariant every other: Text {
       state.items.row(other)?.offer == (old state).items.row(other)?.offer
-        or (bundle.items.has(other) and state.items.row(other)?.offer == offer)
+        or (ids.has(other) and state.items.row(other)?.offer == offer)
     }
 
     _ = state.items.update(id, item => { item.offer = offer })
@@ -122,59 +141,57 @@ spec fn name_of(state: State, id: Str) -> Text { state.employees.row(id)?.name e
 
 // Related items, no two of which conflict. `skills` and `effort` are for all of them together.
 // The group and the skills are tags' keys.
-data Bundle { group: Text?, items: Set<Text> = Set(), skills: Set<Text> = Set(), effort: Int = 0 }
+data Lot { group: Text?, items: Set<Text> = Set(), skills: Set<Text> = Set(), effort: Int = 0 }
 
-spec fn is_offerable(state: State, bundle: Bundle) -> Bool {
-  every a in bundle.items {
-    state.is_leavers_item(a) and every b in bundle.items { not state.in_conflict(a, b) }
+spec fn is_offerable(state: State, ids: Set<Text>) -> Bool {
+  every a in ids {
+    state.is_leavers_item(a) and every b in ids { not state.in_conflict(a, b) }
   }
 }
 
-// A group makes one bundle, unless its own items conflict. An item with no group goes alone.
-fn gather(state: State, ids: [Text]) -> List<Bundle> {
+// A group makes one lot, unless its own items conflict. An item with no group goes alone.
+fn gather(state: State, ids: [Text]) -> List<Lot> {
   claim if state.conflicts_are_mutual() and every id in ids { state.is_leavers_item(id) } {
-    every bundle in result { is_offerable(state, bundle) }
+    every lot in result { is_offerable(state, lot.items) }
   }
 
-  var bundles = List<Bundle>()
+  var lots = List<Lot>()
   for id in ids {
     invariant if state.conflicts_are_mutual() and every one in ids { state.is_leavers_item(one) } {
-      every bundle in bundles { is_offerable(state, bundle) }
+      every lot in lots { is_offerable(state, lot.items) }
     }
 
     (about, conflicts) = (state.item(id).about, state.conflicts_of(id))
     group = about.group.map(tag => tag_key(tag))
-    fitting = bundles.find_where(bundle => {
-      group is not none
-        and bundle.group == group
-        and not conflicts.any(other => bundle.items.has(other))
+    fitting = lots.find_where(lot => {
+      group is not none and lot.group == group and not conflicts.any(other => lot.items.has(other))
     })
 
-    if fitting is none { bundles.push(Bundle { group }) }
-    edit bundle = bundles[fitting else (bundles.size - 1)]
-    bundle.items.add(id)
-    for skill in about.skills { bundle.skills.add(tag_key(skill)) }
-    bundle.effort += about.effort
+    if fitting is none { lots.push(Lot { group }) }
+    edit lot = lots[fitting else (lots.size - 1)]
+    lot.items.add(id)
+    for skill in about.skills { lot.skills.add(tag_key(skill)) }
+    lot.effort += about.effort
   }
 
-  bundles
+  lots
 }
 
-// Bundles that need a rare skill go first, so that its few holders aren't given work that anyone
+// Lots that need a rare skill go first, so that its few holders aren't given work that anyone
 // could do, or a duty that would bar them. Then larger go before smaller, which evens out the load.
-fn put_hardest_first(edit bundles: List<Bundle>, roster: Roster) {
-  claim is_permutation(bundles, old bundles)
+fn put_hardest_first(edit lots: List<Lot>, roster: Roster) {
+  claim is_permutation(lots, old lots)
 
-  bundles.sort_by(bundle => {
-    rarest = bundle.skills.map(skill => roster.supply(skill)).min() else roster.candidates.size
-    (rarest, -bundle.effort)
+  lots.sort_by(lot => {
+    rarest = lot.skills.map(skill => roster.supply(skill)).min() else roster.candidates.size
+    (rarest, -lot.effort)
   })
 }
 
-// For each of the bundles' groups, who owns or has been offered any item in it.
-fn holders_by_group(state: State, bundles: [Bundle]) -> Map<Text, Set<Text>> {
+// For each of the lots' groups, who owns or has been offered any item in it.
+fn holders_by_group(state: State, lots: [Lot]) -> Map<Text, Set<Text>> {
   var holders = Map<Text, Set<Text>>()
-  for group in Set.of(bundles.filter_map(bundle => bundle.group)) {
+  for group in Set.of(lots.filter_map(lot => lot.group)) {
     var people = Set<Text>()
     for row in state.items.all_with_key(it => it.group, group) {
       people.extend(row.value().holders())
@@ -186,17 +203,13 @@ fn holders_by_group(state: State, bundles: [Bundle]) -> Map<Text, Set<Text>> {
   holders
 }
 
-// Those who have declined one of the items, or who hold something that conflicts with one.
-fn barred_from(state: State, bundle: Bundle) -> Set<Text> {
-  claim every id in bundle.items { has_all_clashing(state, id, result) }
-
-  var barred = Set<Text>()
-  for id in bundle.items {
-    barred.extend(state.item(id).declined_by)
-    barred.extend(clashing(state, id))
+// It's barred to those who have declined the item, or who hold something that conflicts with it.
+fn vacancy(state: State, id: Str) -> Vacancy {
+  item = state.item(id)
+  Vacancy {
+    skills: item.about.skills.map(skill => tag_key(skill)),
+    barred: Set.of(item.declined_by + clashing(state, id)),
   }
-
-  barred
 }
 
 // Everyone who holds something that conflicts with an item.
@@ -216,10 +229,4 @@ fn clashing(state: State, id: Str) -> List<Text> {
   }
 
   people
-}
-
-spec fn has_all_clashing(state: State, id: Str, people: Set<Text>) -> Bool {
-  every person: Text, other: Text {
-    if state.in_conflict(id, other) and state.has(person, other) { people.has(person) }
-  }
 }

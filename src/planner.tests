@@ -1,8 +1,9 @@
 import json
 import server/scenarios
 import ./scenes {
-  answer, first_offer, hire_team, invite, log_in, mark_conflict, refusal, register, resign, settle,
-  Team, whereabouts, with_server,
+  Acme, Agency, answer, edit_employee, first_offer, hire_agency, offers_of, register_acme,
+  hire_team, invite, log_in, mark_conflict, refusal, register, resign, settle, Team, whereabouts,
+  with_server,
 }
 
 with scenarios
@@ -90,12 +91,60 @@ test "what was promised to someone who then resigns is reassigned" {
   })
 }
 
-test "a group that nobody has all the skills for is left whole for the manager" {
+test "a group is shared out, to whoever can take the most of it first" {
   with_server(() => {
-    Team { hana, ann, .. } = hire_team()
-    ids = ["sql", "law"].map(skill => register(hana, ann, skill, [copy skill], group: "acme"))
+    Agency { hana, ann, bo, cy, di, ed, .. } = hire_agency()
+    _ = register_acme(hana, ann)
+    vault = register(hana, ann, "Vault", ["crypto"], group: "acme")
     resign(ann)
-    expect ids.all(id => whereabouts(hana, id) == "ann")
+    expect [bo, cy, di, ed].map(one => offers_of(one))
+      == [[], ["Billing Returns"], [], ["Contract"]]
+    expect whereabouts(hana, vault) == "ann"
+  })
+}
+
+test "workload decides only between those who can take as many" {
+  with_server(() => {
+    Agency { hana, ann, cy, di, ed, .. } = hire_agency()
+    _ = register_acme(hana, ann)
+    _ = register(hana, ann, "Vault", ["crypto"], group: "acme")
+    if each(true, false) {
+      _ = register(hana, cy, "Van", effort: 5)
+      resign(ann)
+      expect offers_of(ed) == ["Billing Contract"] and offers_of(cy) == ["Returns"]
+    } else {
+      edit_employee(hana, di, `{"skills":["sql","tax","law"]}`)
+      _ = register(hana, di, "Van", effort: 50)
+      resign(ann)
+      expect offers_of(di) == ["Billing Returns Contract"]
+    }
+  })
+}
+
+test "a share of one lot makes its successor the first choice for the group's next lot" {
+  with_server(() => {
+    Agency { hana, ann, cy, ed, .. } = hire_agency()
+    Acme { contract, .. } = register_acme(hana, ann)
+    mark_conflict(hana, contract, register(hana, ann, "Audit", ["sql"], group: "acme"))
+    resign(ann)
+    expect offers_of(cy) == ["Billing Returns", "Audit"] and offers_of(ed) == ["Contract"]
+  })
+}
+
+test "someone short of room gets the items that were registered first, whoever owns them" {
+  set_time_limit(2m)
+  with_server(() => {
+    Team { hana, ann, bo, cy, .. } = hire_team()
+    edit_employee(hana, bo, `{"skills":["tax"]}`)
+    for _ in 0..998 { _ = register(hana, cy, "Key") }
+    for (owner, name) in [(bo, "A"), (ann, "B"), (ann, "C"), (ann, "D")] {
+      _ = register(hana, owner, name, ["tax"], group: "acme")
+    }
+
+    resign(ann)
+    expect offers_of(bo) == ["B C D"]
+    resign(bo)
+    expect offers_of(cy) == ["A B"]
   })
 }
 

@@ -1,29 +1,14 @@
-// Chooses one successor, by skill and workload.
+// Chooses successors, by how much they can take, what they know and their workload.
 
 // `room` is how many more items they may be given.
 pub data Candidate { id: Text, skills: List<Text>, workload: Int, room: Int }
 
-// What a successor is wanted for. Those in `barred` can't have it, and those in `familiar` already
-// have something that's related to it.
-pub data Vacancy {
-  skills: List<Text> = [],
-  item_count: Int = 1,
-  barred: Set<Text> = Set(),
-  familiar: Set<Text> = Set(),
-}
+// What one item asks of its successor. Those in `barred` can't have it.
+pub data Vacancy { skills: List<Text> = [], barred: Set<Text> = Set() }
 
 pub spec fn is_eligible(candidate: Candidate, vacancy: Vacancy) -> Bool {
-  candidate.room >= vacancy.item_count
-    and not vacancy.barred.has(candidate.id)
+  not vacancy.barred.has(candidate.id)
     and every skill in vacancy.skills { candidate.skills.has(skill) }
-}
-
-spec fn is_better(a: Candidate, b: Candidate, vacancy: Vacancy) -> Bool {
-  if vacancy.familiar.has(a.id) == vacancy.familiar.has(b.id) {
-    a.workload < b.workload
-  } else {
-    vacancy.familiar.has(a.id)
-  }
 }
 
 // `skilled` has the positions of the candidates with each skill. Looking each skill up for each
@@ -69,57 +54,59 @@ pub fn Roster.add_load(edit self, at: Size, effort: Int, item_count: Int) {
   @candidates[at].room -= item_count
 }
 
-// Returns the position of the best candidate. A tie goes to the earlier one.
-pub fn Roster.choose(self, vacancy: Vacancy) -> Size? {
-  claim if result is some(at) {
-    at < @candidates.size and is_eligible(@candidates[at], vacancy)
-  }
+// For each candidate, whether they could take an item if they had the room.
+pub fn Roster.takers(self, vacancy: Vacancy) -> List<Bool> {
+  claim result.size == @candidates.size
+  claim every at, candidate in @candidates { result[at] == is_eligible(candidate, vacancy) }
 
-  claim every other in @candidates {
-    if is_eligible(other, vacancy) {
-      result is some(at) and not is_better(other, @candidates[at], vacancy)
-    }
-  }
-
-  claim if result is some(at) {
-    every earlier in @candidates[..at] {
-      if is_eligible(earlier, vacancy) { is_better(@candidates[at], earlier, vacancy) }
-    }
-  }
-
-  is_qualified = @have_all(vacancy.skills)
-  var best: Size? = none, best_rank = (false, 0)
+  var takers = @have_all(vacancy.skills)
   for at, candidate in @candidates {
-    invariant if best is some(chosen) {
-      chosen < @candidates.size
-        and is_eligible(@candidates[chosen], vacancy)
-        and best_rank
-          == (not vacancy.familiar.has(@candidates[chosen].id), @candidates[chosen].workload)
-    }
+    if takers[at] and vacancy.barred.has(candidate.id) { takers[at] = false }
+  }
 
-    // Nobody so far is better than the one who has been kept.
-    invariant every other in @candidates[..at] {
-      if is_eligible(other, vacancy) {
-        best is some(chosen) and not is_better(other, @candidates[chosen], vacancy)
-      }
-    }
+  takers
+}
 
-    // The one who has been kept beat all before them, which is why a tie goes to the earlier.
-    invariant if best is some(chosen) {
-      every earlier in @candidates[..chosen] {
-        if is_eligible(earlier, vacancy) { is_better(@candidates[chosen], earlier, vacancy) }
-      }
-    }
+// Returns the position of the candidate who can take the most. `counts` has how many items each
+// could take if they had the room, and `familiar` has those who already have a related one.
+pub fn Roster.choose(self, counts: [Int], familiar: Set<Text>) -> Size? {
+  require counts.size == @candidates.size
 
-    if not is_qualified[at] or candidate.room < vacancy.item_count { continue }
-    rank = (not vacancy.familiar.has(candidate.id), candidate.workload)
-    if (best is none or rank < best_rank) and not vacancy.barred.has(candidate.id) {
+  claim if result is some(at) { at < @candidates.size and @share(counts, at) > 0 }
+  claim every other in 0..@candidates.size {
+    if @share(counts, other) > 0 {
+      result is some(at) and not @outranks(counts, familiar, other, at)
+    }
+  }
+
+  // A tie goes to the earlier one.
+  claim if result is some(at) {
+    every earlier in 0..at { @outranks(counts, familiar, at, earlier) }
+  }
+
+  var best: Size? = none, best_rank = (0, false, 0)
+  for at, candidate in @candidates {
+    share = min(counts[at], candidate.room)
+    if share <= 0 or -share > best_rank.0 { continue }
+    rank = (-share, not familiar.has(candidate.id), candidate.workload)
+    if rank < best_rank {
       best = at
       best_rank = rank
     }
   }
 
   best
+}
+
+spec fn Roster.share(self, counts: [Int], at: Int) -> Int { min(counts[at], @candidates[at].room) }
+
+spec fn Roster.outranks(self, counts: [Int], familiar: Set<Text>, a: Int, b: Int) -> Bool {
+  if @share(counts, a) != @share(counts, b) { return @share(counts, a) > @share(counts, b) }
+  if familiar.has(@candidates[a].id) == familiar.has(@candidates[b].id) {
+    @candidates[a].workload < @candidates[b].workload
+  } else {
+    familiar.has(@candidates[a].id)
+  }
 }
 
 // For each candidate, whether they have all of these skills.
@@ -146,4 +133,41 @@ fn keep_only(flags: [Bool], positions: [Size]) -> List<Bool> {
   for position in positions { kept[position] = flags[position] }
 
   kept
+}
+
+// An item, and for each candidate, whether they could take it if they had the room.
+pub data Opening { id: Text, takers: List<Bool> }
+
+// The items of a lot that are still to be placed. `counts` has how many of them each candidate
+// could take. It's kept up to date, since a lot may split a thousand ways among 10,000 people.
+pub type Pool { pub readonly openings: List<Opening> = [], pub readonly counts: List<Int> }
+
+pub fn Pool.new(candidate_count: Size) -> Pool { Pool { counts: List.filled(candidate_count, 0) } }
+
+pub fn Pool.add(edit self, id: Str, take takers: List<Bool>) {
+  adjust(edit @counts, takers, 1)
+  @openings.push(Opening { id, takers })
+}
+
+// Removes the first items that a candidate can take, as many as fit in `room`, and returns them.
+pub fn Pool.remove_share(edit self, at: Size, room: Int) -> List<Text> {
+  var share = List<Text>(), kept = List<Opening>()
+  openings = replace(edit @openings, [])
+  for opening in take openings {
+    if opening.takers[at] and share.size < room {
+      adjust(edit @counts, opening.takers, -1)
+      share.push(opening.id)
+    } else {
+      kept.push(opening)
+    }
+  }
+
+  @openings = kept
+  share
+}
+
+fn adjust(edit counts: [Int], takers: [Bool], step: Int) {
+  for at, can_take in takers {
+    if can_take { counts[at] += step }
+  }
 }

@@ -1,5 +1,5 @@
 // Helpers for the tests that run the real server on a simulated network, disk and clock.
-import json
+import json { Json }
 import server/scenarios { Reply, TestClient, anonymous, as_user }
 import ./main
 
@@ -93,6 +93,35 @@ pub fn hire_firm() -> Firm {
   Firm { hana, pat, mia, ann, bo: hire(hana, "bo", ["sql"]), cy: hire(hana, "cy") }
 }
 
+// Hana is in personnel, and Mia manages Ann. Bo and Di know SQL, Cy tax too, and Ed law too.
+pub data Agency {
+  hana: Person,
+  mia: Person,
+  ann: Person,
+  bo: Person,
+  cy: Person,
+  di: Person,
+  ed: Person,
+}
+
+pub fn hire_agency() -> Agency {
+  hana = log_in("hana")
+  mia = hire(hana, "mia")
+  ann = hire(hana, "ann", manager: mia.id)
+  (bo, cy) = (hire(hana, "bo", ["sql"]), hire(hana, "cy", ["sql", "tax"]))
+  (di, ed) = (hire(hana, "di", ["sql"]), hire(hana, "ed", ["sql", "law"]))
+  Agency { hana, mia, ann, bo, cy, di, ed }
+}
+
+// Three related items, which need SQL, tax and law.
+pub data Acme { billing: Text, returns: Text, contract: Text }
+
+pub fn register_acme(by: Person, owner: Person) -> Acme {
+  billing = register(by, owner, "Billing", ["sql"], group: "acme")
+  returns = register(by, owner, "Returns", ["tax"], group: "acme")
+  Acme { billing, returns, contract: register(by, owner, "Contract", ["law"], group: "acme") }
+}
+
 // Who has an item, as in "ann", or "ann -> bo" if it's offered to Bo.
 pub fn whereabouts(hana: Person, item: Str) -> Text {
   seen = json.parse(hana.client.get("/items/{item}").body)
@@ -102,6 +131,15 @@ pub fn whereabouts(hana: Person, item: Str) -> Text {
 }
 
 fn name_of(hana: Person, id: Str) -> Text { hana.client.get("/employees/{id}").text_at("name") }
+
+data NamedItem is Json { name: Text }
+data NamedOffer is Json { items: List<NamedItem> }
+
+// The items in each of someone's offers, as in ["Billing Returns", "Contract"].
+pub fn offers_of(person: Person) -> List<Text> {
+  offers = json.decode<List<NamedOffer>>(person.client.get("/offers").json_at("results"))
+  offers.map(offer => offer.items.map(item => item.name).join(" "))
+}
 
 pub fn first_offer(person: Person) -> Text { person.client.get("/offers").text_at("results.0.id") }
 

@@ -16,6 +16,8 @@ data Added is Json { id: Text, code: Text = "" }
 data Session is Json { token: Text }
 data Offers is Json { results: List<Added> }
 data Record is Json { handovers: List<json.RawJson> }
+data Item is Json { offered_to: Text? = none }
+data Departure is Json { items: List<Item> }
 data Entry is Json { workload: Int? = none }
 data Entries is Json { results: List<Entry>, next: Text? = none }
 
@@ -114,18 +116,18 @@ pub fn run(item_count: Int, conflicts_each: Int, long_skills_each: Int = 0) {
   var server = start()
   hana = log_in("hana")
   (ann, bo) = (add_employee(hana, "ann", "other"), add_employee(hana, "bo", "other"))
-  cy = add_employee(hana, "cy", "other")
+  (cy, di) = (add_employee(hana, "cy", "other"), add_employee(hana, "di", "other"))
   (heir, spare) = (add_employee(hana, "heir", "rare"), add_employee(hana, "spare", "other"))
   join(hana, heir.code)
   others = tasks.map_index(
-    employee_count - 6,
+    employee_count - 7,
     max_tasks: 64,
-    n => add_employee(hana, "e{n}", "other", long_skills_each, manager: heir.id).id,
+    n => add_employee(hana, "e{n}", "niche {n}", long_skills_each, manager: heir.id).id,
   )
 
   // Everyone has all but one of the skills for Ann's items, and each is in a group of its
   // own. Cy's are in those groups too, and anyone could take them. Bo's are all one group, and each
-  // conflicts with some of Ann's.
+  // conflicts with some of Ann's. Di's are one group too, and each needs a different successor.
   anns = add_items(hana, items_each, n => new_item(ann.id, "unknown", "g{n}"))
   expect_status(
     409,
@@ -134,9 +136,10 @@ pub fn run(item_count: Int, conflicts_each: Int, long_skills_each: Int = 0) {
   )
   _ = add_items(hana, items_each, n => new_item(cy.id, "skill 9", "g{n}"))
   bos = add_items(hana, items_each, _ => new_item(bo.id, "rare", "bo"))
+  _ = add_items(hana, items_each, n => new_item(di.id, "niche {n}", "di"))
   _ = add_items(
     hana,
-    item_count - 3 * items_each,
+    item_count - 4 * items_each,
     n => new_item(others[n % others.size], "other", "g{n % items_each}"),
   )
   _ = tasks.map_index(items_each * conflicts_each, max_tasks: 64, n => {
@@ -189,6 +192,11 @@ pub fn run(item_count: Int, conflicts_each: Int, long_skills_each: Int = 0) {
   }
 
   expect_status(201, "Cy's resignation", () => hana.send("/employees/{cy.id}/resignation", post()))
+  expect_status(201, "Di's resignation", () => hana.send("/employees/{di.id}/resignation", post()))
+  shared_out = hana.get_json<Departure>("/departures/{di.id}").items
+  if Set.of(shared_out.filter_map(item => item.offered_to)).size != items_each {
+    panic("Di's group wasn't shared out")
+  }
 
   _ = exec.stop(server, :kill, 0s)
   server = start()
