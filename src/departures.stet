@@ -7,7 +7,7 @@ import server/verbs { Verbs }
 import ./access
 import ./clearances { HandoverView }
 import ./handover
-import ./items { ItemView }
+import ./items { ItemIds, ItemView }
 import ./paging { Page, Paging }
 import ./state { database, State, Status }
 
@@ -98,7 +98,6 @@ fn propose_rest(caller: SignedIn<Text>, request: Request, id: Str) -> Response {
   })
 }
 
-type ItemIds = List<Text> where not it.is_empty(), "must name an item"
 data Settlement is Json { successor: Text, items: ItemIds }
 
 fn settle(caller: SignedIn<Text>, request: Request, id: Str, sent: Settlement) -> Response {

@@ -30,18 +30,36 @@ pub fn resign(edit state: State, edit tx: Tx, leaver: Str) {
   clear_if_done(edit state, edit tx, leaver)
 }
 
-pub fn accept(edit state: State, edit tx: Tx, offer_id: Str) {
+// An answer covers the items of its offer that it names, or all of them if `named` is none.
+spec fn covers(state: State, offer_id: Str, named: List<Text>?, id: Text) -> Bool {
+  state.items.row(id)?.offer?.id == offer_id and (named is not some(ids) or ids.has(id))
+}
+
+// The items that an answer covers, each once, in the order they were registered.
+fn answered_items(state: State, offer_id: Str, named: List<Text>?) -> List<Text> {
+  claim if succeeds {
+    every id: Text { result.has(id) == covers(state, offer_id, named, id) }
+  }
+
+  offered = state.items_in(offer_id)
+  wanted = Set.of(named else return offered)
+  if not Set.of(offered).has_all(wanted) {
+    fail error.conflict("One of the items isn't in this offer.", code: "not_offered")
+  }
+
+  offered.filter(id => wanted.has(id))
+}
+
+pub fn accept(edit state: State, edit tx: Tx, offer_id: Str, named: List<Text>? = none) {
   spec is_valid = (old state).is_sound() and (old state).is_offer_to((old tx).user_id, offer_id)
   claim if succeeds and is_valid { is_safe_step(old state, state, tx.user_id) }
   claim if succeeds and is_valid {
     every id: Text {
-      if (old state).items.row(id)?.offer?.id == offer_id {
-        state.items.row(id)?.owner == tx.user_id
-      }
+      if covers(old state, offer_id, named, id) { state.items.row(id)?.owner == tx.user_id }
     }
   }
 
-  ids = state.items_in(offer_id)
+  ids = answered_items(state, offer_id, named)
   for done, id in ids {
     invariant if is_valid {
       every moved in ids[..done] { state.items.row(moved)?.owner == tx.user_id }
@@ -59,17 +77,17 @@ pub fn accept(edit state: State, edit tx: Tx, offer_id: Str) {
 }
 
 // The items are left for their owner's manager.
-pub fn decline(edit state: State, tx: Tx, offer_id: Str) {
+pub fn decline(edit state: State, tx: Tx, offer_id: Str, named: List<Text>? = none) {
   spec is_valid = (old state).is_sound() and (old state).is_offer_to(tx.user_id, offer_id)
   claim if is_valid { is_safe_step(old state, state, tx.user_id) }
   claim state.changes_only_answers(old state)
   claim every id: Text {
-    if (old state).items.row(id)?.offer?.id == offer_id {
+    if succeeds and covers(old state, offer_id, named, id) {
       state.items.row(id)?.offer is none and state.has_declined(tx.user_id, id)
     }
   }
 
-  ids = state.items_in(offer_id)
+  ids = answered_items(state, offer_id, named)
   for done, id in ids {
     invariant state.changes_only_answers(old state)
     invariant if is_valid {

@@ -18,6 +18,8 @@ pub fn add_routes(edit router: http.Router<Text>) {
   router.write("DELETE /items/:id", remove)
 }
 
+pub type ItemIds = List<Text> where not it.is_empty(), "must name an item"
+
 pub data ItemView {
   id: Text,
   name: Text,

@@ -14,6 +14,9 @@ type Leaver = Int where 2 <= it < 6
 // Chooses among whatever a step could apply to, so that few steps do nothing.
 type Pick = Int where 0 <= it < 12
 
+// Chooses one or two of an offer's items to answer for, in any order, or the same one twice.
+data Part { first: Pick, second: Pick }
+
 type Skill = sql | tax
 type Group = acme | bolt
 type Effort = Int where 1 <= it <= 3
@@ -21,8 +24,8 @@ data Thing { owner: Leaver, skills: Set<Skill>, effort: Effort, group: Group? }
 
 type Step =
   | resign(Leaver)
-  | accept(Pick)
-  | decline(Pick)
+  | accept(Pick, Part?)
+  | decline(Pick, Part?)
   | settle(Pick, Who)
   | propose(Pick)
   | mark(Pick, Pick)
@@ -141,6 +144,10 @@ fn Model.move(edit self, item: Int, successor: Int, decision: Str) {
   @moves.push(Move { item, leaver: @items[item].owner, successor, decision })
   @items[item].owner = successor
   @items[item].declined_by.clear()
+  @drop_from_offer(item)
+}
+
+fn Model.drop_from_offer(edit self, item: Int) {
   for edit offer in @offers { offer.items.retain(other => other != item) }
   @offers.retain(offer => not offer.items.is_empty())
 }
@@ -165,16 +172,26 @@ fn pick_from<T: Copy>(choices: [T], pick: Pick) -> T? {
 
 fn words(skills: [Skill]) -> List<Text> { skills.map(skill => copy skill.name) }
 
-fn Trial.answer(edit self, pick: Pick, verb: Str) {
+fn Trial.answer(edit self, pick: Pick, part: Part?, verb: Str) {
   offer = pick_from(@model.offers, pick) else return
   successor = @people[offer.successor]
   seen = offers_to(successor).first_where(one => one.items[0].id == @ids[offer.items[0]])
-  expect scenes.answer(successor, seen?.id else "missing", verb) == 204
-  @model.offers.retain(other => other != offer)
-  for item in offer.items {
+  offer_id = seen?.id else "missing"
+  var covered = copy offer.items
+  if part is some(picks) {
+    named = [picks.first, picks.second].map(one => offer.items[one % offer.items.size])
+    reply = scenes.answer_part(successor, offer_id, verb, named.map(item => @ids[item]))
+    expect reply.status() == 204
+    covered.retain(item => named.has(item))
+  } else {
+    expect scenes.answer(successor, offer_id, verb) == 204
+  }
+
+  for item in covered {
     if verb == "accept" {
       @model.move(item, offer.successor, "accepted")
     } else {
+      @model.drop_from_offer(item)
       @model.items[item].declined_by.push(offer.successor)
     }
   }
@@ -188,8 +205,8 @@ fn Trial.take_step(edit self, step: Step) {
       scenes.resign(@people[leaver])
       @model.resign(leaver)
     }
-    :accept(pick) => @answer(pick, "accept")
-    :decline(pick) => @answer(pick, "decline")
+    :accept(pick, part) => @answer(pick, part, "accept")
+    :decline(pick, part) => @answer(pick, part, "decline")
     :settle(pick, successor) => {
       unsettled = @model.items_where(one => leavers.has(@model.items[one].owner))
       item = pick_from(unsettled, pick) else return

@@ -1,10 +1,10 @@
 // The routes with which a successor sees and answers their offers.
 import json { Json }
-import server/http { Request, Response, SignedIn }
+import server/http { Body, Later, Request, Response, SignedIn }
 import server/verbs { Verbs }
 import ./access
 import ./handover
-import ./items { ItemView }
+import ./items { ItemIds, ItemView }
 import ./state { database, State }
 
 pub fn add_routes(edit router: http.Router<Text>) {
@@ -41,18 +41,35 @@ pub fn open_offers(state: State, user: Str) -> Offers {
   Offers { results: offers.values() }
 }
 
-fn accept(caller: SignedIn<Text>, request: Request, id: Str) -> Response {
+// An answer is for the `items` that it names, or without them, for the whole offer.
+data Answer is Json { items: ItemIds? = none }
+
+fn accept(
+  caller: SignedIn<Text>,
+  request: Request,
+  id: Str,
+  body: Body,
+  sent: Later<Answer>,
+) -> Response {
+  answer = if body.bytes.is_empty() { Answer {} } else { sent.read() }
   database.write(request, caller, (state, tx) => {
     access.viewer(state, tx.user_id).check_may_answer(state, id)
-    handover.accept(edit state, edit tx, id)
+    handover.accept(edit state, edit tx, id, answer.items)
     http.empty(204)
   })
 }
 
-fn decline(caller: SignedIn<Text>, request: Request, id: Str) -> Response {
+fn decline(
+  caller: SignedIn<Text>,
+  request: Request,
+  id: Str,
+  body: Body,
+  sent: Later<Answer>,
+) -> Response {
+  answer = if body.bytes.is_empty() { Answer {} } else { sent.read() }
   database.write(request, caller, (state, tx) => {
     access.viewer(state, tx.user_id).check_may_answer(state, id)
-    handover.decline(edit state, tx, id)
+    handover.decline(edit state, tx, id, answer.items)
     http.empty(204)
   })
 }

@@ -1,6 +1,7 @@
 import server/scenarios
 import ./scenes {
-  answer, first_offer, hire_team, register, resign, status_of, Team, whereabouts, with_server,
+  Acme, Agency, answer, answer_part, first_offer, hire_agency, offers_of, refusal, register_acme,
+  hire_team, register, resign, status_of, Team, whereabouts, with_server,
 }
 
 with scenarios
@@ -56,5 +57,55 @@ test "a successor who resigns can't accept, and hands on what they had accepted"
     resign(bo)
     expect answer(bo, unanswered, "accept") == 404
     expect ids.map(id => whereabouts(hana, id)) == ["bo -> cy", "ann -> cy", "ann -> cy"]
+  })
+}
+
+test "part of an offer is accepted, and the rest stays on offer under the same id" {
+  with_server(() => {
+    Agency { hana, ann, cy, .. } = hire_agency()
+    Acme { billing, returns, .. } = register_acme(hana, ann)
+    resign(ann)
+    offer = first_offer(cy)
+    expect answer_part(cy, offer, "accept", [billing, billing]).status() == 204
+    expect whereabouts(hana, billing) == "cy"
+    expect hana.client.get("/departures/{ann.id}").int_at("handovers.size") == 1
+    expect first_offer(cy) == offer and offers_of(cy) == ["Returns"]
+
+    // A body that names no items is for all that's left.
+    expect cy.client.post("/offers/{offer}/accept", each(`{}`, `{"items":null}`)).status() == 204
+    expect whereabouts(hana, returns) == "cy" and offers_of(cy).is_empty()
+  })
+}
+
+test "an answer that's refused changes nothing" {
+  with_server(() => {
+    Agency { hana, ann, bo, cy, di, .. } = hire_agency()
+    Acme { billing, returns, contract } = register_acme(hana, ann)
+    audit = register(hana, ann, "Audit", ["tax"])
+    for leaver in [di, ann] { resign(leaver) }
+    (offer, verb) = (first_offer(cy), each("accept", "decline"))
+    expect answer_part(cy, offer, "accept", [billing]).status() == 204
+    before = hana.client.get("/departures/{ann.id}").body
+
+    // Audit is in another offer to Cy.
+    for other in [contract, billing, audit, "unknown"] {
+      expect refusal(answer_part(cy, offer, verb, [other])) == "409 not_offered"
+      expect refusal(answer_part(cy, offer, verb, [returns, other])) == "409 not_offered"
+    }
+
+    for id in [returns, "unknown"] {
+      expect answer_part(bo, offer, verb, [id]).status() == 404
+      expect refusal(answer_part(di, offer, verb, [id])) == "403 cleared"
+    }
+
+    for body in [`{"items":[]}`, `{"item":["unknown"]}`, `{"items":"all"}`, `{"items":`, `[]`] {
+      for caller in [cy, bo, di] {
+        expect caller.client.post("/offers/{offer}/{verb}", body).status() == 400
+      }
+    }
+
+    expect hana.client.get("/departures/{ann.id}").body == before
+    expect first_offer(cy) == offer and offers_of(cy) == ["Returns", "Audit"]
+    expect cy.client.get("/items/{returns}").json_at("declined_by") == "[]"
   })
 }

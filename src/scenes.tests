@@ -148,6 +148,11 @@ pub fn answer(person: Person, offer: Str, verb: Str) -> Int {
   person.client.post("/offers/{offer}/{verb}", "").status()
 }
 
+// Answers for just some of an offer's items.
+pub fn answer_part(person: Person, offer: Str, verb: Str, items: List<Text>) -> Reply {
+  person.client.post("/offers/{offer}/{verb}", json.object().put("items", items).finish())
+}
+
 pub fn settle(by: Person, leaver: Person, successor: Person, items: List<Text>) -> Reply {
   body = json.object().put("successor", successor.id).put("items", items).finish()
   by.client.post("/departures/{leaver.id}/settlements", body)

@@ -65,7 +65,7 @@ pub data Description {
 
 pub Description is Json
 
-// Items that are offered together have the same `id`, and get one answer.
+// Items that are offered together have the same `id`.
 pub data Offer { id: Text, successor: Text }
 
 // An offer doesn't change the owner. `declined_by` is for the present owner's departure alone.
