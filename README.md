@@ -60,7 +60,7 @@ An employee's *overseers* are themselves, their manager and personnel.
 | `GET /employees/:id/items`, `GET /items/:id` | Overseers | An item is also shown to whoever it's offered to |
 | `POST /employees/:id/resignation` | Self, personnel | Starts the departure, and makes the offers |
 | `GET /offers` | Everyone | Their own offers, each with its items |
-| `POST /offers/:id/accept`, `/decline` | Its successor | `items?`. Answers for those, or with no body for them all. The rest stay on offer |
+| `POST /offers/:id/accept`, `/decline` | Its successor | `items?`. Answers for those, or with no body for them all. The rest stay on offer, and declined ones are proposed afresh |
 | `GET /departures`, `GET /departures/:id` | Overseers | The open ones, or one's remaining items and handovers |
 | `POST /departures/:id/proposals` | The manager | Looks again for successors for items with no offer |
 | `POST /departures/:id/settlements` | The manager | `successor`, `items`. Hands over all of them or none |

@@ -76,14 +76,14 @@ pub fn accept(edit state: State, edit tx: Tx, offer_id: Str, named: List<Text>? 
   }
 }
 
-// The items are left for their owner's manager.
-pub fn decline(edit state: State, tx: Tx, offer_id: Str, named: List<Text>? = none) {
-  spec is_valid = (old state).is_sound() and (old state).is_offer_to(tx.user_id, offer_id)
+// The items are proposed afresh, but for those that now wait for their owner's manager.
+pub fn decline(edit state: State, edit tx: Tx, offer_id: Str, named: List<Text>? = none) {
+  spec is_valid = (old state).is_sound() and (old state).is_offer_to((old tx).user_id, offer_id)
   claim if is_valid { is_safe_step(old state, state, tx.user_id) }
   claim state.changes_only_answers(old state)
   claim every id: Text {
     if succeeds and covers(old state, offer_id, named, id) {
-      state.items.row(id)?.offer is none and state.has_declined(tx.user_id, id)
+      state.has_declined(tx.user_id, id) and state.items.row(id)?.offer?.successor != tx.user_id
     }
   }
 
@@ -103,6 +103,9 @@ pub fn decline(edit state: State, tx: Tx, offer_id: Str, named: List<Text>? = no
       item.declined_by.push(tx.user_id)
     })
   }
+
+  passed_on = ids.filter(id => not state.item(id).is_declined_too_often())
+  planner.propose(edit state, edit tx, passed_on)
 }
 
 // The manager's choice needs no acceptance, and replaces any offer. If one item is refused, none

@@ -11,7 +11,7 @@ test "the manager settles what was declined, unanswered or never offered" {
     Team { hana, mia, ann, bo, cy } = hire_team()
     ids = ["sql", "tax", "law"].map(skill => register(hana, ann, skill, [copy skill]))
     scenes.resign(ann)
-    expect answer(bo, first_offer(bo), "decline") == 204
+    for person in [bo, cy] { expect answer(person, first_offer(person), "decline") == 204 }
     unanswered = first_offer(cy)
 
     expect scenes.settle(mia, ann, bo, [ids[0], ids[1], ids[0]]).int_at("items_left") == 1
@@ -97,14 +97,14 @@ test "fresh proposals pass over those who declined, and leave open offers alone"
     Team { hana, mia, ann, bo, cy } = hire_team()
     ids = ["sql", "tax", "law"].map(skill => register(hana, ann, skill, [copy skill]))
     scenes.resign(ann)
-    expect answer(bo, first_offer(bo), "decline") == 204
+    for person in [bo, cy] { expect answer(person, first_offer(person), "decline") == 204 }
     open_offer = first_offer(cy)
-    _ = hire(hana, "di", ["law"])
+    _ = hire(hana, "di", ["sql", "law"])
 
     path = "/departures/{ann.id}/proposals"
     expect refusal(ann.client.post(path, "")) == "403 not_allowed"
     expect mia.client.post(path, "").status() == 200
-    expect ids.map(id => whereabouts(hana, id)) == ["ann -> cy", "ann -> cy", "ann -> di"]
+    expect ids.map(id => whereabouts(hana, id)) == ["ann -> di", "ann -> cy", "ann -> di"]
     expect answer(cy, open_offer, "accept") == 204
   })
 }

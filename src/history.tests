@@ -60,10 +60,10 @@ fn take_step(edit state: State, edit tx: Tx, step: Step) {
   offer = state.item("van").offer?.id else panic("the van is offered to Hana")
   match step {
     :accept => handover.accept(edit state, edit tx, offer)
-    :decline => handover.decline(edit state, tx, offer)
+    :decline => handover.decline(edit state, edit tx, offer)
     :settle => handover.settle(edit state, edit tx, "ann", "hana", Set.of(["van"]))
     :propose => {
-      handover.decline(edit state, tx, offer)
+      handover.decline(edit state, edit tx, offer)
       handover.propose_rest(edit state, edit tx, "ann")
     }
     :mark_conflict => handover.mark_conflict(edit state, edit tx, "van", "keys")

@@ -195,6 +195,10 @@ fn Trial.answer(edit self, pick: Pick, part: Part?, verb: Str) {
       @model.items[item].declined_by.push(offer.successor)
     }
   }
+
+  if verb == "decline" {
+    @model.propose(covered.filter(item => @model.items[item].declined_by.size < 3))
+  }
 }
 
 fn Trial.take_step(edit self, step: Step) {

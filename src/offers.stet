@@ -69,7 +69,7 @@ fn decline(
   answer = if body.bytes.is_empty() { Answer {} } else { sent.read() }
   database.write(request, caller, (state, tx) => {
     access.viewer(state, tx.user_id).check_may_answer(state, id)
-    handover.decline(edit state, tx, id, answer.items)
+    handover.decline(edit state, edit tx, id, answer.items)
     http.empty(204)
   })
 }

@@ -1,7 +1,8 @@
 import server/scenarios
 import ./scenes {
-  Acme, Agency, answer, answer_part, first_offer, hire_agency, offers_of, refusal, register_acme,
-  hire_team, register, resign, status_of, Team, whereabouts, with_server,
+  Acme, Agency, edit_employee, mark_conflict, answer, answer_part, first_offer, hire_agency,
+  offers_of, refusal, register_acme, hire_team, register, resign, status_of, Team, whereabouts,
+  with_server,
 }
 
 with scenarios
@@ -34,14 +35,14 @@ test "only its successor answers an offer, and only once" {
   })
 }
 
-test "a declined item stays with the leaver" {
+test "a declined item stays with the leaver, and is offered to someone else" {
   with_server(() => {
     Team { hana, mia, ann, bo, .. } = hire_team()
     reports = register(hana, ann, "Reports", ["sql"])
     resign(ann)
     expect bo.client.get("/items/{reports}").status() == 200
     expect answer(bo, first_offer(bo), "decline") == 204
-    expect whereabouts(hana, reports) == "ann" and status_of(ann) == "leaving"
+    expect whereabouts(hana, reports) == "ann -> cy" and status_of(ann) == "leaving"
     expect mia.client.get("/departures/{ann.id}").text_at("items.0.declined_by.0") == bo.id
     expect bo.client.get("/items/{reports}").status() == 404
   })
@@ -107,5 +108,71 @@ test "an answer that's refused changes nothing" {
     expect hana.client.get("/departures/{ann.id}").body == before
     expect first_offer(cy) == offer and offers_of(cy) == ["Returns", "Audit"]
     expect cy.client.get("/items/{returns}").json_at("declined_by") == "[]"
+  })
+}
+
+test "part of an offer is declined, and goes to someone who is offered a related item" {
+  with_server(() => {
+    Agency { hana, ann, cy, ed, .. } = hire_agency()
+    Acme { billing, .. } = register_acme(hana, ann)
+    resign(ann)
+    offer = first_offer(cy)
+    expect answer_part(cy, offer, "decline", [billing]).status() == 204
+    expect first_offer(cy) == offer and offers_of(cy) == ["Returns"]
+    expect offers_of(ed) == ["Billing", "Contract"]
+
+    for person in [cy, ed, ed] { expect answer(person, first_offer(person), "accept") == 204 }
+    expect hana.client.get("/clearances/{ann.id}").int_at("handovers.size") == 3
+  })
+}
+
+test "a decline's items are passed on together, and other waiting items are untouched" {
+  with_server(() => {
+    Agency { hana, ann, cy, di, .. } = hire_agency()
+    _ = register_acme(hana, ann)
+    vault = register(hana, ann, "Vault", ["crypto"], group: "acme")
+    resign(ann)
+    edit_employee(hana, di, `{"skills":["sql","tax","crypto"]}`)
+    expect answer(cy, first_offer(cy), "decline") == 204
+    expect offers_of(di) == ["Billing Returns"] and whereabouts(hana, vault) == "ann"
+  })
+}
+
+test "an item waits after its third decline, but is always proposed afresh if it's withdrawn" {
+  with_server(() => {
+    Agency { hana, mia, ann, bo, cy, di, ed } = hire_agency()
+    billing = register(hana, ann, "Billing", ["sql"])
+    audit = register(hana, ed, "Audit", ["audit"])
+    resign(ann)
+    for person in [bo, cy, di] { expect answer(person, first_offer(person), "decline") == 204 }
+    expect whereabouts(hana, billing) == "ann"
+    expect mia.client.post("/departures/{ann.id}/proposals", "").status() == 200
+    expect whereabouts(hana, billing) == "ann -> ed"
+
+    edit_employee(hana, mia, `{"skills":["sql"]}`)
+    way = each("resignation", "conflict", "decline")
+    match way {
+      "resignation" => resign(ed)
+      "conflict" => mark_conflict(hana, billing, audit)
+      else => expect answer(ed, first_offer(ed), "decline") == 204
+    }
+
+    expect whereabouts(hana, billing) == if way == "decline" { "ann" } else { "ann -> mia" }
+  })
+}
+
+test "declines are counted for each item, so only part of a decline may be passed on" {
+  with_server(() => {
+    Agency { hana, ann, bo, cy, di, ed, .. } = hire_agency()
+    billing = register(hana, ann, "Billing", ["sql"], group: "acme")
+    resign(ann)
+    for person in [bo, cy] { expect answer(person, first_offer(person), "decline") == 204 }
+
+    // Di's resignation puts her own item in one offer with the one that she was promised.
+    portal = register(hana, di, "Portal", ["sql"], group: "acme")
+    resign(di)
+    edit_employee(hana, hana, `{"skills":["sql"]}`)  // So someone could still take Billing.
+    expect offers_of(ed) == ["Billing Portal"] and answer(ed, first_offer(ed), "decline") == 204
+    expect whereabouts(hana, billing) == "ann" and whereabouts(hana, portal) == "di -> bo"
   })
 }

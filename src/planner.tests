@@ -168,7 +168,6 @@ test "someone who declined an item can be offered it in its next owner's departu
     if each(true, false) {
       expect settle(mia, ann, cy, [reports]).status() == 200
     } else {
-      expect mia.client.post("/departures/{ann.id}/proposals", "").status() == 200
       expect answer(cy, first_offer(cy), "accept") == 204
     }
 

@@ -80,6 +80,9 @@ pub fn Item.is_offered_to(self, person: Str) -> Bool {
   @offer is some(offer) and offer.successor == person
 }
 
+// A decline no longer passes such an item on, so it waits for the manager.
+pub fn Item.is_declined_too_often(self) -> Bool { @declined_by.size >= 3 }
+
 // An item's holders are its owner, and whoever it's offered to.
 pub fn Item.holders(self) -> List<Text> {
   if @offer is some(offer) { [@owner, offer.successor] } else { [@owner] }
