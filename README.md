@@ -62,6 +62,7 @@ An employee's *overseers* are themselves, their manager and personnel.
 | `GET /offers` | Everyone | Their own offers, each with its items |
 | `POST /offers/:id/accept`, `/decline` | Its successor | `items?`. Answers for those, or with no body for them all. The rest stay on offer, and declined ones are proposed afresh |
 | `GET /departures`, `GET /departures/:id` | Overseers | The open ones, or one's remaining items and handovers |
+| `GET /departures/:id/leftovers` | Overseers, but not the leaver | The items with no offer, each with its `id`, `name`, `declines` and `why` |
 | `POST /departures/:id/proposals` | The manager | Looks again for successors for items with no offer |
 | `POST /departures/:id/settlements` | The manager | `successor`, `items`. Hands over all of them or none |
 | `GET /clearances`, `GET /clearances/:id` | Personnel | The newest first, or one's record of every handover |
@@ -70,6 +71,8 @@ An employee's *overseers* are themselves, their manager and personnel.
 - A `kind` is `customer`, `system`, `equipment` or `signing_duty`. Items with the same `group` are related.
 - Someone's `workload` is shown to their overseers, and to the manager of anyone who has resigned and
   isn't yet cleared. For everyone else the field is left out.
+- A leftover's `why` is `no_skills`, `declined` or `unplaced`, as NOTES.md defines them. Its `declines`
+  come oldest first, each with `by`.
 - A departure and a clearance have the leaver's id.
 - A list is `{"results": […], "next": "…"}`. For more, pass `next` as `?from=`, and `limit` up to 200.
   Offers all come at once.

@@ -87,3 +87,12 @@ pub fn Viewer.check_may_settle(self, state: State, leaver: Str) {
     fail error.forbidden("That's for the leaver's manager to do.", code: "not_allowed")
   }
 }
+
+// The leaver is kept out even if they're in personnel, so that colleagues can be frank.
+pub fn Viewer.check_sees_leftovers(self, state: State, leaver: Str) {
+  @check_oversees(state, leaver)
+  if not state.departures.has(leaver) { fail error.not_found() }
+  if leaver == @id {
+    fail error.forbidden("That's for your manager and personnel to read.", code: "not_allowed")
+  }
+}

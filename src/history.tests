@@ -7,6 +7,7 @@ import ./departures
 import ./employees
 import ./handover
 import ./items
+import ./leftovers
 import ./offers
 import ./paging { Paging }
 import ./state { Clearance, Departure, Description, Employee, Item, State, Tag }
@@ -54,7 +55,15 @@ test "a resignation fits in memory, however many have left before" {
   expect successor == "hana"
 }
 
-type Step = accept | decline | settle | propose | mark_conflict | resign_too | read_all
+type Step =
+  | accept
+  | decline
+  | settle
+  | propose
+  | mark_conflict
+  | resign_too
+  | read_leftovers
+  | read_all
 
 fn take_step(edit state: State, edit tx: Tx, step: Step) {
   offer = state.item("van").offer?.id else panic("the van is offered to Hana")
@@ -68,6 +77,10 @@ fn take_step(edit state: State, edit tx: Tx, step: Step) {
     }
     :mark_conflict => handover.mark_conflict(edit state, edit tx, "van", "keys")
     :resign_too => handover.resign(edit state, edit tx, "hana")
+    :read_leftovers => {
+      handover.decline(edit state, edit tx, offer)
+      expect leftovers.left_by(state, "hana", "ann", Paging {}).results[0].why is :declined
+    }
     :read_all => {
       for user in ["hana", "ann"] {
         _ = employees.directory(state, user, Paging { limit: 2 })

@@ -16,6 +16,7 @@ import ./conflicts
 import ./departures
 import ./employees
 import ./items
+import ./leftovers
 import ./offers
 import ./privacy
 import ./resets
@@ -30,13 +31,14 @@ fn add_routes(edit router: http.Router<Text>) {
   resets.add_routes(edit router)
   clearances.add_routes(edit router)
 
-  // These plan or move up to a thousand items in one change. The limits leave a wide margin, so
+  // These plan, move or explain hundreds of items at once. The limits leave a wide margin, so
   // that neither a slow machine nor 10,000 people's longest skills get a resignation refused.
   router.with(http.Options { cpu: 10s, memory: 1 << 30 }, group => {
     items.add_routes(edit group)
     conflicts.add_routes(edit group)
     departures.add_routes(edit group)
     offers.add_routes(edit group)
+    leftovers.add_routes(edit group)
   })
 
   router.health("/healthz", () => true)

@@ -111,6 +111,7 @@ fn set_up_team(name: Str) -> Customer {
   for verb in ["accept", "decline"] { expect answer(heir, first_offer(heir), verb) == 204 }
   expect manager.client.post("/departures/{leaver.id}/proposals", "").status() == 200
   expect manager.client.get("/employees/{leaver.id}/items").contains(name)
+  expect manager.client.get("/departures/{leaver.id}/leftovers").contains(name)
 
   Customer {
     people: [manager.client, heir.client, leaver.client],

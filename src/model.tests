@@ -61,6 +61,10 @@ fn Model.held_by(self, person: Int) -> List<Int> {
   @items_where(item => @items[item].owner == person or @offered_to(item) == person)
 }
 
+fn Model.left_by(self, leaver: Int) -> List<Int> {
+  @items_where(item => @items[item].owner == leaver and @offered_to(item) is none)
+}
+
 fn Model.effort(self, items: [Int]) -> Int { items.sum(item => @items[item].thing.effort) }
 
 fn Model.clashes(self, item: Int, others: [Int]) -> Bool {
@@ -163,6 +167,19 @@ fn Model.mark(edit self, a: Int, b: Int) {
   @propose(withdrawn)
 }
 
+fn Model.why_left(self, item: Int) -> Text {
+  Entry { thing, owner, declined_by } = @items[item]
+  skilled = up_to(@people.size).filter(person => {
+    person != owner
+      and @status(person) != "cleared"
+      and thing.skills.all(skill => @people[person].skills.has(skill))
+  })
+
+  if skilled.is_empty() { return "no_skills" }
+  if declined_by.size >= 3 or skilled.all(person => declined_by.has(person)) { return "declined" }
+  "unplaced"
+}
+
 // The server's people and items, in the model's order.
 type Trial { model: Model, people: List<Person>, ids: List<Text> = [] }
 
@@ -223,9 +240,7 @@ fn Trial.take_step(edit self, step: Step) {
     :propose(pick) => {
       leaver = pick_from(leavers, pick) else return
       expect mia.client.post("/departures/{@people[leaver].id}/proposals", "").status() == 200
-      @model.propose(@model.items_where(item => {
-        @model.items[item].owner == leaver and @model.offered_to(item) is none
-      }))
+      @model.propose(@model.left_by(leaver))
     }
     :mark(first, second) => {
       (a, b) = (first % @ids.size, second % @ids.size)
@@ -256,6 +271,8 @@ data SeenItem is Json { id: Text, owner: Text, offered_to: Text?, declined_by: L
 data SeenOffer is Json { id: Text, items: List<SeenItem> }
 data SeenProfile is Json { id: Text, workload: Int? }
 data SeenMove is Json { item: Text, successor: Text, decision: Text }
+data SeenDecline is Json { by: Text }
+data SeenLeftover is Json { id: Text, declines: List<SeenDecline>, why: Text }
 
 fn offers_to(person: Person) -> List<SeenOffer> {
   json.decode<List<SeenOffer>>(person.client.get("/offers").json_at("results"))
@@ -277,6 +294,7 @@ fn Trial.check(self) {
     expect me.text_at("status") == @model.status(at)
     expect me.int_at("workload") == @model.effort(@model.held_by(at))
     if @model.people[at].has_resigned { @check_record(at) } else { @check_offers(at) }
+    if @model.people[at].has_resigned { @check_leftovers(at) }
     if @model.status(at) != "cleared" { @check_directory(at) }
   }
 }
@@ -307,6 +325,15 @@ fn Trial.check_record(self, leaver: Int) {
     item: @ids[move.item],
     successor: @people[move.successor].id,
     decision: move.decision,
+  })
+}
+
+fn Trial.check_leftovers(self, leaver: Int) {
+  page = @people[1].client.get("/departures/{@people[leaver].id}/leftovers").json_at("results")
+  expect json.decode<List<SeenLeftover>>(page) == @model.left_by(leaver).map(item => SeenLeftover {
+    id: @ids[item],
+    declines: @model.items[item].declined_by.map(person => SeenDecline { by: @people[person].id }),
+    why: @model.why_left(item),
   })
 }
 

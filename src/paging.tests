@@ -23,3 +23,16 @@ test "items and departures come in pages" {
     expect two_pages(mia, "/departures") == ["ann", "cy"]
   })
 }
+
+test "leftovers come in pages, which skip the items that are on offer" {
+  with_server(() => {
+    Team { hana, mia, ann, .. } = hire_team()
+    for name in ["Van", "Keys"] {
+      _ = register(hana, ann, name, ["law"])
+      _ = register(hana, ann, "Reports", ["sql"])
+    }
+
+    resign(ann)
+    expect two_pages(mia, "/departures/{ann.id}/leftovers") == ["Van", "Keys"]
+  })
+}

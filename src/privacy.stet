@@ -6,6 +6,7 @@ import ./clearances
 import ./departures
 import ./employees
 import ./items
+import ./leftovers
 import ./offers
 import ./paging { Paging }
 import ./resets
@@ -22,6 +23,7 @@ pub type Get =
   | item(id: Text)
   | offers
   | departure(id: Text)
+  | leftovers(id: Text, paging: Paging)
   | clearances(Paging)
   | clearance(id: Text)
 
@@ -35,6 +37,7 @@ fn reply_to(state: State, user: Str, get: Get) -> Text {
     :item(id) => json.encode(items.find_item(state, user, id))
     :offers => json.encode(offers.open_offers(state, user))
     :departure(id) => json.encode(departures.progress(state, user, id))
+    :leftovers(id, paging) => json.encode(leftovers.left_by(state, user, id, paging))
     :clearances(paging) => json.encode(clearances.summaries(state, user, paging))
     :clearance(id) => json.encode(clearances.record(state, user, id))
   }

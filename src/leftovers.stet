@@ -1,0 +1,61 @@
+// The route that tells a leaver's manager which items have no offer, and why.
+import json { Json }
+import server/http { Request, SignedIn }
+import server/verbs { Verbs }
+import ./access
+import ./paging { Page, Paging }
+import ./state { database, Item, State, tag_key }
+
+pub fn add_routes(edit router: http.Router<Text>) {
+  router.read("GET /departures/:id/leftovers", list)
+}
+
+pub type Why = no_skills | declined | unplaced
+pub data Decline is Json { by: Text }
+pub data Leftover is Json { id: Text, name: Text, declines: List<Decline>, why: Why }
+
+fn list(caller: SignedIn<Text>, request: Request, id: Str, paging: Paging) -> Page<Leftover> {
+  database.read(request, state => left_by(state, caller.id, id, paging))
+}
+
+pub fn left_by(state: State, user: Str, leaver: Str, paging: Paging) -> Page<Leftover> {
+  claim succeeds
+    == (state.may_look_at(user, leaver) and state.has_resigned(leaver) and user != leaver)
+
+  access.viewer(state, user).check_sees_leftovers(state, leaver)
+  owned = state.items.all_with_key(it => it.owner, leaver)
+  ids = owned.page(paging.from, paging.limit, (id, item) => {
+    if item.offer is none { copy id } else { none }
+  })
+
+  items = ids.items.map(id => state.item(id))
+  whys = explain(state, leaver, items)
+  results = List.filled_by(items.size, at => Leftover {
+    id: ids.items[at],
+    name: items[at].about.name,
+    declines: items[at].declined_by.map(by => Decline { by }),
+    why: whys[at],
+  })
+
+  Page { results, next: ids.next }
+}
+
+// Why each of a leaver's items has no offer. It looks at neither resignations nor conflicts, so it
+// can't give them away. One walk of the employees serves all of the items.
+fn explain(state: State, leaver: Str, items: [Item]) -> List<Why> {
+  var whys = List.filled(items.size, Why.no_skills)
+  if items.is_empty() { return whys }
+  needs = items.map(item => item.about.skills.map(skill => tag_key(skill)))
+  for row in state.employees.all() {
+    person = row.key()
+    if person == leaver or not state.works_here(person) { continue }
+    skills = Set.of(row.value().skills.map(skill => tag_key(skill)))
+    for at, item in items {
+      if whys[at] is :unplaced or not needs[at].all(skill => skills.has(skill)) { continue }
+      is_declined = item.is_declined_too_often() or item.declined_by.has(person)
+      whys[at] = if is_declined { :declined } else { :unplaced }
+    }
+  }
+
+  whys
+}
