@@ -60,7 +60,8 @@ An employee's *overseers* are themselves, their manager and personnel.
 | `GET /employees/:id/items`, `GET /items/:id` | Overseers | An item is also shown to whoever it's offered to |
 | `POST /employees/:id/resignation` | Self, personnel | Starts the departure, and makes the offers |
 | `GET /offers` | Everyone | Their own offers, each with its items |
-| `POST /offers/:id/accept`, `/decline` | Its successor | `items?`. Answers for those, or with no body for them all. The rest stay on offer, and declined ones are proposed afresh |
+| `POST /offers/:id/accept` | Its successor | `items?`. Takes those, or with no body them all. The rest stay on offer |
+| `POST /offers/:id/decline` | Its successor | `items?` likewise, and `reason?` (up to 200 characters). They're proposed afresh, until an item has three declines |
 | `GET /departures`, `GET /departures/:id` | Overseers | The open ones, or one's remaining items and handovers |
 | `GET /departures/:id/leftovers` | Overseers, but not the leaver | The items with no offer, each with its `id`, `name`, `declines` and `why` |
 | `POST /departures/:id/proposals` | The manager | Looks again for successors for items with no offer |
@@ -72,7 +73,7 @@ An employee's *overseers* are themselves, their manager and personnel.
 - Someone's `workload` is shown to their overseers, and to the manager of anyone who has resigned and
   isn't yet cleared. For everyone else the field is left out.
 - A leftover's `why` is `no_skills`, `declined` or `unplaced`, as NOTES.md defines them. Its `declines`
-  come oldest first, each with `by`.
+  come oldest first, each with `by` and any `reason`. No other reply has a reason.
 - A departure and a clearance have the leaver's id.
 - A list is `{"results": […], "next": "…"}`. For more, pass `next` as `?from=`, and `limit` up to 200.
   Offers all come at once.

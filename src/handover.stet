@@ -8,7 +8,7 @@ import ./planner
 import ./state {
   declines_are_true, is_safe_step, keeps_nobody_waiting, moves_are_safe, moves_are_agreed,
   records_are_kept, records_are_true, Clearance, Conflict, Decision, Departure, Handover, Item,
-  State,
+  Reason, ReasonText, State,
 }
 
 pub fn resign(edit state: State, edit tx: Tx, leaver: Str) {
@@ -77,7 +77,13 @@ pub fn accept(edit state: State, edit tx: Tx, offer_id: Str, named: List<Text>? 
 }
 
 // The items are proposed afresh, but for those that now wait for their owner's manager.
-pub fn decline(edit state: State, edit tx: Tx, offer_id: Str, named: List<Text>? = none) {
+pub fn decline(
+  edit state: State,
+  edit tx: Tx,
+  offer_id: Str,
+  named: List<Text>? = none,
+  reason: ReasonText? = none,
+) {
   spec is_valid = (old state).is_sound() and (old state).is_offer_to((old tx).user_id, offer_id)
   claim if is_valid { is_safe_step(old state, state, tx.user_id) }
   claim state.changes_only_answers(old state)
@@ -104,8 +110,14 @@ pub fn decline(edit state: State, edit tx: Tx, offer_id: Str, named: List<Text>?
     })
   }
 
+  if reason is some(text) { keep_reason(edit state, ids, tx.user_id, text) }
   passed_on = ids.filter(id => not state.item(id).is_declined_too_often())
   planner.propose(edit state, edit tx, passed_on)
+}
+
+fn keep_reason(edit state: State, ids: [Text], decliner: Str, text: ReasonText) {
+  leavers = Set.of(ids.map(id => state.item(id).owner)).keys()
+  for id in ids { state.reasons.put((id, decliner), Reason { text, leavers }) }
 }
 
 // The manager's choice needs no acceptance, and replaces any offer. If one item is refused, none
@@ -240,6 +252,7 @@ fn hand_over(edit state: State, edit tx: Tx, id: Str, successor: Str, decision: 
   })
 
   state.items.put(id, Item { about, owner: successor })
+  _ = state.reasons.remove_range(:under(id))
   clear_if_done(edit state, edit tx, leaver)
 }
 

@@ -11,7 +11,7 @@ pub fn add_routes(edit router: http.Router<Text>) {
 }
 
 pub type Why = no_skills | declined | unplaced
-pub data Decline is Json { by: Text }
+pub data Decline is Json { by: Text, reason: Text? = none }
 pub data Leftover is Json { id: Text, name: Text, declines: List<Decline>, why: Why }
 
 fn list(caller: SignedIn<Text>, request: Request, id: Str, paging: Paging) -> Page<Leftover> {
@@ -33,11 +33,21 @@ pub fn left_by(state: State, user: Str, leaver: Str, paging: Paging) -> Page<Lef
   results = List.filled_by(items.size, at => Leftover {
     id: ids.items[at],
     name: items[at].about.name,
-    declines: items[at].declined_by.map(by => Decline { by }),
+    declines: items[at].declined_by.map(by => Decline {
+      by,
+      reason: reason_for(state, user, ids.items[at], by),
+    }),
     why: whys[at],
   })
 
   Page { results, next: ids.next }
+}
+
+// The reader may be leaving too, and isn't shown a reason that was also given for an item of
+// theirs.
+fn reason_for(state: State, reader: Str, id: Str, decliner: Str) -> Text? {
+  reason = try state.reasons.get((id, decliner))
+  if reason.leavers.has(reader) { none } else { copy reason.text }
 }
 
 // Why each of a leaver's items has no offer. It looks at neither resignations nor conflicts, so it

@@ -1,8 +1,9 @@
 import json
 import server/scenarios { kill, start }
 import ./scenes {
-  Acme, Agency, answer, answer_part, edit_employee, first_offer, hire_agency, mark_conflict,
-  offers_of, Person, refusal, register, register_acme, resign, settle, whereabouts, with_server,
+  Acme, Agency, answer, answer_part, decline_because, edit_employee, first_offer, hire_agency,
+  mark_conflict, offers_of, Person, refusal, register, register_acme, resign, settle, whereabouts,
+  with_server,
 }
 
 with scenarios
@@ -56,8 +57,15 @@ test "an item with three declines or more is left as declined, unless nobody has
     Agency { hana, mia, ann, bo, cy, di, ed } = hire_agency()
     id = register(hana, ann, "Billing", ["sql"])
     resign(ann)
-    for person in [bo, cy, di] { expect answer(person, first_offer(person), "decline") == 204 }
-    declines = [bo, cy, di].map(person => Decline { by: person.id })
+    expect decline_because(bo, "Too busy").status() == 204
+    for person in [cy, di] { expect answer(person, first_offer(person), "decline") == 204 }
+    declines: List<Decline> = [
+      Decline { by: bo.id, reason: "Too busy" },
+      Decline { by: cy.id },
+      Decline { by: di.id },
+    ]
+    expect mia.client.get("/departures/{ann.id}/leftovers").json_at("results.0.declines.1")
+      == json.object().put("by", cy.id).finish()
     for _ in 0..2 {
       expect leftovers(mia, ann) == [Leftover { id, name: "Billing", declines, why: :declined }]
       kill()
@@ -79,16 +87,26 @@ test "an item with three declines or more is left as declined, unless nobody has
 test "the leaver's manager and personnel read the leftovers, but never the leaver" {
   with_server(() => {
     Agency { hana, mia, ann, bo, cy, di, ed } = hire_agency()
-    _ = register_acme(hana, ann)
+    Acme { billing, returns, .. } = register_acme(hana, ann)
     edit_employee(hana, ann, each(`{"is_personnel":true}`, `{}`))
     path = "/departures/{ann.id}/leftovers"
     for reader in [hana, mia, ann] { expect reader.client.get(path).status() == 404 }
     expect hana.client.get("/departures/nobody/leftovers").status() == 404
 
     for leaver in [di, ann] { resign(leaver) }
-    expect answer(cy, first_offer(cy), "decline") == 204
+    expect decline_because(cy, "Badly kept").status() == 204
     expect offers_of(ed) == ["Billing", "Contract"]
-    for reader in [hana, mia] { expect whys(reader, ann) == ["Returns declined"] }
+    declines: List<Decline> = [Decline { by: cy.id, reason: "Badly kept" }]
+    for reader in [hana, mia] {
+      expect leftovers(reader, ann)
+        == [Leftover { id: returns, name: "Returns", declines, why: :declined }]
+    }
+
+    anns_reads = ["/departures/{ann.id}", "/employees/{ann.id}/items", "/items/{billing}"]
+    for reply in anns_reads.map(one => ann.client.get(one)) + [ed.client.get("/offers")] {
+      expect reply.contains(cy.id) and not reply.contains("Badly kept")
+    }
+
     expect refusal(ann.client.get(path)) == "403 not_allowed"
     expect refusal(di.client.get(path)) == "403 cleared"
     for other in [bo, cy] { expect other.client.get(path).status() == 404 }
@@ -140,5 +158,62 @@ test "an item that doesn't fit is left unplaced" {
     for name in ["A", "B", "C"] { _ = register(hana, ann, name, ["tax"], group: "acme") }
     resign(ann)
     expect offers_of(cy) == ["A B"] and whys(mia, ann) == ["C unplaced"]
+  })
+}
+
+// The reasons on a leaver's first leftover.
+fn reasons(reader: Person, leaver: Person) -> List<Text?> {
+  leftovers(reader, leaver)[0].declines.map(decline => decline.reason)
+}
+
+test "a reason has 1 to 200 characters, isn't blank, and is only for a decline" {
+  with_server(() => {
+    Agency { hana, mia, ann, cy, .. } = hire_agency()
+    _ = register_acme(hana, ann)
+    resign(ann)
+    for reason in ["", " ", "\n\u{3000}", "x".repeat(201)] {
+      expect decline_because(cy, reason).status() == 400
+    }
+
+    expect cy.client.post("/offers/{first_offer(cy)}/accept", `{"reason":"Gladly"}`).status() == 400
+    expect offers_of(cy) == ["Billing Returns"]
+
+    reason = each("x", "\u{20000}".repeat(200))
+    expect decline_because(cy, reason).status() == 204 and reasons(mia, ann) == [some(reason)]
+  })
+}
+
+test "a reason is kept with just the items that were declined, until each is handed over" {
+  with_server(() => {
+    Agency { hana, mia, ann, bo, cy, .. } = hire_agency()
+    ids = ["A", "B", "C"].map(name => register(hana, ann, name, ["tax"], group: "acme"))
+    resign(ann)
+    body = json.object().put("items", [ids[0], ids[1]]).put("reason", "Too busy").finish()
+    expect cy.client.post("/offers/{first_offer(cy)}/decline", body).status() == 204
+    expect answer(cy, first_offer(cy), "decline") == 204
+    expect leftovers(mia, ann).map(left => left.declines[0].reason)
+      == [some("Too busy"), some("Too busy"), none]
+
+    // Cy declines it again in its next owner's departure, this time with no reason.
+    expect settle(mia, ann, bo, [ids[0]]).status() == 200
+    resign(bo)
+    expect answer(cy, first_offer(cy), "decline") == 204
+    expect reasons(hana, bo) == [none] and reasons(hana, ann) == [some("Too busy")]
+  })
+}
+
+test "a reason that's given for two leavers' items is shown to neither, even as the other's manager" {
+  with_server(() => {
+    Agency { hana, mia, ann, cy, .. } = hire_agency()
+    _ = register(hana, ann, "Returns", ["tax"], group: "acme")
+    _ = register(hana, mia, "Appeals", ["tax"], group: "acme")
+    _ = register(hana, ann, "Audit", ["tax", "sql"])
+    edit_employee(hana, mia, `{"skills":["tax"]}`)
+    for leaver in [ann, mia] { resign(leaver) }
+    expect offers_of(cy) == ["Returns Appeals", "Audit"]
+    for reason in ["Badly kept", "Too busy"] { expect decline_because(cy, reason).status() == 204 }
+    expect reasons(hana, ann) == [some("Badly kept")] and reasons(hana, mia) == [some("Badly kept")]
+    expect leftovers(mia, ann).map(left => left.declines)
+      == [[Decline { by: cy.id }], [Decline { by: cy.id, reason: "Too busy" }]]
   })
 }

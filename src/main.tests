@@ -5,8 +5,8 @@ import server/access_test { Customer }
 import server/request_search
 import server/scenarios { anonymous, kill, start }
 import ./scenes {
-  answer, first_offer, hire, hire_team, log_in, mark_conflict, register, resign, settle, status_of,
-  Team, whereabouts, with_server,
+  answer, decline_because, first_offer, hire, hire_team, log_in, mark_conflict, register, resign,
+  settle, status_of, Team, whereabouts, with_server,
 }
 
 test "the admin is added once, as a member of personnel" with scenarios {
@@ -108,7 +108,8 @@ fn set_up_team(name: Str) -> Customer {
   duties = List.filled_by(5, n => register(hana, leaver, "{name}'s duty {n}", [copy name]))
   mark_conflict(hana, duties[3], duties[4])
   resign(leaver)
-  for verb in ["accept", "decline"] { expect answer(heir, first_offer(heir), verb) == 204 }
+  expect answer(heir, first_offer(heir), "accept") == 204
+  expect decline_because(heir, "{name}'s reason").status() == 204
   expect manager.client.post("/departures/{leaver.id}/proposals", "").status() == 200
   expect manager.client.get("/employees/{leaver.id}/items").contains(name)
   expect manager.client.get("/departures/{leaver.id}/leftovers").contains(name)

@@ -5,7 +5,7 @@ import server/verbs { Verbs }
 import ./access
 import ./handover
 import ./items { ItemIds, ItemView }
-import ./state { database, State }
+import ./state { database, ReasonText, State }
 
 pub fn add_routes(edit router: http.Router<Text>) {
   router.read("GET /offers", list)
@@ -42,16 +42,17 @@ pub fn open_offers(state: State, user: Str) -> Offers {
 }
 
 // An answer is for the `items` that it names, or without them, for the whole offer.
-data Answer is Json { items: ItemIds? = none }
+data Acceptance is Json { items: ItemIds? = none }
+data Decline is Json { items: ItemIds? = none, reason: ReasonText? = none }
 
 fn accept(
   caller: SignedIn<Text>,
   request: Request,
   id: Str,
   body: Body,
-  sent: Later<Answer>,
+  sent: Later<Acceptance>,
 ) -> Response {
-  answer = if body.bytes.is_empty() { Answer {} } else { sent.read() }
+  answer = if body.bytes.is_empty() { Acceptance {} } else { sent.read() }
   database.write(request, caller, (state, tx) => {
     access.viewer(state, tx.user_id).check_may_answer(state, id)
     handover.accept(edit state, edit tx, id, answer.items)
@@ -64,12 +65,12 @@ fn decline(
   request: Request,
   id: Str,
   body: Body,
-  sent: Later<Answer>,
+  sent: Later<Decline>,
 ) -> Response {
-  answer = if body.bytes.is_empty() { Answer {} } else { sent.read() }
+  answer = if body.bytes.is_empty() { Decline {} } else { sent.read() }
   database.write(request, caller, (state, tx) => {
     access.viewer(state, tx.user_id).check_may_answer(state, id)
-    handover.decline(edit state, edit tx, id, answer.items)
+    handover.decline(edit state, edit tx, id, answer.items, answer.reason)
     http.empty(204)
   })
 }

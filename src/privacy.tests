@@ -6,8 +6,8 @@ import server/scenarios { Reply, TestClient, anonymous }
 import server/two_worlds
 import ./handover
 import ./scenes {
-  answer, edit_employee, first_offer, hire, log_in, mark_conflict, Person, refusal, register,
-  resign, settle, with_server,
+  answer, decline_because, edit_employee, first_offer, hire, invite, log_in, mark_conflict, Person,
+  refusal, register, resign, settle, with_server,
 }
 import ./state { Conflict, Description, Employee, Item, max_items_each }
 
@@ -143,6 +143,31 @@ test "a manager's pages of departures have no trace of anyone else's" {
 
     next = max.client.get("/departures?limit=1").text_at("next")
     worlds.also_get(["/departures?limit=1&from={next}", "/departures?limit=2"])
+  })
+}
+
+test "neither the leaver, even in personnel, nor a colleague can tell what a decline's reason is" {
+  set_time_limit(5m)
+  two_worlds.run(with_server, worlds => {
+    hana = log_in("hana")
+    (ann, bo, cy) = (hire(hana, "ann"), hire(hana, "bo", ["sql"]), hire(hana, "cy", ["sql", "tax"]))
+    edit_employee(hana, ann, `{"is_personnel":true}`)
+    ids = ["sql", "tax"].map(skill => register(hana, ann, skill, [copy skill], group: "acme"))
+    resign(ann)
+    _ = worlds.secretly_either(
+      hana.client,
+      [ann.client, bo.client],
+      () => decline_because(cy, "Badly kept"),
+      () => decline_because(cy, "Too busy"),
+    )
+
+    newcomer = invite(hana, "di").text_at("id")
+    for outsider in [ann, bo] {
+      _ = outsider.client.post("/employees/{newcomer}/invitation", "")
+      _ = outsider.client.patch("/items/{ids[1]}", `{"effort":2}`)
+      _ = outsider.client.delete("/items/{ids[1]}")
+      _ = outsider.client.delete("/items/{ids[1]}/conflicts/{ids[0]}")
+    }
   })
 }
 

@@ -7,7 +7,8 @@ pub State is saved_state.Stored {
 
   fn rules(before: State, after: State, edit tx: Tx) {
     // A new table won't compile until it's listed here.
-    State { employees, items, conflicts, departures, clearances, handovers, resets } = after
+    State { employees, items, reasons, conflicts, departures, clearances, handovers, resets } =
+      after
 
     nobody_is_removed = employees.all_changes(before.employees, (id, _, _) => employees.has(id))
     tx.guard_rule("an employee is never removed", nobody_is_removed)
@@ -82,6 +83,21 @@ pub State is saved_state.Stored {
     })
 
     tx.guard_rule("every handover is on the leaver's record", moves_are_recorded)
+
+    reasons_are_own = reasons.all_changes(before.reasons, ((id, person), _, now) => {
+      now is none or (person == tx.user_id and before.items.get(id)?.offer?.successor == person)
+    })
+
+    tx.guard_rule("only an item's successor gives a reason, in their own name", reasons_are_own)
+
+    reasons_are_kept = reasons.all_changes(before.reasons, ((id, _), was, _) => {
+      was is none or items.get(id)?.owner != before.items.get(id)?.owner
+    })
+      and items.all_changes(before.items, (id, was, now) => {
+        was?.owner == now?.owner or reasons.count_under(id) == 0
+      })
+
+    tx.guard_rule("a reason is kept until its item is handed over, and no longer", reasons_are_kept)
 
     cleared_when_done = clearances.all_changes(before.clearances, (id, _, _) => {
       departures.has(id) and not after.owns_anything(id)

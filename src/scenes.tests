@@ -153,6 +153,12 @@ pub fn answer_part(person: Person, offer: Str, verb: Str, items: List<Text>) -> 
   person.client.post("/offers/{offer}/{verb}", json.object().put("items", items).finish())
 }
 
+// Declines all of someone's first offer.
+pub fn decline_because(person: Person, reason: Str) -> Reply {
+  body = json.object().put("reason", reason).finish()
+  person.client.post("/offers/{first_offer(person)}/decline", body)
+}
+
 pub fn settle(by: Person, leaver: Person, successor: Person, items: List<Text>) -> Reply {
   body = json.object().put("successor", successor.id).put("items", items).finish()
   by.client.post("/departures/{leaver.id}/settlements", body)

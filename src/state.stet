@@ -106,6 +106,13 @@ pub ItemIndexes is store.Indexes<Text, Item> {
   }
 }
 
+pub type ReasonText = Text
+  where not it.is_blank() and it.char_count() <= 200, "must have 1 to 200 characters"
+
+// Why someone declined an item. One decline can cover several people's items, and `leavers` has
+// them all, since none of them may read it.
+pub data Reason { text: ReasonText, leavers: List<Text> }
+
 pub data Conflict { marked_by: Text }
 
 pub data Departure { resigned_at: Moment, recorded_by: Text }
@@ -138,6 +145,10 @@ pub type State {
   pub employees: store.Table<Text, Employee, store.InMemory, EmployeeIndexes> = store.Table(),
 
   pub items: store.Table<Text, Item, store.InMemory, ItemIndexes> = store.Table(),
+
+  // By the ids of the item and of whoever declined it. They're apart from the items, so that code
+  // which shows an item never has them.
+  pub reasons: store.Table<(Text, Text), Reason> = store.Table(),
 
   // By the ids of the two items. Each pair is stored in both orders, so either one finds it.
   pub conflicts: store.Table<(Text, Text), Conflict> = store.Table(),

@@ -221,6 +221,31 @@ test "a settlement is held to the same rules as an offer" {
   ) == "nobody is offered or handed conflicting duties"
 }
 
+fn add_reason(edit state: State, decliner: Str) {
+  state.reasons.put(("sign", decliner), Reason { text: "Too busy", leavers: ["lee"] })
+}
+
+test "only an item's successor gives a reason, in their own name" {
+  rule = "only an item's successor gives a reason, in their own name"
+  expect broken_rule_once_offered("ann", state => add_reason(edit state, "ann")) == ""
+  expect broken_rule_once_offered("mia", state => add_reason(edit state, each("ann", "mia")))
+    == rule
+}
+
+fn broken_rule_once_declined(make_edit: fn(edit State)) -> Text {
+  broken_rule_after(state => add_reason(edit state, "hana"), "mia", make_edit)
+}
+
+test "a reason is kept until its item is handed over, and no longer" {
+  rule = "a reason is kept until its item is handed over, and no longer"
+  expect broken_rule_once_declined(state => state.reasons.clear()) == rule
+  expect broken_rule_once_declined(state => move_to(edit state, "ann")) == rule
+  expect broken_rule_once_declined(state => {
+    move_to(edit state, "ann")
+    state.reasons.clear()
+  }) == ""
+}
+
 fn add_reset(edit state: State, by: Str, at: Moment = Moment.epoch()) {
   state.resets.put(("ann", "first"), Reset { by, at })
 }
