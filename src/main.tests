@@ -5,8 +5,8 @@ import server/access_test { Customer }
 import server/request_search
 import server/scenarios { anonymous, kill, start }
 import ./scenes {
-  answer, decline_because, first_offer, hire, hire_team, log_in, mark_conflict, register, resign,
-  settle, status_of, Team, whereabouts, with_server,
+  answer, answer_part, decline_because, edit_employee, offers_of, first_offer, hire, hire_team,
+  log_in, mark_conflict, register, resign, settle, status_of, Team, whereabouts, with_server,
 }
 
 test "the admin is added once, as a member of personnel" with scenarios {
@@ -74,6 +74,55 @@ test "whatever fails, a handover and its clearance are saved together, and once"
 
     expect client.post(path, "").status() == 204
     expect hana.client.get("/clearances/{ann.id}").int_at("handovers.size") == 2
+  })
+}
+
+test "answers for different parts of an offer, and a settlement, can come in any order"
+    with scenarios {
+  with_server(() => {
+    Team { hana, mia, ann, bo, cy } = hire_team()
+    ids = ["Acme", "Portal"].map(name => register(hana, ann, name, ["sql"], group: "acme"))
+    resign(ann)
+    offer = first_offer(bo)
+    statuses = simulate(only: [], () => tasks.map_index(3, turn => match turn {
+      0 => answer_part(bo, offer, "accept", [ids[0]]).status()
+      1 => answer_part(bo, offer, "decline", ids).status()
+      else => settle(mia, ann, mia, [ids[1]]).status()
+    }))
+
+    // The decline names both items, so it goes through only if it comes first.
+    found = ids.map(id => whereabouts(hana, id))
+    if statuses[1] == 204 {
+      expect statuses == [404, 204, 200] and found == ["ann -> cy", "mia"]
+      expect offers_of(cy) == ["Acme"]
+    } else {
+      expect statuses == [204, 409, 200] or statuses == [204, 404, 200]
+      expect found == ["bo", "mia"] and status_of(ann) == "cleared"
+    }
+  })
+}
+
+test "whatever fails, a decline, its reason and the next offer are saved together, and once"
+    with scenarios {
+  set_time_limit(5m)
+  with_server(() => {
+    hana = log_in("hana")
+    (ann, bo) = (hire(hana, "ann"), hire(hana, "bo", ["sql", "tax"]))
+    edit_employee(hana, hana, `{"skills":["sql"]}`)
+    for skill in ["sql", "tax"] { _ = register(hana, ann, skill, [copy skill], group: "acme") }
+    resign(ann)
+    (client, path) =
+      (bo.client.with_header("idempotency-key", "k"), "/offers/{first_offer(bo)}/decline")
+    reply = simulate(() => client.post(path, `{"reason":"Too busy"}`))
+
+    is_saved = offers_of(bo).is_empty()
+    if reply.end is :status(204) { expect is_saved }
+    expect (offers_of(hana) == ["sql"]) == is_saved
+    expect hana.client.get("/departures/{ann.id}/leftovers").contains("Too busy") == is_saved
+
+    expect client.post(path, `{"reason":"Too busy"}`).status() == 204
+    expect hana.client.get("/departures/{ann.id}/leftovers").int_at("results.0.declines.size") == 1
+    expect offers_of(hana) == ["sql"]
   })
 }
 

@@ -18,7 +18,7 @@ data Offers is Json { results: List<Added> }
 data Record is Json { handovers: List<json.RawJson> }
 data Item is Json { offered_to: Text? = none }
 data Departure is Json { items: List<Item> }
-data Entry is Json { workload: Int? = none }
+data Entry is Json { workload: Int? = none, why: Text? = none }
 data Entries is Json { results: List<Entry>, next: Text? = none }
 
 // Starts the server, and waits until it says that it's ready. Its log of each write is left out.
@@ -118,9 +118,10 @@ pub fn run(item_count: Int, conflicts_each: Int, long_skills_each: Int = 0) {
   (ann, bo) = (add_employee(hana, "ann", "other"), add_employee(hana, "bo", "other"))
   (cy, di) = (add_employee(hana, "cy", "other"), add_employee(hana, "di", "other"))
   (heir, spare) = (add_employee(hana, "heir", "rare"), add_employee(hana, "spare", "other"))
-  join(hana, heir.code)
+  fay = add_employee(hana, "fay", "rare")
+  for person in [heir, fay] { join(hana, person.code) }
   others = tasks.map_index(
-    employee_count - 7,
+    employee_count - 8,
     max_tasks: 64,
     n => add_employee(hana, "e{n}", "niche {n}", long_skills_each, manager: heir.id).id,
   )
@@ -166,7 +167,19 @@ pub fn run(item_count: Int, conflicts_each: Int, long_skills_each: Int = 0) {
   )
   expect_status(200, "fresh proposals", () => hana.send("/departures/{ann.id}/proposals", post()))
   expect_status(200, "Ann's departure", () => hana.send("/departures/{ann.id}", web.Request {}))
+  leftovers = read_all(hana, "/departures/{ann.id}/leftovers", "all of Ann's leftovers")
+  if leftovers.count(it => it.why == "no_skills") != items_each { panic("a leftover is missing") }
   expect_status(201, "Bo's resignation", () => hana.send("/employees/{bo.id}/resignation", post()))
+
+  // Fay comes first by name, and her decline passes all of Bo's items on to the heir.
+  decliner = log_in("fay")
+  declined = decliner.get_json<Offers>("/offers").results[0]
+  decline = json.object().put("items", bos).put("reason", "\u{20000}".repeat(200)).finish()
+  expect_status(
+    204,
+    "the decline",
+    () => decliner.send("/offers/{declined.id}/decline", post(decline)),
+  )
 
   resets: Url = "/employees/{heir.id}/password-resets"
   _ = tasks.map_index(reset_count - 1, max_tasks: 64, _ => hana.post_json<Added>(resets, "\{}").id)
