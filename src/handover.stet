@@ -94,28 +94,47 @@ pub fn decline(
   }
 
   ids = answered_items(state, offer_id, named)
-  for done, id in ids {
-    invariant state.changes_only_answers(old state)
-    invariant if is_valid {
-      state.is_sound() and declines_are_true(old state, state, tx.user_id)
-    }
-
-    invariant every one in ids[..done] {
-      state.items.row(one)?.offer is none and state.has_declined(tx.user_id, one)
-    }
-
-    _ = state.items.update(id, item => {
-      item.offer = none
-      item.declined_by.push(tx.user_id)
-    })
-  }
-
+  mark_declined(edit state, ids, tx.user_id)
   if reason is some(text) { keep_reason(edit state, ids, tx.user_id, text) }
   passed_on = ids.filter(id => not state.item(id).is_declined_too_often())
+  prove if is_valid {
+    state.is_sound() and every id in passed_on { state.is_leavers_item(id) }
+  }
+
   planner.propose(edit state, edit tx, passed_on)
 }
 
+fn mark_declined(edit state: State, ids: [Text], decliner: Str) {
+  claim state.changes_only_answers(old state) and identical(state.reasons, (old state).reasons)
+  claim is_marked_declined(old state, state, ids, decliner)
+
+  for done, id in ids {
+    invariant state.changes_only_answers(old state)
+      and identical(state.reasons, (old state).reasons)
+    invariant is_marked_declined(old state, state, ids[..done], decliner)
+
+    _ = state.items.update(id, item => {
+      item.offer = none
+      item.declined_by.push(decliner)
+    })
+  }
+}
+
+spec fn is_marked_declined(before: State, after: State, ids: [Text], decliner: Str) -> Bool {
+  every id: Text {
+    if ids.has(id) and before.items.row(id) is not none {
+      after.items.row(id)?.offer is none and every person: Text {
+        after.has_declined(person, id) == (person == decliner or before.has_declined(person, id))
+      }
+    } else {
+      identical(after.items.row(id), before.items.row(id))
+    }
+  }
+}
+
 fn keep_reason(edit state: State, ids: [Text], decliner: Str, text: ReasonText) {
+  claim identical(state, State { ..old state, reasons: state.reasons })
+
   leavers = Set.of(ids.map(id => state.item(id).owner)).keys()
   for id in ids { state.reasons.put((id, decliner), Reason { text, leavers }) }
 }

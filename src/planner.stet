@@ -1,5 +1,7 @@
 // Proposes successors. Items are gathered into lots, and each lot is shared out among as few
 // people as it takes.
+part planner_proofs
+
 import server/saved_state { Tx }
 import ./ranking { Candidate, Pool, Roster, Vacancy }
 import ./state { Employee, max_items_each, Offer, State, tag_key }
@@ -12,6 +14,8 @@ pub fn propose(edit state: State, edit tx: Tx, ids: [Text]) {
     state.is_sound()
   }
 
+  claim state.offers_only(old state, id => ids.has(id))
+
   if ids.is_empty() { return }
   spec is_valid = state.is_sound() and every id in ids { state.is_leavers_item(id) }
   var roster = stayers(state), lots = gather(state, ids)
@@ -19,6 +23,7 @@ pub fn propose(edit state: State, edit tx: Tx, ids: [Text]) {
   var holders = holders_by_group(state, lots)
   for lot in lots {
     invariant state.changes_only_offers(old state)
+    invariant state.offers_only(old state, id => ids.has(id))
     invariant if is_valid { state.is_sound() }
     invariant every candidate in roster.candidates { (old state).stays(candidate.id) }
 
@@ -38,14 +43,29 @@ fn share_out(
   lot: Lot,
   familiar: Set<Text>,
 ) -> List<Text> {
-  // A lot's items don't conflict, so an offer of some changes nobody's right to the others.
-  var pool = Pool(roster.candidates.size), successors = List<Text>()
-  for id in lot.items.keys().sorted() { pool.add(id, roster.takers(vacancy(state, id))) }
+  spec is_valid = (old state).is_sound()
+    and is_offerable(old state, lot.items)
+    and every candidate in (old roster).candidates { (old state).stays(candidate.id) }
+  claim state.changes_only_offers(old state)
+  claim state.offers_only(old state, id => lot.items.has(id))
+  claim has_same_people(roster, old roster)
+  claim if is_valid { state.is_sound() }
 
+  var pool = pool_of(state, roster, lot), successors = List<Text>()
   while roster.choose(pool.counts, familiar) is some(at) {
+    invariant state.changes_only_offers(old state)
+    invariant has_same_people(roster, old roster)
+    invariant if is_valid { state.is_sound() }
+    invariant state.offers_only(old state, id => lot.items.has(id))
+    invariant is_pool_of(old state, old roster, lot, pool)
+
     successor = roster.candidates[at].id
-    share = pool.remove_share(at, roster.candidates[at].room)
+    share = pool.share_for(at, roster.candidates[at].room)
+    for id in share { pool.remove(id) }
+    spec earlier = state
+    prove is_share_of(old state, lot, share, successor)
     make_offer(edit state, share, Offer { id: tx.new_id(), successor })
+    proof one_more_offer(old state, earlier, state, lot, share, successor)
     roster.add_load(at, share.sum(id => state.item(id).about.effort), share.size)
     successors.push(successor)
   }
@@ -53,20 +73,24 @@ fn share_out(
   successors
 }
 
-fn make_offer(edit state: State, ids: [Text], offer: Offer) {
-  claim state.changes_only_offers(old state)
-  claim if (old state).is_sound()
-      and is_offerable(old state, Set.of(ids))
-      and every id in ids { (old state).can_be_given(offer.successor, id) } {
-    state.is_sound()
+fn pool_of(state: State, roster: Roster, lot: Lot) -> Pool {
+  claim is_pool_of(state, roster, lot, result)
+
+  var pool = Pool(roster.candidates.size)
+  for id in lot.items {
+    invariant is_pool_of(state, roster, lot, pool)
+
+    pool.add(id, roster.takers(vacancy(state, id)))
   }
 
-  for id in ids {
-    invariant state.changes_only_offers(old state)
-    invariant every other: Text {
-      state.items.row(other)?.offer == (old state).items.row(other)?.offer
-        or (ids.has(other) and state.items.row(other)?.offer == offer)
-    }
+  pool
+}
+
+fn make_offer(edit state: State, ids: [Text], offer: Offer) {
+  claim is_offer_of(old state, state, ids, offer.successor)
+
+  for done, id in ids {
+    invariant is_offer_of(old state, state, ids[..done], offer.successor)
 
     _ = state.items.update(id, item => { item.offer = offer })
   }
@@ -151,6 +175,10 @@ spec fn is_offerable(state: State, ids: Set<Text>) -> Bool {
 
 // A group makes one lot, unless its own items conflict. An item with no group goes alone.
 fn gather(state: State, ids: [Text]) -> List<Lot> {
+  claim every lot in result {
+    every id in lot.items { ids.has(id) }
+  }
+
   claim if state.conflicts_are_mutual() and every id in ids { state.is_leavers_item(id) } {
     every lot in result { is_offerable(state, lot.items) }
   }
@@ -205,6 +233,10 @@ fn holders_by_group(state: State, lots: [Lot]) -> Map<Text, Set<Text>> {
 
 // It's barred to those who have declined the item, or who hold something that conflicts with it.
 fn vacancy(state: State, id: Str) -> Vacancy {
+  claim every person: Text {
+    if is_barred(state, person, id) { result.barred.has(person) }
+  }
+
   item = state.item(id)
   Vacancy {
     skills: item.about.skills.map(skill => tag_key(skill)),

@@ -86,6 +86,30 @@ pub fn Roster.choose(self, counts: [Int], familiar: Set<Text>) -> Size? {
 
   var best: Size? = none, best_rank = (0, false, 0)
   for at, candidate in @candidates {
+    invariant match best {
+      some(chosen) => chosen < at
+        and @share(counts, chosen) > 0
+        and best_rank
+          == (
+            -@share(counts, chosen),
+            not familiar.has(@candidates[chosen].id),
+            @candidates[chosen].workload,
+          )
+      none => best_rank == (0, false, 0)
+    }
+
+    // Nobody so far is better than the one who has been kept.
+    invariant every other in 0..at {
+      if @share(counts, other) > 0 {
+        best is some(chosen) and not @outranks(counts, familiar, other, chosen)
+      }
+    }
+
+    // The one who has been kept beat all before them, which is why a tie goes to the earlier.
+    invariant if best is some(chosen) {
+      every earlier in 0..chosen { @outranks(counts, familiar, chosen, earlier) }
+    }
+
     share = min(counts[at], candidate.room)
     if share <= 0 or -share > best_rank.0 { continue }
     rank = (-share, not familiar.has(candidate.id), candidate.workload)
@@ -135,39 +159,48 @@ fn keep_only(flags: [Bool], positions: [Size]) -> List<Bool> {
   kept
 }
 
-// An item, and for each candidate, whether they could take it if they had the room.
-pub data Opening { id: Text, takers: List<Bool> }
-
-// The items of a lot that are still to be placed. `counts` has how many of them each candidate
-// could take. It's kept up to date, since a lot may split a thousand ways among 10,000 people.
-pub type Pool { pub readonly openings: List<Opening> = [], pub readonly counts: List<Int> }
+// The items of a lot that are still to be placed, each with its takers. `counts` has how many of
+// them each candidate could take. It's kept up to date, since a lot may split a thousand ways among
+// 10,000 people.
+pub type Pool { pub readonly takers: Map<Text, List<Bool>> = Map(), pub readonly counts: List<Int> }
+  claim every _, flags in @takers { flags.size == @counts.size }
+  claim every at in 0..@counts.size {
+    @counts[at] == @takers.values().count(flags => flags.get(at) == true)
+  }
 
 pub fn Pool.new(candidate_count: Size) -> Pool { Pool { counts: List.filled(candidate_count, 0) } }
 
-pub fn Pool.add(edit self, id: Str, take takers: List<Bool>) {
-  adjust(edit @counts, takers, 1)
-  @openings.push(Opening { id, takers })
+pub fn Pool.add(edit self, id: Str, take flags: List<Bool>) {
+  require not @takers.has(id), flags.size == @counts.size
+
+  adjust(edit @counts, flags, 1)
+  @takers[id] = flags
 }
 
-// Removes the first items that a candidate can take, as many as fit in `room`, and returns them.
-pub fn Pool.remove_share(edit self, at: Size, room: Int) -> List<Text> {
-  var share = List<Text>(), kept = List<Opening>()
-  openings = replace(edit @openings, [])
-  for opening in take openings {
-    if opening.takers[at] and share.size < room {
-      adjust(edit @counts, opening.takers, -1)
-      share.push(opening.id)
-    } else {
-      kept.push(opening)
-    }
+// The items that a candidate can take. If they don't all fit, it's those that were registered
+// first.
+pub fn Pool.share_for(self, at: Size, room: Size) -> List<Text> {
+  claim every id in result { @takers.get(id) is some(flags) and flags.get(at) == true }
+
+  var ids = @takers.filter_map((id, flags) => if flags[at] { copy id } else { none })
+  ids.sort()
+  ids.truncate(room)
+  ids
+}
+
+pub fn Pool.remove(edit self, id: Str) {
+  if @takers.swap_remove(id) is some(flags) { adjust(edit @counts, flags, -1) }
+}
+
+fn adjust(edit counts: List<Int>, flags: [Bool], step: Int) {
+  require flags.size == counts.size
+
+  claim counts.size == (old counts).size
+  claim every at in 0..counts.size {
+    counts[at] == (old counts)[at] + if flags[at] { step } else { 0 }
   }
 
-  @openings = kept
-  share
-}
-
-fn adjust(edit counts: [Int], takers: [Bool], step: Int) {
-  for at, can_take in takers {
-    if can_take { counts[at] += step }
+  for at, is_taker in flags {
+    if is_taker { counts[at] += step }
   }
 }

@@ -232,16 +232,27 @@ pub spec fn State.is_leavers_item(self, id: Str) -> Bool {
   @items.row(id) is some(item) and @has_resigned(item.owner)
 }
 
-// Whether all is as it was, but for offers and who has declined them.
+// Whether all is as it was, but for offers, who has declined them and why.
 pub spec fn State.changes_only_answers(self, before: State) -> Bool {
-  identical(self, State { ..before, items: @items }) and every id: Text {
+  identical(self, State { ..before, items: @items, reasons: @reasons }) and every id: Text {
     @items.row(id)?.owner == before.items.row(id)?.owner
       and identical(@items.row(id)?.about, before.items.row(id)?.about)
   }
 }
 
 pub spec fn State.changes_only_offers(self, before: State) -> Bool {
-  @changes_only_answers(before) and every id: Text {
+  @changes_only_answers(before) and identical(@reasons, before.reasons) and every id: Text {
     identical(@items.row(id)?.declined_by, before.items.row(id)?.declined_by)
+  }
+}
+
+// Whether the only items that changed were proposed, and each went to someone who hadn't declined
+// it.
+pub spec fn State.offers_only(self, before: State, is_proposed: fn(Text) -> Bool) -> Bool {
+  every id: Text {
+    identical(@items.row(id), before.items.row(id))
+      or (is_proposed(id)
+        and @items.row(id)?.offer is some(offer)
+        and not before.has_declined(offer.successor, id))
   }
 }
