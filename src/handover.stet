@@ -15,6 +15,11 @@ pub fn resign(edit state: State, edit tx: Tx, leaver: Str) {
   claim if succeeds and (old state).is_sound() { is_safe_step(old state, state, tx.user_id) }
   claim fails == (old state).has_resigned(leaver)
   claim state.has_resigned(leaver)
+  claim if succeeds and (old state).is_sound() {
+    every id: Text {
+      if (old state).has(leaver, id) { state.is_placed_if_possible(id) }
+    }
+  }
 
   if state.departures.has(leaver) {
     fail error.conflict("They have already resigned.", code: "already_resigned")
@@ -93,10 +98,20 @@ pub fn decline(
     }
   }
 
+  claim every id: Text {
+    if succeeds
+        and is_valid
+        and covers(old state, offer_id, named, id)
+        and state.items.row(id) is some(item)
+        and item.declined_by.size < 3 {
+      state.is_placed_if_possible(id)
+    }
+  }
+
   ids = answered_items(state, offer_id, named)
   mark_declined(edit state, ids, tx.user_id)
   if reason is some(text) { keep_reason(edit state, ids, tx.user_id, text) }
-  passed_on = ids.filter(id => not state.item(id).is_declined_too_often())
+  passed_on = ids.filter(id => state.items.get(id)?.is_declined_too_often() == false)
   prove if is_valid {
     state.is_sound() and every id in passed_on { state.is_leavers_item(id) }
   }
@@ -210,6 +225,12 @@ pub fn propose_rest(edit state: State, edit tx: Tx, leaver: Str) {
     is_safe_step(old state, state, tx.user_id)
   }
 
+  claim if (old state).is_sound() {
+    every id: Text {
+      if state.items.row(id)?.owner == leaver { state.is_placed_if_possible(id) }
+    }
+  }
+
   unoffered = state.owned_by(leaver).filter(id => state.items.get(id)?.offer is none)
   planner.propose(edit state, edit tx, unoffered)
 }
@@ -217,6 +238,11 @@ pub fn propose_rest(edit state: State, edit tx: Tx, leaver: Str) {
 // An offer that the new conflict rules out is withdrawn, and its items are proposed afresh.
 pub fn mark_conflict(edit state: State, edit tx: Tx, id: Str, other: Str) {
   claim if (old state).is_sound() and id != other { is_safe_step(old state, state, tx.user_id) }
+  claim if (old state).is_sound() {
+    every one: Text {
+      if (old state).items.row(one)?.offer is not none { state.is_placed_if_possible(one) }
+    }
+  }
 
   withdrawn = withdraw_if_held(edit state, id, other) + withdraw_if_held(edit state, other, id)
   state.conflicts.put((id, other), Conflict { marked_by: tx.user_id })
@@ -231,6 +257,14 @@ fn withdraw_if_held(edit state: State, id: Str, other: Str) -> List<Text> {
     and (item.offer is not some(kept) or not state.has(kept.successor, other))
   claim if (old state).is_sound() {
     every one in result { state.is_leavers_item(one) }
+  }
+
+  claim every one: Text {
+    if result.has(one) {
+      state.items.row(one)?.offer is none
+    } else {
+      state.items.row(one)?.offer == (old state).items.row(one)?.offer
+    }
   }
 
   offer = state.item(id).offer else return []
@@ -249,6 +283,9 @@ spec fn only_withdraws(before: State, after: State) -> Bool {
 fn withdraw(edit state: State, ids: [Text]) {
   claim only_withdraws(old state, state)
   claim every id in ids { state.items.row(id)?.offer is none }
+  claim every id: Text {
+    ids.has(id) or state.items.row(id)?.offer == (old state).items.row(id)?.offer
+  }
 
   for id in ids {
     _ = state.items.update(id, item => { item.offer = none })

@@ -4,7 +4,7 @@ part planner_proofs
 
 import server/saved_state { Tx }
 import ./ranking { Candidate, Pool, Roster, Vacancy }
-import ./state { Employee, max_items_each, Offer, State, tag_key }
+import ./state { Employee, Item, max_items_each, Offer, State, tag_key }
 
 // Offers each of these items, which have no offer now, to a successor. One that nobody can take is
 // left for its owner's manager.
@@ -15,21 +15,34 @@ pub fn propose(edit state: State, edit tx: Tx, ids: [Text]) {
   }
 
   claim state.offers_only(old state, id => ids.has(id))
+  spec is_fresh = (old state).only_leavers_are_cleared()
+    and every id in ids { (old state).items.row(id)?.offer is none }
+  claim if is_fresh {
+    every id in ids { state.is_placed_if_possible(id) }
+  }
 
   if ids.is_empty() { return }
   spec is_valid = state.is_sound() and every id in ids { state.is_leavers_item(id) }
-  var roster = stayers(state), lots = gather(state, ids)
+  var roster = stayers(state), lots = gather(state, Set.of(ids))
   put_hardest_first(edit lots, roster)
   var holders = holders_by_group(state, lots)
-  for lot in lots {
+  for done, lot in lots {
     invariant state.changes_only_offers(old state)
     invariant state.offers_only(old state, id => ids.has(id))
     invariant if is_valid { state.is_sound() }
     invariant every candidate in roster.candidates { (old state).stays(candidate.id) }
+    invariant if is_fresh {
+      is_roster_of(state, roster) and has_placed(state, ids, lots[done..])
+    }
 
+    spec earlier = state
+    prove every id in lot.items { ids.has(id) and times_in(lots[done..], id) > 0 }
     familiar = if lot.group is some(group) { holders[group] } else { Set() }
     successors = share_out(edit state, edit tx, edit roster, lot, familiar)
     if lot.group is some(group) { holders[group].extend(successors) }
+    prove if is_fresh { has_placed(state, ids, lots[done + 1..]) } by {
+      one_more_lot(earlier, state, ids, lots[done..])
+    }
   }
 }
 
@@ -50,6 +63,17 @@ fn share_out(
   claim state.offers_only(old state, id => lot.items.has(id))
   claim has_same_people(roster, old roster)
   claim if is_valid { state.is_sound() }
+  spec is_fresh = is_roster_of(old state, old roster)
+    and every id in lot.items { (old state).items.row(id)?.offer is none }
+  claim if is_fresh {
+    only_adds_offers(old state, state)
+      and leaves_no_more_room(old state, state)
+      and is_roster_of(state, roster)
+  }
+
+  claim if is_fresh {
+    every id in lot.items { state.is_placed_if_possible(id) }
+  }
 
   var pool = pool_of(state, roster, lot), successors = List<Text>()
   while roster.choose(pool.counts, familiar) is some(at) {
@@ -58,16 +82,35 @@ fn share_out(
     invariant if is_valid { state.is_sound() }
     invariant state.offers_only(old state, id => lot.items.has(id))
     invariant is_pool_of(old state, old roster, lot, pool)
+    invariant if is_fresh {
+      only_adds_offers(old state, state)
+        and leaves_no_more_room(old state, state)
+        and is_roster_of(state, roster)
+    }
+
+    invariant if is_fresh { holds_the_rest(state, lot, pool) }
 
     successor = roster.candidates[at].id
     share = pool.share_for(at, roster.candidates[at].room)
-    for id in share { pool.remove(id) }
+    pool.remove(share)
     spec earlier = state
     prove is_share_of(old state, lot, share, successor)
     make_offer(edit state, share, Offer { id: tx.new_id(), successor })
     proof one_more_offer(old state, earlier, state, lot, share, successor)
-    roster.add_load(at, share.sum(id => state.item(id).about.effort), share.size)
+    (workload, room) = (state.workload(successor), state.room(successor))
+    prove if is_fresh { only_adds_offers(earlier, state) }
+    prove if is_fresh { leaves_no_more_room(earlier, state) } by {
+      offers_make_no_room(earlier, state)
+    }
+
+    roster.set_load(at, workload, room)
     successors.push(successor)
+  }
+
+  prove if is_fresh {
+    every id in lot.items { state.is_placed_if_possible(id) }
+  } by {
+    nobody_is_missed(old state, state, old roster, roster, lot, pool)
   }
 
   successors
@@ -75,6 +118,7 @@ fn share_out(
 
 fn pool_of(state: State, roster: Roster, lot: Lot) -> Pool {
   claim is_pool_of(state, roster, lot, result)
+  claim every id in lot.items { result.takers.has(id) and state.items.row(id) is not none }
 
   var pool = Pool(roster.candidates.size)
   for id in lot.items {
@@ -174,7 +218,11 @@ spec fn is_offerable(state: State, ids: Set<Text>) -> Bool {
 }
 
 // A group makes one lot, unless its own items conflict. An item with no group goes alone.
-fn gather(state: State, ids: [Text]) -> List<Lot> {
+fn gather(state: State, ids: Set<Text>) -> List<Lot> {
+  claim every id: Text {
+    times_in(result, id) == if ids.has(id) { 1 } else { 0 }
+  }
+
   claim every lot in result {
     every id in lot.items { ids.has(id) }
   }
@@ -185,6 +233,10 @@ fn gather(state: State, ids: [Text]) -> List<Lot> {
 
   var lots = List<Lot>()
   for id in ids {
+    invariant every one: Text {
+      times_in(lots, one) == if ids.has(one) and not _rest.has(one) { 1 } else { 0 }
+    }
+
     invariant if state.conflicts_are_mutual() and every one in ids { state.is_leavers_item(one) } {
       every lot in lots { is_offerable(state, lot.items) }
     }
@@ -233,9 +285,9 @@ fn holders_by_group(state: State, lots: [Lot]) -> Map<Text, Set<Text>> {
 
 // It's barred to those who have declined the item, or who hold something that conflicts with it.
 fn vacancy(state: State, id: Str) -> Vacancy {
-  claim every person: Text {
-    if is_barred(state, person, id) { result.barred.has(person) }
-  }
+  claim every person: Text { result.barred.has(person) == is_barred(state, person, id) }
+  claim state.items.row(id) is some(item)
+    and result.skills == item.about.skills.map(skill => tag_key(skill))
 
   item = state.item(id)
   Vacancy {
@@ -250,11 +302,21 @@ fn clashing(state: State, id: Str) -> List<Text> {
     if state.in_conflict(id, other) and state.has(person, other) { result.has(person) }
   }
 
+  claim every person in result {
+    any other: Text { state.in_conflict(id, other) and state.has(person, other) }
+  }
+
   var people = List<Text>()
   conflicts = state.conflicts_of(id)
   for done, other in conflicts {
     invariant every person: Text, earlier: Text {
       if conflicts[..done].has(earlier) and state.has(person, earlier) { people.has(person) }
+    }
+
+    invariant every person in people {
+      any earlier: Text {
+        state.in_conflict(id, earlier) and state.has(person, earlier)
+      }
     }
 
     people += state.item(other).holders()

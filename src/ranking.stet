@@ -48,10 +48,10 @@ pub fn Roster.add(edit self, take candidate: Candidate) {
 // How many candidates have a skill.
 pub fn Roster.supply(self, skill: Str) -> Int { @skilled.get(skill)?.size else 0 }
 
-// Counts an offer toward a candidate's load, so that later choices allow for it.
-pub fn Roster.add_load(edit self, at: Size, effort: Int, item_count: Int) {
-  @candidates[at].workload += effort
-  @candidates[at].room -= item_count
+// Brings a candidate up to date after an offer, so that later choices allow for it.
+pub fn Roster.set_load(edit self, at: Size, workload: Int, room: Int) {
+  @candidates[at].workload = workload
+  @candidates[at].room = room
 }
 
 // For each candidate, whether they could take an item if they had the room.
@@ -180,7 +180,15 @@ pub fn Pool.add(edit self, id: Str, take flags: List<Bool>) {
 // The items that a candidate can take. If they don't all fit, it's those that were registered
 // first.
 pub fn Pool.share_for(self, at: Size, room: Size) -> List<Text> {
+  require at < @counts.size
+
   claim every id in result { @takers.get(id) is some(flags) and flags.get(at) == true }
+  claim result.size == min(@counts[at], room)
+  claim every id, flags in @takers {
+    if flags.get(at) == true and not result.has(id) {
+      every chosen in result { chosen <= id }
+    }
+  }
 
   var ids = @takers.filter_map((id, flags) => if flags[at] { copy id } else { none })
   ids.sort()
@@ -188,8 +196,15 @@ pub fn Pool.share_for(self, at: Size, room: Size) -> List<Text> {
   ids
 }
 
-pub fn Pool.remove(edit self, id: Str) {
-  if @takers.swap_remove(id) is some(flags) { adjust(edit @counts, flags, -1) }
+pub fn Pool.remove(edit self, ids: [Text]) {
+  claim @counts.size == (old @counts).size
+  claim every id: Text {
+    @takers.get(id) == if ids.has(id) { none } else { (old @takers).get(id) }
+  }
+
+  for id in ids {
+    if @takers.swap_remove(id) is some(flags) { adjust(edit @counts, flags, -1) }
+  }
 }
 
 fn adjust(edit counts: List<Int>, flags: [Bool], step: Int) {

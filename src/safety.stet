@@ -154,6 +154,26 @@ pub spec fn State.can_be_given(self, person: Str, id: Str) -> Bool {
   }
 }
 
+pub spec fn State.can_take(self, person: Text, id: Str) -> Bool {
+  @can_be_given(person, id)
+    and @has_skills_for(person, id)
+    and @held_count(person) < max_items_each
+    and not @has_declined(person, id)
+}
+
+pub spec fn State.has_skills_for(self, person: Str, id: Str) -> Bool {
+  @employees.row(person) is some(employee)
+    and @items.row(id) is some(item)
+    and every key in item.about.skills.map(skill => tag_key(skill)) {
+      employee.skills.map(skill => tag_key(skill)).has(key)
+    }
+}
+
+// Whether an item has an offer, or nobody can take it.
+pub spec fn State.is_placed_if_possible(self, id: Str) -> Bool {
+  @items.row(id)?.offer is not none or every person: Text { not @can_take(person, id) }
+}
+
 pub spec fn State.stays(self, person: Str) -> Bool {
   @employees.row(person) is not none and not @has_resigned(person)
 }
@@ -220,6 +240,16 @@ pub spec fn State.has_declined(self, person: Str, id: Str) -> Bool {
 pub spec fn State.held_count(self, person: Text) -> Int {
   min(@items.rows_with(it => it.owner, person).size(), 1 << 50)
     + min(@items.rows_with(it => it.successor, person).size(), 1 << 50)
+}
+
+// Whether the rows that `held_count` counts are the right ones. A proof only learns that from code
+// that has used the indexes.
+pub spec fn State.is_indexed(self) -> Bool {
+  every person: Text, id: Text {
+    @items.rows_with(it => it.owner, person).has(id) == (@items.row(id)?.owner == person)
+      and @items.rows_with(it => it.successor, person).has(id)
+        == (@items.row(id)?.offer?.successor == person)
+  }
 }
 
 pub spec fn State.is_offer_to(self, person: Str, offer_id: Str) -> Bool {

@@ -250,6 +250,7 @@ pub fn State.workload(self, id: Str) -> Int {
 // How many more items someone may be given or offered.
 pub fn State.room(self, id: Str) -> Int {
   claim result == max_items_each - @held_count(id)
+  claim @is_indexed()
 
   max_items_each - @items.count_by(it => it.owner, id) - @items.count_by(it => it.successor, id)
 }
