@@ -40,8 +40,16 @@ spec fn covers(state: State, offer_id: Str, named: List<Text>?, id: Text) -> Boo
   state.items.row(id)?.offer?.id == offer_id and (named is not some(ids) or ids.has(id))
 }
 
+spec fn keeps_the_rest(before: State, after: State, offer_id: Str, named: List<Text>?) -> Bool {
+  every id: Text {
+    covers(before, offer_id, named, id) or identical(after.items.row(id), before.items.row(id))
+  }
+}
+
 // The items that an answer covers, each once, in the order they were registered.
 fn answered_items(state: State, offer_id: Str, named: List<Text>?) -> List<Text> {
+  claim fails
+    == (named is some(ids) and any id in ids { state.items.row(id)?.offer?.id != offer_id })
   claim if succeeds {
     every id: Text { result.has(id) == covers(state, offer_id, named, id) }
   }
@@ -64,8 +72,11 @@ pub fn accept(edit state: State, edit tx: Tx, offer_id: Str, named: List<Text>? 
     }
   }
 
+  claim keeps_the_rest(old state, state, offer_id, named)
+
   ids = answered_items(state, offer_id, named)
   for done, id in ids {
+    invariant keeps_the_rest(old state, state, offer_id, named)
     invariant if is_valid {
       every moved in ids[..done] { state.items.row(moved)?.owner == tx.user_id }
     }
@@ -92,6 +103,7 @@ pub fn decline(
   spec is_valid = (old state).is_sound() and (old state).is_offer_to((old tx).user_id, offer_id)
   claim if is_valid { is_safe_step(old state, state, tx.user_id) }
   claim state.changes_only_answers(old state)
+  claim keeps_the_rest(old state, state, offer_id, named)
   claim every id: Text {
     if succeeds and covers(old state, offer_id, named, id) {
       state.has_declined(tx.user_id, id) and state.items.row(id)?.offer?.successor != tx.user_id
