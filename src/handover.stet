@@ -120,6 +120,18 @@ pub fn decline(
     }
   }
 
+  claim every id: Text, other: Text {
+    if succeeds
+        and reason is some(text)
+        and covers(old state, offer_id, named, id)
+        and covers(old state, offer_id, named, other) {
+      state.reasons.row((id, tx.user_id)) is some(kept)
+        and kept.text == text
+        and state.items.row(other) is some(item)
+        and kept.leavers.has(item.owner)
+    }
+  }
+
   ids = answered_items(state, offer_id, named)
   mark_declined(edit state, ids, tx.user_id)
   if reason is some(text) { keep_reason(edit state, ids, tx.user_id, text) }
@@ -161,6 +173,11 @@ spec fn is_marked_declined(before: State, after: State, ids: [Text], decliner: S
 
 fn keep_reason(edit state: State, ids: [Text], decliner: Str, text: ReasonText) {
   claim identical(state, State { ..old state, reasons: state.reasons })
+  claim every id in ids {
+    state.reasons.row((id, decliner)) is some(kept) and kept.text == text and every other in ids {
+      state.items.row(other) is some(item) and kept.leavers.has(item.owner)
+    }
+  }
 
   leavers = Set.of(ids.map(id => state.item(id).owner)).keys()
   for id in ids { state.reasons.put((id, decliner), Reason { text, leavers }) }

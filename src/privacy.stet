@@ -1,5 +1,5 @@
-// Proves that the record of a resignation changes nothing that a colleague reads. Nothing calls
-// this code.
+// Proves that the record of a resignation changes nothing that a colleague reads, and that only the
+// leftovers show a decline's reason. Nothing calls this code.
 import error
 import json
 import ./clearances
@@ -10,7 +10,7 @@ import ./leftovers
 import ./offers
 import ./paging { Paging }
 import ./resets
-import ./state { Departure, State }
+import ./state { Departure, Reason, State }
 
 // Every GET route that reads the stored data, but for GET /departures, which walks the very table
 // that changes. Add a case for each new one.
@@ -61,6 +61,22 @@ pub fn resignation_changes_no_reply(
 
   before = outcome_of(state, user, get)
   state.departures.put(leaver, departure)
+  after = outcome_of(state, user, get)
+  proof_only(identical(before, after))
+}
+
+// `leftovers.left_by` claims who reads that list, and which reasons it has.
+pub fn reason_changes_no_other_reply(
+  edit state: State,
+  user: Str,
+  get: Get,
+  key: (Text, Text),
+  reason: Reason,
+) -> ProofOnly<Bool> fails nothing {
+  claim if get is not :leftovers(_, _) { result }
+
+  before = outcome_of(state, user, get)
+  state.reasons.put(key, reason)
   after = outcome_of(state, user, get)
   proof_only(identical(before, after))
 }

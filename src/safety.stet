@@ -156,14 +156,14 @@ pub spec fn State.can_be_given(self, person: Str, id: Str) -> Bool {
 
 pub spec fn State.can_take(self, person: Text, id: Str) -> Bool {
   @can_be_given(person, id)
-    and @has_skills_for(person, id)
+    and @items.row(id) is some(item)
+    and @is_skilled_for(person, item)
     and @held_count(person) < max_items_each
     and not @has_declined(person, id)
 }
 
-pub spec fn State.has_skills_for(self, person: Str, id: Str) -> Bool {
+pub spec fn State.is_skilled_for(self, person: Str, item: Item) -> Bool {
   @employees.row(person) is some(employee)
-    and @items.row(id) is some(item)
     and every key in item.about.skills.map(skill => tag_key(skill)) {
       employee.skills.map(skill => tag_key(skill)).has(key)
     }
