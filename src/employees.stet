@@ -153,6 +153,17 @@ fn invite_again(caller: SignedIn<Text>, request: Request, id: Str) -> Response {
 
 // After a reset, a new code opens the account just as the reset's did, so it's listed as one too.
 fn replace_invitation(edit state: State, edit tx: Tx, id: Str, code: NewToken) -> Response {
+  spec was_reset = any key: Text { (old state).resets.row((id, key)) is not none }
+  claim if not was_reset { identical(state.resets, (old state).resets) }
+  claim if succeeds and was_reset {
+    any key: Text {
+      (old state).resets.row((id, key)) is none
+        and state.resets.row((id, key)) is some(reset)
+        and reset.by == (old tx).user_id
+        and reset.at == (old tx).now
+    }
+  }
+
   response = renew_invitation(edit state, edit tx, id, code)
   if state.resets.count_under(id) > 0 {
     state.resets.insert((id, tx.new_id()), Reset { by: tx.user_id, at: tx.now })
