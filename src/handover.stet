@@ -15,6 +15,11 @@ pub fn resign(edit state: State, edit tx: Tx, leaver: Str) {
   claim if succeeds and (old state).is_sound() { is_safe_step(old state, state, tx.user_id) }
   claim fails == (old state).has_resigned(leaver)
   claim state.has_resigned(leaver)
+    and state.departures.differs_only_at((old state).departures, leaver)
+  claim every id: Text {
+    identical(state.items.row(id)?.about, (old state).items.row(id)?.about)
+  }
+
   claim if succeeds and (old state).is_sound() {
     every id: Text {
       if (old state).has(leaver, id) { state.is_placed_if_possible(id) }
