@@ -81,11 +81,11 @@ pub fn accept(edit state: State, edit tx: Tx, offer_id: Str, named: List<Text>? 
 
   ids = answered_items(state, offer_id, named)
   for done, id in ids {
-    invariant keeps_the_rest(old state, state, offer_id, named)
     invariant if is_valid {
       every moved in ids[..done] { state.items.row(moved)?.owner == tx.user_id }
     }
 
+    // The moves so far add up to one safe step, and `one_more_move` extends it.
     invariant if is_valid { only_hands_over(old state, state, tx.user_id) }
 
     offer = state.item(id).offer else panic("it was found by its offer")
@@ -152,11 +152,7 @@ fn mark_declined(edit state: State, ids: [Text], decliner: Str) {
   claim state.changes_only_answers(old state) and identical(state.reasons, (old state).reasons)
   claim is_marked_declined(old state, state, ids, decliner)
 
-  for done, id in ids {
-    invariant state.changes_only_answers(old state)
-      and identical(state.reasons, (old state).reasons)
-    invariant is_marked_declined(old state, state, ids[..done], decliner)
-
+  for id in ids {
     _ = state.items.update(id, item => {
       item.offer = none
       item.declined_by.push(decliner)

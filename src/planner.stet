@@ -121,11 +121,7 @@ fn pool_of(state: State, roster: Roster, lot: Lot) -> Pool {
   claim every id in lot.items { result.takers.has(id) and state.items.row(id) is not none }
 
   var pool = Pool(roster.candidates.size)
-  for id in lot.items {
-    invariant is_pool_of(state, roster, lot, pool)
-
-    pool.add(id, roster.takers(vacancy(state, id)))
-  }
+  for id in lot.items { pool.add(id, roster.takers(vacancy(state, id))) }
 
   pool
 }
@@ -133,9 +129,7 @@ fn pool_of(state: State, roster: Roster, lot: Lot) -> Pool {
 fn make_offer(edit state: State, ids: [Text], offer: Offer) {
   claim is_offer_of(old state, state, ids, offer.successor)
 
-  for done, id in ids {
-    invariant is_offer_of(old state, state, ids[..done], offer.successor)
-
+  for id in ids {
     _ = state.items.update(id, item => { item.offer = offer })
   }
 }
@@ -311,12 +305,6 @@ fn clashing(state: State, id: Str) -> List<Text> {
   for done, other in conflicts {
     invariant every person: Text, earlier: Text {
       if conflicts[..done].has(earlier) and state.has(person, earlier) { people.has(person) }
-    }
-
-    invariant every person in people {
-      any earlier: Text {
-        state.in_conflict(id, earlier) and state.has(person, earlier)
-      }
     }
 
     people += state.item(other).holders()

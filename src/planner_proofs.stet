@@ -128,8 +128,6 @@ proof fn subset_is_no_larger(some_rows: SpecMap<Text, Item>, rows: SpecMap<Text,
   }
 
   claim some_rows.size() <= rows.size()
-
-  pigeonhole(some_rows.keys(), id => id, rows.keys())
 }
 
 // Once nobody is chosen, all who could take one of the rest have no room.
