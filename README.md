@@ -4,8 +4,9 @@ An HTTP service that finds successors for everything a departing employee owns, 
 clearance once each handover has been accepted. One server is for one company.
 
 Personnel keep a register of employees, items and conflicting duties. When someone resigns, their
-items are offered to colleagues. Each successor accepts or declines, the manager settles what is
-left, and personnel get a clearance record. NOTES.md has the rules in detail.
+items are shared out among colleagues. Each successor accepts or declines all or part of an offer, and
+a declined item is offered to someone else. The manager is told what is left and settles it, and
+personnel get a clearance record. NOTES.md has the rules in detail.
 
 ## Running it
 
@@ -17,7 +18,8 @@ The admin is the first member of personnel. If personnel are ever all locked out
 with a new `ADMIN_NAME`.
 
 If someone forgets their password, personnel reset it and hand them a code. Whoever holds that code
-can act in their name, so each reset is listed for them and their other overseers.
+can act in their name, so each reset is listed for them and their other overseers. So is each new
+invitation after a reset.
 
 This takes Ann from her hiring to her clearance. It needs curl and jq.
 
@@ -94,10 +96,14 @@ Only someone's overseers are shown that they have resigned, and what they own. B
 - **What an offer shows.** Its successor sees its items, the leaver who owns them, and who declined them.
 - **What a departure shows.** Its overseers see who is offered each item, and who got it. If an offer
   moves on or skips someone, they can guess that the person has resigned or has a conflicting duty.
+  An `unplaced` leftover allows the same guess, but doesn't say which it is.
 - **Why a settlement is refused.** A manager who tries to settle a leaver's items on someone is told
   if that person has a conflicting duty or no room. They're told that the person is leaving only if
   nothing else is in the way, so asking that of someone who is staying hands the items over.
 - **The ids of conflicting items,** on an item that they may see. An id tells when it was registered.
+
+A decline's reason is only for the leaver's manager and personnel. The leaver sees who declined, but
+not why. NOTES.md asks what to do about a leaver in personnel, who could use another account.
 
 ## What's proved, and what's tested
 
@@ -123,18 +129,27 @@ take the store's library on trust, and start from data that this server wrote.
 for someone else who hasn't been cleared. It adds a record of who made it and when, in the same change,
 and no other code calls the library to take a password away. Its list is shown exactly to that person's
 overseers who still work here. What the list holds is only tested, and so is that a valid reset goes
-through and ends every earlier password, token and code.
+through and ends every earlier password, token and code. A new invitation adds such a record, in its
+sender's name, exactly when the person already has one (src/employees.stet).
 
-**Proved of a departure's steps** (src/handover.stet): a resignation is recorded, and an acceptance or
-a settlement that succeeds moves every one of its items. A decline ends the offer, is marked on each
-of its items, and moves none. That each route takes the right step, and lets valid requests through,
-is only tested.
+**Proved of a departure's steps** (src/handover.stet): a resignation is recorded, and a settlement that
+succeeds moves every one of its items. An answer leaves alone every item that it doesn't cover. An
+acceptance that succeeds moves all that it covers. A decline that succeeds is marked on each of them,
+with any reason, and none of them moves or is still offered to that person. That each route takes the
+right step, with the items that were sent, and lets valid requests through, is only tested.
 
-**Proved of proposals** (src/planner.stet and src/ranking.stet): everyone who is staying starts as a
-candidate, with their true skills and room, in order of name. The ranking picks one who is eligible
-and whom no other outranks, picks the first in a tie, and picks one whenever any is eligible. Its other
-inputs are only tested: workloads, needed skills, who has declined, who has a related item, the
-room that's left after each offer, and which spellings of a skill count as the same.
+**Proved of proposals** (src/planner.stet, src/ranking.stet and src/handover.stet):
+- A proposal leaves none of its items without an offer if anyone can still take it, and changes no
+  other item. That's proved of a resignation, of the manager's proposals, of an offer that's withdrawn,
+  and of a declined item with fewer than three declines. That an item waits at three declines is only
+  tested, and so is that a newly registered item is proposed.
+- Nobody is offered an item that they have declined in that departure.
+- Everyone who is staying starts as a candidate, with their true skills and room, in order of name.
+  The ranking picks one who can take the most of what's left of a lot and whom no other outranks, and
+  the first in a tie. Their share is as many as fit, lowest ids first.
+- These are only tested: how lots are gathered and ordered, workloads, who has a related item, the
+  exact room that's left after each offer, that ids are in the order of registering, and which
+  spellings of a skill count as the same.
 
 **Proved of what people read** (src/privacy.stet, and the function behind each GET). These trust each
 handler to pass the real caller.
@@ -146,16 +161,24 @@ handler to pass the real caller.
 - A departure is shown only to the leaver's overseers, and a clearance record only to personnel. Each
   has all of that leaver's handovers as they were recorded, and nobody else's. So a departure still
   names the items that were handed over.
+- Leftovers are shown exactly to the leaver's overseers other than the leaver. Each is an item of that
+  leaver's with no offer, and has its true `why`, its declines in order, and their reasons. But a reason
+  is kept from the owner of every item that its decline covered. That the pages miss no leftover, and
+  their order, are only tested.
+- A reason changes no other GET's reply or refusal. For `GET /departures`, and for the replies to
+  writes, that's only tested.
 - For anyone but the leaver's overseers, the record of a resignation changes no GET's reply or
   refusal. That leaves out the offers and the clearance that follow it, and `GET /departures`. That
   list is proved to name nobody else's departure, but its paging is only tested.
 
-**Checked before every change is saved** (src/rules.stet), but not proved: nobody owns and is offered
-more than 1,000 items in all.
+**Checked before every change is saved** (src/rules.stet), but not proved:
+- Nobody owns and is offered more than 1,000 items in all.
+- A reason is given only by the item's successor, in their own name. It's kept until the item is handed
+  over, and no longer.
 
 **Only tested:**
-- Who is offered what, that related items stay together, and that a leaver's items and returned ones
-  get offers. src/model.tests predicts every offer, workload and handover, on generated steps.
+- Exactly who is offered what. src/model.tests predicts every offer, workload, leftover and handover,
+  on generated steps.
 - That no other reply depends on a resignation or on what someone owns, beyond what's listed above.
   src/privacy.tests compares colleagues' reads and writes with each secret and without it. Nothing
   checks how long a reply takes.

@@ -1,5 +1,5 @@
-// Proposes successors. Items are gathered into lots, and each lot is shared out among as few
-// people as it takes.
+// Proposes successors. Items are gathered into lots, and each lot is shared out, starting with
+// whoever can take the most of it.
 part planner_proofs
 
 import server/saved_state { Tx }
@@ -47,8 +47,8 @@ pub fn propose(edit state: State, edit tx: Tx, ids: [Text]) {
 }
 
 // Offers a lot to whoever can take the most of it, and then the rest likewise. `familiar` is who
-// has something related to it. Returns those who got an offer, none of whom can take any more of
-// it.
+// has something related to it. Returns those who got an offer. They can't take any more of this
+// lot, so becoming familiar only matters for the group's next one.
 fn share_out(
   edit state: State,
   edit tx: Tx,
