@@ -3,11 +3,10 @@
 ## Open questions
 Each has the answer that the service gives today.
 
-1. **Who reads the reason for a decline that covers two leavers' items?** One leaver may be the
-   other's manager, or in personnel. Neither of them is shown it, even in the other's leftovers,
-   since a reason is never for the leaver. They see that decline with no reason.
-2. **Should a leaver in personnel keep the right to hire and to reset passwords?** They keep it until
-   they're cleared. So they could read reasons through someone else's account, or one they made up.
+1. **What if a decline names a colleague who is leaving, has a conflicting duty or has no room?**
+   Rules 2, 3 and 7 come first, so those items are proposed afresh. The decline still gets 204, since
+   a refusal would tell the decliner what rule 8 keeps from them. One who sees that departure, or
+   every workload, can still tell that the colleague was passed over.
 
 ## What must always hold
 1. Every item has exactly one owner at every moment, and that owner hasn't been cleared.
@@ -26,6 +25,7 @@ Each has the answer that the service gives today.
 12. A proposal leaves none of its items without an offer if anyone can still take it.
 13. An answer accepts or declines only the items that it covers.
 14. A decline's reason is shown only to the leaver's manager and personnel, and never to the leaver.
+15. Naming a colleague in a decline hands nothing over. They answer it like any other offer.
 
 ## Other rules
 Departures
@@ -60,13 +60,21 @@ Proposals
 Answers
 - An answer may cover part of an offer. The rest stays on offer under the same id.
 - An answer is refused for the first of these that applies: a bad body, a caller who has been cleared,
-  an offer that isn't theirs, and an id outside that offer, whether or not it exists.
-- A null `items` or `reason` counts as left out. Any other field is refused, as is a `reason` in an
-  acceptance, so that a misspelled `items` doesn't answer for the whole offer.
-- A decline's items are proposed afresh at once, together, in the order they were registered. No other
-  waiting item is. One that now has three declines or more in this departure waits for the manager.
-  That limit doesn't hold back the manager's proposals, or an offer that's withdrawn.
+  an offer that isn't theirs, an id outside that offer, whether or not it exists, and a `pass_to` that
+  names the caller or anyone who doesn't work here.
+- A null `items`, `reason` or `pass_to` counts as left out. Any other field is refused, as are the last
+  two in an acceptance, so that a misspelled `items` doesn't answer for the whole offer.
+- A declined item that now has three declines or more in this departure waits for the manager, whoever
+  is named. That limit doesn't hold back the manager's proposals, or an offer that's withdrawn.
+- A colleague who is named gets one new offer of the decline's other items, whatever their skills. It
+  leaves out those that they have declined, or that conflict with one that they own or are offered. If
+  they're short of room, they get those registered first. If they're leaving, they get none.
+- The rest of a decline's items are then proposed afresh at once, together, in the order they were
+  registered. No other waiting item is.
+- The name isn't kept, so it plays no part in later proposals, even if that offer is withdrawn.
 - A reason is kept with each declined item until that's handed over.
+- A reason that covers two leavers' items is shown to neither, even in the other's leftovers. They see
+  that decline with no reason.
 
 Leftovers
 - An item with no offer is left for the first of these that's true when it's read. `no_skills`: nobody
