@@ -80,6 +80,16 @@ pub fn Viewer.check_may_answer(self, state: State, offer_id: Str) {
   }
 }
 
+// Someone who is leaving may be named, since a refusal would tell the decliner that they are.
+pub fn check_may_name(state: State, decliner: Str, colleague: Str) {
+  if colleague == decliner or not state.works_here(colleague) {
+    fail error.bad_request(
+      "The colleague has to be someone else who works here.",
+      code: "bad_colleague",
+    )
+  }
+}
+
 pub fn Viewer.check_may_settle(self, state: State, leaver: Str) {
   @check_oversees(state, leaver)
   if not state.departures.has(leaver) { fail error.not_found() }

@@ -4,6 +4,7 @@ part handover_proofs
 
 import error
 import server/saved_state { Tx }
+import ./access
 import ./planner
 import ./state {
   declines_are_true, is_safe_step, keeps_nobody_waiting, moves_are_safe, moves_are_agreed,
@@ -97,13 +98,15 @@ pub fn accept(edit state: State, edit tx: Tx, offer_id: Str, named: List<Text>? 
   }
 }
 
-// The items are proposed afresh, but for those that now wait for their owner's manager.
+// The items are offered to the colleague in `pass_to`, and what's left is proposed afresh. Neither
+// happens to those that now wait for their owner's manager.
 pub fn decline(
   edit state: State,
   edit tx: Tx,
   offer_id: Str,
   named: List<Text>? = none,
   reason: ReasonText? = none,
+  pass_to: Text? = none,
 ) {
   spec is_valid = (old state).is_sound() and (old state).is_offer_to((old tx).user_id, offer_id)
   claim if is_valid { is_safe_step(old state, state, tx.user_id) }
@@ -138,11 +141,16 @@ pub fn decline(
   }
 
   ids = answered_items(state, offer_id, named)
+  if pass_to is some(colleague) { access.check_may_name(state, tx.user_id, colleague) }
   mark_declined(edit state, ids, tx.user_id)
   if reason is some(text) { keep_reason(edit state, ids, tx.user_id, text) }
-  passed_on = ids.filter(id => state.items.get(id)?.is_declined_too_often() == false)
+  var passed_on = ids.filter(id => state.items.get(id)?.is_declined_too_often() == false)
   prove if is_valid {
     state.is_sound() and every id in passed_on { state.is_leavers_item(id) }
+  }
+
+  if pass_to is some(colleague) {
+    passed_on = planner.offer_to(edit state, edit tx, passed_on, colleague)
   }
 
   planner.propose(edit state, edit tx, passed_on)

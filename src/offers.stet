@@ -43,7 +43,7 @@ pub fn open_offers(state: State, user: Str) -> Offers {
 
 // An answer is for the `items` that it names, or without them, for the whole offer.
 data Acceptance is Json { items: ItemIds? = none }
-data Decline is Json { items: ItemIds? = none, reason: ReasonText? = none }
+data Decline is Json { items: ItemIds? = none, reason: ReasonText? = none, pass_to: Text? = none }
 
 fn accept(
   caller: SignedIn<Text>,
@@ -70,7 +70,7 @@ fn decline(
   answer = if body.bytes.is_empty() { Decline {} } else { sent.read() }
   database.write(request, caller, (state, tx) => {
     access.viewer(state, tx.user_id).check_may_answer(state, id)
-    handover.decline(edit state, edit tx, id, answer.items, answer.reason)
+    handover.decline(edit state, edit tx, id, answer.items, answer.reason, answer.pass_to)
     http.empty(204)
   })
 }

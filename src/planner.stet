@@ -46,6 +46,26 @@ pub fn propose(edit state: State, edit tx: Tx, ids: [Text]) {
   }
 }
 
+// Makes one offer of these items, which have none now, to a colleague who needn't have their
+// skills. Every other rule still holds, and the earlier items get the room. Returns those that are
+// left out.
+pub fn offer_to(edit state: State, edit tx: Tx, ids: [Text], colleague: Str) -> List<Text> {
+  offer = Offer { id: tx.new_id(), successor: colleague }
+  var left_out = List<Text>()
+  for id in ids {
+    if state.is_staying(colleague)
+        and state.room(colleague) > 0
+        and not state.item(id).declined_by.has(colleague)
+        and not state.holds_conflicting(colleague, id) {
+      make_offer(edit state, [copy id], offer)
+    } else {
+      left_out.push(id)
+    }
+  }
+
+  left_out
+}
+
 // Offers a lot to whoever can take the most of it, and then the rest likewise. `familiar` is who
 // has something related to it. Returns those who got an offer. They can't take any more of this
 // lot, so becoming familiar only matters for the group's next one.

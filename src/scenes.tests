@@ -159,6 +159,12 @@ pub fn decline_because(person: Person, reason: Str) -> Reply {
   person.client.post("/offers/{first_offer(person)}/decline", body)
 }
 
+// Declines these items of someone's first offer, or else all of it, and says who should be next.
+pub fn decline_naming(person: Person, colleague: Str, items: List<Text>? = none) -> Reply {
+  body = json.object().put("pass_to", colleague).put("items", items).finish()
+  person.client.post("/offers/{first_offer(person)}/decline", body)
+}
+
 pub fn settle(by: Person, leaver: Person, successor: Person, items: List<Text>) -> Reply {
   body = json.object().put("successor", successor.id).put("items", items).finish()
   by.client.post("/departures/{leaver.id}/settlements", body)
