@@ -26,6 +26,7 @@ type Step =
   | resign(Leaver)
   | accept(Pick, Part?)
   | decline(Pick, Part?)
+  | pass_to(Pick, Part?, Who)
   | settle(Pick, Who)
   | propose(Pick)
   | mark(Pick, Pick)
@@ -137,6 +138,17 @@ fn Model.share_out(edit self, lot: [Int]) {
   }
 }
 
+// Each item is judged by what the colleague had before the decline.
+fn Model.pass_to(edit self, colleague: Int, items: [Int]) {
+  passed = items.filter(item => {
+    @can_be_given(colleague, item) and not @items[item].declined_by.has(colleague)
+  })
+
+  if not passed.is_empty() {
+    @offers.push(Promise { successor: colleague, items: passed })
+  }
+}
+
 fn Model.resign(edit self, leaver: Int) {
   @people[leaver].has_resigned = true
   promised = @items_where(item => @offered_to(item) == leaver)
@@ -189,17 +201,29 @@ fn pick_from<T: Copy>(choices: [T], pick: Pick) -> T? {
 
 fn words(skills: [Skill]) -> List<Text> { skills.map(skill => copy skill.name) }
 
-fn Trial.answer(edit self, pick: Pick, part: Part?, verb: Str) {
+fn Trial.answer(edit self, pick: Pick, part: Part?, verb: Str, pass_to: Int? = none) {
   offer = pick_from(@model.offers, pick) else return
   successor = @people[offer.successor]
   seen = offers_to(successor).first_where(one => one.items[0].id == @ids[offer.items[0]])
   offer_id = seen?.id else "missing"
-  var covered = copy offer.items
+  var covered = copy offer.items, named_ids: List<Text>? = none
   if part is some(picks) {
     named = [picks.first, picks.second].map(one => offer.items[one % offer.items.size])
-    reply = scenes.answer_part(successor, offer_id, verb, named.map(item => @ids[item]))
-    expect reply.status() == 204
+    named_ids = named.map(item => @ids[item])
     covered.retain(item => named.has(item))
+  }
+
+  if pass_to is some(colleague) {
+    body = json.object().put("items", named_ids).put("pass_to", @people[colleague].id).finish()
+    reply = successor.client.post("/offers/{offer_id}/decline", body)
+    if colleague == offer.successor or @model.status(colleague) == "cleared" {
+      expect scenes.refusal(reply) == "400 bad_colleague"
+      return
+    }
+
+    expect reply.status() == 204
+  } else if named_ids is some(ids) {
+    expect scenes.answer_part(successor, offer_id, verb, ids).status() == 204
   } else {
     expect scenes.answer(successor, offer_id, verb) == 204
   }
@@ -214,7 +238,9 @@ fn Trial.answer(edit self, pick: Pick, part: Part?, verb: Str) {
   }
 
   if verb == "decline" {
-    @model.propose(covered.filter(item => @model.items[item].declined_by.size < 3))
+    passed_on = covered.filter(item => @model.items[item].declined_by.size < 3)
+    if pass_to is some(colleague) { @model.pass_to(colleague, passed_on) }
+    @model.propose(passed_on.filter(item => @model.offered_to(item) is none))
   }
 }
 
@@ -228,6 +254,7 @@ fn Trial.take_step(edit self, step: Step) {
     }
     :accept(pick, part) => @answer(pick, part, "accept")
     :decline(pick, part) => @answer(pick, part, "decline")
+    :pass_to(pick, part, colleague) => @answer(pick, part, "decline", colleague)
     :settle(pick, successor) => {
       unsettled = @model.items_where(one => leavers.has(@model.items[one].owner))
       item = pick_from(unsettled, pick) else return

@@ -6,8 +6,8 @@ import server/scenarios { Reply, TestClient, anonymous }
 import server/two_worlds
 import ./handover
 import ./scenes {
-  answer, decline_because, edit_employee, first_offer, hire, invite, log_in, mark_conflict, Person,
-  refusal, register, resign, settle, with_server,
+  answer, decline_because, decline_naming, edit_employee, first_offer, hire, invite, log_in,
+  mark_conflict, Person, refusal, register, resign, settle, with_server,
 }
 import ./state { Conflict, Description, Employee, Item, max_items_each }
 
@@ -168,6 +168,34 @@ test "neither the leaver, even in personnel, nor a colleague can tell what a dec
       _ = outsider.client.delete("/items/{ids[1]}")
       _ = outsider.client.delete("/items/{ids[1]}/conflicts/{ids[0]}")
     }
+  })
+}
+
+test "naming a colleague in a decline doesn't tell that they have resigned" {
+  set_time_limit(5m)
+  two_worlds.run(with_server, worlds => {
+    Office { hana, ann, cy, outsiders, .. } = open_office()
+    lee = hire(hana, "lee")
+    (pay, _) = (register(hana, lee, "Pay", ["tax"]), register(hana, lee, "Returns", ["tax"]))
+    _ = register(hana, ann, "Lawsuits", ["law"])
+    resign(lee)
+    _ = worlds.secretly(ann.client, outsiders + [cy.client], () => resignation(ann))
+
+    // The other offer is left for the writes that Cy tries afterwards.
+    expect decline_naming(cy, ann.id, [pay]).status() == 204
+  })
+}
+
+test "a decliner who manages a leaver can tell from a workload whether a colleague was passed over" {
+  with_server(() => {
+    Office { hana, ann, cy, .. } = open_office()
+    (lee, _) = add_leaver(hana, cy)
+    _ = register(hana, lee, "Returns", ["tax"], effort: 3)
+    _ = register(hana, ann, "Lawsuits", ["law"])
+    is_leaving = each(true, false)
+    if is_leaving { resign(ann) }
+    expect decline_naming(cy, ann.id).status() == 204
+    expect cy.client.get("/employees/{ann.id}").int_at("workload") == if is_leaving { 1 } else { 4 }
   })
 }
 
