@@ -5,8 +5,9 @@ import server/access_test { Customer }
 import server/request_search
 import server/scenarios { anonymous, kill, start }
 import ./scenes {
-  answer, answer_part, decline_because, edit_employee, offers_of, first_offer, hire, hire_team,
-  log_in, mark_conflict, register, resign, settle, status_of, Team, whereabouts, with_server,
+  answer, answer_part, decline_because, decline_naming, edit_employee, offers_of, first_offer, hire,
+  hire_team, log_in, mark_conflict, register, resign, settle, status_of, Team, whereabouts,
+  with_server,
 }
 
 test "the admin is added once, as a member of personnel" with scenarios {
@@ -126,6 +127,58 @@ test "whatever fails, a decline, its reason and the next offer are saved togethe
   })
 }
 
+test "a decline and the resignation of the colleague that it names can come in either order"
+    with scenarios {
+  with_server(() => {
+    Team { hana, mia, ann, bo, .. } = hire_team()
+    reports = register(hana, ann, "Reports", ["sql"])
+    _ = register(hana, mia, "Van", ["driving"])
+    resign(ann)
+    _ = simulate(only: [], () => tasks.map_index(2, turn => {
+      if turn == 0 { expect decline_naming(bo, mia.id).status() == 204 } else { resign(mia) }
+    }))
+
+    expect whereabouts(hana, reports) == "ann -> cy"
+  })
+}
+
+test "two declines that name one colleague together don't give them conflicting duties"
+    with scenarios {
+  with_server(() => {
+    Team { hana, mia, ann, bo, cy } = hire_team()
+    (pay, audit) = (register(hana, ann, "Pay", ["sql"]), register(hana, ann, "Audit", ["tax"]))
+    mark_conflict(hana, pay, audit)
+    resign(ann)
+    statuses =
+      simulate(only: [], () => tasks.map([bo, cy], one => decline_naming(one, mia.id).status()))
+    found = [pay, audit].map(id => whereabouts(hana, id))
+    expect statuses == [204, 204]
+    expect found == ["ann -> mia", "ann"] or found == ["ann -> cy", "ann -> mia"]
+  })
+}
+
+test "whatever fails, a decline and the offer to the colleague are saved together, and once"
+    with scenarios {
+  set_time_limit(5m)
+  with_server(() => {
+    hana = log_in("hana")
+    (ann, bo) = (hire(hana, "ann"), hire(hana, "bo", ["sql"]))
+    reports = register(hana, ann, "Reports", ["sql"])
+    resign(ann)
+    (client, path) =
+      (bo.client.with_header("idempotency-key", "k"), "/offers/{first_offer(bo)}/decline")
+    body = json.object().put("pass_to", hana.id).finish()
+    reply = simulate(() => client.post(path, body))
+
+    is_saved = offers_of(bo).is_empty()
+    if reply.end is :status(204) { expect is_saved }
+    expect whereabouts(hana, reports) == if is_saved { "ann -> hana" } else { "ann -> bo" }
+
+    expect client.post(path, body).status() == 204 and offers_of(hana) == ["Reports"]
+    expect hana.client.get("/items/{reports}").int_at("declined_by.size") == 1
+  })
+}
+
 // Adds a team that has one departure finished and one under way, using every route on the way.
 // Successors are sought across the company, so the team's items need a skill that only it has.
 fn set_up_team(name: Str) -> Customer {
@@ -154,11 +207,12 @@ fn set_up_team(name: Str) -> Customer {
   expect settle(manager, gone, heir, [van]).status() == 200
   expect hana.client.patch("/items/{van}", `{"effort":2}`).status() == 200
 
-  duties = List.filled_by(5, n => register(hana, leaver, "{name}'s duty {n}", [copy name]))
-  mark_conflict(hana, duties[3], duties[4])
+  duties = List.filled_by(6, n => register(hana, leaver, "{name}'s duty {n}", [copy name]))
+  mark_conflict(hana, duties[4], duties[5])
   resign(leaver)
   expect answer(heir, first_offer(heir), "accept") == 204
   expect decline_because(heir, "{name}'s reason").status() == 204
+  expect decline_naming(heir, manager.id).status() == 204
   expect manager.client.post("/departures/{leaver.id}/proposals", "").status() == 200
   expect manager.client.get("/employees/{leaver.id}/items").contains(name)
   expect manager.client.get("/departures/{leaver.id}/leftovers").contains(name)

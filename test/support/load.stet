@@ -118,10 +118,10 @@ pub fn run(item_count: Int, conflicts_each: Int, long_skills_each: Int = 0) {
   (ann, bo) = (add_employee(hana, "ann", "other"), add_employee(hana, "bo", "other"))
   (cy, di) = (add_employee(hana, "cy", "other"), add_employee(hana, "di", "other"))
   (heir, spare) = (add_employee(hana, "heir", "rare"), add_employee(hana, "spare", "other"))
-  fay = add_employee(hana, "fay", "rare")
-  for person in [heir, fay] { join(hana, person.code) }
+  (fay, gus) = (add_employee(hana, "fay", "rare"), add_employee(hana, "gus", "other"))
+  for person in [heir, fay, gus] { join(hana, person.code) }
   others = tasks.map_index(
-    employee_count - 8,
+    employee_count - 9,
     max_tasks: 64,
     n => add_employee(hana, "e{n}", "niche {n}", long_skills_each, manager: heir.id).id,
   )
@@ -193,8 +193,22 @@ pub fn run(item_count: Int, conflicts_each: Int, long_skills_each: Int = 0) {
     panic("the directory shows the wrong workloads")
   }
 
-  offer = successor.get_json<Offers>("/offers").results[0]
-  expect_status(204, "the acceptance", () => successor.send("/offers/{offer.id}/accept", post()))
+  // The heir passes them all to Gus, who lacks one of their skills.
+  passed = successor.get_json<Offers>("/offers").results[0]
+  naming = json.object()
+    .put("items", bos)
+    .put("reason", "\u{20000}".repeat(200))
+    .put("pass_to", gus.id)
+    .finish()
+  expect_status(
+    204,
+    "the decline that names Gus",
+    () => successor.send("/offers/{passed.id}/decline", post(naming)),
+  )
+
+  named = log_in("gus")
+  offer = named.get_json<Offers>("/offers").results[0]
+  expect_status(204, "the acceptance", () => named.send("/offers/{offer.id}/accept", post()))
   for (status, id) in [(409, others[0]), (200, spare.id)] {
     settlement = json.object().put("successor", id).put("items", anns).finish()
     expect_status(
