@@ -103,7 +103,10 @@ Only someone's overseers are shown that they have resigned, and what they own. B
 - **The ids of conflicting items,** on an item that they may see. An id tells when it was registered.
 
 A decline's reason is only for the leaver's manager and personnel. The leaver sees who declined, but
-not why. NOTES.md asks what to do about a leaver in personnel, who could use another account.
+not why.
+
+A leaver in personnel keeps their rights until someone takes them out of personnel or they're cleared.
+Until then they can hire and reset passwords, so they could read reasons through another account.
 
 ## What's proved, and what's tested
 

@@ -2,7 +2,7 @@ import json
 import server/scenarios { anonymous, day, wait }
 import ./scenes {
   answer, edit_employee, Firm, first_offer, hire, hire_firm, invite, join, log_in, Person, refusal,
-  resign, with_server,
+  register, resign, settle, with_server,
 }
 
 with scenarios
@@ -51,6 +51,29 @@ test "an invitation ends when its sender leaves personnel" {
     renewed = hana.client.post("/employees/{invited.text_at("id")}/invitation", "")
     expect refusal(join("ann", code)) == "403 bad_code"
     expect join("ann", renewed.text_at("code")).status() == 204
+  })
+}
+
+test "a leaver in personnel keeps their rights until they're taken out of it, or cleared" {
+  with_server(() => {
+    hana = log_in("hana")
+    (pat, bo) = (hire(hana, "pat"), hire(hana, "bo"))
+    edit_employee(hana, pat, `{"is_personnel":true}`)
+    van = register(hana, pat, "Van", ["driving"])
+    resign(pat)
+    reset = "/employees/{bo.id}/password-resets"
+    expect invite(pat, "cy").status() == 201 and pat.client.post(reset, "").status() == 201
+
+    is_cleared = each(true, false)
+    if is_cleared {
+      expect settle(hana, pat, hana, [van]).text_at("status") == "cleared"
+    } else {
+      edit_employee(hana, pat, `{"is_personnel":false}`)
+    }
+
+    for reply in [invite(pat, "di"), pat.client.post(reset, "")] {
+      expect refusal(reply) == if is_cleared { "403 cleared" } else { "403 not_allowed" }
+    }
   })
 }
 
