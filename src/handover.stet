@@ -140,6 +140,36 @@ pub fn decline(
     }
   }
 
+  claim fails
+    == ((named is some(ids) and any id in ids { (old state).items.row(id)?.offer?.id != offer_id })
+      or (pass_to is some(colleague)
+        and (colleague == tx.user_id or not (old state).is_here(colleague))))
+  claim if fails { identical(state, old state) }
+  claim if pass_to is none { planner.offer_to never called }
+
+  // Nobody is asked twice, and nobody at all after three declines.
+  claim every id: Text {
+    if succeeds
+        and covers(old state, offer_id, named, id)
+        and state.items.row(id) is some(item)
+        and item.offer is some(offer) {
+      item.declined_by.size < 3 and not item.declined_by.has(offer.successor)
+    }
+  }
+
+  // Unless the colleague ends up with no room, they get all that they may have, in one offer.
+  claim every id: Text, other: Text {
+    if succeeds
+        and is_valid
+        and pass_to is some(colleague)
+        and not state.is_full(colleague)
+        and is_due(old state, state, offer_id, named, colleague, id)
+        and is_due(old state, state, offer_id, named, colleague, other) {
+      state.items.row(id)?.offer?.successor == colleague
+        and state.items.row(id)?.offer == state.items.row(other)?.offer
+    }
+  }
+
   ids = answered_items(state, offer_id, named)
   if pass_to is some(colleague) { access.check_may_name(state, tx.user_id, colleague) }
   mark_declined(edit state, ids, tx.user_id)
@@ -149,11 +179,55 @@ pub fn decline(
     state.is_sound() and every id in passed_on { state.is_leavers_item(id) }
   }
 
-  if pass_to is some(colleague) {
-    passed_on = planner.offer_to(edit state, edit tx, passed_on, colleague)
+  spec due = passed_on
+  prove if is_valid {
+    every id in passed_on {
+      state.items.row(id)?.offer is none
+        and every other in passed_on { not state.in_conflict(id, other) }
+    }
   }
 
+  prove every id: Text {
+    if is_valid
+        and pass_to is some(colleague)
+        and is_due(old state, state, offer_id, named, colleague, id) {
+      passed_on.has(id) and state.can_be_asked(colleague, id)
+    }
+  }
+
+  if pass_to is some(colleague) {
+    passed_on = planner.offer_to(edit state, edit tx, Set.of(passed_on), colleague)
+  }
+
+  spec asked = state
   planner.propose(edit state, edit tx, passed_on)
+  prove if is_valid and pass_to is some(colleague) and not state.is_full(colleague) {
+    not asked.is_full(colleague)
+  }
+
+  prove every id: Text {
+    if is_valid
+        and pass_to is some(colleague)
+        and not state.is_full(colleague)
+        and is_due(old state, state, offer_id, named, colleague, id) {
+      due.has(id) and not passed_on.has(id) and identical(state.items.row(id), asked.items.row(id))
+    }
+  }
+}
+
+// Whether a decline has to offer an item to the colleague that it names, if they have the room.
+spec fn is_due(
+  before: State,
+  after: State,
+  offer_id: Str,
+  named: List<Text>?,
+  colleague: Str,
+  id: Text,
+) -> Bool {
+  covers(before, offer_id, named, id)
+    and before.can_be_asked(colleague, id)
+    and after.items.row(id) is some(item)
+    and item.declined_by.size < 3
 }
 
 fn mark_declined(edit state: State, ids: [Text], decliner: Str) {

@@ -21,6 +21,8 @@ pub fn propose(edit state: State, edit tx: Tx, ids: [Text]) {
     every id in ids { state.is_placed_if_possible(id) }
   }
 
+  claim if is_fresh { leaves_no_more_room(old state, state) }
+
   if ids.is_empty() { return }
   spec is_valid = state.is_sound() and every id in ids { state.is_leavers_item(id) }
   var roster = stayers(state), lots = gather(state, Set.of(ids))
@@ -34,6 +36,8 @@ pub fn propose(edit state: State, edit tx: Tx, ids: [Text]) {
     invariant if is_fresh {
       is_roster_of(state, roster) and has_placed(state, ids, lots[done..])
     }
+
+    invariant if is_fresh { leaves_no_more_room(old state, state) }
 
     spec earlier = state
     prove every id in lot.items { ids.has(id) and times_in(lots[done..], id) > 0 }
@@ -49,10 +53,58 @@ pub fn propose(edit state: State, edit tx: Tx, ids: [Text]) {
 // Makes one offer of these items, which have none now, to a colleague who needn't have their
 // skills. Every other rule still holds, and the earlier items get the room. Returns those that are
 // left out.
-pub fn offer_to(edit state: State, edit tx: Tx, ids: [Text], colleague: Str) -> List<Text> {
+pub fn offer_to(edit state: State, edit tx: Tx, ids: Set<Text>, colleague: Text) -> List<Text> {
+  spec is_valid = (old state).is_sound()
+    and is_offerable(old state, ids)
+    and every id in ids { (old state).items.row(id)?.offer is none }
+  claim state.changes_only_offers(old state)
+  claim state.offers_only(old state, id => ids.has(id))
+  claim if is_valid { state.is_sound() }
+  claim every id in result { ids.has(id) }
+  claim if is_valid {
+    every id in ids { result.has(id) == (state.items.row(id)?.offer is none) }
+  }
+
+  claim if is_valid {
+    every id in ids {
+      every other in ids {
+        result.has(id)
+          or result.has(other)
+          or state.items.row(id)?.offer == state.items.row(other)?.offer
+      }
+    }
+  }
+
+  claim if is_valid {
+    every id in ids {
+      if result.has(id) {
+        not (old state).can_be_asked(colleague, id) or state.is_full(colleague)
+      } else {
+        state.items.row(id)?.offer?.successor == colleague
+      }
+    }
+  }
+
   offer = Offer { id: tx.new_id(), successor: colleague }
   var left_out = List<Text>()
   for id in ids {
+    invariant state.changes_only_offers(old state)
+    invariant state.offers_only(old state, one => ids.has(one))
+    invariant if is_valid { state.is_sound() }
+    invariant every one in left_out { ids.has(one) and not _rest.has(one) }
+    invariant if is_valid {
+      every one in ids {
+        state.items.row(one)?.offer
+          == if _rest.has(one) or left_out.has(one) { none } else { some(offer) }
+      }
+    }
+
+    invariant if is_valid {
+      every one in left_out {
+        not (old state).can_be_asked(colleague, one) or state.is_full(colleague)
+      }
+    }
+
     if state.is_staying(colleague)
         and state.room(colleague) > 0
         and not state.item(id).declined_by.has(colleague)
@@ -148,6 +200,7 @@ fn pool_of(state: State, roster: Roster, lot: Lot) -> Pool {
 
 fn make_offer(edit state: State, ids: [Text], offer: Offer) {
   claim is_offer_of(old state, state, ids, offer.successor)
+  claim every id in ids { state.items.row(id) is not some(item) or item.offer == offer }
 
   for id in ids {
     _ = state.items.update(id, item => { item.offer = offer })

@@ -162,6 +162,13 @@ pub spec fn State.can_take(self, person: Text, id: Str) -> Bool {
     and not @has_declined(person, id)
 }
 
+// Whether a colleague who is named may be offered an item, if they have the room.
+pub spec fn State.can_be_asked(self, person: Str, id: Str) -> Bool {
+  @can_be_given(person, id) and not @has_declined(person, id)
+}
+
+pub spec fn State.is_full(self, person: Text) -> Bool { @held_count(person) >= max_items_each }
+
 pub spec fn State.is_skilled_for(self, person: Str, item: Item) -> Bool {
   @employees.row(person) is some(employee)
     and every key in item.about.skills.map(skill => tag_key(skill)) {
