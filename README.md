@@ -5,8 +5,8 @@ clearance once each handover has been accepted. One server is for one company.
 
 Personnel keep a register of employees, items and conflicting duties. When someone resigns, their
 items are shared out among colleagues. Each successor accepts or declines all or part of an offer, and
-a declined item is offered to someone else. The manager is told what is left and settles it, and
-personnel get a clearance record. NOTES.md has the rules in detail.
+a declined item is offered to someone else, whom they may name. The manager is told what is left and
+settles it, and personnel get a clearance record. NOTES.md has the rules in detail.
 
 ## Running it
 
@@ -63,7 +63,7 @@ An employee's *overseers* are themselves, their manager and personnel.
 | `POST /employees/:id/resignation` | Self, personnel | Starts the departure, and makes the offers |
 | `GET /offers` | Everyone | Their own offers, each with its items |
 | `POST /offers/:id/accept` | Its successor | `items?`. Takes those, or with no body them all. The rest stay on offer |
-| `POST /offers/:id/decline` | Its successor | `items?` likewise, and `reason?` (up to 200 characters). They're proposed afresh, until an item has three declines |
+| `POST /offers/:id/decline` | Its successor | `items?` likewise, `reason?` (up to 200 characters) and `pass_to?`. They go to that colleague or are proposed afresh, until an item has three declines |
 | `GET /departures`, `GET /departures/:id` | Overseers | The open ones, or one's remaining items and handovers |
 | `GET /departures/:id/leftovers` | Overseers, but not the leaver | The items with no offer, each with its `id`, `name`, `declines` and `why` |
 | `POST /departures/:id/proposals` | The manager | Looks again for successors for items with no offer |
@@ -74,6 +74,10 @@ An employee's *overseers* are themselves, their manager and personnel.
 - A `kind` is `customer`, `system`, `equipment` or `signing_duty`. Items with the same `group` are related.
 - Someone's `workload` is shown to their overseers, and to the manager of anyone who has resigned and
   isn't yet cleared. For everyone else the field is left out.
+- `pass_to` is the id of someone else who works here, or the decline gets 400 `bad_colleague`. They get
+  one new offer, whatever their skills. It leaves out what they have declined, have a conflicting duty
+  for or have no room for, and everything if they're leaving. That's proposed afresh, and the reply is
+  204 all the same.
 - A leftover's `why` is `no_skills`, `declined` or `unplaced`, as NOTES.md defines them. Its `declines`
   come oldest first, each with `by` and any `reason`. No other reply has a reason.
 - A departure and a clearance have the leaver's id.
@@ -94,6 +98,10 @@ Only someone's overseers are shown that they have resigned, and what they own. B
   from the skills in the directory.
 - **That they have gone.** Once cleared, they drop out of the directory.
 - **What an offer shows.** Its successor sees its items, the leaver who owns them, and who declined them.
+  By naming a colleague in a decline, they can choose who sees that next.
+- **That a colleague whom they named was passed over,** if they oversee that departure or see that
+  colleague's workload. So they can test whether someone is leaving or has a conflicting duty, and
+  with an item that has no conflicts, it's a resignation or a lack of room. The reply tells nothing.
 - **What a departure shows.** Its overseers see who is offered each item, and who got it. If an offer
   moves on or skips someone, they can guess that the person has resigned or has a conflicting duty.
   An `unplaced` leftover allows the same guess, but doesn't say which it is.
@@ -139,13 +147,25 @@ sender's name, exactly when the person already has one (src/employees.stet).
 succeeds moves every one of its items. An answer leaves alone every item that it doesn't cover. An
 acceptance that succeeds moves all that it covers. A decline that succeeds is marked on each of them,
 with any reason, and none of them moves or is still offered to that person. That each route takes the
-right step, with the items that were sent, and lets valid requests through, is only tested.
+right step, with the items and the name that were sent, and lets valid requests through, is only tested.
+
+**Proved of a decline that names a colleague** (src/handover.stet and src/planner.stet):
+- It hands nothing over, and nobody is offered an item that they have declined.
+- Once the caller may answer the offer, it's refused exactly when an item isn't in that offer, or the
+  name is their own or that of nobody who works here. A refusal changes nothing. Which refusal comes
+  first is only tested.
+- A colleague who is staying gets, in one offer, each of its items that has fewer than three declines,
+  that they haven't declined, and that conflicts with nothing they own or are offered. That's proved
+  unless they end up with 1,000 items. Which ones they get then is only tested.
+- That the offer is a new one, and that a decline which names nobody does what it always did, are only
+  tested.
 
 **Proved of proposals** (src/planner.stet, src/ranking.stet and src/handover.stet):
 - A proposal leaves none of its items without an offer if anyone can still take it, and changes no
   other item. That's proved of a resignation, of the manager's proposals, of an offer that's withdrawn,
-  and of a declined item with fewer than three declines. That an item waits at three declines is only
-  tested, and so is that a newly registered item is proposed.
+  and of a declined item with fewer than three declines. A decline leaves one that has three or more
+  with no offer, whoever is named. That each decline counts just once is only tested, and so is that a
+  newly registered item is proposed.
 - Nobody is offered an item that they have declined in that departure.
 - Everyone who is staying starts as a candidate, with their true skills and room, in order of name.
   The ranking picks one who can take the most of what's left of a lot and whom no other outranks, and
