@@ -136,46 +136,52 @@ take the store's library on trust, and start from data that this server wrote.
   themselves. Only the leaver or personnel record a resignation.
 - Only personnel record a password reset, in their own name, and that record is never edited or removed.
 
-**Proved of a password reset** (src/resets.stet and src/main.stet): only personnel make one, and only
-for someone else who hasn't been cleared. It adds a record of who made it and when, in the same change,
-and no other code calls the library to take a password away. Its list is shown exactly to that person's
-overseers who still work here. What the list holds is only tested, and so is that a valid reset goes
-through and ends every earlier password, token and code. A new invitation adds such a record, in its
-sender's name, exactly when the person already has one (src/employees.stet).
+The proofs below are about the function behind each route. That the route calls it, with the real
+caller and what they sent, is only tested. So is that a valid request goes through.
 
-**Proved of a departure's steps** (src/handover.stet): a resignation is recorded, and a settlement that
-succeeds moves every one of its items. An answer leaves alone every item that it doesn't cover. An
-acceptance that succeeds moves all that it covers. A decline that succeeds is marked on each of them,
-with any reason, and none of them moves or is still offered to that person. That each route takes the
-right step, with the items and the name that were sent, and lets valid requests through, is only tested.
+**Proved of a password reset** (src/resets.stet, src/employees.stet and src/main.stet):
+- Only personnel make one, and only for someone else who hasn't been cleared. No other code calls the
+  library to take a password away. That it ends every earlier password, token and code is only tested.
+- Who made it, and when, is recorded in the same change. A new invitation is recorded too, in its
+  sender's name, exactly when the person has had a reset before.
+- Someone's resets are shown exactly to their overseers who still work here. What that list holds is
+  only tested.
+
+**Proved of a departure's steps** (src/handover.stet):
+- A resignation is recorded.
+- A settlement or an acceptance that succeeds moves every item that it covers.
+- A decline that succeeds is marked on every item that it covers, with any reason. None of them moves,
+  or is still offered to that person.
+- An acceptance or a decline leaves every other item alone.
 
 **Proved of a decline that names a colleague** (src/handover.stet and src/planner.stet):
 - It hands nothing over, and nobody is offered an item that they have declined.
-- Once the caller may answer the offer, it's refused exactly when an item isn't in that offer, or the
-  name is their own or that of nobody who works here. A refusal changes nothing. Which refusal comes
-  first is only tested.
-- A colleague who is staying gets, in one offer, each of its items that has fewer than three declines,
-  that they haven't declined, and that conflicts with nothing they own or are offered. That's proved
-  unless they end up with 1,000 items. Which ones they get then is only tested.
+- A well-formed decline of the caller's own offer is refused exactly when an item isn't in that offer,
+  or they name themselves or someone who doesn't work here. A refusal changes nothing. Which refusal
+  comes first is only tested.
+- A colleague who is staying gets one offer of all the declined items, except any that now has three
+  declines or more, that they have declined, or that conflicts with one they own or are offered. If
+  they end up with 1,000 items, which ones they get is only tested.
 - That the offer is a new one, and that a decline which names nobody does what it always did, are only
   tested.
 
 **Proved of proposals** (src/planner.stet, src/ranking.stet and src/handover.stet):
-- A proposal leaves none of its items without an offer if anyone can still take it, and changes no
-  other item. That's proved of a resignation, of the manager's proposals, of an offer that's withdrawn,
-  and of a declined item with fewer than three declines. A decline leaves one that has three or more
-  with no offer, whoever is named. That each decline counts just once is only tested, and so is that a
-  newly registered item is proposed.
-- Nobody is offered an item that they have declined in that departure.
-- Everyone who is staying starts as a candidate, with their true skills and room, in order of name.
-  The ranking picks one who can take the most of what's left of a lot and whom no other outranks, and
-  the first in a tie. Their share is as many as fit, lowest ids first.
-- These are only tested: how lots are gathered and ordered, workloads, who has a related item, the
-  exact room that's left after each offer, that ids are in the order of registering, and which
-  spellings of a skill count as the same.
+- A proposal leaves none of its items without an offer if anyone can still take it. That's proved of a
+  resignation, of the manager's proposals, of an offer that's withdrawn, and of a declined item with
+  fewer than three declines. That a newly registered item is proposed is only tested.
+- A proposal changes only the items that it's given. That a resignation, a new conflict or the
+  manager's proposals leave other open offers alone is only tested.
+- A decline that leaves an item with three declines or more offers it to nobody, whoever is named.
+- Nobody is offered an item that's marked as declined by them. That each decline counts just once, and
+  that its mark lasts until the item is handed over, are only tested.
+- Everyone who is staying is considered, with their true skills and room. The ranking picks whoever can
+  take the most of a set of related items, and breaks ties as NOTES.md says. Someone short of room gets
+  as many as fit, lowest ids first. That the offer then goes to the one it picked is only tested.
+- These are only tested too: which items go together and which are placed first, workloads, who has a
+  related item, the exact room that's left after each offer, that ids are in the order of registering,
+  and which spellings of a skill count as the same.
 
-**Proved of what people read** (src/privacy.stet, and the function behind each GET). These trust each
-handler to pass the real caller.
+**Proved of what people read** (src/privacy.stet, and the function behind each GET):
 - The GETs that return items show one only to its owner's overseers and whoever it's offered to. That
   no other reply gives an item away is only tested.
 - A profile from a GET has the workload exactly when the reader is one of that person's overseers or
@@ -185,14 +191,16 @@ handler to pass the real caller.
   has all of that leaver's handovers as they were recorded, and nobody else's. So a departure still
   names the items that were handed over.
 - Leftovers are shown exactly to the leaver's overseers other than the leaver. Each is an item of that
-  leaver's with no offer, and has its true `why`, its declines in order, and their reasons. But a reason
-  is kept from the owner of every item that its decline covered. That the pages miss no leftover, and
-  their order, are only tested.
+  leaver's with no offer, and has its true `why` and its declines in order. That the pages miss no
+  leftover, and their order, are only tested.
+- A reason in the leftovers is the one that was given, and is hidden from every leaver whose item that
+  decline covered. That it's hidden from no other reader of the leftovers is only tested.
 - A reason changes no other GET's reply or refusal. For `GET /departures`, and for the replies to
   writes, that's only tested.
-- For anyone but the leaver's overseers, the record of a resignation changes no GET's reply or
-  refusal. That leaves out the offers and the clearance that follow it, and `GET /departures`. That
-  list is proved to name nobody else's departure, but its paging is only tested.
+- Marking someone as resigned changes no GET's reply or refusal, except for their overseers. The offers
+  and the clearance that follow can still give it away, and no proof limits what they tell.
+- `GET /departures` is left out of that proof. It's proved to list only leavers whom the reader
+  oversees, but its paging is only tested.
 
 **Checked before every change is saved** (src/rules.stet), but not proved:
 - Nobody owns and is offered more than 1,000 items in all.
