@@ -1,8 +1,8 @@
 import json
 import server/scenarios { anonymous, day, wait }
 import ./scenes {
-  answer, edit_employee, Firm, first_offer, hire, hire_firm, invite, join, log_in, Person, refusal,
-  register, resign, settle, with_server,
+  answer, Department, edit_employee, Firm, first_offer, hire, hire_department, hire_firm, invite,
+  reinvite, join, log_in, Person, refusal, register, reset, resign, settle, status_of, with_server,
 }
 
 with scenarios
@@ -51,6 +51,38 @@ test "an invitation ends when its sender leaves personnel" {
     renewed = hana.client.post("/employees/{invited.text_at("id")}/invitation", "")
     expect refusal(join("ann", code)) == "403 bad_code"
     expect join("ann", renewed.text_at("code")).status() == 204
+  })
+}
+
+test "a leaver in personnel can't hire, edit, invite, reset or resign for anyone, but keeps the rest" {
+  with_server(() => {
+    Department { hana, pat, quin, mia, bo } = hire_department()
+    _ = register(hana, pat, "Payments", ["sql"])
+    flo = invite(pat, "flo")
+    seen_by_bo = bo.client.get("/employees/{pat.id}").body
+    resign(pat)
+    directory = hana.client.get("/employees").body
+    for reply in [
+      invite(pat, "zed"),
+      pat.client.patch("/employees/{pat.id}", `{"manager":null}`),
+      pat.client.patch("/employees/{hana.id}", `{"is_personnel":false}`),
+      reinvite(pat, flo.text_at("id")),
+      reset(pat, mia.id),
+      pat.client.post("/employees/{quin.id}/resignation", ""),
+    ] {
+      expect refusal(reply) == "403 not_allowed"
+    }
+
+    expect hana.client.get("/employees").body == directory and status_of(quin) == "employed"
+    expect mia.client.get("/departures/{pat.id}").status() == 200
+    expect invite(hana, "zed").status() == 201
+    expect refusal(pat.client.post("/employees/{pat.id}/resignation", "")) == "409 already_resigned"
+
+    _ = register(pat, bo, "Desk")
+    expect pat.client.get("/clearances").status() == 200
+    expect bo.client.get("/employees/{pat.id}").body == seen_by_bo
+    expect join("flo", flo.text_at("code")).status() == 204
+    expect answer(bo, first_offer(bo), "accept") == 204 and status_of(pat) == "cleared"
   })
 }
 

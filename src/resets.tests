@@ -2,13 +2,11 @@ import json
 import tasks
 import server/scenarios { Reply, anonymous, as_user, day, kill, start, wait }
 import ./scenes {
-  answer, edit_employee, Firm, first_offer, hire, hire_firm, invite, join, log_in, Person, refusal,
-  resign, with_server,
+  answer, edit_employee, Firm, first_offer, hire, hire_firm, invite, reinvite, join, log_in, Person,
+  refusal, reset, resign, with_server,
 }
 
 with scenarios
-
-fn reset(by: Person, id: Str) -> Reply { by.client.post("/employees/{id}/password-resets", "") }
 
 // The status of a login. `join("x", code)` chooses the password "x password".
 fn login_status(name: Str, password: Str) -> Int {
@@ -75,21 +73,19 @@ test "a reset's code ends when its sender leaves personnel, and an invitation re
   })
 }
 
-fn invite_again(by: Person, id: Str) -> Reply { by.client.post("/employees/{id}/invitation", "") }
-
 test "a new invitation is listed as a reset, but only for someone who has had one" {
   with_server(() => {
     Firm { hana, pat, mia, bo, .. } = hire_firm()
     expect reset(pat, bo.id).status() == 201
-    expect refusal(invite_again(mia, bo.id)) == "403 not_allowed"
-    invited = invite_again(hana, bo.id)
+    expect refusal(reinvite(mia, bo.id)) == "403 not_allowed"
+    invited = reinvite(hana, bo.id)
     expect invited.status() == 201 and join("bo", invited.text_at("code")).status() == 204
     expect resetters(log_in("bo"), bo) == [pat.id, hana.id]
-    expect refusal(invite_again(hana, bo.id)) == "409 joined"
+    expect refusal(reinvite(hana, bo.id)) == "409 joined"
     expect resetters(hana, bo) == [pat.id, hana.id]
 
     flo = invite(hana, "flo").text_at("id")
-    expect join("flo", invite_again(hana, flo).text_at("code")).status() == 204
+    expect join("flo", reinvite(hana, flo).text_at("code")).status() == 204
     expect resetters(hana, log_in("flo")).is_empty()
   })
 }

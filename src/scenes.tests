@@ -22,6 +22,10 @@ pub fn invite(by: Person, name: Str, skills: List<Text> = [], manager: Text? = n
   by.client.post("/employees", body.finish())
 }
 
+pub fn reinvite(by: Person, id: Str) -> Reply { by.client.post("/employees/{id}/invitation", "") }
+
+pub fn reset(by: Person, id: Str) -> Reply { by.client.post("/employees/{id}/password-resets", "") }
+
 pub fn join(name: Str, code: Str) -> Reply {
   anonymous()
     .post("/join", json.object().put("code", code).put("password", "{name} password").finish())
@@ -91,6 +95,17 @@ pub fn hire_firm() -> Firm {
   ann = hire(hana, "ann", manager: mia.id)
   _ = register(hana, ann, "Billing", ["sql"], effort: 7)
   Firm { hana, pat, mia, ann, bo: hire(hana, "bo", ["sql"]), cy: hire(hana, "cy") }
+}
+
+// Hana, Pat and Quin are in personnel, Mia manages Pat, and only Bo knows SQL.
+pub data Department { hana: Person, pat: Person, quin: Person, mia: Person, bo: Person }
+
+pub fn hire_department() -> Department {
+  hana = log_in("hana")
+  mia = hire(hana, "mia")
+  (pat, quin) = (hire(hana, "pat", manager: mia.id), hire(hana, "quin"))
+  for person in [pat, quin] { edit_employee(hana, person, `{"is_personnel":true}`) }
+  Department { hana, pat, quin, mia, bo: hire(hana, "bo", ["sql"]) }
 }
 
 // Hana is in personnel, and Mia manages Ann. Bo and Di know SQL, Cy tax too, and Ed law too.
