@@ -174,6 +174,9 @@ fn replace_invitation(edit state: State, edit tx: Tx, id: Str, code: NewToken) -
 
 // Makes `code` the only one that works for an employee, and returns their profile.
 pub fn renew_invitation(edit state: State, edit tx: Tx, id: Str, code: NewToken) -> Response {
+  spec is_allowed = (old state).is_staying_personnel((old tx).user_id)
+  claim if not is_allowed { fails and password_reset.invite_by_hand never called }
+
   access.viewer(state, tx.user_id).check_personnel()
   member = error.found(tx.members.get(id))
   if not member.invited {

@@ -9,6 +9,7 @@ import server/auth
 import server/config
 import server/http
 import server/members
+import server/password_reset
 import server/saved_state
 import ./accounts
 import ./clearances
@@ -24,6 +25,10 @@ import ./state { database }
 
 // Nothing else takes a password away, so every reset is checked and recorded.
 claim never uses members.set_password except [resets.reset_password]
+
+// Nothing else makes a code. The rules say who may hire, and `renew_invitation` who may invite
+// again.
+claim never uses password_reset.invite_by_hand except [employees.add, employees.renew_invitation]
 
 fn add_routes(edit router: http.Router<Text>) {
   accounts.add_routes(edit router)

@@ -13,13 +13,15 @@ pub State is saved_state.Stored {
     nobody_is_removed = employees.all_changes(before.employees, (id, _, _) => employees.has(id))
     tx.guard_rule("an employee is never removed", nobody_is_removed)
 
-    // Only an admin from the server's settings has a role, and they add their own row.
     by_personnel = before.is_personnel(tx.user_id)
+    by_staying_personnel = by_personnel and not before.departures.has(tx.user_id)
+
+    // Only an admin from the server's settings has a role, and they add their own row.
     edited_by_personnel = employees.all_changes(before.employees, (id, was, _) => {
-      by_personnel or (was is none and id == tx.user_id and tx.role > 0)
+      by_staying_personnel or (was is none and id == tx.user_id and tx.role > 0)
     })
 
-    tx.guard_rule("only personnel add or edit an employee", edited_by_personnel)
+    tx.guard_rule("only staying personnel add or edit an employee", edited_by_personnel)
 
     owners_exist =
       items.all_new_values(before.items, item => item.owner, id => after.works_here(id))
@@ -38,9 +40,11 @@ pub State is saved_state.Stored {
 
     tx.guard_rule("a conflict is between two items, both ways", conflicts_are_mutual)
 
-    resigned_rightly =
-      departures.all_changes(before.departures, (id, _, _) => { id == tx.user_id or by_personnel })
-    tx.guard_rule("only the leaver or personnel record a resignation", resigned_rightly)
+    resigned_rightly = departures.all_changes(before.departures, (id, _, _) => {
+      id == tx.user_id or by_staying_personnel
+    })
+
+    tx.guard_rule("only the leaver or staying personnel record a resignation", resigned_rightly)
 
     only_to_stayers = items.all_changes(before.items, (_, was, now) => {
       now is not some(item) or receivers(was, item).all(person => after.is_staying(person))
@@ -117,9 +121,9 @@ pub State is saved_state.Stored {
     reset_by_personnel = resets.all_new_values(
       before.resets,
       reset => reset.by,
-      id => by_personnel and id == tx.user_id,
+      id => by_staying_personnel and id == tx.user_id,
     )
-    tx.guard_rule("only personnel record a reset, in their own name", reset_by_personnel)
+    tx.guard_rule("only staying personnel record a reset, in their own name", reset_by_personnel)
 
     resets_are_fixed = resets.all_old_rows(before.resets, _ => false)
     tx.guard_rule("a reset's record is never rewritten", resets_are_fixed)

@@ -98,13 +98,13 @@ pub spec fn records_are_true(before: State, after: State) -> Bool {
   }
 }
 
-// A reset is recorded only by a member of personnel, in their own name, and then never changes.
+// A reset is recorded only by personnel who are staying, in their own name, and then never changes.
 pub spec fn resets_are_true(before: State, after: State, user: Str) -> Bool {
   every person: Text, id: Text {
     identical(after.resets.row((person, id)), before.resets.row((person, id)))
       or (before.resets.row((person, id)) is none
         and after.resets.row((person, id))?.by == user
-        and before.is_in_personnel(user))
+        and before.is_staying_personnel(user))
   }
 }
 
@@ -204,8 +204,12 @@ pub spec fn State.is_in_personnel(self, user: Str) -> Bool {
   @is_here(user) and @employees.row(user)?.is_personnel == true
 }
 
+pub spec fn State.is_staying_personnel(self, user: Str) -> Bool {
+  @is_in_personnel(user) and not @has_resigned(user)
+}
+
 pub spec fn State.may_reset(self, user: Str, person: Str) -> Bool {
-  @is_in_personnel(user) and @is_here(person) and person != user
+  @is_staying_personnel(user) and @is_here(person) and person != user
 }
 
 pub spec fn State.may_look_at(self, user: Str, person: Str) -> Bool {

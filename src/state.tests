@@ -44,17 +44,24 @@ fn broken_rule_after(set_up: fn(edit State), user_id: Str, make_edit: fn(edit St
   if tx.broken_rule is some(failure) { "{failure.text()}" } else { "" }
 }
 
+fn broken_rule_by_leaving_personnel(make_edit: fn(edit State)) -> Text {
+  broken_rule_after(state => add_departure(edit state, "hana"), "hana", make_edit)
+}
+
 test "an employee is never removed" {
   expect broken_rule("hana", state => state.employees.remove("ann"))
     == "an employee is never removed"
 }
 
-test "only personnel add or edit an employee" {
-  rule = "only personnel add or edit an employee"
+test "only staying personnel add or edit an employee" {
+  rule = "only staying personnel add or edit an employee"
   promoted = Employee { name: "Ann", is_personnel: true }
   expect broken_rule("hana", state => state.employees.put("ann", promoted)) == ""
   expect broken_rule(each("ann", "mia", ""), state => state.employees.put("ann", promoted)) == rule
   expect broken_rule("eve", state => state.employees.put("eve", promoted)) == rule
+  expect broken_rule_by_leaving_personnel(state => {
+    state.employees.put(each("eve", "ann", "hana"), promoted)
+  }) == rule
 }
 
 test "an item's owner works here" {
@@ -88,10 +95,11 @@ test "a conflict is between two items, both ways" {
     == "a conflict is between two items, both ways"
 }
 
-test "only the leaver or personnel record a resignation" {
+test "only the leaver or staying personnel record a resignation" {
+  rule = "only the leaver or staying personnel record a resignation"
   expect broken_rule(each("ann", "hana"), state => add_departure(edit state, "ann")) == ""
-  expect broken_rule("mia", state => add_departure(edit state, "ann"))
-    == "only the leaver or personnel record a resignation"
+  expect broken_rule("mia", state => add_departure(edit state, "ann")) == rule
+  expect broken_rule_by_leaving_personnel(state => add_departure(edit state, "ann")) == rule
 }
 
 test "only a leaver who owns nothing is cleared" {
@@ -250,11 +258,12 @@ fn add_reset(edit state: State, by: Str, at: Moment = Moment.epoch()) {
   state.resets.put(("ann", "first"), Reset { by, at })
 }
 
-test "only personnel record a reset, in their own name" {
-  rule = "only personnel record a reset, in their own name"
+test "only staying personnel record a reset, in their own name" {
+  rule = "only staying personnel record a reset, in their own name"
   expect broken_rule("hana", state => add_reset(edit state, "hana")) == ""
   expect broken_rule("hana", state => add_reset(edit state, "mia")) == rule
   expect broken_rule("mia", state => add_reset(edit state, each("mia", "hana"))) == rule
+  expect broken_rule_by_leaving_personnel(state => add_reset(edit state, "hana")) == rule
 }
 
 test "a reset's record is never rewritten" {
