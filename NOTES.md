@@ -26,6 +26,8 @@ Each has the answer that the service gives today.
 13. An answer accepts or declines only the items that it covers.
 14. A decline's reason is shown only to the leaver's manager and personnel, and never to the leaver.
 15. Naming a colleague in a decline hands nothing over. They answer it like any other offer.
+16. Nobody who has resigned hires, edits an employee, sends an invitation, resets a password or records
+    another's resignation.
 
 ## Other rules
 Departures
@@ -108,6 +110,8 @@ Accounts
 - Someone who is cleared can still log in and see their own profile, but nothing else.
 - A login is never freed, so someone who is hired again needs a new one.
 - Nobody can take themselves out of personnel.
+- A leaver in personnel keeps the rights that rule 16 doesn't name, and the codes that they've sent keep
+  working, until they're taken out of personnel or cleared.
 - An invitation stops working when it's replaced, or while its sender isn't in personnel. Whoever
   holds its code can use it, so personnel are trusted to pass it on.
 - The code from a password reset is an invitation from whoever made the reset. A new invitation can

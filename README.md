@@ -17,6 +17,12 @@ It listens on `HOST` and `PORT` (127.0.0.1:8080), and saves its data in the fold
 The admin is the first member of personnel. If personnel are ever all locked out or gone, start it
 with a new `ADMIN_NAME`.
 
+Once someone in personnel has resigned, they can't hire, edit an employee, send an invitation, reset a
+password or record anyone else's resignation. So **when the last member of personnel resigns,** start
+the server with a new `ADMIN_NAME` and `ADMIN_PASSWORD`. That adds a member of personnel, who can
+appoint others. **This doesn't stop an account that the leaver made before resigning,** so look through
+the directory for anyone who shouldn't be there, and take them out of personnel.
+
 If someone forgets their password, personnel reset it and hand them a code. Whoever holds that code
 can act in their name, so each reset is listed for them and their other overseers. So is each new
 invitation after a reset.
@@ -43,7 +49,8 @@ api $hana /clearances/$ann
 ## Routes
 
 Bodies are JSON, and a `?` marks an optional field. Send the token from `/login` as a bearer token.
-An employee's *overseers* are themselves, their manager and personnel.
+An employee's *overseers* are themselves, their manager and personnel. *Staying personnel* are those
+in personnel who haven't resigned.
 
 | Route | Who | What it takes or does |
 |-|-|-|
@@ -51,16 +58,16 @@ An employee's *overseers* are themselves, their manager and personnel.
 | `POST /login`, `POST /logout` | Anyone | Logging in takes `name` (the login) and `password` |
 | `GET /me`, `PUT /me/password` | Everyone | The second takes `old_password`, `new_password` |
 | `GET /employees`, `GET /employees/:id` | Everyone | Skills and manager. Only overseers see `status`. For `workload`, see below |
-| `POST /employees` | Personnel | `login`, `name`, `skills?`, `manager?`, `is_personnel?`. Returns a `code` to give them |
-| `PATCH /employees/:id` | Personnel | Any of those but `login` |
-| `POST /employees/:id/invitation` | Personnel | A new `code`, for someone who hasn't joined. If their password has ever been reset, it's listed as a reset too |
-| `POST /employees/:id/password-resets` | Personnel | Ends someone else's password, tokens and codes. Returns a `code` with which they join again |
+| `POST /employees` | Staying personnel | `login`, `name`, `skills?`, `manager?`, `is_personnel?`. Returns a `code` to give them |
+| `PATCH /employees/:id` | Staying personnel | Any of those but `login` |
+| `POST /employees/:id/invitation` | Staying personnel | A new `code`, for someone who hasn't joined. If their password has ever been reset, it's listed as a reset too |
+| `POST /employees/:id/password-resets` | Staying personnel | Ends someone else's password, tokens and codes. Returns a `code` with which they join again |
 | `GET /employees/:id/password-resets` | Overseers | Who made each reset (`by`) and when (`at`), oldest first |
 | `POST /items` | Personnel | `owner`, `name`, `kind`, `skills?`, `effort?` (1 to 1,000), `group?` |
 | `PATCH`, `DELETE /items/:id` | Personnel | An edit takes any of those but `owner` |
 | `PUT`, `DELETE /items/:id/conflicts/:other` | Personnel | Marks two items as conflicting, or lifts that |
 | `GET /employees/:id/items`, `GET /items/:id` | Overseers | An item is also shown to whoever it's offered to |
-| `POST /employees/:id/resignation` | Self, personnel | Starts the departure, and makes the offers |
+| `POST /employees/:id/resignation` | Self, staying personnel | Starts the departure, and makes the offers |
 | `GET /offers` | Everyone | Their own offers, each with its items |
 | `POST /offers/:id/accept` | Its successor | `items?`. Takes those, or with no body them all. The rest stay on offer |
 | `POST /offers/:id/decline` | Its successor | `items?` likewise, `reason?` (up to 200 characters) and `pass_to?`. They go to that colleague or are proposed afresh, until an item has three declines |
@@ -113,8 +120,8 @@ Only someone's overseers are shown that they have resigned, and what they own. B
 A decline's reason is only for the leaver's manager and personnel. The leaver sees who declined, but
 not why.
 
-A leaver in personnel keeps their rights until someone takes them out of personnel or they're cleared.
-Until then they can hire and reset passwords, so they could read reasons through another account.
+A leaver in personnel could still read reasons through an account that they made or took before
+resigning, or with a code that they sent then.
 
 ## What's proved, and what's tested
 
@@ -132,16 +139,19 @@ take the store's library on trust, and start from data that this server wrote.
 - Each handover goes on the leaver's record, with its item, its successor and their name, and who
   decided it and how. No handover is made up, and no resignation, handover or clearance is edited or
   removed. The record's times, and its copy of the leaver's name, are only tested.
-- Only personnel edit employees, items and conflicts, except that the admin from the settings adds
-  themselves. Only the leaver or personnel record a resignation.
-- Only personnel record a password reset, in their own name, and that record is never edited or removed.
+- Only personnel edit items and conflicts. Only staying personnel add or edit employees, except that
+  the admin from the settings adds themselves. Only the leaver or staying personnel record a resignation.
+- Only staying personnel record a password reset, in their own name, and that record is never edited or
+  removed.
 
 The proofs below are about the function behind each route. That the route calls it, with the real
 caller and what they sent, is only tested. So is that a valid request goes through.
 
 **Proved of a password reset** (src/resets.stet, src/employees.stet and src/main.stet):
-- Only personnel make one, and only for someone else who hasn't been cleared. No other code calls the
-  library to take a password away. That it ends every earlier password, token and code is only tested.
+- Only staying personnel make one, and only for someone else who hasn't been cleared. No other code
+  calls the library to take a password away. That it ends every earlier password, token and code is only
+  tested.
+- Only staying personnel send a new invitation. No other code makes a code, except for a hiring.
 - Who made it, and when, is recorded in the same change. A new invitation is recorded too, in its
   sender's name, exactly when the person has had a reset before.
 - Someone's resets are shown exactly to their overseers who still work here. What that list holds is

@@ -19,6 +19,14 @@ pub fn Viewer.check_personnel(self) {
   }
 }
 
+// A leaver could otherwise make or take an account, or choose who settles their own departure.
+pub fn Viewer.check_staying_personnel(self, state: State) {
+  @check_personnel()
+  if not state.is_staying(@id) {
+    fail error.forbidden("You can't do that once you have resigned.", code: "not_allowed")
+  }
+}
+
 // Someone else has to do it, so that an edit never leaves personnel empty.
 pub fn Viewer.check_may_demote(self, id: Str) {
   if id == @id {
@@ -27,7 +35,7 @@ pub fn Viewer.check_may_demote(self, id: Str) {
 }
 
 pub fn Viewer.check_may_reset(self, state: State, id: Str) {
-  @check_personnel()
+  @check_staying_personnel(state)
   if not state.employees.has(id) { fail error.not_found() }
   if id == @id {
     fail error.forbidden("You can't reset your own password.", code: "not_allowed")
@@ -67,7 +75,7 @@ pub fn Viewer.sees_every_workload(self, state: State) -> Bool {
 
 pub fn Viewer.check_may_resign(self, state: State, id: Str) {
   @check_oversees(state, id)
-  if id != @id { @check_personnel() }
+  if id != @id { @check_staying_personnel(state) }
 }
 
 // Only its successor may answer an offer. One that's been answered or withdrawn no longer exists.

@@ -114,7 +114,7 @@ data NewEmployee is Json {
 fn add(caller: SignedIn<Text>, request: Request, new: NewEmployee) -> Response {
   code = auth.new_token()
   response = database.write(request, caller, (state, tx) => {
-    access.viewer(state, tx.user_id).check_personnel()
+    access.viewer(state, tx.user_id).check_staying_personnel(state)
     if state.employees.size() - state.clearances.size() >= max_employees {
       fail error.conflict("There are too many employees.", code: "too_many_employees")
     }
@@ -177,7 +177,7 @@ pub fn renew_invitation(edit state: State, edit tx: Tx, id: Str, code: NewToken)
   spec is_allowed = (old state).is_staying_personnel((old tx).user_id)
   claim if not is_allowed { fails and password_reset.invite_by_hand never called }
 
-  access.viewer(state, tx.user_id).check_personnel()
+  access.viewer(state, tx.user_id).check_staying_personnel(state)
   member = error.found(tx.members.get(id))
   if not member.invited {
     fail error.conflict("They have already joined.", code: "joined")
@@ -198,7 +198,7 @@ fn change(
 ) -> Response {
   database.write(request, caller, (state, tx) => {
     viewer = access.viewer(state, tx.user_id)
-    viewer.check_personnel()
+    viewer.check_staying_personnel(state)
     was = error.found(state.employees.get(id))
     Details { name, skills, manager, is_personnel } = patch.applied_to(Details {
       name: was.name,

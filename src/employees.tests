@@ -1,5 +1,6 @@
 import json
-import server/scenarios { anonymous, day, wait }
+import tasks
+import server/scenarios { anonymous, day, kill, start, wait }
 import ./scenes {
   answer, Department, edit_employee, Firm, first_offer, hire, hire_department, hire_firm, invite,
   reinvite, join, log_in, Person, refusal, register, reset, resign, settle, status_of, with_server,
@@ -86,15 +87,16 @@ test "a leaver in personnel can't hire, edit, invite, reset or resign for anyone
   })
 }
 
-test "a leaver in personnel keeps their rights until they're taken out of it, or cleared" {
+test "a leaver in personnel keeps their other rights until they're taken out of it, or cleared" {
   with_server(() => {
     hana = log_in("hana")
     (pat, bo) = (hire(hana, "pat"), hire(hana, "bo"))
     edit_employee(hana, pat, `{"is_personnel":true}`)
     van = register(hana, pat, "Van", ["driving"])
     resign(pat)
-    reset = "/employees/{bo.id}/password-resets"
-    expect invite(pat, "cy").status() == 201 and pat.client.post(reset, "").status() == 201
+    desk = "/items/{register(pat, bo, "Desk")}"
+    expect pat.client.patch(desk, `{"effort":2}`).status() == 200
+    expect pat.client.get("/clearances").status() == 200
 
     is_cleared = each(true, false)
     if is_cleared {
@@ -103,9 +105,44 @@ test "a leaver in personnel keeps their rights until they're taken out of it, or
       edit_employee(hana, pat, `{"is_personnel":false}`)
     }
 
-    for reply in [invite(pat, "di"), pat.client.post(reset, "")] {
+    for reply in [
+      invite(pat, "di"),
+      reset(pat, bo.id),
+      pat.client.delete(desk),
+      pat.client.get("/clearances"),
+    ] {
       expect refusal(reply) == if is_cleared { "403 cleared" } else { "403 not_allowed" }
     }
+  })
+}
+
+test "two members of personnel who record each other's resignation at once don't both leave" {
+  with_server(() => {
+    hana = log_in("hana")
+    pat = hire(hana, "pat")
+    edit_employee(hana, pat, `{"is_personnel":true}`)
+    for person in [hana, pat] { _ = register(hana, person, "Van", ["driving"]) }
+    statuses = simulate(only: [], () => tasks.map([(hana, pat), (pat, hana)], ((by, leaver)) => {
+      by.client.post("/employees/{leaver.id}/resignation", "").status()
+    }))
+
+    expect statuses == [201, 403] or statuses == [403, 201]
+    expect [pat, hana].map(person => status_of(person) == "leaving")
+      == statuses.map(status => status == 201)
+  })
+}
+
+test "when the last member of personnel resigns, a new admin takes over" {
+  with_server(() => {
+    hana = log_in("hana")
+    van = register(hana, hana, "Van", ["driving"])
+    resign(hana)
+    expect refusal(invite(hana, "bo")) == "403 not_allowed"
+
+    kill()
+    start(["ADMIN_NAME=ida", "ADMIN_PASSWORD=ida password"])
+    ida = log_in("ida")
+    expect settle(ida, hana, hire(ida, "bo"), [van]).text_at("status") == "cleared"
   })
 }
 
