@@ -2,8 +2,8 @@ import json
 import tasks
 import server/scenarios { Reply, anonymous, as_user, day, kill, start, wait }
 import ./scenes {
-  answer, edit_employee, Firm, first_offer, hire, hire_firm, invite, reinvite, join, log_in, Person,
-  refusal, reset, resign, with_server,
+  answer, Department, edit_employee, Firm, first_offer, hire, hire_department, hire_firm, invite,
+  reinvite, join, log_in, Person, refusal, reset, resign, with_server,
 }
 
 with scenarios
@@ -56,6 +56,47 @@ test "a reset ends any earlier code, from an invitation or from a reset" {
       expect refusal(join("thief", earlier.text_at("code"))) == "403 bad_code"
       expect join("fresh", code).status() == 204
     }
+  })
+}
+
+test "a reset ends the unused codes that the account has sent, for good, and no others" {
+  with_server(() => {
+    Department { hana, pat, quin, .. } = hire_department()
+    sent = [
+      pat.client.post("/employees", `{"login":"zed","name":"Zed","is_personnel":true}`),
+      reset(pat, quin.id),
+      reinvite(pat, invite(hana, "flo").text_at("id")),
+    ]
+
+    gus = invite(hana, "gus").text_at("code")
+    code = reset(hana, pat.id).text_at("code")
+    for reply in sent {
+      expect refusal(join("thief", reply.text_at("code"))) == "403 bad_code"
+    }
+
+    expect join("gus", gus).status() == 204
+
+    expect join("pat", code).status() == 204
+    restart()
+    for reply in sent {
+      expect refusal(join("thief", reply.text_at("code"))) == "403 bad_code"
+    }
+
+    expect join("quin", reinvite(log_in("pat"), quin.id).text_at("code")).status() == 204
+  })
+}
+
+test "a change of password ends no code, and a reset leaves those who have joined alone" {
+  with_server(() => {
+    Department { hana, pat, .. } = hire_department()
+    code = invite(pat, "flo").text_at("code")
+    change = `{"old_password":"pat password","new_password":"a better password"}`
+    expect pat.client.put("/me/password", change).status() == 200
+    expect join("flo", code).status() == 204
+
+    flo = log_in("flo")
+    expect reset(hana, pat.id).status() == 201
+    expect flo.client.get("/me").status() == 200 and login_status("flo", "flo password") == 200
   })
 }
 
