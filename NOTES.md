@@ -20,7 +20,7 @@ Each has the answer that the service gives today.
    what others can still learn.
 9. Nobody is shown a workload but that person's overseers and the manager of someone who is leaving.
 10. Only personnel can reset a password, and afterwards no earlier password, token or code opens that
-    account.
+    account. Nor does any code that the account sent earlier open any account.
 11. Every reset is on record, and that record is never edited or removed.
 12. A proposal leaves none of its items without an offer if anyone can still take it.
 13. An answer accepts or declines only the items that it covers.
@@ -119,7 +119,10 @@ Accounts
 - A new invitation for someone whose password has ever been reset is listed as a reset too, by its
   sender. Those that were sent before this rule aren't.
 - Personnel may reset the password of the admin, of a leaver, and of someone who hasn't joined yet.
-- Invitations that someone has sent still work after their own password is reset.
+- Changing your own password ends no code.
+- Rule 10 also covers the codes and resets in older data. That doesn't say when a new invitation was
+  sent, unless it's listed as a reset. So such a code counts as sent at the invitee's hiring or latest
+  reset, and personnel may have to replace it if its sender has been reset since then.
 
 Privacy
 - How long a reply takes needn't hide anything.

@@ -27,6 +27,10 @@ If someone forgets their password, personnel reset it and hand them a code. Whoe
 can act in their name, so each reset is listed for them and their other overseers. So is each new
 invitation after a reset.
 
+If an account is stolen, reset it. That also ends, for good, every unused code that it has sent, so send
+new invitations to those who should have one. **An account that the thief has already joined needs its
+own reset,** whether they hired it, invited it or reset it.
+
 This takes Ann from her hiring to her clearance. It needs curl and jq.
 
 ```sh
@@ -61,7 +65,7 @@ in personnel who haven't resigned.
 | `POST /employees` | Staying personnel | `login`, `name`, `skills?`, `manager?`, `is_personnel?`. Returns a `code` to give them |
 | `PATCH /employees/:id` | Staying personnel | Any of those but `login` |
 | `POST /employees/:id/invitation` | Staying personnel | A new `code`, for someone who hasn't joined. If their password has ever been reset, it's listed as a reset too |
-| `POST /employees/:id/password-resets` | Staying personnel | Ends someone else's password, tokens and codes. Returns a `code` with which they join again |
+| `POST /employees/:id/password-resets` | Staying personnel | Ends someone else's password, tokens and codes, and the codes that they've sent. Returns a `code` with which they join again |
 | `GET /employees/:id/password-resets` | Overseers | Who made each reset (`by`) and when (`at`), oldest first |
 | `POST /items` | Personnel | `owner`, `name`, `kind`, `skills?`, `effort?` (1 to 1,000), `group?` |
 | `PATCH`, `DELETE /items/:id` | Personnel | An edit takes any of those but `owner` |
@@ -149,8 +153,8 @@ caller and what they sent, is only tested. So is that a valid request goes throu
 
 **Proved of a password reset** (src/resets.stet, src/employees.stet and src/main.stet):
 - Only staying personnel make one, and only for someone else who hasn't been cleared. No other code
-  calls the library to take a password away. That it ends every earlier password, token and code is only
-  tested.
+  calls the library to take a password away. That it ends every earlier password, token and code, and
+  the codes that the account has sent, is only tested.
 - Only staying personnel send a new invitation. No other code makes a code, except for a hiring.
 - Who made it, and when, is recorded in the same change. A new invitation is recorded too, in its
   sender's name, exactly when the person has had a reset before.
@@ -220,6 +224,7 @@ caller and what they sent, is only tested. So is that a valid request goes throu
 **Only tested:**
 - Exactly who is offered what. src/model.tests predicts every offer, workload, leftover and handover,
   on generated steps.
+- Exactly which codes work. src/codes.tests predicts that, on generated steps.
 - That no other reply depends on a resignation or on what someone owns, beyond what's listed above.
   src/privacy.tests compares colleagues' reads and writes with each secret and without it. Nothing
   checks how long a reply takes.

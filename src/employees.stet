@@ -127,12 +127,14 @@ fn add(caller: SignedIn<Text>, request: Request, new: NewEmployee) -> Response {
       password_reset.invite_by_hand(edit tx, new.login, code, members.allowed_by_app(), database)
     check_manager(state, member.id, new.manager)
     NewEmployee { name, skills, manager, is_personnel, .. } = new
+    invitation_id = tx.new_id()
     state.employees.insert(member.id, Employee {
       name,
       skills,
       manager,
       is_personnel,
       invited_by: tx.user_id,
+      invitation_id,
     })
 
     Created(profile(state, member.id)).respond()
@@ -184,7 +186,12 @@ pub fn renew_invitation(edit state: State, edit tx: Tx, id: Str, code: NewToken)
   }
 
   _ = password_reset.invite_by_hand(edit tx, member.name, code, members.allowed_by_app(), database)
-  _ = state.employees.update(id, employee => { employee.invited_by = tx.user_id })
+  invitation_id = tx.new_id()
+  _ = state.employees.update(id, employee => {
+    employee.invited_by = tx.user_id
+    employee.invitation_id = invitation_id
+  })
+
   Created(profile(state, id)).respond()
 }
 

@@ -27,7 +27,8 @@ fn add(caller: SignedIn<Text>, request: Request, id: Str) -> Response {
   response.with_token("code", code)
 }
 
-// Ends their password, tokens and codes, which leaves them as someone who hasn't joined.
+// Ends their password, tokens and codes, which leaves them as someone who hasn't joined. Its record
+// ends the codes that they have sent (`access.check_invitation`).
 fn reset_password(edit state: State, edit tx: Tx, id: Str) {
   spec is_allowed = (old state).may_reset((old tx).user_id, id)
   claim before members.set_password(_, member) { member == id and is_allowed }

@@ -161,14 +161,14 @@ test "a refused reset changes nothing" {
   })
 }
 
-test "the admin keeps their rights and invitations, and a restart doesn't restore their password" {
+test "the admin keeps their rights but not their invitations, and a restart doesn't restore their password" {
   with_server(() => {
     Firm { hana, pat, .. } = hire_firm()
     invitation = invite(hana, "di").text_at("code")
     code = reset(pat, hana.id).text_at("code")
     restart()
     expect login_status("hana", "hana password") == 401
-    expect join("di", invitation).status() == 204 and join("fresh", code).status() == 204
+    expect refusal(join("di", invitation)) == "403 bad_code" and join("fresh", code).status() == 204
     expect reset(log_in("hana", "fresh password"), pat.id).status() == 201
   })
 }
@@ -273,6 +273,20 @@ test "a password, token or code that's used during a reset leaves no way in" {
     expect bo.client.get("/me").status() == 401
     for password in ["bo password", "thief password"] { expect login_status("bo", password) == 401 }
     expect join("fresh", reply.text_at("code")).status() == 204
+  })
+}
+
+test "a code that's sent during its sender's reset doesn't outlast it" {
+  with_server(() => {
+    (hana, pat) = hire_personnel()
+    (sent, reply) =
+      simulate(only: [], () => tasks.all(() => invite(pat, "zed"), () => reset(hana, pat.id)))
+    expect join("pat", reply.text_at("code")).status() == 204
+    if sent.status() == 201 {
+      expect refusal(join("thief", sent.text_at("code"))) == "403 bad_code"
+    } else {
+      expect sent.status() == 401 and invite(hana, "zed").status() == 201
+    }
   })
 }
 
