@@ -1,6 +1,8 @@
 import json
 import server/scenarios
-import ./scenes { hire, log_in, refusal, register, with_server }
+import ./scenes {
+  Department, hire, hire_department, log_in, refusal, register, resign, with_server,
+}
 
 with scenarios
 
@@ -19,6 +21,30 @@ test "personnel add, edit and remove items, which count toward their owner's wor
 
     expect refusal(ann.client.patch("/items/{ledger}", `{"effort":1}`)) == "403 not_allowed"
     expect refusal(ann.client.delete("/items/{ledger}")) == "403 not_allowed"
+  })
+}
+
+test "someone in personnel registers their own items, but someone else has to edit or remove them" {
+  with_server(() => {
+    Department { pat, quin, .. } = hire_department()
+    laptop = "/items/{register(pat, pat, "Laptop", ["it"])}"
+    phone = "/items/{register(pat, pat, "Phone")}"
+    before = pat.client.get(laptop).body
+    for reply in [pat.client.patch(laptop, `{"name":"Junk"}`), pat.client.delete(laptop)] {
+      expect refusal(reply) == "403 not_allowed"
+    }
+
+    expect pat.client.get(laptop).body == before
+    expect quin.client.patch(phone, `{"name":"Mobile"}`).status() == 200
+    expect quin.client.delete(phone).status() == 204
+
+    resign(pat)
+    departure = pat.client.get("/departures/{pat.id}")
+    expect departure.text_at("status") == "leaving" and departure.int_at("items_left") == 1
+    for by in [pat, quin] {
+      expect refusal(by.client.patch(laptop, `{"name":"Junk"}`)) == "409 in_handover"
+      expect refusal(by.client.delete(laptop)) == "409 in_handover"
+    }
   })
 }
 
