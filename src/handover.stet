@@ -350,6 +350,10 @@ pub fn propose_rest(edit state: State, edit tx: Tx, leaver: Str) {
 // An offer that the new conflict rules out is withdrawn, and its items are proposed afresh.
 pub fn mark_conflict(edit state: State, edit tx: Tx, id: Str, other: Str) {
   claim if (old state).is_sound() and id != other { is_safe_step(old state, state, tx.user_id) }
+  claim every one: Text {
+    identical(state.items.row(one)?.about, (old state).items.row(one)?.about)
+  }
+
   claim if (old state).is_sound() {
     every one: Text {
       if (old state).items.row(one)?.offer is not none { state.is_placed_if_possible(one) }

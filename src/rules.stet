@@ -31,6 +31,12 @@ pub State is saved_state.Stored {
       items.all_changes(before.items, (_, was, now) => { by_personnel or was?.about == now?.about })
     tx.guard_rule("only personnel add, edit or remove an item", registered_by_personnel)
 
+    own_items_are_fixed = items.all_changes(before.items, (_, was, now) => {
+      was?.owner != tx.user_id or was?.about == now?.about
+    })
+
+    tx.guard_rule("nobody edits or removes an item that they own", own_items_are_fixed)
+
     marked_by_personnel = conflicts.all_changes(before.conflicts, (_, _, _) => by_personnel)
     tx.guard_rule("only personnel mark or lift a conflict", marked_by_personnel)
 
@@ -134,6 +140,7 @@ pub State is saved_state.Stored {
       proved require nobody_is_removed
       proved require edited_by_personnel
       proved require registered_by_personnel
+      proved require own_items_are_fixed
       proved require marked_by_personnel
       proved require resigned_rightly
     }

@@ -78,6 +78,18 @@ test "only personnel add, edit or remove an item" {
   }) == rule
 }
 
+fn broken_rule_once_hana_has_keys(make_edit: fn(edit State)) -> Text {
+  broken_rule_after(state => state.items.insert("keys", duty("hana")), "hana", make_edit)
+}
+
+test "nobody edits or removes an item that they own" {
+  (id, expected) = each(("pay", ""), ("keys", "nobody edits or removes an item that they own"))
+  expect broken_rule_once_hana_has_keys(state => state.items.remove(id)) == expected
+  expect broken_rule_once_hana_has_keys(state => {
+    _ = state.items.update(id, item => { item.about.effort = 9 })
+  }) == expected
+}
+
 fn add_conflict(edit state: State, id: Str, other: Str) {
   state.conflicts.put((id, other), Conflict { marked_by: "hana" })
   state.conflicts.put((other, id), Conflict { marked_by: "hana" })
