@@ -7,6 +7,8 @@ Each has the answer that the service gives today.
    Rules 2, 3 and 7 come first, so those items are proposed afresh. The decline still gets 204, since
    a refusal would tell the decliner what rule 8 keeps from them. One who sees that departure, or
    every workload, can still tell that the colleague was passed over.
+2. **Is marking or lifting a conflict an edit of its two items?** No, so someone in personnel may still
+   do that for an item that they own. It takes no item out of their handover.
 
 ## What must always hold
 1. Every item has exactly one owner at every moment, and that owner hasn't been cleared.
@@ -28,6 +30,7 @@ Each has the answer that the service gives today.
 15. Naming a colleague in a decline hands nothing over. They answer it like any other offer.
 16. Nobody who has resigned hires, edits an employee, sends an invitation, resets a password or records
     another's resignation.
+17. Nobody edits or deletes an item that they own.
 
 ## Other rules
 Departures

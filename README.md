@@ -68,7 +68,7 @@ in personnel who haven't resigned.
 | `POST /employees/:id/password-resets` | Staying personnel | Ends someone else's password, tokens and codes, and the codes that they've sent. Returns a `code` with which they join again |
 | `GET /employees/:id/password-resets` | Overseers | Who made each reset (`by`) and when (`at`), oldest first |
 | `POST /items` | Personnel | `owner`, `name`, `kind`, `skills?`, `effort?` (1 to 1,000), `group?` |
-| `PATCH`, `DELETE /items/:id` | Personnel | An edit takes any of those but `owner` |
+| `PATCH`, `DELETE /items/:id` | Personnel, but not its owner | An edit takes any of those but `owner`. For a leaver's item, anyone in personnel gets 409 `in_handover` |
 | `PUT`, `DELETE /items/:id/conflicts/:other` | Personnel | Marks two items as conflicting, or lifts that |
 | `GET /employees/:id/items`, `GET /items/:id` | Overseers | An item is also shown to whoever it's offered to |
 | `POST /employees/:id/resignation` | Self, staying personnel | Starts the departure, and makes the offers |
@@ -134,6 +134,7 @@ take the store's library on trust, and start from data that this server wrote.
 - Every item has one owner, who is an employee and hasn't been cleared. So nobody is cleared while
   they own anything. Only someone who has resigned is cleared.
 - A leaver's item is never edited or deleted, even by the change that records the resignation.
+- Nobody edits or deletes an item that they own.
 - A leaver is cleared as soon as they own nothing, in the same change.
 - No offer or handover gives someone an item that conflicts with one that they own or are offered.
 - No offer or handover goes to someone who has resigned, and no offer to them stays open.

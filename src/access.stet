@@ -1,6 +1,6 @@
 // Who may do what. Handlers ask these functions, and don't test the caller themselves.
 import error
-import ./state { State }
+import ./state { Item, State }
 
 // Who is asking. Clearance ends all of their rights, except to see their own profile.
 pub check Viewer { pub readonly id: Text, is_personnel: Bool }
@@ -69,6 +69,16 @@ pub fn Viewer.check_oversees(self, state: State, id: Str) {
 pub fn Viewer.check_sees_item(self, state: State, id: Str) {
   item = error.found(state.items.get(id))
   if not item.is_offered_to(@id) { @check_oversees(state, item.owner) }
+}
+
+// Or someone in personnel could drop what they own, and then resign with nothing to hand over.
+pub fn Viewer.check_not_owner(self, item: Item) {
+  if item.owner == @id {
+    fail error.forbidden(
+      "Someone else in personnel has to change your own items.",
+      code: "not_allowed",
+    )
+  }
 }
 
 // The directory has everyone who works here, and personnel also see those who have left.

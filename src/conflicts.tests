@@ -7,7 +7,7 @@ with scenarios
 test "a conflict shows on both items, until it's lifted or one of them is removed" {
   with_server(() => {
     hana = log_in("hana")
-    (pay, audit) = (register(hana, hana, "Pay"), register(hana, hana, "Audit"))
+    (pay, audit) = (register(hana, hana, "Pay"), register(hana, hire(hana, "ann"), "Audit"))
     for _ in 0..2 { mark_conflict(hana, pay, audit) }
     expect hana.client.get("/items/{pay}").json_at("conflicts") == json.encode([audit])
     expect hana.client.get("/items/{audit}").json_at("conflicts") == json.encode([pay])

@@ -118,8 +118,7 @@ fn change(
   patch: http.Patch<Description>,
 ) -> Response {
   database.write(request, caller, (state, tx) => {
-    access.viewer(state, tx.user_id).check_personnel()
-    item = editable_item(state, id)
+    item = editable_item(state, tx.user_id, id)
     state.items.put(id, Item { ..item, about: patch.applied_to(item.about) })
     http.json_of(200, view(state, id))
   })
@@ -127,8 +126,7 @@ fn change(
 
 fn remove(caller: SignedIn<Text>, request: Request, id: Str) -> Response {
   database.write(request, caller, (state, tx) => {
-    access.viewer(state, tx.user_id).check_personnel()
-    _ = editable_item(state, id)
+    _ = editable_item(state, tx.user_id, id)
     for other in state.conflicts_of(id) { state.remove_conflict(id, other) }
     state.items.remove(id)
     http.empty(204)
@@ -136,11 +134,14 @@ fn remove(caller: SignedIn<Text>, request: Request, id: Str) -> Response {
 }
 
 // A successor gets what they were shown, and removing an item is no way round handing it over.
-fn editable_item(state: State, id: Str) -> Item {
+fn editable_item(state: State, user: Str, id: Str) -> Item {
+  viewer = access.viewer(state, user)
+  viewer.check_personnel()
   item = error.found(state.items.get(id))
   if state.is_leaving(item.owner) {
     fail error.conflict("The item is being handed over.", code: "in_handover")
   }
 
+  viewer.check_not_owner(item)
   item
 }
