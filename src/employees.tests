@@ -164,6 +164,36 @@ test "only personnel edit an employee" {
   })
 }
 
+// Someone's profile, which has to be the same by itself and in the directory.
+fn profile_shown(reader: Person, id: Str) -> scenarios.Reply {
+  reply = reader.client.get("/employees/{id}")
+  expect reply.status() == 200 and reader.client.get("/employees").body.contains(reply.body)
+  reply
+}
+
+test "someone's overseers are shown their login, which can't be edited" {
+  with_server(() => {
+    Department { hana, mia, bo, .. } = hire_department()
+    body = json.object().put("login", "ann.lea").put("name", "Ann Lee").put("manager", mia.id)
+    hired = hana.client.post("/employees", body.finish())
+    id = hired.text_at("id")
+    expect hired.text_at("login") == "ann.lea"
+    for reader in [hana, mia] {
+      expect profile_shown(reader, id).text_at("login") == "ann.lea"
+    }
+
+    expect not profile_shown(bo, id).contains("login")
+
+    expect hana.client.patch("/employees/{id}", `{"login":"ann.lee"}`).status() == 400
+    expect join("ann.lea", hired.text_at("code")).status() == 204
+    expect log_in("ann.lea").client.get("/me").text_at("login") == "ann.lea"
+
+    edit_employee(hana, hana, `{"name":"Hana Ito"}`)
+    expect hana.client.get("/me").text_at("login") == "hana"
+    expect not profile_shown(bo, hana.id).contains("login")
+  })
+}
+
 test "the directory comes in pages" {
   with_server(() => {
     hana = log_in("hana")
