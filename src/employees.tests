@@ -194,6 +194,38 @@ test "someone's overseers are shown their login, which can't be edited" {
   })
 }
 
+// Pieces of a login that's easily mistyped, or that the server might keep in another spelling.
+const login_pieces: List<Text> = ["ann", "Lee", ".", " ", "é", "e\u{301}", "ß", "İ", "@example.com"]
+type LoginPiece = Int where 0 <= it < 9
+
+test "whatever login is taken at a hiring, every profile shows one that logs that person in" (
+  pieces: [LoginPiece; 3],
+) {
+  with_server(() => {
+    hana = log_in("hana")
+    typed = pieces.map(piece => login_pieces[piece]).join("")
+    hired =
+      hana.client.post("/employees", json.object().put("login", typed).put("name", "Ann").finish())
+    if hired.status() != 201 {
+      expect refusal(hired) == "400 bad_name"
+      return
+    }
+
+    (id, login) = (hired.text_at("id"), hired.text_at("login"))
+    replies = [
+      profile_shown(hana, id),
+      hana.client.patch("/employees/{id}", `{"name":"Ann Lee"}`),
+      reinvite(hana, id),
+      reset(hana, id),
+    ]
+
+    expect join("fresh", replies[3].text_at("code")).status() == 204
+    me = log_in(login, "fresh password").client.get("/me")
+    expect me.text_at("id") == id and me.text_at("login") == login
+    for reply in replies { expect reply.text_at("login") == login }
+  })
+}
+
 test "the directory comes in pages" {
   with_server(() => {
     hana = log_in("hana")

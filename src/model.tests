@@ -82,6 +82,11 @@ fn Model.status(self, person: Int) -> Text {
   if @items.any(entry => entry.owner == person) { "leaving" } else { "cleared" }
 }
 
+// Mia oversees everyone but Hana.
+fn oversees(reader: Int, person: Int) -> Bool {
+  reader == person or reader == 0 or (reader == 1 and person != 0)
+}
+
 // Mia oversees everyone but Hana, and manages whoever is leaving.
 fn Model.sees_workload(self, reader: Int, person: Int) -> Bool {
   match reader {
@@ -296,7 +301,7 @@ fn Trial.take_step(edit self, step: Step) {
 
 data SeenItem is Json { id: Text, owner: Text, offered_to: Text?, declined_by: List<Text> }
 data SeenOffer is Json { id: Text, items: List<SeenItem> }
-data SeenProfile is Json { id: Text, workload: Int? }
+data SeenProfile is Json { id: Text, login: Text?, workload: Int? }
 data SeenMove is Json { item: Text, successor: Text, decision: Text }
 data SeenDecline is Json { by: Text }
 data SeenLeftover is Json { id: Text, declines: List<SeenDecline>, why: Text }
@@ -331,6 +336,7 @@ fn Trial.check_directory(self, reader: Int) {
   listed = up_to(@people.size).filter(at => reader == 0 or @model.status(at) != "cleared")
   expect json.decode<List<SeenProfile>>(page) == listed.map(at => SeenProfile {
     id: @people[at].id,
+    login: if oversees(reader, at) { names[at] } else { none },
     workload: if @model.sees_workload(reader, at) {
       @model.effort(@model.held_by(at))
     } else {
