@@ -31,6 +31,7 @@ Each has the answer that the service gives today.
 16. Nobody who has resigned hires, edits an employee, sends an invitation, resets a password or records
     another's resignation.
 17. Nobody edits or deletes an item that they own.
+18. Only someone's overseers are shown their login.
 
 ## Other rules
 Departures

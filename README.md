@@ -61,7 +61,7 @@ in personnel who haven't resigned.
 | `POST /join` | Anyone | `code`, `password`. A code works once, within a week |
 | `POST /login`, `POST /logout` | Anyone | Logging in takes `name` (the login) and `password` |
 | `GET /me`, `PUT /me/password` | Everyone | The second takes `old_password`, `new_password` |
-| `GET /employees`, `GET /employees/:id` | Everyone | Skills and manager. Only overseers see `status`. For `workload`, see below |
+| `GET /employees`, `GET /employees/:id` | Everyone | Skills and manager. Only overseers see `status` and `login`. For `workload`, see below |
 | `POST /employees` | Staying personnel | `login`, `name`, `skills?`, `manager?`, `is_personnel?`. Returns a `code` to give them |
 | `PATCH /employees/:id` | Staying personnel | Any of those but `login` |
 | `POST /employees/:id/invitation` | Staying personnel | A new `code`, for someone who hasn't joined. If their password has ever been reset, it's listed as a reset too |
@@ -83,6 +83,8 @@ in personnel who haven't resigned.
 | `GET /healthz` | Anyone | Whether the server is up |
 
 - A `kind` is `customer`, `system`, `equipment` or `signing_duty`. Items with the same `group` are related.
+- Every reply with a profile has `login`, the name that logs that person in, if it's for one of their
+  overseers. For everyone else the field is left out.
 - Someone's `workload` is shown to their overseers, and to the manager of anyone who has resigned and
   isn't yet cleared. For everyone else the field is left out.
 - `pass_to` is the id of someone else who works here, or the decline gets 400 `bad_colleague`. They get
@@ -119,6 +121,7 @@ Only someone's overseers are shown that they have resigned, and what they own. B
 - **Why a settlement is refused.** A manager who tries to settle a leaver's items on someone is told
   if that person has a conflicting duty or no room. They're told that the person is leaving only if
   nothing else is in the way, so asking that of someone who is staying hands the items over.
+- **A login that's the same as a name.** An admin's name is their login until someone edits the name.
 - **The ids of conflicting items,** on an item that they may see. An id tells when it was registered.
 
 A decline's reason is only for the leaver's manager and personnel. The leaver sees who declined, but
@@ -200,8 +203,9 @@ caller and what they sent, is only tested. So is that a valid request goes throu
 - The GETs that return items show one only to its owner's overseers and whoever it's offered to. That
   no other reply gives an item away is only tested.
 - A profile from a GET has the workload exactly when the reader is one of that person's overseers or
-  manages someone who is leaving, and the status exactly when they're an overseer. That the writes
-  which return a profile answer only personnel is tested.
+  manages someone who is leaving, and the status and the login exactly when they're an overseer. That
+  the login is the one that logs them in, and that the writes which return a profile answer only
+  personnel, are only tested.
 - A departure is shown only to the leaver's overseers, and a clearance record only to personnel. Each
   has all of that leaver's handovers as they were recorded, and nobody else's. So a departure still
   names the items that were handed over.

@@ -226,6 +226,18 @@ test "whatever login is taken at a hiring, every profile shows one that logs tha
   })
 }
 
+test "a directory that's read during a hiring has the login of everyone in it" {
+  with_server(() => {
+    hana = log_in("hana")
+    (_, page) = simulate(
+      only: [],
+      () => tasks.all(() => invite(hana, "ann"), () => hana.client.get("/employees")),
+    )
+    logins = json.decode<List<Profile>>(page.json_at("results")).filter_map(one => one.login)
+    expect logins == if page.int_at("results.size") == 1 { ["hana"] } else { ["hana", "ann"] }
+  })
+}
+
 test "the directory comes in pages" {
   with_server(() => {
     hana = log_in("hana")

@@ -83,7 +83,7 @@ fn take_step(edit state: State, edit tx: Tx, step: Step) {
     }
     :read_all => {
       for user in ["hana", "ann"] {
-        _ = employees.directory(state, user, Paging { limit: 2 })
+        _ = employees.directory(state, id => copy id, user, Paging { limit: 2 })
         _ = items.owned_items(state, user, "ann", Paging { limit: 2 })
         _ = offers.open_offers(state, user)
         _ = departures.open_departures(state, user, Paging { limit: 2 })

@@ -4,7 +4,7 @@ import error
 import json
 import ./clearances
 import ./departures
-import ./employees
+import ./employees { Logins }
 import ./items
 import ./leftovers
 import ./offers
@@ -27,11 +27,11 @@ pub type Get =
   | clearances(Paging)
   | clearance(id: Text)
 
-fn reply_to(state: State, user: Str, get: Get) -> Text {
+fn reply_to(state: State, logins: Logins, user: Str, get: Get) -> Text {
   match get {
-    :me => json.encode(employees.own_profile(state, user))
-    :directory(paging) => json.encode(employees.directory(state, user, paging))
-    :profile(id) => json.encode(employees.find_profile(state, user, id))
+    :me => json.encode(employees.own_profile(state, logins, user))
+    :directory(paging) => json.encode(employees.directory(state, logins, user, paging))
+    :profile(id) => json.encode(employees.find_profile(state, logins, user, id))
     :resets(id, paging) => json.encode(resets.resets_of(state, user, id, paging))
     :owned_items(owner, paging) => json.encode(items.owned_items(state, user, owner, paging))
     :item(id) => json.encode(items.find_item(state, user, id))
@@ -45,13 +45,14 @@ fn reply_to(state: State, user: Str, get: Get) -> Text {
 
 type Outcome = replied(Text) | refused(error.Error)
 
-fn outcome_of(state: State, user: Str, get: Get) -> Outcome {
-  :replied(reply_to(state, user, get) catch refusal { return :refused(refusal) })
+fn outcome_of(state: State, logins: Logins, user: Str, get: Get) -> Outcome {
+  :replied(reply_to(state, logins, user, get) catch refusal { return :refused(refusal) })
 }
 
 // The offers and the clearance that follow a resignation do show, as README.md says.
 pub fn resignation_changes_no_reply(
   edit state: State,
+  logins: Logins,
   user: Str,
   get: Get,
   leaver: Text,
@@ -59,15 +60,16 @@ pub fn resignation_changes_no_reply(
 ) -> ProofOnly<Bool> fails nothing {
   claim if not (old state).is_overseer(user, leaver) { result }
 
-  before = outcome_of(state, user, get)
+  before = outcome_of(state, logins, user, get)
   state.departures.put(leaver, departure)
-  after = outcome_of(state, user, get)
+  after = outcome_of(state, logins, user, get)
   proof_only(identical(before, after))
 }
 
 // `leftovers.left_by` claims who reads that list, and which reasons it has.
 pub fn reason_changes_no_other_reply(
   edit state: State,
+  logins: Logins,
   user: Str,
   get: Get,
   key: (Text, Text),
@@ -75,8 +77,8 @@ pub fn reason_changes_no_other_reply(
 ) -> ProofOnly<Bool> fails nothing {
   claim if get is not :leftovers(_, _) { result }
 
-  before = outcome_of(state, user, get)
+  before = outcome_of(state, logins, user, get)
   state.reasons.put(key, reason)
-  after = outcome_of(state, user, get)
+  after = outcome_of(state, logins, user, get)
   proof_only(identical(before, after))
 }

@@ -18,7 +18,7 @@ data Offers is Json { results: List<Added> }
 data Record is Json { handovers: List<json.RawJson> }
 data Item is Json { offered_to: Text? = none }
 data Departure is Json { items: List<Item> }
-data Entry is Json { workload: Int? = none, why: Text? = none }
+data Entry is Json { login: Text? = none, workload: Int? = none, why: Text? = none }
 data Entries is Json { results: List<Entry>, next: Text? = none }
 
 // Starts the server, and waits until it says that it's ready. Its log of each write is left out.
@@ -191,6 +191,10 @@ pub fn run(item_count: Int, conflicts_each: Int, long_skills_each: Int = 0) {
   if directory.size != employee_count
       or directory.count(it => it.workload is not none) != others.size + 1 {
     panic("the directory shows the wrong workloads")
+  }
+
+  if directory.count(it => it.login is not none) != others.size + 1 {
+    panic("the directory shows the wrong logins")
   }
 
   // The heir passes them all to Gus, who lacks one of their skills.
