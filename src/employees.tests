@@ -300,6 +300,22 @@ test "a manager sees every workload, but no more statuses, until their leaver is
   })
 }
 
+test "a manager sees their report's workload only while they manage a leaver" {
+  with_server(() => {
+    Department { hana, bo, .. } = hire_department()
+    cy = hire(hana, "cy")
+    ed = hire(hana, "ed", manager: cy.id)
+    laptop = register(hana, ed, "Laptop", ["it"], effort: 3)
+    expect workloads_shown(cy) == "cy 0"
+    expect cy.client.get("/employees/{ed.id}/items").text_at("results.0.id") == laptop
+
+    resign(ed)
+    expect workloads_shown(cy) == "hana 0, mia 0, pat 0, quin 0, bo 0, cy 0, ed 3"
+    expect settle(cy, ed, bo, [laptop]).text_at("status") == "cleared"
+    expect workloads_shown(cy) == "cy 0"
+  })
+}
+
 test "a leaver's new manager sees every workload, and the old one stops" {
   with_server(() => {
     Firm { hana, mia, ann, cy, .. } = hire_firm()

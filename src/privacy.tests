@@ -7,7 +7,7 @@ import server/two_worlds
 import ./handover
 import ./scenes {
   answer, decline_because, decline_naming, edit_employee, first_offer, hire, invite, log_in,
-  mark_conflict, Person, refusal, register, resign, settle, with_server,
+  mark_conflict, Person, refusal, register, resign, settle, whereabouts, with_server,
 }
 import ./state { Conflict, Description, Employee, Item, max_items_each }
 
@@ -183,6 +183,38 @@ test "naming a colleague in a decline doesn't tell that they have resigned" {
 
     // The other offer is left for the writes that Cy tries afterwards.
     expect decline_naming(cy, ann.id, [pay]).status() == 204
+  })
+}
+
+test "a decliner can't tell from a report's profile that the colleague they named has resigned" {
+  with_server(() => {
+    hana = log_in("hana")
+    (mia, cy) = (hire(hana, "mia"), hire(hana, "cy", ["sql"]))
+    (ann, di) = (hire(hana, "ann", manager: mia.id), hire(hana, "di", manager: mia.id))
+    ed = hire(hana, "ed", ["sql"], cy.id)
+    billing = register(hana, ann, "Billing", ["sql"], effort: 7)
+    _ = register(hana, di, "Laptop", ["it"])
+    paths: List<Text> = [
+      "/employees",
+      "/employees/{ed.id}",
+      "/employees/{ed.id}/items",
+      "/employees/{di.id}",
+    ]
+    before = paths.map(path => cy.client.get(path).body)
+
+    is_leaving = each(true, false)
+    if is_leaving { resign(di) }
+    resign(ann)
+    expect decline_naming(cy, di.id).status() == 204
+    expect whereabouts(hana, billing) == if is_leaving { "ann -> ed" } else { "ann -> di" }
+    expect paths.map(path => cy.client.get(path).body) == before
+
+    seen = cy.client.get("/employees/{ed.id}")
+    expect seen.text_at("status") == "employed" and not seen.contains("workload")
+    for reader in [ed, mia, hana] {
+      expect reader.client.get("/employees/{ed.id}").int_at("workload")
+        == if is_leaving { 7 } else { 0 }
+    }
   })
 }
 
