@@ -87,11 +87,11 @@ fn oversees(reader: Int, person: Int) -> Bool {
   reader == person or reader == 0 or (reader == 1 and person != 0)
 }
 
-// Mia oversees everyone but Hana, and manages whoever is leaving.
+// Mia manages whoever is leaving.
 fn Model.sees_workload(self, reader: Int, person: Int) -> Bool {
   match reader {
     0 => true
-    1 => person != 0 or up_to(@people.size).any(one => @status(one) == "leaving")
+    1 => person == reader or up_to(@people.size).any(one => @status(one) == "leaving")
     else => person == reader
   }
 }

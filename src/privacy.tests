@@ -9,7 +9,7 @@ import ./scenes {
   answer, decline_because, decline_naming, edit_employee, first_offer, hire, invite, log_in,
   mark_conflict, Person, refusal, register, resign, settle, whereabouts, with_server,
 }
-import ./state { Conflict, Description, Employee, Item, max_items_each }
+import ./state { Conflict, Description, Employee, Item, max_items_each, Offer }
 
 with scenarios
 
@@ -301,4 +301,57 @@ test "a resignation changes a settlement's answer only if it would have gone thr
   if_staying = try_settling(copy state, ids)
   handover.resign(edit state, edit tx, "ann")
   expect try_settling(state, ids) == if if_staying == "" { "not_staying" } else { if_staying }
+}
+
+// Each of five colleagues owns one item, and has a drawn manager and place in personnel.
+type Who = Int where 0 <= it < 5
+data Colleague { manager: Who?, is_personnel: Bool, is_leaving: Bool }
+
+fn company_of(colleagues: [Colleague]) -> State {
+  var state = State {}
+  for at, one in colleagues {
+    (id, manager) = ("{at}", one.manager.map(other => "{other}"))
+    state.employees.insert(id, Employee { name: id, manager, is_personnel: one.is_personnel })
+    add_item(edit state, id, id)
+    if one.is_leaving {
+      state.departures.insert(id, Departure { resigned_at: Moment.epoch(), recorded_by: id })
+    }
+  }
+
+  state
+}
+
+fn all_read_by(state: State, reader: Int) -> List<Text> {
+  var gets: List<Get> = [:me, :directory(Paging {}), :offers, :clearances(Paging {})]
+  for id in state.employees.all().keys() {
+    gets += [:profile(id), :resets(id, Paging {}), :owned_items(id, Paging {}), :item(id)]
+    gets += [:departure(id), :leftovers(id, Paging {}), :clearance(id)]
+  }
+
+  gets.map(get => reply_to(state, id => copy id, "{reader}", get) catch refused { "{refused}" })
+}
+
+// Where an offer goes can tell who has resigned.
+test "only its leaver, its successor, personnel and leavers' managers can tell that there's an offer" (
+  drawn: [Colleague; 5],
+  leaver: Who,
+  successor: Who,
+) {
+  var colleagues = copy drawn
+  colleagues[leaver].is_leaving = true
+  before = company_of(colleagues)
+  var after = copy before
+  expect after.items.update("{leaver}", item => {
+    item.offer = Offer { id: "offer", successor: "{successor}" }
+  })
+
+  for reader in 0..colleagues.size {
+    may_tell = reader == leaver
+      or reader == successor
+      or colleagues[reader].is_personnel
+      or colleagues.any(one => one.is_leaving and one.manager == reader)
+    if not may_tell {
+      expect all_read_by(after, reader) == all_read_by(before, reader)
+    }
+  }
 }

@@ -221,7 +221,7 @@ pub spec fn State.may_see_item(self, user: Str, id: Str) -> Bool {
 }
 
 pub spec fn State.may_see_workload(self, user: Str, person: Str) -> Bool {
-  @is_overseer(user, person) or @is_a_leavers_manager(user)
+  user == person or @is_in_personnel(user) or @is_a_leavers_manager(user)
 }
 
 pub spec fn State.is_a_leavers_manager(self, user: Str) -> Bool {
