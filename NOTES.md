@@ -3,11 +3,7 @@
 ## Open questions
 Each has the answer that the service gives today.
 
-1. **What if a decline names a colleague who is leaving, has a conflicting duty or has no room?**
-   Rules 2, 3 and 7 come first, so those items are proposed afresh. The decline still gets 204, since
-   a refusal would tell the decliner what rule 8 keeps from them. One who sees that departure, or
-   every workload, can still tell that the colleague was passed over.
-2. **Is marking or lifting a conflict an edit of its two items?** No, so someone in personnel may still
+1. **Is marking or lifting a conflict an edit of its two items?** No, so someone in personnel may still
    do that for an item that they own. It takes no item out of their handover.
 
 ## What must always hold
@@ -20,7 +16,7 @@ Each has the answer that the service gives today.
 7. Nobody owns and is offered more than 1,000 items in all.
 8. Only someone's overseers are shown that they have resigned, and what they own. README.md lists
    what others can still learn.
-9. Nobody is shown a workload but that person's overseers and the manager of someone who is leaving.
+9. Nobody is shown a workload but that person, personnel and the manager of someone who is leaving.
 10. Only personnel can reset a password, and afterwards no earlier password, token or code opens that
     account. Nor does any code that the account sent earlier open any account.
 11. Every reset is on record, and that record is never edited or removed.
@@ -74,7 +70,8 @@ Answers
   is named. That limit doesn't hold back the manager's proposals, or an offer that's withdrawn.
 - A colleague who is named gets one new offer of the decline's other items, whatever their skills. It
   leaves out those that they have declined, or that conflict with one that they own or are offered. If
-  they're short of room, they get those registered first. If they're leaving, they get none.
+  they're short of room, they get those registered first. If they're leaving, they get none. The decline
+  gets 204 all the same.
 - The rest of a decline's items are then proposed afresh at once, together, in the order they were
   registered. No other waiting item is.
 - The name isn't kept, so it plays no part in later proposals, even if that offer is withdrawn.

@@ -85,8 +85,8 @@ in personnel who haven't resigned.
 - A `kind` is `customer`, `system`, `equipment` or `signing_duty`. Items with the same `group` are related.
 - Every reply with a profile has `login`, the name that logs that person in, if it's for one of their
   overseers. For everyone else the field is left out.
-- Someone's `workload` is shown to their overseers, and to the manager of anyone who has resigned and
-  isn't yet cleared. For everyone else the field is left out.
+- Someone's `workload` is shown to them, to personnel, and to the manager of anyone who has resigned and
+  isn't yet cleared. For everyone else the field is left out, even for their own manager.
 - `pass_to` is the id of someone else who works here, or the decline gets 400 `bad_colleague`. They get
   one new offer, whatever their skills. It leaves out what they have declined, have a conflicting duty
   for or have no room for, and everything if they're leaving. That's proposed afresh, and the reply is
@@ -106,14 +106,14 @@ Only someone's overseers are shown that they have resigned, and what they own. B
 - **Every workload, while they manage a leaver.** A workload is the total effort of what someone owns
   and is offered. When anyone else resigns, the successors' workloads rise at once, by up to the
   leaver's own, which then falls with each handover. So such a manager can guess who else is leaving.
-- **That someone they manage has an offer.** Any manager sees that person's workload rise,
-  with no new item to explain it. So they can tell that someone has resigned, and may guess who
-  from the skills in the directory.
+- **That someone they manage has taken an item over.** Any manager sees that person's items, though not
+  their offers. So one who declined that item and named a colleague can tell, once it's handed over, that
+  the colleague didn't get it. They can't see whether the colleague declined it or was passed over.
 - **That they have gone.** Once cleared, they drop out of the directory.
 - **What an offer shows.** Its successor sees its items, the leaver who owns them, and who declined them.
   By naming a colleague in a decline, they can choose who sees that next.
-- **That a colleague whom they named was passed over,** if they oversee that departure or see that
-  colleague's workload. So they can test whether someone is leaving or has a conflicting duty, and
+- **That a colleague whom they named was passed over,** if they oversee that departure or see every
+  workload. So they can test whether someone is leaving or has a conflicting duty, and
   with an item that has no conflicts, it's a resignation or a lack of room. The reply tells nothing.
 - **What a departure shows.** Its overseers see who is offered each item, and who got it. If an offer
   moves on or skips someone, they can guess that the person has resigned or has a conflicting duty.
@@ -202,7 +202,7 @@ caller and what they sent, is only tested. So is that a valid request goes throu
 **Proved of what people read** (src/privacy.stet, and the function behind each GET):
 - The GETs that return items show one only to its owner's overseers and whoever it's offered to. That
   no other reply gives an item away is only tested.
-- A profile from a GET has the workload exactly when the reader is one of that person's overseers or
+- A profile from a GET has the workload exactly when the reader is that person, is in personnel or
   manages someone who is leaving, and the status and the login exactly when they're an overseer. That
   the login is the one that logs them in, and that the writes which return a profile answer only
   personnel, are only tested.

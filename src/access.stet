@@ -86,7 +86,10 @@ pub fn Viewer.sees_profile(self, state: State, id: Str) -> Bool {
   state.works_here(id) or (@is_personnel and state.employees.has(id))
 }
 
-// Workloads give a resignation away, but a leaver's manager needs them all to choose successors.
+pub fn Viewer.is_self(self, id: Str) -> Bool { id == @id }
+
+// Workloads give a resignation away, even a report's, so anyone else sees only their own. A
+// leaver's manager needs them all to choose successors.
 pub fn Viewer.sees_every_workload(self, state: State) -> Bool {
   @is_personnel or state.manages_a_leaver(@id)
 }

@@ -56,7 +56,7 @@ spec fn Profile.is_right_for(self, state: State, logins: Logins, user: Str) -> B
     and @login == (if state.is_overseer(user, @id) { some(logins(@id)) } else { none })
 }
 
-// All of it, which is only for the employee's overseers.
+// All of it, which is only for the employee and personnel.
 fn profile(state: State, id: Str, login: Str) -> Profile {
   employee = state.employee(id)
   Profile {
@@ -80,12 +80,12 @@ fn profile_for(
   sees_every_workload: Bool,
 ) -> Profile {
   whole = profile(state, id, logins(id))
-  if viewer.oversees(state, id) { return whole }
+  is_overseer = viewer.oversees(state, id)
   Profile {
     ..whole,
-    login: none,
-    workload: if sees_every_workload { whole.workload } else { none },
-    status: none,
+    login: if is_overseer { whole.login } else { none },
+    workload: if sees_every_workload or viewer.is_self(id) { whole.workload } else { none },
+    status: if is_overseer { whole.status } else { none },
   }
 }
 

@@ -288,7 +288,7 @@ test "an offer to someone else changes nothing in a colleague's directory" {
 test "a manager sees every workload, but no more statuses, until their leaver is cleared" {
   with_server(() => {
     Firm { mia, ann, bo, .. } = hire_firm()
-    expect workloads_shown(mia) == "mia 0, ann 7"
+    expect workloads_shown(mia) == "mia 0"
 
     resign(ann)
     expect workloads_shown(mia) == "hana 0, pat 0, mia 0, ann 7, bo 7, cy 0"

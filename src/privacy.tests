@@ -238,7 +238,6 @@ test "what a colleague can still learn, as README.md lists it" {
     edit_employee(hana, cy, json.object().put("manager", di.id).finish())
     _ = register(hana, ann, "Returns", ["tax"], effort: 3)
     resign(ann)
-    expect di.client.get("/employees/{cy.id}").int_at("workload") == 3
     expect cy.client.get("/offers").text_at("results.0.items.0.owner") == ann.id
 
     (lee, keys) = add_leaver(hana, max)
@@ -248,6 +247,7 @@ test "what a colleague can still learn, as README.md lists it" {
     expect max.client.get("/employees/{ann.id}").status() == 200
     expect answer(cy, first_offer(cy), "accept") == 204
     expect max.client.get("/employees/{ann.id}").status() == 404
+    expect di.client.get("/employees/{cy.id}/items").text_at("results.0.name") == "Returns"
   })
 }
 

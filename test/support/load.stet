@@ -188,8 +188,7 @@ pub fn run(item_count: Int, conflicts_each: Int, long_skills_each: Int = 0) {
   // The heir manages nearly everyone, but no leaver, so each page has to check all of them.
   successor = log_in("heir")
   directory = read_all(successor, "/employees", "the whole directory")
-  if directory.size != employee_count
-      or directory.count(it => it.workload is not none) != others.size + 1 {
+  if directory.size != employee_count or directory.count(it => it.workload is not none) != 1 {
     panic("the directory shows the wrong workloads")
   }
 
