@@ -238,5 +238,20 @@ pub fn run(item_count: Int, conflicts_each: Int, long_skills_each: Int = 0) {
 
   if read_all(hana, resets, "all the resets").size != reset_count { panic("a reset is lost") }
 
+  // Hana hired everyone, so her reset ends nearly 10,000 codes.
+  _ = hana.request("/employees/{fay.id}", web.Request {
+    method: "PATCH",
+    body: :json(`{"is_personnel":true}`),
+  })
+
+  hanas_id = hana.get_json<Added>("/me").id
+  expect_status(
+    201,
+    "Hana's reset",
+    () => decliner.send("/employees/{hanas_id}/password-resets", post()),
+  )
+  ended = json.object().put("code", spare.code).put("password", password).finish()
+  expect_status(403, "a code that she sent", () => decliner.send("/join", post(ended)))
+
   if exec.stop(server, :term, 10s) is not :exited(0) { panic("the server didn't stop cleanly") }
 }
