@@ -159,7 +159,7 @@ caller and what they sent, is only tested. So is that a valid request goes throu
 - Only staying personnel make one, and only for someone else who hasn't been cleared. No other code
   calls the library to take a password away. That it ends every earlier password, token and code, and
   the codes that the account has sent, is only tested.
-- Only staying personnel send a new invitation. No other code makes a code, except for a hiring.
+- Only staying personnel send a new invitation. Only that, a reset and a hiring ask the library for a code.
 - Who made it, and when, is recorded in the same change. A new invitation is recorded too, in its
   sender's name, exactly when the person has had a reset before.
 - Someone's resets are shown exactly to their overseers who still work here. What that list holds is
@@ -230,6 +230,8 @@ caller and what they sent, is only tested. So is that a valid request goes throu
 - Exactly who is offered what. src/model.tests predicts every offer, workload, leftover and handover,
   on generated steps.
 - Exactly which codes work. src/codes.tests predicts that, on generated steps.
+- That an offer changes no GET's reply, except for its leaver, its successor, personnel and the managers
+  of leavers. src/privacy.tests compares them in generated companies.
 - That no other reply depends on a resignation or on what someone owns, beyond what's listed above.
   src/privacy.tests compares colleagues' reads and writes with each secret and without it. Nothing
   checks how long a reply takes.
