@@ -87,10 +87,7 @@ in personnel who haven't resigned.
   overseers. For everyone else the field is left out.
 - Someone's `workload` is shown to them, to personnel, and to the manager of anyone who has resigned and
   isn't yet cleared. For everyone else the field is left out, even for their own manager.
-- `pass_to` is the id of someone else who works here, or the decline gets 400 `bad_colleague`. They get
-  one new offer, whatever their skills. It leaves out what they have declined, have a conflicting duty
-  for or have no room for, and everything if they're leaving. That's proposed afresh, and the reply is
-  204 all the same.
+- `pass_to` is the id of someone else who works here, or the decline gets 400 `bad_colleague`.
 - A leftover's `why` is `no_skills`, `declined` or `unplaced`, as NOTES.md defines them. Its `declines`
   come oldest first, each with `by` and any `reason`. No other reply has a reason.
 - A departure and a clearance have the leaver's id.
@@ -123,9 +120,7 @@ Only someone's overseers are shown that they have resigned, and what they own. B
   nothing else is in the way, so asking that of someone who is staying hands the items over.
 - **A login that's the same as a name.** An admin's name is their login until someone edits the name.
 - **The ids of conflicting items,** on an item that they may see. An id tells when it was registered.
-
-A decline's reason is only for the leaver's manager and personnel. The leaver sees who declined, but
-not why.
+- **Whatever the time that a reply takes gives away.** The service doesn't try to hide that.
 
 A leaver in personnel could still read reasons through an account that they made or took before
 resigning, or with a code that they sent then.
