@@ -1,6 +1,8 @@
 import json
 import server/scenarios
-import ./scenes { hire, log_in, mark_conflict, refusal, register, with_server }
+import ./scenes {
+  edit_employee, hire, log_in, mark_conflict, refusal, register, resign, with_server,
+}
 
 with scenarios
 
@@ -26,6 +28,22 @@ test "only personnel mark a conflict, and only between two real items" {
     expect refusal(ann.client.put("/items/{pay}/conflicts/{audit}", "")) == "403 not_allowed"
     expect refusal(hana.client.put("/items/{pay}/conflicts/{pay}", "")) == "400 same_item"
     expect hana.client.put("/items/{pay}/conflicts/nothing", "").status() == 404
+  })
+}
+
+test "someone in personnel marks and lifts a conflict between their own items, even as a leaver" {
+  with_server(() => {
+    hana = log_in("hana")
+    pat = hire(hana, "pat")
+    edit_employee(hana, pat, `{"is_personnel":true}`)
+    (pay, audit) = (register(hana, pat, "Pay", ["it"]), register(hana, pat, "Audit", ["it"]))
+    for is_leaving in [false, true] {
+      if is_leaving { resign(pat) }
+      mark_conflict(pat, pay, audit)
+      expect pat.client.get("/items/{pay}").json_at("conflicts") == json.encode([audit])
+      expect pat.client.delete("/items/{pay}/conflicts/{audit}").status() == 204
+      expect pat.client.get("/items/{pay}").json_at("conflicts") == "[]"
+    }
   })
 }
 

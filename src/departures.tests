@@ -1,6 +1,6 @@
 import json
 import server/scenarios
-import ./scenes { hire, log_in, refusal, register, resign, status_of, with_server }
+import ./scenes { hire, invite, log_in, refusal, register, resign, status_of, with_server }
 
 with scenarios
 
@@ -67,5 +67,15 @@ test "someone who owns nothing is cleared at once, which ends their rights" {
 
     van = json.object().put("owner", pat.id).put("name", "Van").put("kind", "equipment")
     expect refusal(hana.client.post("/items", van.finish())) == "400 bad_owner"
+  })
+}
+
+test "someone who is cleared can log in just to see their profile, and their login stays taken" {
+  with_server(() => {
+    hana = log_in("hana")
+    resign(hire(hana, "bo"))
+    bo = log_in("bo")
+    expect status_of(bo) == "cleared" and refusal(bo.client.get("/offers")) == "403 cleared"
+    expect refusal(invite(hana, "bo")) == "409 taken"
   })
 }

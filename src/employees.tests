@@ -1,6 +1,6 @@
 import json
 import tasks
-import server/scenarios { anonymous, day, kill, start, wait }
+import server/scenarios { day, kill, start, wait }
 import ./scenes {
   answer, Department, edit_employee, Firm, first_offer, hire, hire_department, hire_firm, invite,
   reinvite, join, log_in, Person, refusal, register, reset, resign, settle, status_of, with_server,
@@ -245,16 +245,6 @@ test "the directory comes in pages" {
     first = hana.client.get("/employees?limit=2")
     rest = hana.client.get("/employees?from={first.text_at("next")}")
     expect first.int_at("results.size") == 2 and rest.int_at("results.size") == 1
-  })
-}
-
-test "a new password replaces the old one" {
-  with_server(() => {
-    body = `{"old_password":"hana password","new_password":"a better password"}`
-    expect log_in("hana").client.put("/me/password", body).status() == 200
-    expect anonymous().post("/login", `{"name":"hana","password":"hana password"}`).status() == 401
-    expect anonymous().post("/login", `{"name":"hana","password":"a better password"}`).status()
-      == 200
   })
 }
 

@@ -1,4 +1,4 @@
-import json
+import json { Json }
 import server/scenarios
 import ./scenes {
   Department, hire, hire_department, log_in, refusal, register, resign, with_server,
@@ -57,6 +57,39 @@ test "an item needs a real owner, which an edit can't change" {
     van = register(hana, hire(hana, "ann"), "Van")
     expect hana.client.patch("/items/{van}", json.object().put("owner", hana.id).finish()).status()
       == 400
+  })
+}
+
+// An item at every limit. Its fields have plain types, so that a test can go past them.
+data Largest is Json {
+  owner: Text,
+  name: Text = "é".repeat(120),
+  kind: Kind = :system,
+  skills: List<Text> = List.filled_by(10, n => "skill {n}"),
+  effort: Int = 1_000,
+  group: Text = "g".repeat(40),
+}
+
+test "an item may reach each of its limits but not pass it, and an edit can take its group away" {
+  with_server(() => {
+    hana = log_in("hana")
+    largest = Largest { owner: hire(hana, "bo").id }
+    added = hana.client.post("/items", json.encode(largest))
+    expect added.status() == 201
+    for past_a_limit in [
+      Largest { ..largest, name: "é".repeat(121) },
+      Largest { ..largest, skills: largest.skills + ["one more"] },
+      Largest { ..largest, effort: 0 },
+      Largest { ..largest, effort: 1_001 },
+      Largest { ..largest, group: "g".repeat(41) },
+    ] {
+      expect hana.client.post("/items", json.encode(past_a_limit)).status() == 400
+    }
+
+    edited = hana.client.patch("/items/{added.text_at("id")}", `{"group":null}`)
+    expect edited.status() == 200 and added.text_at("group") == largest.group
+    expect edited.body == added.body.replace(`"group":` + "\"{largest.group}\",", "")
+    expect not edited.contains("group")
   })
 }
 

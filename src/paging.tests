@@ -1,5 +1,5 @@
 import server/scenarios
-import ./scenes { hire_team, Person, register, resign, Team, with_server }
+import ./scenes { hire_team, invite, log_in, Person, register, resign, Team, with_server }
 
 with scenarios
 
@@ -34,5 +34,18 @@ test "leftovers come in pages, which skip the items that are on offer" {
 
     resign(ann)
     expect two_pages(mia, "/departures/{ann.id}/leftovers") == ["Van", "Keys"]
+  })
+}
+
+test "a page has 50 results, unless a limit of 1 to 200 is given" {
+  with_server(() => {
+    hana = log_in("hana")
+    for n in 0..50 { expect invite(hana, "hire{n}").status() == 201 }
+    (usual, longest) = (hana.client.get("/employees"), hana.client.get("/employees?limit=200"))
+    expect usual.int_at("results.size") == 50 and not usual.text_at("next").is_empty()
+    expect longest.int_at("results.size") == 51 and not longest.contains("next")
+    for limit in [0, 201] {
+      expect hana.client.get("/employees?limit={limit}").status() == 400
+    }
   })
 }

@@ -1,7 +1,7 @@
 import json
 import server/scenarios
 import ./scenes {
-  Acme, Agency, answer, edit_employee, first_offer, hire_agency, offers_of, register_acme,
+  Acme, Agency, answer, edit_employee, first_offer, hire_agency, offers_of, register_acme, hire,
   hire_team, invite, log_in, mark_conflict, refusal, register, resign, settle, Team, whereabouts,
   with_server,
 }
@@ -75,6 +75,21 @@ test "a conflict that's marked later undoes the offer that it rules out" {
     }
 
     expect ids.all(id => whereabouts(hana, id) == "ann -> cy")
+  })
+}
+
+test "a conflict between two offers to one person withdraws that of the first item in the path" {
+  with_server(() => {
+    hana = log_in("hana")
+    (ann, bo, cy) = (hire(hana, "ann"), hire(hana, "bo", ["sql"]), hire(hana, "cy", ["sql"]))
+    _ = register(hana, cy, "Van", effort: 5)
+    (pay, audit) = (register(hana, ann, "Pay", ["sql"]), register(hana, ann, "Audit", ["sql"]))
+    resign(ann)
+    expect offers_of(bo) == ["Pay", "Audit"]
+    offer = first_offer(bo)
+
+    mark_conflict(hana, audit, pay)
+    expect offers_of(cy) == ["Audit"] and offers_of(bo) == ["Pay"] and first_offer(bo) == offer
   })
 }
 
@@ -156,6 +171,21 @@ test "a tie goes to the first by name, whoever is shorter or was hired first" {
     resign(hana)
     expect ids.map(id => whereabouts(hana, id))
       == ["hana -> abigail", "hana -> bea", "hana -> christopher", "hana -> zo"]
+  })
+}
+
+test "names are ordered by code point, so capitals come first and accents last" {
+  with_server(() => {
+    hana = log_in("hana")
+    for at, name in ["Émile", "adam", "Zoe"] {
+      body = json.object().put("login", "hire{at}").put("name", name).put("skills", ["sql"])
+      expect hana.client.post("/employees", body.finish()).status() == 201
+    }
+
+    ann = hire(hana, "ann")
+    ids = ["A", "B", "C"].map(name => register(hana, ann, name, ["sql"]))
+    resign(ann)
+    expect ids.map(id => whereabouts(hana, id)) == ["ann -> Zoe", "ann -> adam", "ann -> Émile"]
   })
 }
 

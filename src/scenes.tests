@@ -13,6 +13,7 @@ pub data Person { id: Text, client: TestClient }
 pub fn log_in(name: Str, password: Text? = none) -> Person {
   body = json.object().put("name", name).put("password", password else "{name} password").finish()
   reply = anonymous().post("/login", body)
+  expect reply.status() == 200
   Person { id: reply.text_at("id"), client: as_user(name).with_login(reply) }
 }
 
