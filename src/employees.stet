@@ -1,141 +1,21 @@
-// The routes for the company's employees.
+// The routes with which personnel hire and edit employees.
 import error
 import json { Json }
 import client/new_token { NewToken }
 import server/auth
 import server/http { Created, Reply, Request, Response, SignedIn }
-import server/members { Members }
+import server/members
 import server/password_reset
 import server/saved_state { Tx }
 import server/verbs { Verbs }
 import ./access
-import ./paging { Page, Paging }
-import ./state { database, Employee, EmployeeSkills, max_employees, Name, Reset, State, Status }
+import ./profiles { Logins }
+import ./state { database, Employee, EmployeeSkills, max_employees, Name, Reset, State }
 
 pub fn add_routes(edit router: http.Router<Text>) {
-  router.read("GET /me", show_me)
-  router.read("GET /employees", list)
-  router.read("GET /employees/:id", show)
   router.write("POST /employees", add)
   router.write("PATCH /employees/:id", change)
   router.write("POST /employees/:id/invitation", invite_again)
-}
-
-pub data Profile is Json {
-  id: Text,
-  login: Text?,
-  name: Text,
-  skills: List<Text>,
-  manager: Text?,
-  is_personnel: Bool,
-  workload: Int?,
-  status: Status?,
-}
-
-// Gives an employee's login, by their id. The library keeps those apart from the State.
-pub type Logins = pure fn(Str) -> Text
-
-fn login_in(accounts: Members, id: Str) -> Text {
-  accounts.get(id)?.name else panic("every employee has an account")
-}
-
-// The accounts are fetched last, so they include everyone in the State, even during a hiring.
-fn read_with_logins<T: Copy + Owned>(
-  request: Request,
-  f: pure fn(State, Members) -> T fails error.Error,
-) -> T {
-  snapshot = database.state()
-  accounts = database.members()
-  saved_state.read(request, snapshot, state => f(state, accounts))
-}
-
-// The workload, status and login are each true if `user` may see them, and otherwise left out.
-spec fn Profile.is_right_for(self, state: State, logins: Logins, user: Str) -> Bool {
-  @workload == (if state.may_see_workload(user, @id) { some(state.workload(@id)) } else { none })
-    and @status == (if state.is_overseer(user, @id) { some(state.status(@id)) } else { none })
-    and @login == (if state.is_overseer(user, @id) { some(logins(@id)) } else { none })
-}
-
-// All of it, which is only for the employee and personnel.
-fn profile(state: State, id: Str, login: Str) -> Profile {
-  employee = state.employee(id)
-  Profile {
-    id,
-    login,
-    name: employee.name,
-    skills: employee.skills,
-    manager: employee.manager,
-    is_personnel: employee.is_personnel,
-    workload: state.workload(id),
-    status: state.status(id),
-  }
-}
-
-// `sees_every_workload` takes a walk of the viewer's reports, so a list works it out just once.
-fn profile_for(
-  viewer: access.Viewer,
-  state: State,
-  logins: Logins,
-  id: Str,
-  sees_every_workload: Bool,
-) -> Profile {
-  whole = profile(state, id, logins(id))
-  is_overseer = viewer.oversees(state, id)
-  Profile {
-    ..whole,
-    login: if is_overseer { whole.login } else { none },
-    workload: if sees_every_workload or viewer.is_self(id) { whole.workload } else { none },
-    status: if is_overseer { whole.status } else { none },
-  }
-}
-
-fn show_me(caller: SignedIn<Text>, request: Request) -> Profile {
-  read_with_logins(
-    request,
-    (state, accounts) => own_profile(state, id => login_in(accounts, id), caller.id),
-  )
-}
-
-pub fn own_profile(state: State, logins: Logins, user: Str) -> Profile {
-  claim result.id == user and result.is_right_for(state, logins, user)
-
-  profile(state, user, logins(user))
-}
-
-fn show(caller: SignedIn<Text>, request: Request, id: Str) -> Profile {
-  read_with_logins(
-    request,
-    (state, accounts) => find_profile(state, one => login_in(accounts, one), caller.id, id),
-  )
-}
-
-pub fn find_profile(state: State, logins: Logins, user: Str, id: Str) -> Profile {
-  claim if succeeds { result.id == id and result.is_right_for(state, logins, user) }
-
-  viewer = access.viewer(state, user)
-  if not viewer.sees_profile(state, id) { fail error.not_found() }
-  profile_for(viewer, state, logins, id, viewer.sees_every_workload(state))
-}
-
-fn list(caller: SignedIn<Text>, request: Request, paging: Paging) -> Page<Profile> {
-  read_with_logins(
-    request,
-    (state, accounts) => directory(state, id => login_in(accounts, id), caller.id, paging),
-  )
-}
-
-pub fn directory(state: State, logins: Logins, user: Str, paging: Paging) -> Page<Profile> {
-  claim if succeeds {
-    every shown in result.results { shown.is_right_for(state, logins, user) }
-  }
-
-  viewer = access.viewer(state, user)
-  ids = state.employees.all().page(paging.from, paging.limit, (id, _) => {
-    if viewer.sees_profile(state, id) { copy id } else { none }
-  })
-
-  sees_every_workload = viewer.sees_every_workload(state)
-  Page.of_ids(ids, id => profile_for(viewer, state, logins, id, sees_every_workload))
 }
 
 data NewEmployee is Json {
@@ -173,7 +53,7 @@ fn add(caller: SignedIn<Text>, request: Request, new: NewEmployee) -> Response {
       invitation_id,
     })
 
-    Created(profile(state, member.id, member.name)).respond()
+    Created(profiles.whole_profile(state, member.id, member.name)).respond()
   })
 
   response.with_token("code", code)
@@ -228,7 +108,7 @@ pub fn renew_invitation(edit state: State, edit tx: Tx, id: Str, code: NewToken)
     employee.invitation_id = invitation_id
   })
 
-  Created(profile(state, id, member.name)).respond()
+  Created(profiles.whole_profile(state, id, member.name)).respond()
 }
 
 data Details is Json { name: Name, skills: EmployeeSkills, manager: Text?, is_personnel: Bool }
@@ -257,7 +137,7 @@ fn change(
     }
 
     state.employees.put(id, Employee { ..was, name, skills, manager, is_personnel })
-    http.json_of(200, profile(state, id, login_in(tx.members, id)))
+    http.json_of(200, profiles.whole_profile(state, id, tx.members.login_of(id)))
   })
 }
 

@@ -4,12 +4,13 @@ import tasks
 import server/saved_state { Tx }
 import ./clearances
 import ./departures
-import ./employees
 import ./handover
 import ./items
 import ./leftovers
 import ./offers
 import ./paging { Paging }
+import ./profiles
+import ./states { IdsAsLogins }
 import ./state { Clearance, Departure, Description, Employee, Item, State, Tag }
 
 // The history takes over 4 MB, and counts toward the limit, which has no room for a second copy.
@@ -83,7 +84,7 @@ fn take_step(edit state: State, edit tx: Tx, step: Step) {
     }
     :read_all => {
       for user in ["hana", "ann"] {
-        _ = employees.directory(state, id => copy id, user, Paging { limit: 2 })
+        _ = profiles.directory(state, IdsAsLogins {}, user, Paging { limit: 2 })
         _ = items.owned_items(state, user, "ann", Paging { limit: 2 })
         _ = offers.open_offers(state, user)
         _ = departures.open_departures(state, user, Paging { limit: 2 })

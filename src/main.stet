@@ -20,6 +20,7 @@ import ./items
 import ./leftovers
 import ./offers
 import ./privacy
+import ./profiles
 import ./resets
 import ./state { database }
 
@@ -32,6 +33,7 @@ claim never uses password_reset.invite_by_hand except [employees.add, employees.
 
 fn add_routes(edit router: http.Router<Text>) {
   accounts.add_routes(edit router)
+  profiles.add_routes(edit router)
   employees.add_routes(edit router)
   resets.add_routes(edit router)
   clearances.add_routes(edit router)

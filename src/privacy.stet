@@ -4,11 +4,11 @@ import error
 import json
 import ./clearances
 import ./departures
-import ./employees { Logins }
 import ./items
 import ./leftovers
 import ./offers
 import ./paging { Paging }
+import ./profiles { Logins }
 import ./resets
 import ./state { Departure, Reason, State }
 
@@ -27,11 +27,11 @@ pub type Get =
   | clearances(Paging)
   | clearance(id: Text)
 
-fn reply_to(state: State, logins: Logins, user: Str, get: Get) -> Text {
+fn reply_to(state: State, logins: any Logins, user: Str, get: Get) -> Text {
   match get {
-    :me => json.encode(employees.own_profile(state, logins, user))
-    :directory(paging) => json.encode(employees.directory(state, logins, user, paging))
-    :profile(id) => json.encode(employees.find_profile(state, logins, user, id))
+    :me => json.encode(profiles.own_profile(state, logins, user))
+    :directory(paging) => json.encode(profiles.directory(state, logins, user, paging))
+    :profile(id) => json.encode(profiles.find_profile(state, logins, user, id))
     :resets(id, paging) => json.encode(resets.resets_of(state, user, id, paging))
     :owned_items(owner, paging) => json.encode(items.owned_items(state, user, owner, paging))
     :item(id) => json.encode(items.find_item(state, user, id))
@@ -45,14 +45,14 @@ fn reply_to(state: State, logins: Logins, user: Str, get: Get) -> Text {
 
 type Outcome = replied(Text) | refused(error.Error)
 
-fn outcome_of(state: State, logins: Logins, user: Str, get: Get) -> Outcome {
+fn outcome_of(state: State, logins: any Logins, user: Str, get: Get) -> Outcome {
   :replied(reply_to(state, logins, user, get) catch refusal { return :refused(refusal) })
 }
 
 // The offers and the clearance that follow a resignation do show, as README.md says.
 pub fn resignation_changes_no_reply(
   edit state: State,
-  logins: Logins,
+  logins: any Logins,
   user: Str,
   get: Get,
   leaver: Text,
@@ -69,7 +69,7 @@ pub fn resignation_changes_no_reply(
 // `leftovers.left_by` claims who reads that list, and which reasons it has.
 pub fn reason_changes_no_other_reply(
   edit state: State,
-  logins: Logins,
+  logins: any Logins,
   user: Str,
   get: Get,
   key: (Text, Text),

@@ -10,6 +10,7 @@ import ./scenes {
   mark_conflict, Person, refusal, register, resign, settle, whereabouts, with_server,
 }
 import ./state { Conflict, Description, Employee, Item, max_items_each, Offer }
+import ./states { IdsAsLogins }
 
 with scenarios
 
@@ -328,7 +329,7 @@ fn all_read_by(state: State, reader: Int) -> List<Text> {
     gets += [:departure(id), :leftovers(id, Paging {}), :clearance(id)]
   }
 
-  gets.map(get => reply_to(state, id => copy id, "{reader}", get) catch refused { "{refused}" })
+  gets.map(get => reply_to(state, IdsAsLogins {}, "{reader}", get) catch refused { "{refused}" })
 }
 
 // Where an offer goes can tell who has resigned.
