@@ -150,7 +150,7 @@ take the store's library on trust, and start from data that this server wrote.
 The proofs below are about the function behind each route. That the route calls it, with the real
 caller and what they sent, is only tested. So is that a valid request goes through.
 
-**Proved of a password reset** (src/resets.stet, src/employees.stet and src/main.stet):
+**Proved of a password reset** (src/invitations.stet and src/main.stet):
 - Only staying personnel make one, and only for someone else who hasn't been cleared. No other code
   calls the library to take a password away. That it ends every earlier password, token and code, and
   the codes that the account has sent, is only tested.

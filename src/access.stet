@@ -42,20 +42,6 @@ pub fn Viewer.check_may_reset(self, state: State, id: Str) {
   }
 }
 
-// An invitation ends with its sender's rights or their reset, or they or a thief could keep a code
-// as a way back in. That's tested here, since a reset may have too many codes to end in one change.
-// Ids sort in the order they were made, even if the clock is set back.
-pub fn check_invitation(state: State, invitee: Str) {
-  if state.employee(invitee).invited_by is some(sender)
-      and state.is_personnel(sender)
-      and (state.latest_reset_id(sender) is not some(reset_id)
-        or reset_id < state.invitation_id(invitee)) {
-    return
-  }
-
-  fail error.forbidden("Ask personnel for a new code.", code: "bad_code")
-}
-
 // Whether the viewer may see what an employee owns, and whether they have resigned.
 pub fn Viewer.oversees(self, state: State, id: Str) -> Bool {
   @is_personnel or id == @id or state.employees.get(id)?.manager == @id

@@ -1,12 +1,10 @@
-// Joining by invitation, and logging in and out.
+// The first account, logging in and out, and changing a password. invitations.stet has joining.
 import error
 import json { Json }
 import server/account
 import server/http { Anyone, NoLimit, Request, Response, SignedIn }
 import server/members
-import server/password_reset
 import server/verbs { Verbs }
-import ./access
 import ./state { database, Employee, Name }
 
 pub fn add_routes(edit router: http.Router<Text>) {
@@ -14,7 +12,6 @@ pub fn add_routes(edit router: http.Router<Text>) {
 
   // These hash a password, so they get a longer time limit.
   router.with(members.slow, group => {
-    group.write("POST /join", join)
     group.write("POST /login", log_in)
     group.write("PUT /me/password", change_password)
   })
@@ -28,16 +25,7 @@ pub fn add_admin() {
   })
 }
 
-data Acceptance is Json { code: Text, password: account.Password }
-
-// The library limits the rate of this and of `log_in`.
-fn join(_: Anyone<NoLimit>, request: Request, sent: Acceptance) -> Response {
-  password_reset.finish(request, sent.code, sent.password, database, (draft, member) => {
-    access.check_invitation(draft.state, member.id)
-    http.empty(204)
-  })
-}
-
+// The library limits the rate of this.
 fn log_in(_: Anyone<NoLimit>, request: Request) -> Response {
   members.log_in_by_name(request, database)
 }

@@ -25,36 +25,6 @@ test "personnel add an employee, whose code works once" {
   })
 }
 
-test "an expired code can be replaced, but not once its owner has joined" {
-  with_server(() => {
-    hana = log_in("hana")
-    first = invite(hana, "ann")
-    wait(day * 8)
-    expect refusal(join("ann", first.text_at("code"))) == "403 bad_code"
-
-    path = "/employees/{first.text_at("id")}/invitation"
-    expect join("ann", hana.client.post(path, "").text_at("code")).status() == 204
-    expect refusal(hana.client.post(path, "")) == "409 joined"
-  })
-}
-
-test "an invitation ends when its sender leaves personnel" {
-  with_server(() => {
-    hana = log_in("hana")
-    pat = hire(hana, "pat")
-    expect hana.client.patch("/employees/{pat.id}", `{"is_personnel":true}`).status() == 200
-    invited = invite(pat, "ann")
-    code = invited.text_at("code")
-    expect hana.client.patch("/employees/{pat.id}", `{"is_personnel":false}`).status() == 200
-    expect refusal(join("ann", code)) == "403 bad_code"
-
-    // A new invitation doesn't bring the old code back.
-    renewed = hana.client.post("/employees/{invited.text_at("id")}/invitation", "")
-    expect refusal(join("ann", code)) == "403 bad_code"
-    expect join("ann", renewed.text_at("code")).status() == 204
-  })
-}
-
 test "a leaver in personnel can't hire, edit, invite, reset or resign for anyone, but keeps the rest" {
   with_server(() => {
     Department { hana, pat, quin, mia, bo } = hire_department()

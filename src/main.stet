@@ -16,26 +16,26 @@ import ./clearances
 import ./conflicts
 import ./departures
 import ./employees
+import ./invitations
 import ./items
 import ./leftovers
 import ./offers
 import ./privacy
 import ./profiles
-import ./resets
 import ./state { database }
 
 // Nothing else takes a password away, so every reset is checked and recorded.
-claim never uses members.set_password except [resets.reset_password]
+claim never uses members.set_password except [invitations.reset_password]
 
-// Nothing else makes a code. The rules say who may hire, and `renew_invitation` who may invite
+// Nothing else makes a code. The rules say who may hire, and `replace_code` who may invite
 // again.
-claim never uses password_reset.invite_by_hand except [employees.add, employees.renew_invitation]
+claim never uses password_reset.invite_by_hand except [employees.add, invitations.replace_code]
 
 fn add_routes(edit router: http.Router<Text>) {
   accounts.add_routes(edit router)
   profiles.add_routes(edit router)
   employees.add_routes(edit router)
-  resets.add_routes(edit router)
+  invitations.add_routes(edit router)
   clearances.add_routes(edit router)
 
   // These plan, move or explain hundreds of items at once. The limits leave a wide margin, so

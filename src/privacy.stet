@@ -4,12 +4,12 @@ import error
 import json
 import ./clearances
 import ./departures
+import ./invitations
 import ./items
 import ./leftovers
 import ./offers
 import ./paging { Paging }
 import ./profiles { Logins }
-import ./resets
 import ./state { Departure, Reason, State }
 
 // Every GET route that reads the stored data, but for GET /departures, which walks the very table
@@ -32,7 +32,7 @@ fn reply_to(state: State, logins: any Logins, user: Str, get: Get) -> Text {
     :me => json.encode(profiles.own_profile(state, logins, user))
     :directory(paging) => json.encode(profiles.directory(state, logins, user, paging))
     :profile(id) => json.encode(profiles.find_profile(state, logins, user, id))
-    :resets(id, paging) => json.encode(resets.resets_of(state, user, id, paging))
+    :resets(id, paging) => json.encode(invitations.resets_of(state, user, id, paging))
     :owned_items(owner, paging) => json.encode(items.owned_items(state, user, owner, paging))
     :item(id) => json.encode(items.find_item(state, user, id))
     :offers => json.encode(offers.open_offers(state, user))

@@ -1,6 +1,8 @@
+// Tests of the password resets in invitations.stet.
 import json
 import tasks
 import server/scenarios { Reply, anonymous, as_user, day, kill, start, wait }
+import ./invitations { ResetView }
 import ./scenes {
   answer, Department, edit_employee, Firm, first_offer, hire, hire_department, hire_firm, invite,
   reinvite, join, log_in, Person, refusal, reset, resign, with_server,

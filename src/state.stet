@@ -195,19 +195,6 @@ pub fn State.is_personnel(self, id: Str) -> Bool {
   @works_here(id) and @employees.get(id)?.is_personnel == true
 }
 
-pub fn State.latest_reset_id(self, id: Str) -> Text? {
-  @resets.all().under(id).reversed().limit(1).keys().first().map(((_, reset_id)) => copy reset_id)
-}
-
-// An invitation from before they had ids is no older than the invitee's latest reset, or else their
-// account, whose id is "m" and then one from `Tx.new_id`. So it may seem older than it is, but
-// never newer.
-pub fn State.invitation_id(self, invitee: Str) -> Text {
-  @employee(invitee).invitation_id
-    else @latest_reset_id(invitee)
-    else copy (invitee.strip_prefix("m") else panic("it's an account's id"))
-}
-
 pub fn State.manages_a_leaver(self, id: Str) -> Bool {
   claim result == @is_a_leavers_manager(id)
 
