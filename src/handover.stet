@@ -1,5 +1,6 @@
-// The steps of a departure, from the resignation to the clearance. Each is part of one change, and
-// access.stet has already said that the caller may take it.
+// The steps of a departure, from the resignation to the clearance. Each is part of one change. Its
+// route has checked that the caller may take it, and the step checks the items and people that they
+// chose. handover_proofs.stet defines the words that the claims here use.
 part handover_proofs
 
 import error
@@ -7,9 +8,9 @@ import server/saved_state { Tx }
 import ./access
 import ./planner
 import ./state {
-  declines_are_true, is_safe_step, keeps_nobody_waiting, moves_are_safe, moves_are_agreed,
-  records_are_kept, records_are_true, Clearance, Conflict, Decision, Departure, Handover, Item,
-  Reason, ReasonText, State,
+  decline_limit, declines_are_true, is_safe_step, keeps_nobody_waiting, moves_are_safe,
+  moves_are_agreed, records_are_kept, records_are_true, Clearance, Conflict, Decision, Departure,
+  Handover, Item, Reason, ReasonText, State,
 }
 
 pub fn resign(edit state: State, edit tx: Tx, leaver: Str) {
@@ -41,27 +42,15 @@ pub fn resign(edit state: State, edit tx: Tx, leaver: Str) {
   clear_if_done(edit state, edit tx, leaver)
 }
 
-// An answer covers the items of its offer that it names, or all of them if `named` is none.
-spec fn covers(state: State, offer_id: Str, named: List<Text>?, id: Text) -> Bool {
-  state.items.row(id)?.offer?.id == offer_id and (named is not some(ids) or ids.has(id))
-}
-
-spec fn keeps_the_rest(before: State, after: State, offer_id: Str, named: List<Text>?) -> Bool {
-  every id: Text {
-    covers(before, offer_id, named, id) or identical(after.items.row(id), before.items.row(id))
-  }
-}
-
 // The items that an answer covers, each once, in the order they were registered.
-fn answered_items(state: State, offer_id: Str, named: List<Text>?) -> List<Text> {
-  claim fails
-    == (named is some(ids) and any id in ids { state.items.row(id)?.offer?.id != offer_id })
+fn answered_items(state: State, offer_id: Str, listed: List<Text>?) -> List<Text> {
+  claim fails == lists_a_stray(state, offer_id, listed)
   claim if succeeds {
-    every id: Text { result.has(id) == covers(state, offer_id, named, id) }
+    every id: Text { result.has(id) == covers(state, offer_id, listed, id) }
   }
 
   offered = state.items_in(offer_id)
-  wanted = Set.of(named else return offered)
+  wanted = Set.of(listed else return offered)
   if not Set.of(offered).has_all(wanted) {
     fail error.conflict("One of the items isn't in this offer.", code: "not_offered")
   }
@@ -69,18 +58,18 @@ fn answered_items(state: State, offer_id: Str, named: List<Text>?) -> List<Text>
   offered.filter(id => wanted.has(id))
 }
 
-pub fn accept(edit state: State, edit tx: Tx, offer_id: Str, named: List<Text>? = none) {
+pub fn accept(edit state: State, edit tx: Tx, offer_id: Str, listed: List<Text>? = none) {
   spec is_valid = (old state).is_sound() and (old state).is_offer_to((old tx).user_id, offer_id)
   claim if succeeds and is_valid { is_safe_step(old state, state, tx.user_id) }
   claim if succeeds and is_valid {
     every id: Text {
-      if covers(old state, offer_id, named, id) { state.items.row(id)?.owner == tx.user_id }
+      if covers(old state, offer_id, listed, id) { state.items.row(id)?.owner == tx.user_id }
     }
   }
 
-  claim keeps_the_rest(old state, state, offer_id, named)
+  claim keeps_the_rest(old state, state, offer_id, listed)
 
-  ids = answered_items(state, offer_id, named)
+  ids = answered_items(state, offer_id, listed)
   for done, id in ids {
     invariant if is_valid {
       every moved in ids[..done] { state.items.row(moved)?.owner == tx.user_id }
@@ -98,136 +87,70 @@ pub fn accept(edit state: State, edit tx: Tx, offer_id: Str, named: List<Text>? 
   }
 }
 
-// The items are offered to the colleague in `pass_to`, and what's left is proposed afresh. Neither
-// happens to those that now wait for their owner's manager.
+// Records a decline, and finds the items' next successors. One that has now been declined too often
+// waits for its owner's manager instead.
 pub fn decline(
   edit state: State,
   edit tx: Tx,
   offer_id: Str,
-  named: List<Text>? = none,
+  listed: List<Text>? = none,
   reason: ReasonText? = none,
   pass_to: Text? = none,
 ) {
   spec is_valid = (old state).is_sound() and (old state).is_offer_to((old tx).user_id, offer_id)
+  claim fails
+    == (lists_a_stray(old state, offer_id, listed)
+      or is_bad_colleague(old state, tx.user_id, pass_to))
+  claim if fails { identical(state, old state) }
   claim if is_valid { is_safe_step(old state, state, tx.user_id) }
   claim state.changes_only_answers(old state)
-  claim keeps_the_rest(old state, state, offer_id, named)
-  claim every id: Text {
-    if succeeds and covers(old state, offer_id, named, id) {
-      state.has_declined(tx.user_id, id) and state.items.row(id)?.offer?.successor != tx.user_id
-    }
+  claim keeps_the_rest(old state, state, offer_id, listed)
+  claim if succeeds {
+    records_decline(old state, state, offer_id, listed, tx.user_id)
   }
 
-  claim every id: Text {
-    if succeeds
-        and is_valid
-        and covers(old state, offer_id, named, id)
-        and state.items.row(id) is some(item)
-        and item.declined_by.size < 3 {
-      state.is_placed_if_possible(id)
-    }
+  claim if succeeds and reason is some(text) {
+    records_reason(old state, state, offer_id, listed, tx.user_id, text)
   }
 
-  claim every id: Text, other: Text {
-    if succeeds
-        and reason is some(text)
-        and covers(old state, offer_id, named, id)
-        and covers(old state, offer_id, named, other) {
-      state.reasons.row((id, tx.user_id)) is some(kept)
-        and kept.text == text
-        and state.items.row(other) is some(item)
-        and kept.leavers.has(item.owner)
-    }
-  }
-
-  claim fails
-    == ((named is some(ids) and any id in ids { (old state).items.row(id)?.offer?.id != offer_id })
-      or (pass_to is some(colleague)
-        and (colleague == tx.user_id or not (old state).is_here(colleague))))
-  claim if fails { identical(state, old state) }
+  claim if succeeds { pesters_nobody(old state, state, offer_id, listed) }
+  claim if succeeds and is_valid { places_the_declined(old state, state, offer_id, listed) }
   claim if pass_to is none { planner.offer_to never called }
-
-  // Nobody is asked twice, and nobody at all after three declines.
-  claim every id: Text {
-    if succeeds
-        and covers(old state, offer_id, named, id)
-        and state.items.row(id) is some(item)
-        and item.offer is some(offer) {
-      item.declined_by.size < 3 and not item.declined_by.has(offer.successor)
-    }
+  claim if succeeds and is_valid and pass_to is some(colleague) {
+    state.is_full(colleague)
+      or offers_all_that_is_due(old state, state, offer_id, listed, colleague)
   }
 
-  // Unless the colleague ends up with no room, they get all that they may have, in one offer.
-  claim every id: Text, other: Text {
-    if succeeds
-        and is_valid
-        and pass_to is some(colleague)
-        and not state.is_full(colleague)
-        and is_due(old state, state, offer_id, named, colleague, id)
-        and is_due(old state, state, offer_id, named, colleague, other) {
-      state.items.row(id)?.offer?.successor == colleague
-        and state.items.row(id)?.offer == state.items.row(other)?.offer
-    }
-  }
-
-  ids = answered_items(state, offer_id, named)
+  ids = answered_items(state, offer_id, listed)
   if pass_to is some(colleague) { access.check_may_name(state, tx.user_id, colleague) }
   mark_declined(edit state, ids, tx.user_id)
   if reason is some(text) { keep_reason(edit state, ids, tx.user_id, text) }
-  var passed_on = ids.filter(id => state.items.get(id)?.is_declined_too_often() == false)
-  prove if is_valid {
-    state.is_sound() and every id in passed_on { state.is_leavers_item(id) }
-  }
-
-  spec due = passed_on
-  prove if is_valid {
-    every id in passed_on {
-      state.items.row(id)?.offer is none
-        and every other in passed_on { not state.in_conflict(id, other) }
-    }
-  }
-
-  prove every id: Text {
-    if is_valid
-        and pass_to is some(colleague)
-        and is_due(old state, state, offer_id, named, colleague, id) {
-      passed_on.has(id) and state.can_be_asked(colleague, id)
-    }
-  }
-
-  if pass_to is some(colleague) {
-    passed_on = planner.offer_to(edit state, edit tx, Set.of(passed_on), colleague)
-  }
-
-  spec asked = state
-  planner.propose(edit state, edit tx, passed_on)
-  prove if is_valid and pass_to is some(colleague) and not state.is_full(colleague) {
-    not asked.is_full(colleague)
-  }
-
-  prove every id: Text {
-    if is_valid
-        and pass_to is some(colleague)
-        and not state.is_full(colleague)
-        and is_due(old state, state, offer_id, named, colleague, id) {
-      due.has(id) and not passed_on.has(id) and identical(state.items.row(id), asked.items.row(id))
-    }
-  }
+  under_limit = ids.filter(id => state.items.get(id)?.is_declined_too_often() == false)
+  pass_on(edit state, edit tx, under_limit, pass_to)
 }
 
-// Whether a decline has to offer an item to the colleague that it names, if they have the room.
-spec fn is_due(
-  before: State,
-  after: State,
-  offer_id: Str,
-  named: List<Text>?,
-  colleague: Str,
-  id: Text,
-) -> Bool {
-  covers(before, offer_id, named, id)
-    and before.can_be_asked(colleague, id)
-    and after.items.row(id) is some(item)
-    and item.declined_by.size < 3
+// Offers declined items to the colleague in `pass_to`, and proposes the rest afresh.
+fn pass_on(edit state: State, edit tx: Tx, ids: [Text], pass_to: Text?) {
+  spec is_valid = (old state).is_sound() and is_ready_to_pass_on(old state, ids)
+  claim state.changes_only_offers(old state)
+  claim state.offers_only(old state, id => ids.has(id))
+  claim if is_valid {
+    state.is_sound() and every id in ids { state.is_placed_if_possible(id) }
+  }
+
+  claim if pass_to is none { planner.offer_to never called }
+  claim if is_valid and pass_to is some(colleague) {
+    state.is_full(colleague)
+      or is_one_offer(
+        state,
+        colleague,
+        id => ids.has(id) and (old state).can_be_asked(colleague, id),
+      )
+  }
+
+  colleague = pass_to else return planner.propose(edit state, edit tx, ids)
+  left_out = planner.offer_to(edit state, edit tx, Set.of(ids), colleague)
+  planner.propose(edit state, edit tx, left_out)
 }
 
 fn mark_declined(edit state: State, ids: [Text], decliner: Str) {
@@ -239,18 +162,6 @@ fn mark_declined(edit state: State, ids: [Text], decliner: Str) {
       item.offer = none
       item.declined_by.push(decliner)
     })
-  }
-}
-
-spec fn is_marked_declined(before: State, after: State, ids: [Text], decliner: Str) -> Bool {
-  every id: Text {
-    if ids.has(id) and before.items.row(id) is not none {
-      after.items.row(id)?.offer is none and every person: Text {
-        after.has_declined(person, id) == (person == decliner or before.has_declined(person, id))
-      }
-    } else {
-      identical(after.items.row(id), before.items.row(id))
-    }
   }
 }
 
@@ -388,12 +299,6 @@ fn withdraw_if_held(edit state: State, id: Str, other: Str) -> List<Text> {
   ids = state.items_in(offer.id)
   withdraw(edit state, ids)
   ids
-}
-
-spec fn only_withdraws(before: State, after: State) -> Bool {
-  after.changes_only_offers(before) and every id: Text {
-    after.items.row(id)?.offer is none or after.items.row(id)?.offer == before.items.row(id)?.offer
-  }
 }
 
 fn withdraw(edit state: State, ids: [Text]) {

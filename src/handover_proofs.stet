@@ -1,5 +1,148 @@
-// Why a run of handovers, as an acceptance or a settlement makes, adds up to one safe step.
+// The words that handover.stet's claims use, and the lemma behind a run of handovers.
 part of handover
+
+// ---- Answers ----
+
+// An answer covers the items of its offer that it lists, or all of them if `listed` is none.
+spec fn covers(state: State, offer_id: Str, listed: List<Text>?, id: Text) -> Bool {
+  state.items.row(id)?.offer?.id == offer_id and (listed is not some(ids) or ids.has(id))
+}
+
+// Whether an answer lists an item that isn't in its offer.
+spec fn lists_a_stray(state: State, offer_id: Str, listed: List<Text>?) -> Bool {
+  listed is some(ids) and any id in ids { state.items.row(id)?.offer?.id != offer_id }
+}
+
+spec fn keeps_the_rest(before: State, after: State, offer_id: Str, listed: List<Text>?) -> Bool {
+  every id: Text {
+    covers(before, offer_id, listed, id) or identical(after.items.row(id), before.items.row(id))
+  }
+}
+
+// ---- Declines ----
+
+spec fn is_bad_colleague(state: State, decliner: Str, pass_to: Text?) -> Bool {
+  pass_to is some(colleague) and (colleague == decliner or not state.is_here(colleague))
+}
+
+spec fn records_decline(
+  before: State,
+  after: State,
+  offer_id: Str,
+  listed: List<Text>?,
+  decliner: Str,
+) -> Bool {
+  every id: Text {
+    if covers(before, offer_id, listed, id) {
+      after.has_declined(decliner, id) and after.items.row(id)?.offer?.successor != decliner
+    }
+  }
+}
+
+// Each item has the reason, which is hidden from the owners of them all.
+spec fn records_reason(
+  before: State,
+  after: State,
+  offer_id: Str,
+  listed: List<Text>?,
+  decliner: Str,
+  text: ReasonText,
+) -> Bool {
+  every id: Text, other: Text {
+    if covers(before, offer_id, listed, id) and covers(before, offer_id, listed, other) {
+      after.reasons.row((id, decliner)) is some(kept)
+        and kept.text == text
+        and after.items.row(other) is some(item)
+        and kept.leavers.has(item.owner)
+    }
+  }
+}
+
+// Nobody is asked twice, and nobody at all once an item has reached the limit on declines.
+spec fn pesters_nobody(before: State, after: State, offer_id: Str, listed: List<Text>?) -> Bool {
+  every id: Text {
+    if covers(before, offer_id, listed, id)
+        and after.items.row(id) is some(item)
+        and item.offer is some(offer) {
+      item.declined_by.size < decline_limit and not item.declined_by.has(offer.successor)
+    }
+  }
+}
+
+// Each item that's under the limit has a new offer, or nobody can take it.
+spec fn places_the_declined(
+  before: State,
+  after: State,
+  offer_id: Str,
+  listed: List<Text>?,
+) -> Bool {
+  every id: Text {
+    if goes_on(before, after, offer_id, listed, id) { after.is_placed_if_possible(id) }
+  }
+}
+
+// The colleague gets all that they may have, in one offer.
+spec fn offers_all_that_is_due(
+  before: State,
+  after: State,
+  offer_id: Str,
+  listed: List<Text>?,
+  colleague: Str,
+) -> Bool {
+  is_one_offer(
+    after,
+    colleague,
+    id => goes_on(before, after, offer_id, listed, id) and before.can_be_asked(colleague, id),
+  )
+}
+
+// Whether a decline covers an item, and leaves it under the limit.
+spec fn goes_on(before: State, after: State, offer_id: Str, listed: List<Text>?, id: Text) -> Bool {
+  covers(before, offer_id, listed, id)
+    and after.items.row(id) is some(item)
+    and item.declined_by.size < decline_limit
+}
+
+// Whether all the items that are due are in the same offer to `successor`.
+spec fn is_one_offer(state: State, successor: Str, is_due: fn(Text) -> Bool) -> Bool {
+  every id: Text, other: Text {
+    if is_due(id) and is_due(other) {
+      state.items.row(id)?.offer?.successor == successor
+        and state.items.row(id)?.offer == state.items.row(other)?.offer
+    }
+  }
+}
+
+// Whether these are leavers' items with no offer, no two of which conflict.
+spec fn is_ready_to_pass_on(state: State, ids: [Text]) -> Bool {
+  every id in ids {
+    state.is_leavers_item(id)
+      and state.items.row(id)?.offer is none
+      and every other in ids { not state.in_conflict(id, other) }
+  }
+}
+
+spec fn is_marked_declined(before: State, after: State, ids: [Text], decliner: Str) -> Bool {
+  every id: Text {
+    if ids.has(id) and before.items.row(id) is not none {
+      after.items.row(id)?.offer is none and every person: Text {
+        after.has_declined(person, id) == (person == decliner or before.has_declined(person, id))
+      }
+    } else {
+      identical(after.items.row(id), before.items.row(id))
+    }
+  }
+}
+
+// ---- Withdrawals ----
+
+spec fn only_withdraws(before: State, after: State) -> Bool {
+  after.changes_only_offers(before) and every id: Text {
+    after.items.row(id)?.offer is none or after.items.row(id)?.offer == before.items.row(id)?.offer
+  }
+}
+
+// ---- Handovers ----
 
 // All that `hand_over` does.
 spec fn is_handover(
@@ -76,6 +219,7 @@ spec fn may_hand_over(
     }
 }
 
+// Why a run of handovers, as an acceptance or a settlement makes, adds up to one safe step.
 proof fn one_more_move(
   start: State,
   before: State,

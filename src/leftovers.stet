@@ -6,7 +6,7 @@ import server/http { Request, SignedIn }
 import server/verbs { Verbs }
 import ./access
 import ./paging { Page, Paging }
-import ./state { database, Item, State, tag_key }
+import ./state { database, decline_limit, Item, State, tag_key }
 
 pub fn add_routes(edit router: http.Router<Text>) {
   router.read("GET /departures/:id/leftovers", list)

@@ -24,10 +24,10 @@ spec fn is_true_why(item: Item, why: Why, is_skilled: fn(Text) -> Bool) -> Bool 
   match why {
     :no_skills => every person: Text { not is_skilled(person) }
     :declined => (any person: Text { is_skilled(person) })
-      and (item.declined_by.size >= 3 or every person: Text {
+      and (item.declined_by.size >= decline_limit or every person: Text {
         if is_skilled(person) { item.declined_by.has(person) }
       })
-    :unplaced => item.declined_by.size < 3
+    :unplaced => item.declined_by.size < decline_limit
       and any person: Text { is_skilled(person) and not item.declined_by.has(person) }
   }
 }
@@ -38,7 +38,8 @@ spec fn is_skilled_colleague(state: State, leaver: Str, item: Item, person: Str)
 
 // The answer for an item, once one more person is known to have its skills.
 spec fn with_one_more(item: Item, why: Why, person: Str) -> Why {
-  if why is :unplaced or (item.declined_by.size < 3 and not item.declined_by.has(person)) {
+  if why is :unplaced
+      or (item.declined_by.size < decline_limit and not item.declined_by.has(person)) {
     :unplaced
   } else {
     :declined

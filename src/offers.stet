@@ -41,7 +41,7 @@ pub fn open_offers(state: State, user: Str) -> Offers {
   Offers { results: offers.values() }
 }
 
-// An answer is for the `items` that it names, or without them, for the whole offer.
+// An answer is for the `items` that it lists, or without them, for the whole offer.
 data Acceptance is Json { items: ItemIds? = none }
 data Decline is Json { items: ItemIds? = none, reason: ReasonText? = none, pass_to: Text? = none }
 

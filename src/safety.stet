@@ -3,6 +3,10 @@
 // helper with the code that they judge.
 part of state
 
+// An item with this many declines waits for the manager. Only claims use this, so that they catch a
+// slip in the code's own limit (`Item.is_declined_too_often`).
+pub const decline_limit = 3
+
 pub proof fn new_state_is_sound() {
   claim State {}.is_sound()
   claim every person: Text { not State {}.waits_for_nothing(person) }
