@@ -1,7 +1,7 @@
 // The words that handover.stet's claims use, and the lemma behind a run of handovers.
 part of handover
 
-// ---- Answers ----
+// ## Answers
 
 // An answer covers the items of its offer that it lists, or all of them if `listed` is none.
 spec fn covers(state: State, offer_id: Str, listed: List<Text>?, id: Text) -> Bool {
@@ -19,7 +19,7 @@ spec fn keeps_the_rest(before: State, after: State, offer_id: Str, listed: List<
   }
 }
 
-// ---- Declines ----
+// ## Declines
 
 spec fn is_bad_colleague(state: State, decliner: Str, pass_to: Text?) -> Bool {
   pass_to is some(colleague) and (colleague == decliner or not state.is_here(colleague))
@@ -134,7 +134,7 @@ spec fn is_marked_declined(before: State, after: State, ids: [Text], decliner: S
   }
 }
 
-// ---- Withdrawals ----
+// ## Withdrawals
 
 spec fn only_withdraws(before: State, after: State) -> Bool {
   after.changes_only_offers(before) and every id: Text {
@@ -142,7 +142,7 @@ spec fn only_withdraws(before: State, after: State) -> Bool {
   }
 }
 
-// ---- Handovers ----
+// ## Handovers
 
 // All that `hand_over` does.
 spec fn is_handover(

@@ -1,5 +1,5 @@
 // Proposes successors. Items are gathered into lots, and each lot is shared out, starting with
-// whoever can take the most of it.
+// whoever can take the most of it. planner_proofs.stet defines the words that the claims here use.
 part planner_proofs
 
 import server/saved_state { Tx }
@@ -210,7 +210,10 @@ fn make_offer(edit state: State, ids: [Text], offer: Offer) {
 // Everyone who hasn't resigned, in order of name, since that's what breaks a tie.
 fn stayers(state: State) -> Roster {
   claim every candidate in result.candidates { state.stays(candidate.id) }
-  claim every candidate in result.candidates { is_true_to(state, candidate) }
+  claim every candidate in result.candidates {
+    has_true_skills(state, candidate) and candidate.room == true_room(state, candidate.id)
+  }
+
   claim if state.only_leavers_are_cleared() {
     every id: Text {
       if state.stays(id) { result.candidates.any(candidate => candidate.id == id) }
@@ -260,29 +263,9 @@ fn staying_employees(state: State) -> List<(Text, Employee)> {
   found
 }
 
-spec fn is_true_to(state: State, candidate: Candidate) -> Bool {
-  state.employees.row(candidate.id) is some(employee)
-    and candidate.skills == employee.skills.map(skill => tag_key(skill))
-    and candidate.room == max_items_each - state.held_count(candidate.id)
-}
-
-spec fn is_in_name_order(state: State, candidates: [Candidate]) -> Bool {
-  every at in 1..candidates.size {
-    name_of(state, candidates[at - 1].id) <= name_of(state, candidates[at].id)
-  }
-}
-
-spec fn name_of(state: State, id: Str) -> Text { state.employees.row(id)?.name else "" }
-
 // Related items, no two of which conflict. `skills` and `effort` are for all of them together.
 // The group and the skills are tags' keys.
 data Lot { group: Text?, items: Set<Text> = Set(), skills: Set<Text> = Set(), effort: Int = 0 }
-
-spec fn is_offerable(state: State, ids: Set<Text>) -> Bool {
-  every a in ids {
-    state.is_leavers_item(a) and every b in ids { not state.in_conflict(a, b) }
-  }
-}
 
 // A group makes one lot, unless its own items conflict. An item with no group goes alone.
 fn gather(state: State, ids: Set<Text>) -> List<Lot> {
