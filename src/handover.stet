@@ -103,7 +103,7 @@ pub fn decline(
       or is_bad_colleague(old state, tx.user_id, pass_to))
   claim if fails { identical(state, old state) }
   claim if is_valid { is_safe_step(old state, state, tx.user_id) }
-  claim state.changes_only_answers(old state)
+  claim state.differs_only_in_answers(old state)
   claim keeps_the_rest(old state, state, offer_id, listed)
   claim if succeeds {
     records_decline(old state, state, offer_id, listed, tx.user_id)
@@ -132,8 +132,8 @@ pub fn decline(
 // Offers declined items to the colleague in `pass_to`, and proposes the rest afresh.
 fn pass_on(edit state: State, edit tx: Tx, ids: [Text], pass_to: Text?) {
   spec is_valid = (old state).is_sound() and is_ready_to_pass_on(old state, ids)
-  claim state.changes_only_offers(old state)
-  claim state.offers_only(old state, id => ids.has(id))
+  claim state.differs_only_in_offers(old state)
+  claim state.proposes_within(old state, id => ids.has(id))
   claim if is_valid {
     state.is_sound() and every id in ids { state.is_placed_if_possible(id) }
   }
@@ -144,7 +144,7 @@ fn pass_on(edit state: State, edit tx: Tx, ids: [Text], pass_to: Text?) {
       or is_one_offer(
         state,
         colleague,
-        id => ids.has(id) and (old state).can_be_asked(colleague, id),
+        id => ids.has(id) and (old state).qualifies_when_named(colleague, id),
       )
   }
 
@@ -154,7 +154,7 @@ fn pass_on(edit state: State, edit tx: Tx, ids: [Text], pass_to: Text?) {
 }
 
 fn mark_declined(edit state: State, ids: [Text], decliner: Str) {
-  claim state.changes_only_answers(old state) and identical(state.reasons, (old state).reasons)
+  claim state.differs_only_in_answers(old state) and identical(state.reasons, (old state).reasons)
   claim is_marked_declined(old state, state, ids, decliner)
 
   for id in ids {
@@ -192,7 +192,7 @@ pub fn settle(edit state: State, edit tx: Tx, leaver: Str, successor: Str, ids: 
     fail error.conflict("The leaver doesn't own one of the items.", code: "not_owned")
   }
 
-  if successor != leaver { check_can_take(state, successor, ids) }
+  if successor != leaver { check_conflicts_and_room(state, successor, ids) }
 
   // This comes last, or a manager could use a hopeless settlement to ask who has resigned.
   if not state.is_staying(successor) {
@@ -218,7 +218,7 @@ pub fn settle(edit state: State, edit tx: Tx, leaver: Str, successor: Str, ids: 
   }
 }
 
-fn check_can_take(state: State, successor: Str, ids: Set<Text>) {
+fn check_conflicts_and_room(state: State, successor: Str, ids: Set<Text>) {
   claim if succeeds {
     every id: Text, other: Text {
       if ids.has(id) and state.in_conflict(id, other) {

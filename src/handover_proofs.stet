@@ -92,7 +92,8 @@ spec fn offers_all_that_is_due(
   is_one_offer(
     after,
     colleague,
-    id => goes_on(before, after, offer_id, listed, id) and before.can_be_asked(colleague, id),
+    id => goes_on(before, after, offer_id, listed, id)
+      and before.qualifies_when_named(colleague, id),
   )
 }
 
@@ -137,7 +138,7 @@ spec fn is_marked_declined(before: State, after: State, ids: [Text], decliner: S
 // ## Withdrawals
 
 spec fn only_withdraws(before: State, after: State) -> Bool {
-  after.changes_only_offers(before) and every id: Text {
+  after.differs_only_in_offers(before) and every id: Text {
     after.items.row(id)?.offer is none or after.items.row(id)?.offer == before.items.row(id)?.offer
   }
 }
@@ -212,7 +213,7 @@ spec fn may_hand_over(
 ) -> Bool {
   now.items.row(id) is some(item)
     and now.has_resigned(item.owner)
-    and now.can_be_given(successor, id)
+    and now.is_safe_successor(successor, id)
     and match decision {
       :accepted => user == successor and item.offer?.successor == user
       :settled => start.settles_for(user, item.owner)

@@ -9,12 +9,12 @@ import ./state { Employee, Item, max_items_each, Offer, State, tag_key }
 // Offers each of these items, which have no offer now, to a successor. One that nobody can take is
 // left for its owner's manager.
 pub fn propose(edit state: State, edit tx: Tx, ids: [Text]) {
-  claim state.changes_only_offers(old state)
+  claim state.differs_only_in_offers(old state)
   claim if (old state).is_sound() and every id in ids { (old state).is_leavers_item(id) } {
     state.is_sound()
   }
 
-  claim state.offers_only(old state, id => ids.has(id))
+  claim state.proposes_within(old state, id => ids.has(id))
   spec is_fresh = (old state).only_leavers_are_cleared()
     and every id in ids { (old state).items.row(id)?.offer is none }
   claim if is_fresh {
@@ -29,8 +29,8 @@ pub fn propose(edit state: State, edit tx: Tx, ids: [Text]) {
   put_hardest_first(edit lots, roster)
   var holders = holders_by_group(state, lots)
   for done, lot in lots {
-    invariant state.changes_only_offers(old state)
-    invariant state.offers_only(old state, id => ids.has(id))
+    invariant state.differs_only_in_offers(old state)
+    invariant state.proposes_within(old state, id => ids.has(id))
     invariant if is_valid { state.is_sound() }
     invariant every candidate in roster.candidates { (old state).stays(candidate.id) }
     invariant if is_fresh {
@@ -57,8 +57,8 @@ pub fn offer_to(edit state: State, edit tx: Tx, ids: Set<Text>, colleague: Text)
   spec is_valid = (old state).is_sound()
     and is_offerable(old state, ids)
     and every id in ids { (old state).items.row(id)?.offer is none }
-  claim state.changes_only_offers(old state)
-  claim state.offers_only(old state, id => ids.has(id))
+  claim state.differs_only_in_offers(old state)
+  claim state.proposes_within(old state, id => ids.has(id))
   claim if is_valid { state.is_sound() }
   claim every id in result { ids.has(id) }
   claim if is_valid {
@@ -78,7 +78,7 @@ pub fn offer_to(edit state: State, edit tx: Tx, ids: Set<Text>, colleague: Text)
   claim if is_valid {
     every id in ids {
       if result.has(id) {
-        not (old state).can_be_asked(colleague, id) or state.is_full(colleague)
+        not (old state).qualifies_when_named(colleague, id) or state.is_full(colleague)
       } else {
         state.items.row(id)?.offer?.successor == colleague
       }
@@ -88,8 +88,8 @@ pub fn offer_to(edit state: State, edit tx: Tx, ids: Set<Text>, colleague: Text)
   offer = Offer { id: tx.new_id(), successor: colleague }
   var left_out = List<Text>()
   for id in ids {
-    invariant state.changes_only_offers(old state)
-    invariant state.offers_only(old state, one => ids.has(one))
+    invariant state.differs_only_in_offers(old state)
+    invariant state.proposes_within(old state, one => ids.has(one))
     invariant if is_valid { state.is_sound() }
     invariant every one in left_out { ids.has(one) and not _rest.has(one) }
     invariant if is_valid {
@@ -101,7 +101,7 @@ pub fn offer_to(edit state: State, edit tx: Tx, ids: Set<Text>, colleague: Text)
 
     invariant if is_valid {
       every one in left_out {
-        not (old state).can_be_asked(colleague, one) or state.is_full(colleague)
+        not (old state).qualifies_when_named(colleague, one) or state.is_full(colleague)
       }
     }
 
@@ -131,14 +131,14 @@ fn share_out(
   spec is_valid = (old state).is_sound()
     and is_offerable(old state, lot.items)
     and every candidate in (old roster).candidates { (old state).stays(candidate.id) }
-  claim state.changes_only_offers(old state)
-  claim state.offers_only(old state, id => lot.items.has(id))
+  claim state.differs_only_in_offers(old state)
+  claim state.proposes_within(old state, id => lot.items.has(id))
   claim has_same_people(roster, old roster)
   claim if is_valid { state.is_sound() }
   spec is_fresh = is_roster_of(old state, old roster)
     and every id in lot.items { (old state).items.row(id)?.offer is none }
   claim if is_fresh {
-    only_adds_offers(old state, state)
+    keeps_open_offers(old state, state)
       and leaves_no_more_room(old state, state)
       and is_roster_of(state, roster)
   }
@@ -149,13 +149,13 @@ fn share_out(
 
   var pool = pool_of(state, roster, lot), successors = List<Text>()
   while roster.choose(pool.counts, familiar) is some(at) {
-    invariant state.changes_only_offers(old state)
+    invariant state.differs_only_in_offers(old state)
     invariant has_same_people(roster, old roster)
     invariant if is_valid { state.is_sound() }
-    invariant state.offers_only(old state, id => lot.items.has(id))
+    invariant state.proposes_within(old state, id => lot.items.has(id))
     invariant is_pool_of(old state, old roster, lot, pool)
     invariant if is_fresh {
-      only_adds_offers(old state, state)
+      keeps_open_offers(old state, state)
         and leaves_no_more_room(old state, state)
         and is_roster_of(state, roster)
     }
@@ -170,7 +170,7 @@ fn share_out(
     make_offer(edit state, share, Offer { id: tx.new_id(), successor })
     proof one_more_offer(old state, earlier, state, lot, share, successor)
     (workload, room) = (state.workload(successor), state.room(successor))
-    prove if is_fresh { only_adds_offers(earlier, state) }
+    prove if is_fresh { keeps_open_offers(earlier, state) }
     prove if is_fresh { leaves_no_more_room(earlier, state) } by {
       offers_make_no_room(earlier, state)
     }

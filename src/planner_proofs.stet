@@ -90,7 +90,7 @@ spec fn has_placed(state: State, ids: [Text], to_come: [Lot]) -> Bool {
 
 // All that `make_offer` does.
 spec fn is_offer_of(before: State, after: State, ids: [Text], successor: Str) -> Bool {
-  after.changes_only_offers(before) and every id: Text {
+  after.differs_only_in_offers(before) and every id: Text {
     if ids.has(id) and before.items.row(id) is not none {
       after.items.row(id)?.offer?.successor == successor
     } else {
@@ -99,8 +99,9 @@ spec fn is_offer_of(before: State, after: State, ids: [Text], successor: Str) ->
   }
 }
 
-spec fn only_adds_offers(before: State, after: State) -> Bool {
-  after.changes_only_offers(before) and every id: Text {
+// Whether every offer stands, and nothing has changed but that more items have one.
+spec fn keeps_open_offers(before: State, after: State) -> Bool {
+  after.differs_only_in_offers(before) and every id: Text {
     before.items.row(id)?.offer is none or identical(after.items.row(id), before.items.row(id))
   }
 }
@@ -120,18 +121,20 @@ proof fn one_more_offer(
   share: [Text],
   successor: Str,
 ) {
-  require before.changes_only_offers(start), before.offers_only(start, id => lot.items.has(id))
+  require before.differs_only_in_offers(start),
+    before.proposes_within(start, id => lot.items.has(id))
   require is_share_of(start, lot, share, successor)
   require is_offer_of(before, after, share, successor)
 
-  claim after.changes_only_offers(start) and after.offers_only(start, id => lot.items.has(id))
+  claim after.differs_only_in_offers(start)
+    and after.proposes_within(start, id => lot.items.has(id))
   claim if before.is_sound() and is_offerable(start, lot.items) and start.stays(successor) {
     after.is_sound()
   }
 }
 
 proof fn offers_make_no_room(before: State, after: State) {
-  require only_adds_offers(before, after), after.is_indexed()
+  require keeps_open_offers(before, after), after.is_indexed()
 
   claim leaves_no_more_room(before, after)
 
@@ -149,7 +152,7 @@ proof fn offers_make_no_room(before: State, after: State) {
 }
 
 proof fn keeps_holdings(before: State, after: State, person: Text) {
-  require only_adds_offers(before, after), after.is_indexed()
+  require keeps_open_offers(before, after), after.is_indexed()
 
   claim every id: Text {
     if before.items.rows_with(it => it.owner, person).has(id) {
@@ -181,7 +184,7 @@ proof fn nobody_is_missed(
   lot: Lot,
   pool: Pool,
 ) {
-  require only_adds_offers(start, now), is_roster_of(now, roster), has_same_people(roster, first)
+  require keeps_open_offers(start, now), is_roster_of(now, roster), has_same_people(roster, first)
   require is_pool_of(start, first, lot, pool), holds_the_rest(now, lot, pool)
   require every at, candidate in roster.candidates { pool.counts[at] <= 0 or candidate.room <= 0 }
 
@@ -190,9 +193,9 @@ proof fn nobody_is_missed(
 
 // More offers never let someone take an item that they couldn't before.
 proof fn one_more_lot(before: State, after: State, ids: [Text], lots: [Lot]) {
-  require lots.size > 0, has_placed(before, ids, lots), only_adds_offers(before, after)
+  require lots.size > 0, has_placed(before, ids, lots), keeps_open_offers(before, after)
   require leaves_no_more_room(before, after)
-  require after.offers_only(before, id => lots[0].items.has(id))
+  require after.proposes_within(before, id => lots[0].items.has(id))
   require every id in lots[0].items { after.is_placed_if_possible(id) }
 
   claim has_placed(after, ids, lots[1..])

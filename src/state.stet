@@ -1,5 +1,5 @@
 // The stored data. rules.stet has the rules that every change to it has to follow.
-part rules, safety
+part rules, safety, terms/offers, terms/rights, terms/rows
 
 import json { Json }
 import unicode
