@@ -1,5 +1,5 @@
-import server/scenarios { anonymous, kill, start }
-import ./scenes { hire, with_server }
+import server/scenarios { anonymous }
+import ./scenes { hire, restart, with_server }
 
 with scenarios
 
@@ -10,8 +10,7 @@ test "logging out ends just that token, even after a restart" {
     expect first.client.post("/logout", "").status() == 204
     for _ in 0..2 {
       expect first.client.get("/me").status() == 401 and second.client.get("/me").status() == 200
-      kill()
-      start([])
+      restart()
     }
   })
 }

@@ -1,7 +1,7 @@
 import json
 import server/scenarios
 import ./scenes {
-  edit_employee, hire, log_in, mark_conflict, refusal, register, resign, with_server,
+  hire, hire_personnel, log_in, mark_conflict, refusal, register, resign, with_server,
 }
 
 with scenarios
@@ -34,8 +34,7 @@ test "only personnel mark a conflict, and only between two real items" {
 test "someone in personnel marks and lifts a conflict between their own items, even as a leaver" {
   with_server(() => {
     hana = log_in("hana")
-    pat = hire(hana, "pat")
-    edit_employee(hana, pat, `{"is_personnel":true}`)
+    pat = hire_personnel(hana, "pat")
     (pay, audit) = (register(hana, pat, "Pay", ["it"]), register(hana, pat, "Audit", ["it"]))
     for is_leaving in [false, true] {
       if is_leaving { resign(pat) }

@@ -1,6 +1,8 @@
 import json
 import server/scenarios
-import ./scenes { hire, invite, log_in, refusal, register, resign, status_of, with_server }
+import ./scenes {
+  hire, hire_personnel, invite, log_in, refusal, register, resign, status_of, with_server,
+}
 
 with scenarios
 
@@ -57,8 +59,7 @@ test "a leaver's item can't be edited or removed" {
 test "someone who owns nothing is cleared at once, which ends their rights" {
   with_server(() => {
     hana = log_in("hana")
-    (pat, bo) = (hire(hana, "pat"), hire(hana, "bo"))
-    expect hana.client.patch("/employees/{pat.id}", `{"is_personnel":true}`).status() == 200
+    (pat, bo) = (hire_personnel(hana, "pat"), hire(hana, "bo"))
     resign(pat)
     expect status_of(pat) == "cleared"
     expect refusal(pat.client.get("/employees")) == "403 cleared"

@@ -1,9 +1,10 @@
 import json
 import tasks
-import server/scenarios { day, kill, start, wait }
+import server/scenarios { kill, start }
 import ./scenes {
-  answer, Department, edit_employee, Firm, first_offer, hire, hire_department, hire_firm, invite,
-  reinvite, join, log_in, Person, refusal, register, reset, resign, settle, status_of, with_server,
+  answer, Department, Firm, first_offer, hire, hire_department, hire_firm, hire_personnel, invite,
+  join, log_in, Person, refusal, register, reinvite, reset, resign, set_manager, set_personnel,
+  settle, status_of, with_server,
 }
 
 with scenarios
@@ -60,8 +61,7 @@ test "a leaver in personnel can't hire, edit, invite, reset or resign for anyone
 test "a leaver in personnel keeps their other rights until they're taken out of it, or cleared" {
   with_server(() => {
     hana = log_in("hana")
-    (pat, bo) = (hire(hana, "pat"), hire(hana, "bo"))
-    edit_employee(hana, pat, `{"is_personnel":true}`)
+    (pat, bo) = (hire_personnel(hana, "pat"), hire(hana, "bo"))
     van = register(hana, pat, "Van", ["driving"])
     resign(pat)
     desk = "/items/{register(pat, bo, "Desk")}"
@@ -72,7 +72,7 @@ test "a leaver in personnel keeps their other rights until they're taken out of 
     if is_cleared {
       expect settle(hana, pat, hana, [van]).text_at("status") == "cleared"
     } else {
-      edit_employee(hana, pat, `{"is_personnel":false}`)
+      set_personnel(hana, pat, false)
     }
 
     for reply in [
@@ -89,8 +89,7 @@ test "a leaver in personnel keeps their other rights until they're taken out of 
 test "two members of personnel who record each other's resignation at once don't both leave" {
   with_server(() => {
     hana = log_in("hana")
-    pat = hire(hana, "pat")
-    edit_employee(hana, pat, `{"is_personnel":true}`)
+    pat = hire_personnel(hana, "pat")
     for person in [hana, pat] { _ = register(hana, person, "Van", ["driving"]) }
     statuses = simulate(only: [], () => tasks.map([(hana, pat), (pat, hana)], ((by, leaver)) => {
       by.client.post("/employees/{leaver.id}/resignation", "").status()
@@ -128,6 +127,7 @@ test "only personnel edit an employee" {
       == "403 not_allowed"
 
     expect hana.client.patch(path, `{"name":"Ann Lee","manager":null}`).status() == 200
+    expect hana.client.patch(path, `{}`).status() == 200
     seen = ann.client.get(path)
     expect seen.text_at("name") == "Ann Lee" and seen.json_at("skills") == `["sql"]`
     expect not seen.contains(hana.id)
@@ -196,7 +196,7 @@ test "a leaver's new manager sees every workload, and the old one stops" {
   with_server(() => {
     Firm { hana, mia, ann, cy, .. } = hire_firm()
     resign(ann)
-    edit_employee(hana, ann, json.object().put("manager", cy.id).finish())
+    set_manager(hana, ann, cy)
     expect workloads_shown(cy) == "hana 0, pat 0, mia 0, ann 7, bo 7, cy 0"
     expect workloads_shown(mia) == "mia 0"
   })

@@ -1,7 +1,7 @@
 import server/scenarios
 import ./scenes {
-  answer, first_offer, hire, hire_team, refusal, register, status_of, Team, whereabouts,
-  with_server,
+  answer, ask_for_proposals, first_offer, hire, hire_team, refusal, register, status_of, Team,
+  whereabouts, with_server,
 }
 
 with scenarios
@@ -101,9 +101,8 @@ test "fresh proposals pass over those who declined, and leave open offers alone"
     open_offer = first_offer(cy)
     _ = hire(hana, "di", ["sql", "law"])
 
-    path = "/departures/{ann.id}/proposals"
-    expect refusal(ann.client.post(path, "")) == "403 not_allowed"
-    expect mia.client.post(path, "").status() == 200
+    expect refusal(ann.client.post("/departures/{ann.id}/proposals", "")) == "403 not_allowed"
+    ask_for_proposals(mia, ann)
     expect ids.map(id => whereabouts(hana, id)) == ["ann -> di", "ann -> cy", "ann -> di"]
     expect answer(cy, open_offer, "accept") == 204
   })

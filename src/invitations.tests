@@ -1,6 +1,6 @@
 // Tests of invitations. resets.tests has those of resets, and codes.tests has a model of both.
 import server/scenarios { day, wait }
-import ./scenes { hire, invite, log_in, refusal, with_server }
+import ./scenes { hire_personnel, invite, log_in, refusal, reinvite, set_personnel, with_server }
 
 with scenarios
 
@@ -11,24 +11,23 @@ test "an expired code can be replaced, but not once its owner has joined" {
     wait(day * 8)
     expect refusal(scenes.join("ann", first.text_at("code"))) == "403 bad_code"
 
-    path = "/employees/{first.text_at("id")}/invitation"
-    expect scenes.join("ann", hana.client.post(path, "").text_at("code")).status() == 204
-    expect refusal(hana.client.post(path, "")) == "409 joined"
+    id = first.text_at("id")
+    expect scenes.join("ann", reinvite(hana, id).text_at("code")).status() == 204
+    expect refusal(reinvite(hana, id)) == "409 joined"
   })
 }
 
 test "an invitation ends when its sender leaves personnel" {
   with_server(() => {
     hana = log_in("hana")
-    pat = hire(hana, "pat")
-    expect hana.client.patch("/employees/{pat.id}", `{"is_personnel":true}`).status() == 200
+    pat = hire_personnel(hana, "pat")
     invited = invite(pat, "ann")
     code = invited.text_at("code")
-    expect hana.client.patch("/employees/{pat.id}", `{"is_personnel":false}`).status() == 200
+    set_personnel(hana, pat, false)
     expect refusal(scenes.join("ann", code)) == "403 bad_code"
 
     // A new invitation doesn't bring the old code back.
-    renewed = hana.client.post("/employees/{invited.text_at("id")}/invitation", "")
+    renewed = reinvite(hana, invited.text_at("id"))
     expect refusal(scenes.join("ann", code)) == "403 bad_code"
     expect scenes.join("ann", renewed.text_at("code")).status() == 204
   })

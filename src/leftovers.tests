@@ -1,25 +1,16 @@
 import json
-import server/scenarios { kill, start }
+import server/scenarios
 import ./scenes {
-  Acme, Agency, answer, answer_part, decline_because, edit_employee, first_offer, hire_agency,
-  mark_conflict, offers_of, Person, refusal, register, register_acme, resign, settle, whereabouts,
-  with_server,
+  Acme, Agency, answer, answer_part, ask_for_proposals, decline_because, edit_employee, first_offer,
+  hire_agency, leftovers_of, mark_conflict, offers_of, Person, refusal, register, register_acme,
+  resign, restart, set_personnel, settle, whereabouts, with_server,
 }
 
 with scenarios
 
-fn leftovers(reader: Person, leaver: Person) -> List<Leftover> {
-  page = reader.client.get("/departures/{leaver.id}/leftovers")
-  json.decode<List<Leftover>>(page.json_at("results"))
-}
-
 // Each leftover's name and `why`, as in "Vault no_skills".
 fn whys(reader: Person, leaver: Person) -> List<Text> {
-  leftovers(reader, leaver).map(left => "{left.name} {left.why.name}")
-}
-
-fn ask_for_proposals(by: Person, leaver: Person) {
-  expect by.client.post("/departures/{leaver.id}/proposals", "").status() == 200
+  leftovers_of(reader, leaver).map(left => "{left.name} {left.why.name}")
 }
 
 test "an item is left with no_skills until someone else who works here has them all" {
@@ -45,9 +36,9 @@ test "nothing is left while all is on offer, or after the clearance" {
     Acme { billing, .. } = register_acme(hana, ann)
     resign(ann)
     expect answer_part(cy, first_offer(cy), "decline", [billing]).status() == 204
-    expect leftovers(mia, ann).is_empty()
+    expect leftovers_of(mia, ann).is_empty()
     for person in [cy, ed, ed] { expect answer(person, first_offer(person), "accept") == 204 }
-    expect leftovers(mia, ann).is_empty()
+    expect leftovers_of(mia, ann).is_empty()
     expect refusal(ann.client.get("/departures/{ann.id}/leftovers")) == "403 cleared"
   })
 }
@@ -67,14 +58,13 @@ test "an item with three declines or more is left as declined, unless nobody has
     expect mia.client.get("/departures/{ann.id}/leftovers").json_at("results.0.declines.1")
       == json.object().put("by", cy.id).finish()
     for _ in 0..2 {
-      expect leftovers(mia, ann) == [Leftover { id, name: "Billing", declines, why: :declined }]
-      kill()
-      start([])
+      expect leftovers_of(mia, ann) == [Leftover { id, name: "Billing", declines, why: :declined }]
+      restart()
     }
 
     ask_for_proposals(mia, ann)
     expect answer(ed, first_offer(ed), "decline") == 204
-    expect leftovers(mia, ann)[0].declines == declines + [Decline { by: ed.id }]
+    expect leftovers_of(mia, ann)[0].declines == declines + [Decline { by: ed.id }]
     for person in [bo, cy, di, ed] {
       expect whys(mia, ann) == ["Billing declined"]
       edit_employee(hana, person, `{"skills":[]}`)
@@ -88,7 +78,7 @@ test "the leaver's manager and personnel read the leftovers, but never the leave
   with_server(() => {
     Agency { hana, mia, ann, bo, cy, di, ed } = hire_agency()
     Acme { billing, returns, .. } = register_acme(hana, ann)
-    edit_employee(hana, ann, each(`{"is_personnel":true}`, `{}`))
+    set_personnel(hana, ann, each(true, false))
     path = "/departures/{ann.id}/leftovers"
     for reader in [hana, mia, ann] { expect reader.client.get(path).status() == 404 }
     expect hana.client.get("/departures/nobody/leftovers").status() == 404
@@ -98,7 +88,7 @@ test "the leaver's manager and personnel read the leftovers, but never the leave
     expect offers_of(ed) == ["Billing", "Contract"]
     declines: List<Decline> = [Decline { by: cy.id, reason: "Badly kept" }]
     for reader in [hana, mia] {
-      expect leftovers(reader, ann)
+      expect leftovers_of(reader, ann)
         == [Leftover { id: returns, name: "Returns", declines, why: :declined }]
     }
 
@@ -134,7 +124,7 @@ test "a colleague who is leaving still counts as having the skills, until they'r
     Acme { returns, .. } = register_acme(hana, ann)
     audit = register(hana, cy, "Audit", ["audit"])
     for leaver in [cy, ann] { resign(leaver) }
-    expect leftovers(mia, ann)
+    expect leftovers_of(mia, ann)
       == [Leftover { id: returns, name: "Returns", declines: [], why: :unplaced }]
     expect settle(hana, cy, hana, [audit]).text_at("status") == "cleared"
     expect whys(mia, ann) == ["Returns no_skills"]
@@ -163,7 +153,7 @@ test "an item that doesn't fit is left unplaced" {
 
 // The reasons on a leaver's first leftover.
 fn reasons(reader: Person, leaver: Person) -> List<Text?> {
-  leftovers(reader, leaver)[0].declines.map(decline => decline.reason)
+  leftovers_of(reader, leaver)[0].declines.map(decline => decline.reason)
 }
 
 test "a reason has 1 to 200 characters, isn't blank, and is only for a decline" {
@@ -191,7 +181,7 @@ test "a reason is kept with just the items that were declined, until each is han
     body = json.object().put("items", [ids[0], ids[1]]).put("reason", "Too busy").finish()
     expect cy.client.post("/offers/{first_offer(cy)}/decline", body).status() == 204
     expect answer(cy, first_offer(cy), "decline") == 204
-    expect leftovers(mia, ann).map(left => left.declines[0].reason)
+    expect leftovers_of(mia, ann).map(left => left.declines[0].reason)
       == [some("Too busy"), some("Too busy"), none]
 
     // Cy declines it again in its next owner's departure, this time with no reason.
@@ -213,7 +203,7 @@ test "a reason that's given for two leavers' items is shown to neither, even as 
     expect offers_of(cy) == ["Returns Appeals", "Audit"]
     for reason in ["Badly kept", "Too busy"] { expect decline_because(cy, reason).status() == 204 }
     expect reasons(hana, ann) == [some("Badly kept")] and reasons(hana, mia) == [some("Badly kept")]
-    expect leftovers(mia, ann).map(left => left.declines)
+    expect leftovers_of(mia, ann).map(left => left.declines)
       == [[Decline { by: cy.id }], [Decline { by: cy.id, reason: "Too busy" }]]
   })
 }

@@ -3,18 +3,17 @@ import json
 import tasks
 import server/access_test { Customer }
 import server/request_search
-import server/scenarios { anonymous, kill, start }
+import server/scenarios { anonymous }
 import ./scenes {
-  answer, answer_part, decline_because, decline_naming, edit_employee, offers_of, first_offer, hire,
-  hire_team, log_in, mark_conflict, register, resign, settle, status_of, Team, whereabouts,
-  with_server,
+  Acme, answer, answer_part, ask_for_proposals, decline_because, decline_naming, edit_employee,
+  first_offer, hire, hire_team, log_in, mark_conflict, offers_of, register, reinvite, reset, resign,
+  restart, settle, status_of, Team, whereabouts, with_server,
 }
 
 test "the admin is added once, as a member of personnel" with scenarios {
   with_server(() => {
     hana = log_in("hana")
-    kill()
-    start([])
+    restart()
     me = hana.client.get("/me")
     expect me.text_at("id") == hana.id and me.json_at("is_personnel") == "true"
     expect anonymous().get("/me").status() == 401
@@ -197,8 +196,8 @@ fn set_up_team(name: Str) -> Customer {
     .put("manager", manager.id)
     .put("is_personnel", false)
   newcomer = hana.client.post("/employees", invitation.finish()).text_at("id")
-  expect hana.client.post("/employees/{newcomer}/invitation", "").status() == 201
-  expect hana.client.post("/employees/{newcomer}/password-resets", "").status() == 201
+  expect reinvite(hana, newcomer).status() == 201
+  expect reset(hana, newcomer).status() == 201
   expect manager.client.get("/employees/{newcomer}/password-resets").int_at("results.size") == 1
   expect hana.client.patch("/employees/{newcomer}", `{"skills":["sql"]}`).status() == 200
 
@@ -213,7 +212,7 @@ fn set_up_team(name: Str) -> Customer {
   expect answer(heir, first_offer(heir), "accept") == 204
   expect decline_because(heir, "{name}'s reason").status() == 204
   expect decline_naming(heir, manager.id).status() == 204
-  expect manager.client.post("/departures/{leaver.id}/proposals", "").status() == 200
+  ask_for_proposals(manager, leaver)
   expect manager.client.get("/employees/{leaver.id}/items").contains(name)
   expect manager.client.get("/departures/{leaver.id}/leftovers").contains(name)
 

@@ -271,7 +271,7 @@ fn Trial.take_step(edit self, step: Step) {
     }
     :propose(pick) => {
       leaver = pick_from(leavers, pick) else return
-      expect mia.client.post("/departures/{@people[leaver].id}/proposals", "").status() == 200
+      scenes.ask_for_proposals(mia, @people[leaver])
       @model.propose(@model.left_by(leaver))
     }
     :mark(first, second) => {

@@ -1,19 +1,14 @@
 // Tests of a decline that names the colleague who should be asked next.
 import json
-import server/scenarios { kill, start }
+import server/scenarios
 import ./leftovers { Decline, Leftover }
 import ./scenes {
-  Acme, Agency, answer, answer_part, decline_naming, edit_employee, first_offer, hire_agency,
-  invite, join, log_in, mark_conflict, offers_of, Person, refusal, register, register_acme, resign,
-  whereabouts, with_server,
+  Acme, Agency, answer, answer_part, ask_for_proposals, decline_naming, edit_employee, first_offer,
+  hire_agency, invite, join, leftovers_of, log_in, mark_conflict, offers_of, refusal, register,
+  register_acme, resign, restart, whereabouts, with_server,
 }
 
 with scenarios
-
-fn left_by(reader: Person, leaver: Person) -> List<Leftover> {
-  page = reader.client.get("/departures/{leaver.id}/leftovers")
-  json.decode<List<Leftover>>(page.json_at("results"))
-}
 
 test "the colleague who is named gets an offer, and owns nothing until they accept it" {
   with_server(() => {
@@ -50,12 +45,12 @@ test "a colleague who is named needs no skills, and may decline in turn" {
     resign(ann)
     body = json.object().put("reason", "Too busy").put("pass_to", bo.id).finish()
     expect cy.client.post("/offers/{first_offer(cy)}/decline", body).status() == 204
-    expect offers_of(bo) == ["Billing Returns"] and left_by(mia, ann).is_empty()
+    expect offers_of(bo) == ["Billing Returns"] and leftovers_of(mia, ann).is_empty()
 
     expect answer(bo, first_offer(bo), "decline") == 204
     expect whereabouts(hana, billing) == "ann -> ed"
     declines: List<Decline> = [Decline { by: cy.id, reason: "Too busy" }, Decline { by: bo.id }]
-    expect left_by(mia, ann)
+    expect leftovers_of(mia, ann)
       == [Leftover { id: returns, name: "Returns", declines, why: :declined }]
   })
 }
@@ -97,8 +92,8 @@ test "an item waits after its third decline, whoever is named" {
 
     declines = [bo, ed, di].map(person => Decline { by: person.id })
     expect offers_of(cy).is_empty()
-    expect left_by(mia, ann) == [Leftover { id, name: "Billing", declines, why: :declined }]
-    expect mia.client.post("/departures/{ann.id}/proposals", "").status() == 200
+    expect leftovers_of(mia, ann) == [Leftover { id, name: "Billing", declines, why: :declined }]
+    ask_for_proposals(mia, ann)
     expect whereabouts(hana, id) == "ann -> cy"
   })
 }
@@ -126,7 +121,7 @@ test "the name has to be someone else's who works here, and other refusals come 
     expect cy.client.post(path, `{"pass_to":null}`).status() == 204
     expect whereabouts(hana, billing) == "ann -> ed"
     declines: List<Decline> = [Decline { by: cy.id }]
-    expect left_by(mia, ann)
+    expect leftovers_of(mia, ann)
       == [Leftover { id: returns, name: "Returns", declines, why: :declined }]
   })
 }
@@ -139,8 +134,7 @@ test "someone who hasn't joined can be named, and their offer outlasts a restart
     invited = invite(hana, "flo")
     expect decline_naming(cy, invited.text_at("id"), [returns]).status() == 204
     expect whereabouts(hana, returns) == "ann -> flo"
-    kill()
-    start([])
+    restart()
     expect whereabouts(hana, returns) == "ann -> flo"
 
     expect join("flo", invited.text_at("code")).status() == 204

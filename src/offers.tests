@@ -1,8 +1,8 @@
 import server/scenarios
 import ./scenes {
-  Acme, Agency, edit_employee, mark_conflict, answer, answer_part, first_offer, hire_agency,
-  offers_of, refusal, register_acme, hire_team, register, resign, status_of, Team, whereabouts,
-  with_server,
+  Acme, Agency, answer, answer_part, ask_for_proposals, edit_employee, first_offer, hire_agency,
+  hire_team, mark_conflict, offers_of, refusal, register, register_acme, resign, status_of, Team,
+  whereabouts, with_server,
 }
 
 with scenarios
@@ -146,7 +146,7 @@ test "an item waits after its third decline, but is always proposed afresh if it
     resign(ann)
     for person in [bo, cy, di] { expect answer(person, first_offer(person), "decline") == 204 }
     expect whereabouts(hana, billing) == "ann"
-    expect mia.client.post("/departures/{ann.id}/proposals", "").status() == 200
+    ask_for_proposals(mia, ann)
     expect whereabouts(hana, billing) == "ann -> ed"
 
     edit_employee(hana, mia, `{"skills":["sql"]}`)

@@ -1,9 +1,9 @@
 import json
 import server/scenarios
 import ./scenes {
-  Acme, Agency, answer, edit_employee, first_offer, hire_agency, offers_of, register_acme, hire,
-  hire_team, invite, log_in, mark_conflict, refusal, register, resign, settle, Team, whereabouts,
-  with_server,
+  Acme, Agency, answer, ask_for_proposals, edit_employee, first_offer, hire, hire_agency, hire_team,
+  invite, log_in, mark_conflict, offers_of, refusal, register, register_acme, resign, settle, Team,
+  whereabouts, with_server,
 }
 
 with scenarios
@@ -214,7 +214,7 @@ test "what someone has been offered counts toward their 1,000 items" {
     for _ in 0..998 { _ = register(hana, cy, "Key") }
     ids = List.filled_by(3, _ => register(hana, ann, "Returns", ["tax"]))
     resign(ann)
-    expect mia.client.post("/departures/{ann.id}/proposals", "").status() == 200
+    ask_for_proposals(mia, ann)
     expect ids.map(id => whereabouts(hana, id)) == ["ann -> cy", "ann -> cy", "ann"]
 
     key = json.object().put("owner", cy.id).put("name", "Key").put("kind", "equipment").finish()

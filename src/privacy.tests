@@ -6,11 +6,12 @@ import server/scenarios { Reply, TestClient, anonymous }
 import server/two_worlds
 import ./handover
 import ./scenes {
-  answer, decline_because, decline_naming, edit_employee, first_offer, hire, invite, log_in,
-  mark_conflict, Person, refusal, register, resign, settle, whereabouts, with_server,
+  Acme, answer, decline_because, decline_naming, first_offer, hire, hire_personnel, invite, log_in,
+  mark_conflict, Person, refusal, register, reinvite, resign, set_manager, set_personnel, settle,
+  whereabouts, with_server,
 }
-import ./state { Conflict, Description, Employee, Item, max_items_each, Offer }
-import ./states { IdsAsLogins }
+import ./state { Description, Employee, Item, max_items_each, Offer }
+import ./states { add_conflict, add_departure, IdsAsLogins }
 
 with scenarios
 
@@ -34,9 +35,8 @@ fn open_office() -> Office {
 
   // Max used to manage Ann, and now manages her manager. He has settled the departure of Gus, who
   // was in personnel.
-  edit_employee(hana, ann, json.object().put("manager", mia.id).finish())
-  gus = hire(hana, "gus", manager: max.id)
-  edit_employee(hana, gus, `{"is_personnel":true}`)
+  set_manager(hana, ann, mia)
+  gus = hire_personnel(hana, "gus", manager: max.id)
   van = register(hana, gus, "Van", ["driving"])
   resign(gus)
   expect settle(max, gus, hana, [van]).status() == 200
@@ -152,7 +152,7 @@ test "neither the leaver, even in personnel, nor a colleague can tell what a dec
   two_worlds.run(with_server, worlds => {
     hana = log_in("hana")
     (ann, bo, cy) = (hire(hana, "ann"), hire(hana, "bo", ["sql"]), hire(hana, "cy", ["sql", "tax"]))
-    edit_employee(hana, ann, `{"is_personnel":true}`)
+    set_personnel(hana, ann, true)
     ids = ["sql", "tax"].map(skill => register(hana, ann, skill, [copy skill], group: "acme"))
     resign(ann)
     _ = worlds.secretly_either(
@@ -164,7 +164,7 @@ test "neither the leaver, even in personnel, nor a colleague can tell what a dec
 
     newcomer = invite(hana, "di").text_at("id")
     for outsider in [ann, bo] {
-      _ = outsider.client.post("/employees/{newcomer}/invitation", "")
+      _ = reinvite(outsider, newcomer)
       _ = outsider.client.patch("/items/{ids[1]}", `{"effort":2}`)
       _ = outsider.client.delete("/items/{ids[1]}")
       _ = outsider.client.delete("/items/{ids[1]}/conflicts/{ids[0]}")
@@ -236,7 +236,7 @@ test "what a colleague can still learn, as README.md lists it" {
   with_server(() => {
     Office { hana, ann, cy, max, .. } = open_office()
     di = hire(hana, "di")
-    edit_employee(hana, cy, json.object().put("manager", di.id).finish())
+    set_manager(hana, cy, di)
     _ = register(hana, ann, "Returns", ["tax"], effort: 3)
     resign(ann)
     expect cy.client.get("/offers").text_at("results.0.items.0.owner") == ann.id
@@ -259,12 +259,6 @@ type Position = Int where 0 <= it < 3
 fn add_item(edit state: State, id: Str, owner: Str) {
   about = Description { name: "Duty", kind: :signing_duty, skills: ["law"] }
   state.items.insert(id, Item { about, owner })
-}
-
-fn add_conflict(edit state: State, id: Str, other: Str) {
-  for pair in [(id, other), (other, id)] {
-    state.conflicts.put(pair, Conflict { marked_by: "max" })
-  }
 }
 
 // The code of the refusal, or "" if the settlement goes through.
@@ -314,9 +308,7 @@ fn company_of(colleagues: [Colleague]) -> State {
     (id, manager) = ("{at}", one.manager.map(other => "{other}"))
     state.employees.insert(id, Employee { name: id, manager, is_personnel: one.is_personnel })
     add_item(edit state, id, id)
-    if one.is_leaving {
-      state.departures.insert(id, Departure { resigned_at: Moment.epoch(), recorded_by: id })
-    }
+    if one.is_leaving { add_departure(edit state, id) }
   }
 
   state

@@ -1,11 +1,12 @@
 // Tests of the password resets in invitations.stet.
 import json
 import tasks
-import server/scenarios { Reply, anonymous, as_user, day, kill, start, wait }
+import server/scenarios { anonymous, as_user, day, wait }
 import ./invitations { ResetView }
 import ./scenes {
-  answer, Department, edit_employee, Firm, first_offer, hire, hire_department, hire_firm, invite,
-  reinvite, join, log_in, Person, refusal, reset, resign, with_server,
+  answer, Department, Firm, first_offer, hire, hire_department, hire_firm, hire_personnel, invite,
+  join, log_in, Person, refusal, reinvite, reset, resign, restart, set_manager, set_personnel,
+  with_server,
 }
 
 with scenarios
@@ -21,11 +22,6 @@ fn login_status(name: Str, password: Str) -> Int {
 fn resetters(reader: Person, person: Person) -> List<Text> {
   page = reader.client.get("/employees/{person.id}/password-resets")
   json.decode<List<ResetView>>(page.json_at("results")).map(one => one.by)
-}
-
-fn restart() {
-  kill()
-  start([])
 }
 
 test "a reset shuts out the old password and token, and its code leads back to the same offer" {
@@ -106,10 +102,10 @@ test "a reset's code ends when its sender leaves personnel, and an invitation re
   with_server(() => {
     Firm { hana, pat, bo, .. } = hire_firm()
     code = reset(pat, bo.id).text_at("code")
-    edit_employee(hana, pat, `{"is_personnel":false}`)
+    set_personnel(hana, pat, false)
     expect refusal(join("thief", code)) == "403 bad_code"
 
-    invited = hana.client.post("/employees/{bo.id}/invitation", "")
+    invited = reinvite(hana, bo.id)
     expect invited.status() == 201 and refusal(join("thief", code)) == "403 bad_code"
     expect join("fresh", invited.text_at("code")).status() == 204
     expect resetters(hana, bo) == [pat.id, hana.id]
@@ -190,7 +186,7 @@ test "overseers read someone's resets, oldest first, and nobody else does" {
     Firm { hana, pat, mia, bo, cy, .. } = hire_firm()
     (first, second) = (reset(hana, bo.id).text_at("code"), reset(pat, bo.id).text_at("code"))
     expect refusal(join("bo", first)) == "403 bad_code" and join("bo", second).status() == 204
-    edit_employee(hana, bo, json.object().put("manager", mia.id).finish())
+    set_manager(hana, bo, mia)
     overseers = [log_in("bo"), hana, mia]
     for _ in 0..2 {
       for reader in overseers { expect resetters(reader, bo) == [hana.id, pat.id] }
@@ -239,14 +235,6 @@ test "someone who has been guessing their password can log in after a reset" {
   })
 }
 
-// Hana and Pat alone, since a shorter scene gets tried in more orders.
-fn hire_personnel() -> (Person, Person) {
-  hana = log_in("hana")
-  pat = hire(hana, "pat")
-  edit_employee(hana, pat, `{"is_personnel":true}`)
-  (hana, pat)
-}
-
 type WayIn = password | token | code
 
 test "a password, token or code that's used during a reset leaves no way in" {
@@ -280,7 +268,8 @@ test "a password, token or code that's used during a reset leaves no way in" {
 
 test "a code that's sent during its sender's reset doesn't outlast it" {
   with_server(() => {
-    (hana, pat) = hire_personnel()
+    hana = log_in("hana")
+    pat = hire_personnel(hana, "pat")
     (sent, reply) =
       simulate(only: [], () => tasks.all(() => invite(pat, "zed"), () => reset(hana, pat.id)))
     expect join("pat", reply.text_at("code")).status() == 204
@@ -294,7 +283,8 @@ test "a code that's sent during its sender's reset doesn't outlast it" {
 
 test "of two resets at once, both are listed, and only the later one's code works" {
   with_server(() => {
-    (hana, pat) = hire_personnel()
+    hana = log_in("hana")
+    pat = hire_personnel(hana, "pat")
     bo = hire(hana, "bo")
     codes = simulate(only: [], () => tasks.map([hana, pat], by => reset(by, bo.id).text_at("code")))
     order = resetters(hana, bo)
@@ -307,7 +297,8 @@ test "of two resets at once, both are listed, and only the later one's code work
 
 test "two members of personnel who reset each other at once aren't both shut out" {
   with_server(() => {
-    (hana, pat) = hire_personnel()
+    hana = log_in("hana")
+    pat = hire_personnel(hana, "pat")
     (by_hana, _) =
       simulate(only: [], () => tasks.all(() => reset(hana, pat.id), () => reset(pat, hana.id)))
     (first, second) = if by_hana.status() == 201 { (hana, pat) } else { (pat, hana) }

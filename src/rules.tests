@@ -1,16 +1,9 @@
 // These tests break each rule in rules.stet on purpose. The routes never do, so nothing else would
 // notice if a rule were weakened or removed.
+import ./states { add_clearance, add_conflict, add_departure }
 
 fn duty(owner: Str) -> Item {
   Item { about: Description { name: "Duty", kind: :signing_duty }, owner }
-}
-
-fn add_departure(edit state: State, id: Str) {
-  state.departures.put(id, Departure { resigned_at: Moment.epoch(), recorded_by: id })
-}
-
-fn add_clearance(edit state: State, id: Str) {
-  state.clearances.put(id, Clearance { name: id, cleared_at: Moment.epoch() })
 }
 
 // Hana is in personnel, and Mia manages Ann, who pays the bills. Lee is leaving, and still signs
@@ -88,11 +81,6 @@ test "nobody edits or removes an item that they own" {
   expect broken_rule_once_hana_has_keys(state => {
     _ = state.items.update(id, item => { item.about.effort = 9 })
   }) == expected
-}
-
-fn add_conflict(edit state: State, id: Str, other: Str) {
-  state.conflicts.put((id, other), Conflict { marked_by: "hana" })
-  state.conflicts.put((other, id), Conflict { marked_by: "hana" })
 }
 
 test "only personnel mark or lift a conflict" {

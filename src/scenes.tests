@@ -1,11 +1,22 @@
 // Helpers for the tests that run the real server on a simulated network, disk and clock.
 import json { Json }
-import server/scenarios { Reply, TestClient, anonymous, as_user }
+import server/scenarios { Reply, TestClient, anonymous, as_user, kill, start }
+import ./leftovers { Leftover }
 import ./main
 
 pub fn with_server(scene: fn()) {
   scenarios.run(main.main, settings: ["ADMIN_NAME=hana", "ADMIN_PASSWORD=hana password"], scene)
 }
+
+pub fn restart() {
+  kill()
+  start([])
+}
+
+// The status and code of an error, as in "409 taken".
+pub fn refusal(reply: Reply) -> Text { "{reply.status()} {reply.text_at("error")}" }
+
+// ## People
 
 // An employee who is logged in.
 pub data Person { id: Text, client: TestClient }
@@ -38,8 +49,25 @@ pub fn hire(by: Person, name: Str, skills: List<Text> = [], manager: Text? = non
   log_in(name)
 }
 
-// The status and code of an error, as in "409 taken".
-pub fn refusal(reply: Reply) -> Text { "{reply.status()} {reply.text_at("error")}" }
+pub fn edit_employee(by: Person, employee: Person, patch: Str) {
+  expect by.client.patch("/employees/{employee.id}", patch).status() == 200
+}
+
+pub fn set_personnel(by: Person, employee: Person, is_personnel: Bool) {
+  edit_employee(by, employee, json.object().put("is_personnel", is_personnel).finish())
+}
+
+pub fn set_manager(by: Person, employee: Person, manager: Person) {
+  edit_employee(by, employee, json.object().put("manager", manager.id).finish())
+}
+
+pub fn hire_personnel(by: Person, name: Str, manager: Text? = none) -> Person {
+  person = hire(by, name, manager: manager)
+  set_personnel(by, person, true)
+  person
+}
+
+// ## Items
 
 // Registers an item, and returns its id.
 pub fn register(
@@ -64,6 +92,8 @@ pub fn mark_conflict(by: Person, item: Str, other: Str) {
   expect by.client.put("/items/{item}/conflicts/{other}", "").status() == 204
 }
 
+// ## Departures
+
 pub fn resign(leaver: Person) {
   expect leaver.client.post("/employees/{leaver.id}/resignation", "").status() == 201
 }
@@ -81,18 +111,13 @@ pub fn hire_team() -> Team {
   Team { hana, mia, ann, bo, cy }
 }
 
-pub fn edit_employee(by: Person, employee: Person, patch: Str) {
-  expect by.client.patch("/employees/{employee.id}", patch).status() == 200
-}
-
 // Hana and Pat are in personnel, and Mia manages Ann. The only item is Ann's Billing, of effort 7,
 // and only Bo has its skill.
 pub data Firm { hana: Person, pat: Person, mia: Person, ann: Person, bo: Person, cy: Person }
 
 pub fn hire_firm() -> Firm {
   hana = log_in("hana")
-  (pat, mia) = (hire(hana, "pat"), hire(hana, "mia"))
-  edit_employee(hana, pat, `{"is_personnel":true}`)
+  (pat, mia) = (hire_personnel(hana, "pat"), hire(hana, "mia"))
   ann = hire(hana, "ann", manager: mia.id)
   _ = register(hana, ann, "Billing", ["sql"], effort: 7)
   Firm { hana, pat, mia, ann, bo: hire(hana, "bo", ["sql"]), cy: hire(hana, "cy") }
@@ -104,8 +129,7 @@ pub data Department { hana: Person, pat: Person, quin: Person, mia: Person, bo: 
 pub fn hire_department() -> Department {
   hana = log_in("hana")
   mia = hire(hana, "mia")
-  (pat, quin) = (hire(hana, "pat", manager: mia.id), hire(hana, "quin"))
-  for person in [pat, quin] { edit_employee(hana, person, `{"is_personnel":true}`) }
+  (pat, quin) = (hire_personnel(hana, "pat", manager: mia.id), hire_personnel(hana, "quin"))
   Department { hana, pat, quin, mia, bo: hire(hana, "bo", ["sql"]) }
 }
 
@@ -184,4 +208,13 @@ pub fn decline_naming(person: Person, colleague: Str, items: List<Text>? = none)
 pub fn settle(by: Person, leaver: Person, successor: Person, items: List<Text>) -> Reply {
   body = json.object().put("successor", successor.id).put("items", items).finish()
   by.client.post("/departures/{leaver.id}/settlements", body)
+}
+
+pub fn ask_for_proposals(by: Person, leaver: Person) {
+  expect by.client.post("/departures/{leaver.id}/proposals", "").status() == 200
+}
+
+pub fn leftovers_of(reader: Person, leaver: Person) -> List<Leftover> {
+  page = reader.client.get("/departures/{leaver.id}/leftovers")
+  json.decode<List<Leftover>>(page.json_at("results"))
 }
