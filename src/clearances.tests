@@ -1,13 +1,12 @@
 import server/scenarios { wait }
-import ./scenes {
-  answer, first_offer, hire_team, refusal, register, resign, settle, Team, with_server,
-}
+import ./companies { two_successors, TwoSuccessors }
+import ./scenes { answer, first_offer, refusal, register, resign, settle, with_server }
 
 with scenarios
 
 test "personnel get a record of every handover, which later edits don't change" {
   with_server(() => {
-    Team { hana, mia, ann, bo, cy } = hire_team()
+    TwoSuccessors { hana, mia, ann, bo, cy } = two_successors()
     (reports, suits) =
       (register(hana, ann, "Reports", ["sql"]), register(hana, ann, "Suits", ["law"]))
     resign(ann)
@@ -39,7 +38,7 @@ test "personnel get a record of every handover, which later edits don't change" 
 
 test "clearances are listed for personnel, newest first" {
   with_server(() => {
-    Team { hana, mia, ann, bo, cy } = hire_team()
+    TwoSuccessors { hana, mia, ann, bo, cy } = two_successors()
     for leaver in [bo, ann, cy] {
       resign(leaver)
       wait(1s)

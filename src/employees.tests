@@ -1,10 +1,10 @@
 import json
 import tasks
 import server/scenarios { kill, start }
+import ./companies { one_successor, OneSuccessor, three_in_personnel, ThreeInPersonnel }
 import ./scenes {
-  answer, Department, Firm, first_offer, hire, hire_department, hire_firm, hire_personnel, invite,
-  join, log_in, Person, refusal, register, reinvite, reset, resign, set_manager, set_personnel,
-  settle, status_of, with_server,
+  answer, first_offer, hire, hire_personnel, invite, join, log_in, Person, refusal, register,
+  reinvite, reset, resign, set_manager, set_personnel, settle, status_of, with_server,
 }
 
 with scenarios
@@ -28,7 +28,7 @@ test "personnel add an employee, whose code works once" {
 
 test "a leaver in personnel can't hire, edit, invite, reset or resign for anyone, but keeps the rest" {
   with_server(() => {
-    Department { hana, pat, quin, mia, bo } = hire_department()
+    ThreeInPersonnel { hana, pat, quin, mia, bo } = three_in_personnel()
     _ = register(hana, pat, "Payments", ["sql"])
     flo = invite(pat, "flo")
     seen_by_bo = bo.client.get("/employees/{pat.id}").body
@@ -150,7 +150,7 @@ fn workloads_shown(reader: Person) -> Text {
 
 test "an offer to someone else changes nothing in a colleague's directory" {
   with_server(() => {
-    Firm { hana, ann, bo, cy, .. } = hire_firm()
+    OneSuccessor { hana, ann, bo, cy, .. } = one_successor()
     paths: List<Text> = ["/employees", "/employees/{ann.id}", "/employees/{bo.id}"]
     before = paths.map(path => cy.client.get(path).body)
     resign(ann)
@@ -163,7 +163,7 @@ test "an offer to someone else changes nothing in a colleague's directory" {
 
 test "a manager sees every workload, but no more statuses, until their leaver is cleared" {
   with_server(() => {
-    Firm { mia, ann, bo, .. } = hire_firm()
+    OneSuccessor { mia, ann, bo, .. } = one_successor()
     expect workloads_shown(mia) == "mia 0"
 
     resign(ann)
@@ -178,7 +178,7 @@ test "a manager sees every workload, but no more statuses, until their leaver is
 
 test "a manager sees their report's workload only while they manage a leaver" {
   with_server(() => {
-    Department { hana, bo, .. } = hire_department()
+    ThreeInPersonnel { hana, bo, .. } = three_in_personnel()
     cy = hire(hana, "cy")
     ed = hire(hana, "ed", manager: cy.id)
     laptop = register(hana, ed, "Laptop", ["it"], effort: 3)
@@ -194,7 +194,7 @@ test "a manager sees their report's workload only while they manage a leaver" {
 
 test "a leaver's new manager sees every workload, and the old one stops" {
   with_server(() => {
-    Firm { hana, mia, ann, cy, .. } = hire_firm()
+    OneSuccessor { hana, mia, ann, cy, .. } = one_successor()
     resign(ann)
     set_manager(hana, ann, cy)
     expect workloads_shown(cy) == "hana 0, pat 0, mia 0, ann 7, bo 7, cy 0"

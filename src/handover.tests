@@ -1,14 +1,15 @@
 import server/scenarios
+import ./companies { two_successors, TwoSuccessors }
 import ./scenes {
-  answer, ask_for_proposals, first_offer, hire, hire_team, refusal, register, status_of, Team,
-  whereabouts, with_server,
+  answer, ask_for_proposals, first_offer, hire, refusal, register, status_of, whereabouts,
+  with_server,
 }
 
 with scenarios
 
 test "the manager settles what was declined, unanswered or never offered" {
   with_server(() => {
-    Team { hana, mia, ann, bo, cy } = hire_team()
+    TwoSuccessors { hana, mia, ann, bo, cy } = two_successors()
     ids = ["sql", "tax", "law"].map(skill => register(hana, ann, skill, [copy skill]))
     scenes.resign(ann)
     for person in [bo, cy] { expect answer(person, first_offer(person), "decline") == 204 }
@@ -23,7 +24,7 @@ test "the manager settles what was declined, unanswered or never offered" {
 
 test "a settlement that would break a rule moves nothing" {
   with_server(() => {
-    Team { hana, mia, ann, bo, cy } = hire_team()
+    TwoSuccessors { hana, mia, ann, bo, cy } = two_successors()
     (pay, audit) = (register(hana, ann, "Pay", ["tax"]), register(hana, ann, "Audit", ["law"]))
     van = register(hana, bo, "Van", ["driving"])
     scenes.mark_conflict(hana, pay, audit)
@@ -40,7 +41,7 @@ test "a settlement that would break a rule moves nothing" {
 
 test "a settlement that names the wrong item tells nothing about its successor" {
   with_server(() => {
-    Team { hana, ann, bo, cy, .. } = hire_team()
+    TwoSuccessors { hana, ann, bo, cy, .. } = two_successors()
     max = hire(hana, "max")
     lee = hire(hana, "lee", manager: max.id)
     pay = register(hana, lee, "Pay", ["law"])
@@ -57,7 +58,7 @@ test "a settlement that names the wrong item tells nothing about its successor" 
 
 test "a settlement that nobody could take doesn't tell who is leaving" {
   with_server(() => {
-    Team { hana, ann, bo, .. } = hire_team()
+    TwoSuccessors { hana, ann, bo, .. } = two_successors()
     max = hire(hana, "max")
     lee = hire(hana, "lee", manager: max.id)
     (pay, audit) = (register(hana, lee, "Pay", ["law"]), register(hana, lee, "Audit", ["law"]))
@@ -74,7 +75,7 @@ test "a settlement that nobody could take doesn't tell who is leaving" {
 
 test "personnel settle only once the manager has gone, and never for themselves" {
   with_server(() => {
-    Team { hana, mia, ann, bo, .. } = hire_team()
+    TwoSuccessors { hana, mia, ann, bo, .. } = two_successors()
     (van, files) = (register(hana, ann, "Van", ["law"]), register(hana, hana, "Files", ["law"]))
     expect scenes.settle(mia, ann, bo, [van]).status() == 404
     scenes.resign(ann)
@@ -94,7 +95,7 @@ test "personnel settle only once the manager has gone, and never for themselves"
 
 test "fresh proposals pass over those who declined, and leave open offers alone" {
   with_server(() => {
-    Team { hana, mia, ann, bo, cy } = hire_team()
+    TwoSuccessors { hana, mia, ann, bo, cy } = two_successors()
     ids = ["sql", "tax", "law"].map(skill => register(hana, ann, skill, [copy skill]))
     scenes.resign(ann)
     for person in [bo, cy] { expect answer(person, first_offer(person), "decline") == 204 }

@@ -1,8 +1,7 @@
 import json { Json }
 import server/scenarios
-import ./scenes {
-  Department, hire, hire_department, log_in, refusal, register, resign, with_server,
-}
+import ./companies { three_in_personnel, ThreeInPersonnel }
+import ./scenes { hire, log_in, refusal, register, resign, with_server }
 
 with scenarios
 
@@ -26,7 +25,7 @@ test "personnel add, edit and remove items, which count toward their owner's wor
 
 test "someone in personnel registers their own items, but someone else has to edit or remove them" {
   with_server(() => {
-    Department { pat, quin, .. } = hire_department()
+    ThreeInPersonnel { pat, quin, .. } = three_in_personnel()
     laptop = "/items/{register(pat, pat, "Laptop", ["it"])}"
     phone = "/items/{register(pat, pat, "Phone")}"
     before = pat.client.get(laptop).body

@@ -1,9 +1,10 @@
 import json
 import server/scenarios
+import ./companies { Acme, four_successors, FourSuccessors, register_acme }
 import ./scenes {
-  Acme, Agency, answer, answer_part, ask_for_proposals, decline_because, edit_employee, first_offer,
-  hire_agency, leftovers_of, mark_conflict, offers_of, Person, refusal, register, register_acme,
-  resign, restart, set_personnel, settle, whereabouts, with_server,
+  answer, answer_part, ask_for_proposals, decline_because, edit_employee, first_offer, leftovers_of,
+  mark_conflict, offers_of, Person, refusal, register, resign, restart, set_personnel, settle,
+  whereabouts, with_server,
 }
 
 with scenarios
@@ -15,7 +16,7 @@ fn whys(reader: Person, leaver: Person) -> List<Text> {
 
 test "an item is left with no_skills until someone else who works here has them all" {
   with_server(() => {
-    Agency { hana, mia, ann, bo, di, .. } = hire_agency()
+    FourSuccessors { hana, mia, ann, bo, di, .. } = four_successors()
     _ = register_acme(hana, ann)
     vault = register(hana, ann, "Vault", ["crypto"], group: "acme")
     for person in [ann, di] { edit_employee(hana, person, `{"skills":["crypto"]}`) }
@@ -32,7 +33,7 @@ test "an item is left with no_skills until someone else who works here has them 
 
 test "nothing is left while all is on offer, or after the clearance" {
   with_server(() => {
-    Agency { hana, mia, ann, cy, ed, .. } = hire_agency()
+    FourSuccessors { hana, mia, ann, cy, ed, .. } = four_successors()
     Acme { billing, .. } = register_acme(hana, ann)
     resign(ann)
     expect answer_part(cy, first_offer(cy), "decline", [billing]).status() == 204
@@ -45,7 +46,7 @@ test "nothing is left while all is on offer, or after the clearance" {
 
 test "an item with three declines or more is left as declined, unless nobody has its skills" {
   with_server(() => {
-    Agency { hana, mia, ann, bo, cy, di, ed } = hire_agency()
+    FourSuccessors { hana, mia, ann, bo, cy, di, ed } = four_successors()
     id = register(hana, ann, "Billing", ["sql"])
     resign(ann)
     expect decline_because(bo, "Too busy").status() == 204
@@ -76,7 +77,7 @@ test "an item with three declines or more is left as declined, unless nobody has
 
 test "the leaver's manager and personnel read the leftovers, but never the leaver" {
   with_server(() => {
-    Agency { hana, mia, ann, bo, cy, di, ed } = hire_agency()
+    FourSuccessors { hana, mia, ann, bo, cy, di, ed } = four_successors()
     Acme { billing, returns, .. } = register_acme(hana, ann)
     set_personnel(hana, ann, each(true, false))
     path = "/departures/{ann.id}/leftovers"
@@ -105,7 +106,7 @@ test "the leaver's manager and personnel read the leftovers, but never the leave
 
 test "a conflict leaves an item unplaced, until the manager asks for proposals" {
   with_server(() => {
-    Agency { hana, mia, ann, cy, ed, .. } = hire_agency()
+    FourSuccessors { hana, mia, ann, cy, ed, .. } = four_successors()
     Acme { returns, .. } = register_acme(hana, ann)
     audit = register(hana, cy, "Audit", ["audit"])
     mark_conflict(hana, audit, returns)
@@ -120,7 +121,7 @@ test "a conflict leaves an item unplaced, until the manager asks for proposals" 
 
 test "a colleague who is leaving still counts as having the skills, until they're cleared" {
   with_server(() => {
-    Agency { hana, mia, ann, cy, .. } = hire_agency()
+    FourSuccessors { hana, mia, ann, cy, .. } = four_successors()
     Acme { returns, .. } = register_acme(hana, ann)
     audit = register(hana, cy, "Audit", ["audit"])
     for leaver in [cy, ann] { resign(leaver) }
@@ -133,7 +134,7 @@ test "a colleague who is leaving still counts as having the skills, until they'r
 
 test "what was promised to someone who is cleared is passed on, or left with no_skills" {
   with_server(() => {
-    Agency { hana, mia, ann, cy, ed, .. } = hire_agency()
+    FourSuccessors { hana, mia, ann, cy, ed, .. } = four_successors()
     _ = register_acme(hana, ann)
     for leaver in [ann, cy] { resign(leaver) }
     expect offers_of(ed) == ["Billing", "Contract"] and whys(mia, ann) == ["Returns no_skills"]
@@ -143,7 +144,7 @@ test "what was promised to someone who is cleared is passed on, or left with no_
 test "an item that doesn't fit is left unplaced" {
   set_time_limit(2m)
   with_server(() => {
-    Agency { hana, mia, ann, cy, .. } = hire_agency()
+    FourSuccessors { hana, mia, ann, cy, .. } = four_successors()
     for _ in 0..998 { _ = register(hana, cy, "Key") }
     for name in ["A", "B", "C"] { _ = register(hana, ann, name, ["tax"], group: "acme") }
     resign(ann)
@@ -158,7 +159,7 @@ fn reasons(reader: Person, leaver: Person) -> List<Text?> {
 
 test "a reason has 1 to 200 characters, isn't blank, and is only for a decline" {
   with_server(() => {
-    Agency { hana, mia, ann, cy, .. } = hire_agency()
+    FourSuccessors { hana, mia, ann, cy, .. } = four_successors()
     _ = register_acme(hana, ann)
     resign(ann)
     for reason in ["", " ", "\n\u{3000}", "x".repeat(201)] {
@@ -175,7 +176,7 @@ test "a reason has 1 to 200 characters, isn't blank, and is only for a decline" 
 
 test "a reason is kept with just the items that were declined, until each is handed over" {
   with_server(() => {
-    Agency { hana, mia, ann, bo, cy, .. } = hire_agency()
+    FourSuccessors { hana, mia, ann, bo, cy, .. } = four_successors()
     ids = ["A", "B", "C"].map(name => register(hana, ann, name, ["tax"], group: "acme"))
     resign(ann)
     body = json.object().put("items", [ids[0], ids[1]]).put("reason", "Too busy").finish()
@@ -194,7 +195,7 @@ test "a reason is kept with just the items that were declined, until each is han
 
 test "a reason that's given for two leavers' items is shown to neither, even as the other's manager" {
   with_server(() => {
-    Agency { hana, mia, ann, cy, .. } = hire_agency()
+    FourSuccessors { hana, mia, ann, cy, .. } = four_successors()
     _ = register(hana, ann, "Returns", ["tax"], group: "acme")
     _ = register(hana, mia, "Appeals", ["tax"], group: "acme")
     _ = register(hana, ann, "Audit", ["tax", "sql"])

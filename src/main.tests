@@ -4,10 +4,11 @@ import tasks
 import server/access_test { Customer }
 import server/request_search
 import server/scenarios { anonymous }
+import ./companies { Acme, two_successors, TwoSuccessors }
 import ./scenes {
-  Acme, answer, answer_part, ask_for_proposals, decline_because, decline_naming, edit_employee,
-  first_offer, hire, hire_team, log_in, mark_conflict, offers_of, register, reinvite, reset, resign,
-  restart, settle, status_of, Team, whereabouts, with_server,
+  answer, answer_part, ask_for_proposals, decline_because, decline_naming, edit_employee,
+  first_offer, hire, log_in, mark_conflict, offers_of, register, reinvite, reset, resign, restart,
+  settle, status_of, whereabouts, with_server,
 }
 
 test "the admin is added once, as a member of personnel" with scenarios {
@@ -23,7 +24,7 @@ test "the admin is added once, as a member of personnel" with scenarios {
 test "an acceptance, a settlement and the successor's resignation can come in any order"
     with scenarios {
   with_server(() => {
-    Team { hana, mia, ann, bo, .. } = hire_team()
+    TwoSuccessors { hana, mia, ann, bo, .. } = two_successors()
     reports = register(hana, ann, "Reports", ["sql"])
     resign(ann)
     offer = first_offer(bo)
@@ -48,7 +49,7 @@ test "an acceptance, a settlement and the successor's resignation can come in an
 
 test "two leavers who resign together don't give one person conflicting duties" with scenarios {
   with_server(() => {
-    Team { hana, ann, bo, .. } = hire_team()
+    TwoSuccessors { hana, ann, bo, .. } = two_successors()
     (pay, audit) = (register(hana, ann, "Pay", ["tax"]), register(hana, bo, "Audit", ["tax"]))
     mark_conflict(hana, pay, audit)
     _ = simulate(only: [], () => tasks.map([ann, bo], leaver => resign(leaver)))
@@ -80,7 +81,7 @@ test "whatever fails, a handover and its clearance are saved together, and once"
 test "answers for different parts of an offer, and a settlement, can come in any order"
     with scenarios {
   with_server(() => {
-    Team { hana, mia, ann, bo, cy } = hire_team()
+    TwoSuccessors { hana, mia, ann, bo, cy } = two_successors()
     ids = ["Acme", "Portal"].map(name => register(hana, ann, name, ["sql"], group: "acme"))
     resign(ann)
     offer = first_offer(bo)
@@ -129,7 +130,7 @@ test "whatever fails, a decline, its reason and the next offer are saved togethe
 test "a decline and the resignation of the colleague that it names can come in either order"
     with scenarios {
   with_server(() => {
-    Team { hana, mia, ann, bo, .. } = hire_team()
+    TwoSuccessors { hana, mia, ann, bo, .. } = two_successors()
     reports = register(hana, ann, "Reports", ["sql"])
     _ = register(hana, mia, "Van", ["driving"])
     resign(ann)
@@ -144,7 +145,7 @@ test "a decline and the resignation of the colleague that it names can come in e
 test "two declines that name one colleague together don't give them conflicting duties"
     with scenarios {
   with_server(() => {
-    Team { hana, mia, ann, bo, cy } = hire_team()
+    TwoSuccessors { hana, mia, ann, bo, cy } = two_successors()
     (pay, audit) = (register(hana, ann, "Pay", ["sql"]), register(hana, ann, "Audit", ["tax"]))
     mark_conflict(hana, pay, audit)
     resign(ann)

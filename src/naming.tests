@@ -1,18 +1,19 @@
 // Tests of a decline that names the colleague who should be asked next.
 import json
 import server/scenarios
+import ./companies { Acme, four_successors, FourSuccessors, register_acme }
 import ./leftovers { Decline, Leftover }
 import ./scenes {
-  Acme, Agency, answer, answer_part, ask_for_proposals, decline_naming, edit_employee, first_offer,
-  hire_agency, invite, join, leftovers_of, log_in, mark_conflict, offers_of, refusal, register,
-  register_acme, resign, restart, whereabouts, with_server,
+  answer, answer_part, ask_for_proposals, decline_naming, edit_employee, first_offer, invite, join,
+  leftovers_of, log_in, mark_conflict, offers_of, refusal, register, resign, restart, whereabouts,
+  with_server,
 }
 
 with scenarios
 
 test "the colleague who is named gets an offer, and owns nothing until they accept it" {
   with_server(() => {
-    Agency { hana, ann, cy, di, .. } = hire_agency()
+    FourSuccessors { hana, ann, cy, di, .. } = four_successors()
     Acme { billing, .. } = register_acme(hana, ann)
     resign(ann)
     offer = first_offer(cy)
@@ -30,7 +31,7 @@ test "the colleague who is named gets an offer, and owns nothing until they acce
 
 test "a colleague who already has an offer gets a second one" {
   with_server(() => {
-    Agency { hana, ann, cy, ed, .. } = hire_agency()
+    FourSuccessors { hana, ann, cy, ed, .. } = four_successors()
     Acme { billing, .. } = register_acme(hana, ann)
     resign(ann)
     expect decline_naming(cy, ed.id, [billing]).status() == 204
@@ -40,7 +41,7 @@ test "a colleague who already has an offer gets a second one" {
 
 test "a colleague who is named needs no skills, and may decline in turn" {
   with_server(() => {
-    Agency { hana, mia, ann, bo, cy, .. } = hire_agency()
+    FourSuccessors { hana, mia, ann, bo, cy, .. } = four_successors()
     Acme { billing, returns, .. } = register_acme(hana, ann)
     resign(ann)
     body = json.object().put("reason", "Too busy").put("pass_to", bo.id).finish()
@@ -57,7 +58,7 @@ test "a colleague who is named needs no skills, and may decline in turn" {
 
 test "an item isn't passed back to someone who has declined it" {
   with_server(() => {
-    Agency { hana, ann, cy, di, .. } = hire_agency()
+    FourSuccessors { hana, ann, cy, di, .. } = four_successors()
     Acme { billing, .. } = register_acme(hana, ann)
     resign(ann)
     expect decline_naming(cy, di.id, [billing]).status() == 204
@@ -68,7 +69,7 @@ test "an item isn't passed back to someone who has declined it" {
 
 test "a colleague who has declined one of the items is offered the others" {
   with_server(() => {
-    Agency { hana, ann, cy, di, ed, .. } = hire_agency()
+    FourSuccessors { hana, ann, cy, di, ed, .. } = four_successors()
     Acme { billing, .. } = register_acme(hana, ann)
     resign(ann)
     expect answer_part(cy, first_offer(cy), "decline", [billing]).status() == 204
@@ -83,7 +84,7 @@ test "a colleague who has declined one of the items is offered the others" {
 
 test "an item waits after its third decline, whoever is named" {
   with_server(() => {
-    Agency { hana, mia, ann, bo, cy, di, ed } = hire_agency()
+    FourSuccessors { hana, mia, ann, bo, cy, di, ed } = four_successors()
     id = register(hana, ann, "Billing", ["sql"], group: "acme")
     resign(ann)
     for (decliner, next) in [(bo, ed), (ed, di), (di, cy)] {
@@ -100,7 +101,7 @@ test "an item waits after its third decline, whoever is named" {
 
 test "the name has to be someone else's who works here, and other refusals come first" {
   with_server(() => {
-    Agency { hana, mia, ann, bo, cy, di, .. } = hire_agency()
+    FourSuccessors { hana, mia, ann, bo, cy, di, .. } = four_successors()
     Acme { billing, returns, contract } = register_acme(hana, ann)
     for leaver in [di, ann] { resign(leaver) }  // Di owns nothing, so she's cleared.
     (offer, before) = (first_offer(cy), hana.client.get("/departures/{ann.id}").body)
@@ -128,7 +129,7 @@ test "the name has to be someone else's who works here, and other refusals come 
 
 test "someone who hasn't joined can be named, and their offer outlasts a restart" {
   with_server(() => {
-    Agency { hana, ann, cy, .. } = hire_agency()
+    FourSuccessors { hana, ann, cy, .. } = four_successors()
     Acme { returns, .. } = register_acme(hana, ann)
     resign(ann)
     invited = invite(hana, "flo")
@@ -145,7 +146,7 @@ test "someone who hasn't joined can be named, and their offer outlasts a restart
 
 test "a colleague who is leaving can be named, but is offered nothing" {
   with_server(() => {
-    Agency { hana, ann, bo, cy, .. } = hire_agency()
+    FourSuccessors { hana, ann, bo, cy, .. } = four_successors()
     Acme { billing, returns, .. } = register_acme(hana, ann)
     _ = register(hana, bo, "Van", ["driving"])
     for leaver in [bo, ann] { resign(leaver) }
@@ -156,7 +157,7 @@ test "a colleague who is leaving can be named, but is offered nothing" {
 
 test "a colleague isn't offered an item that conflicts with one that they own or are offered" {
   with_server(() => {
-    Agency { hana, ann, cy, ed, .. } = hire_agency()
+    FourSuccessors { hana, ann, cy, ed, .. } = four_successors()
     Acme { billing, .. } = register_acme(hana, ann)
     mark_conflict(hana, billing, register(hana, each(ed, ann), "Audit", ["law"]))
     resign(ann)
@@ -168,7 +169,7 @@ test "a colleague isn't offered an item that conflicts with one that they own or
 test "a colleague who is short of room gets the first that they may have, or none if they're full" {
   set_time_limit(2m)
   with_server(() => {
-    Agency { hana, mia, ann, bo, cy, di, .. } = hire_agency()
+    FourSuccessors { hana, mia, ann, bo, cy, di, .. } = four_successors()
     keys = List.filled_by(998, _ => register(hana, mia, "Key"))
     ids = ["A", "B", "C", "D", "E"].map(name => register(hana, ann, name, ["sql"], group: "acme"))
     mark_conflict(hana, ids[0], keys[0])
@@ -182,7 +183,7 @@ test "a colleague who is short of room gets the first that they may have, or non
 
 test "the name plays no part once its offer is withdrawn" {
   with_server(() => {
-    Agency { hana, ann, bo, cy, .. } = hire_agency()
+    FourSuccessors { hana, ann, bo, cy, .. } = four_successors()
     Acme { billing, returns, .. } = register_acme(hana, ann)
     audit = register(hana, bo, "Audit")
     resign(ann)

@@ -1,15 +1,17 @@
 import server/scenarios
+import ./companies {
+  Acme, four_successors, FourSuccessors, register_acme, two_successors, TwoSuccessors,
+}
 import ./scenes {
-  Acme, Agency, answer, answer_part, ask_for_proposals, edit_employee, first_offer, hire_agency,
-  hire_team, mark_conflict, offers_of, refusal, register, register_acme, resign, status_of, Team,
-  whereabouts, with_server,
+  answer, answer_part, ask_for_proposals, edit_employee, first_offer, mark_conflict, offers_of,
+  refusal, register, resign, status_of, whereabouts, with_server,
 }
 
 with scenarios
 
 test "the leaver is cleared when the last offer is accepted" {
   with_server(() => {
-    Team { hana, ann, bo, cy, .. } = hire_team()
+    TwoSuccessors { hana, ann, bo, cy, .. } = two_successors()
     related = ["Acme", "Portal"].map(name => register(hana, ann, name, ["sql"], group: "acme"))
     returns = register(hana, ann, "Returns", ["tax"])
     resign(ann)
@@ -25,7 +27,7 @@ test "the leaver is cleared when the last offer is accepted" {
 
 test "only its successor answers an offer, and only once" {
   with_server(() => {
-    Team { hana, mia, ann, bo, cy } = hire_team()
+    TwoSuccessors { hana, mia, ann, bo, cy } = two_successors()
     _ = register(hana, ann, "Reports", ["sql"])
     resign(ann)
     (offer, verb) = (first_offer(bo), each("accept", "decline"))
@@ -37,7 +39,7 @@ test "only its successor answers an offer, and only once" {
 
 test "a declined item stays with the leaver, and is offered to someone else" {
   with_server(() => {
-    Team { hana, mia, ann, bo, .. } = hire_team()
+    TwoSuccessors { hana, mia, ann, bo, .. } = two_successors()
     reports = register(hana, ann, "Reports", ["sql"])
     resign(ann)
     expect bo.client.get("/items/{reports}").status() == 200
@@ -50,7 +52,7 @@ test "a declined item stays with the leaver, and is offered to someone else" {
 
 test "a successor who resigns can't accept, and hands on what they had accepted" {
   with_server(() => {
-    Team { hana, ann, bo, .. } = hire_team()
+    TwoSuccessors { hana, ann, bo, .. } = two_successors()
     ids = ["Reports", "Backups", "Archive"].map(name => register(hana, ann, name, ["sql"]))
     resign(ann)
     expect answer(bo, first_offer(bo), "accept") == 204
@@ -63,7 +65,7 @@ test "a successor who resigns can't accept, and hands on what they had accepted"
 
 test "part of an offer is accepted, and the rest stays on offer under the same id" {
   with_server(() => {
-    Agency { hana, ann, cy, .. } = hire_agency()
+    FourSuccessors { hana, ann, cy, .. } = four_successors()
     Acme { billing, returns, .. } = register_acme(hana, ann)
     resign(ann)
     offer = first_offer(cy)
@@ -80,7 +82,7 @@ test "part of an offer is accepted, and the rest stays on offer under the same i
 
 test "an answer that's refused changes nothing" {
   with_server(() => {
-    Agency { hana, ann, bo, cy, di, .. } = hire_agency()
+    FourSuccessors { hana, ann, bo, cy, di, .. } = four_successors()
     Acme { billing, returns, contract } = register_acme(hana, ann)
     audit = register(hana, ann, "Audit", ["tax"])
     for leaver in [di, ann] { resign(leaver) }
@@ -113,7 +115,7 @@ test "an answer that's refused changes nothing" {
 
 test "part of an offer is declined, and goes to someone who is offered a related item" {
   with_server(() => {
-    Agency { hana, ann, cy, ed, .. } = hire_agency()
+    FourSuccessors { hana, ann, cy, ed, .. } = four_successors()
     Acme { billing, .. } = register_acme(hana, ann)
     resign(ann)
     offer = first_offer(cy)
@@ -128,7 +130,7 @@ test "part of an offer is declined, and goes to someone who is offered a related
 
 test "a decline's items are passed on together, and other waiting items are untouched" {
   with_server(() => {
-    Agency { hana, ann, cy, di, .. } = hire_agency()
+    FourSuccessors { hana, ann, cy, di, .. } = four_successors()
     _ = register_acme(hana, ann)
     vault = register(hana, ann, "Vault", ["crypto"], group: "acme")
     resign(ann)
@@ -140,7 +142,7 @@ test "a decline's items are passed on together, and other waiting items are unto
 
 test "an item waits after its third decline, but is always proposed afresh if it's withdrawn" {
   with_server(() => {
-    Agency { hana, mia, ann, bo, cy, di, ed } = hire_agency()
+    FourSuccessors { hana, mia, ann, bo, cy, di, ed } = four_successors()
     billing = register(hana, ann, "Billing", ["sql"])
     audit = register(hana, ed, "Audit", ["audit"])
     resign(ann)
@@ -163,7 +165,7 @@ test "an item waits after its third decline, but is always proposed afresh if it
 
 test "declines are counted for each item, so only part of a decline may be passed on" {
   with_server(() => {
-    Agency { hana, ann, bo, cy, di, ed, .. } = hire_agency()
+    FourSuccessors { hana, ann, bo, cy, di, ed, .. } = four_successors()
     billing = register(hana, ann, "Billing", ["sql"], group: "acme")
     resign(ann)
     for person in [bo, cy] { expect answer(person, first_offer(person), "decline") == 204 }

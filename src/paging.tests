@@ -1,5 +1,6 @@
 import server/scenarios
-import ./scenes { hire_team, invite, log_in, Person, register, resign, Team, with_server }
+import ./companies { two_successors, TwoSuccessors }
+import ./scenes { invite, log_in, Person, register, resign, with_server }
 
 with scenarios
 
@@ -13,7 +14,7 @@ fn two_pages(reader: Person, path: Str) -> List<Text> {
 
 test "items and departures come in pages" {
   with_server(() => {
-    Team { hana, mia, ann, bo, cy } = hire_team()
+    TwoSuccessors { hana, mia, ann, bo, cy } = two_successors()
     for name in ["Van", "Keys"] { _ = register(hana, ann, name, ["law"]) }
     _ = register(hana, cy, "Files", ["law"])
     expect two_pages(mia, "/employees/{ann.id}/items") == ["Van", "Keys"]
@@ -26,7 +27,7 @@ test "items and departures come in pages" {
 
 test "leftovers come in pages, which skip the items that are on offer" {
   with_server(() => {
-    Team { hana, mia, ann, .. } = hire_team()
+    TwoSuccessors { hana, mia, ann, .. } = two_successors()
     for name in ["Van", "Keys"] {
       _ = register(hana, ann, name, ["law"])
       _ = register(hana, ann, "Reports", ["sql"])

@@ -1,16 +1,18 @@
 import json
 import server/scenarios
+import ./companies {
+  Acme, four_successors, FourSuccessors, register_acme, two_successors, TwoSuccessors,
+}
 import ./scenes {
-  Acme, Agency, answer, ask_for_proposals, edit_employee, first_offer, hire, hire_agency, hire_team,
-  invite, log_in, mark_conflict, offers_of, refusal, register, register_acme, resign, settle, Team,
-  whereabouts, with_server,
+  answer, ask_for_proposals, edit_employee, first_offer, hire, invite, log_in, mark_conflict,
+  offers_of, refusal, register, resign, settle, whereabouts, with_server,
 }
 
 with scenarios
 
 test "items go to those with the skills, and the load is evened out" {
   with_server(() => {
-    Team { hana, ann, bo, .. } = hire_team()
+    TwoSuccessors { hana, ann, bo, .. } = two_successors()
     _ = register(hana, bo, "Backups", effort: 2)
     ids = [
       register(hana, ann, "Reports", ["sql"], effort: 1),
@@ -27,7 +29,7 @@ test "items go to those with the skills, and the load is evened out" {
 
 test "related items go together, to someone who can take them all" {
   with_server(() => {
-    Team { hana, ann, .. } = hire_team()
+    TwoSuccessors { hana, ann, .. } = two_successors()
     account = register(hana, ann, "Acme", ["tax"], effort: 50, group: "acme")
     portal = register(hana, ann, "Acme's portal", ["sql"], group: "acme")
     resign(ann)
@@ -40,7 +42,7 @@ test "related items go together, to someone who can take them all" {
 
 test "conflicting duties are kept apart, even if they're related" {
   with_server(() => {
-    Team { hana, ann, .. } = hire_team()
+    TwoSuccessors { hana, ann, .. } = two_successors()
     pay = register(hana, ann, "Pay", ["sql"], group: "bills")
     audit = register(hana, ann, "Audit", ["tax"], group: "bills")
     mark_conflict(hana, pay, audit)
@@ -51,7 +53,7 @@ test "conflicting duties are kept apart, even if they're related" {
 
 test "nobody is offered a duty that conflicts with one of their own" {
   with_server(() => {
-    Team { hana, ann, cy, .. } = hire_team()
+    TwoSuccessors { hana, ann, cy, .. } = two_successors()
     pay = register(hana, ann, "Pay", ["tax"])
     mark_conflict(hana, pay, register(hana, cy, "Audit"))
     resign(ann)
@@ -61,7 +63,7 @@ test "nobody is offered a duty that conflicts with one of their own" {
 
 test "a conflict that's marked later undoes the offer that it rules out" {
   with_server(() => {
-    Team { hana, ann, bo, cy, .. } = hire_team()
+    TwoSuccessors { hana, ann, bo, cy, .. } = two_successors()
     audit = register(hana, bo, "Audit")
     _ = register(hana, cy, "Backups", effort: 9)
     ids = ["Pay", "Bank"].map(name => register(hana, ann, name, ["sql"], group: "bills"))
@@ -95,7 +97,7 @@ test "a conflict between two offers to one person withdraws that of the first it
 
 test "what was promised to someone who then resigns is reassigned" {
   with_server(() => {
-    Team { hana, ann, bo, cy, .. } = hire_team()
+    TwoSuccessors { hana, ann, bo, cy, .. } = two_successors()
     reports = register(hana, ann, "Reports", ["sql"])
     resign(ann)
     expect whereabouts(hana, reports) == "ann -> bo"
@@ -108,7 +110,7 @@ test "what was promised to someone who then resigns is reassigned" {
 
 test "a group is shared out, to whoever can take the most of it first" {
   with_server(() => {
-    Agency { hana, ann, bo, cy, di, ed, .. } = hire_agency()
+    FourSuccessors { hana, ann, bo, cy, di, ed, .. } = four_successors()
     _ = register_acme(hana, ann)
     vault = register(hana, ann, "Vault", ["crypto"], group: "acme")
     resign(ann)
@@ -120,7 +122,7 @@ test "a group is shared out, to whoever can take the most of it first" {
 
 test "workload decides only between those who can take as many" {
   with_server(() => {
-    Agency { hana, ann, cy, di, ed, .. } = hire_agency()
+    FourSuccessors { hana, ann, cy, di, ed, .. } = four_successors()
     _ = register_acme(hana, ann)
     _ = register(hana, ann, "Vault", ["crypto"], group: "acme")
     if each(true, false) {
@@ -138,7 +140,7 @@ test "workload decides only between those who can take as many" {
 
 test "a share of one lot makes its successor the first choice for the group's next lot" {
   with_server(() => {
-    Agency { hana, ann, cy, ed, .. } = hire_agency()
+    FourSuccessors { hana, ann, cy, ed, .. } = four_successors()
     Acme { contract, .. } = register_acme(hana, ann)
     mark_conflict(hana, contract, register(hana, ann, "Audit", ["sql"], group: "acme"))
     resign(ann)
@@ -149,7 +151,7 @@ test "a share of one lot makes its successor the first choice for the group's ne
 test "someone short of room gets the items that were registered first, whoever owns them" {
   set_time_limit(2m)
   with_server(() => {
-    Team { hana, ann, bo, cy, .. } = hire_team()
+    TwoSuccessors { hana, ann, bo, cy, .. } = two_successors()
     edit_employee(hana, bo, `{"skills":["tax"]}`)
     for _ in 0..998 { _ = register(hana, cy, "Key") }
     for (owner, name) in [(bo, "A"), (ann, "B"), (ann, "C"), (ann, "D")] {
@@ -191,7 +193,7 @@ test "names are ordered by code point, so capitals come first and accents last" 
 
 test "someone who declined an item can be offered it in its next owner's departure" {
   with_server(() => {
-    Team { hana, mia, ann, bo, cy } = hire_team()
+    TwoSuccessors { hana, mia, ann, bo, cy } = two_successors()
     reports = register(hana, ann, "Reports", ["sql"])
     resign(ann)
     expect answer(bo, first_offer(bo), "decline") == 204
@@ -210,7 +212,7 @@ test "someone who declined an item can be offered it in its next owner's departu
 test "what someone has been offered counts toward their 1,000 items" {
   set_time_limit(2m)
   with_server(() => {
-    Team { hana, mia, ann, cy, .. } = hire_team()
+    TwoSuccessors { hana, mia, ann, cy, .. } = two_successors()
     for _ in 0..998 { _ = register(hana, cy, "Key") }
     ids = List.filled_by(3, _ => register(hana, ann, "Returns", ["tax"]))
     resign(ann)
@@ -258,7 +260,7 @@ test "a skill matches, however its accents were typed" {
 
 test "items are related, however their group's accents were typed" {
   with_server(() => {
-    Team { hana, ann, cy, .. } = hire_team()
+    TwoSuccessors { hana, ann, cy, .. } = two_successors()
     _ = register(hana, cy, "Lease", effort: 9, group: cafe_either_way())
     for name in ["Till", "Keys"] { _ = register(hana, ann, name, group: cafe_either_way()) }
     resign(ann)

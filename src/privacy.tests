@@ -2,54 +2,18 @@
 // her then try every route, and have to be sent the same bytes both times.
 import json
 import server/saved_state
-import server/scenarios { Reply, TestClient, anonymous }
+import server/scenarios { Reply }
 import server/two_worlds
+import ./companies { Acme, add_leaver, with_outsiders, WithOutsiders }
 import ./handover
 import ./scenes {
-  Acme, answer, decline_because, decline_naming, first_offer, hire, hire_personnel, invite, log_in,
-  mark_conflict, Person, refusal, register, reinvite, resign, set_manager, set_personnel, settle,
-  whereabouts, with_server,
+  answer, decline_because, decline_naming, first_offer, hire, invite, log_in, mark_conflict, Person,
+  refusal, register, reinvite, resign, set_manager, set_personnel, settle, whereabouts, with_server,
 }
 import ./state { Description, Employee, Item, max_items_each, Offer }
 import ./states { add_conflict, add_departure, IdsAsLogins }
 
 with scenarios
-
-// Hana is in personnel, Mia manages Ann, and only Cy knows tax. The outsiders are as close to
-// overseeing Ann as one can be.
-data Office {
-  hana: Person,
-  mia: Person,
-  ann: Person,
-  cy: Person,
-  max: Person,
-  outsiders: List<TestClient>,
-}
-
-fn open_office() -> Office {
-  hana = log_in("hana")
-  max = hire(hana, "max")
-  mia = hire(hana, "mia", manager: max.id)
-  ann = hire(hana, "ann", manager: max.id)
-  (cy, report) = (hire(hana, "cy", ["tax"]), hire(hana, "report", manager: ann.id))
-
-  // Max used to manage Ann, and now manages her manager. He has settled the departure of Gus, who
-  // was in personnel.
-  set_manager(hana, ann, mia)
-  gus = hire_personnel(hana, "gus", manager: max.id)
-  van = register(hana, gus, "Van", ["driving"])
-  resign(gus)
-  expect settle(max, gus, hana, [van]).status() == 200
-
-  Office {
-    hana,
-    mia,
-    ann,
-    cy,
-    max,
-    outsiders: [max.client, report.client, gus.client, anonymous()],
-  }
-}
 
 fn resignation(leaver: Person) -> Reply {
   leaver.client.post("/employees/{leaver.id}/resignation", "")
@@ -63,7 +27,7 @@ fn new_item(hana: Person, owner: Person, name: Str, kind: Str, effort: Int) -> R
 test "a colleague can't tell that someone has resigned" {
   set_time_limit(5m)
   two_worlds.run(with_server, worlds => {
-    Office { hana, ann, cy, outsiders, .. } = open_office()
+    WithOutsiders { hana, ann, cy, outsiders, .. } = with_outsiders()
     _ = register(hana, ann, "Lawsuits", ["law"])
     _ = worlds.secretly(ann.client, outsiders + [cy.client], () => resignation(ann))
   })
@@ -72,7 +36,7 @@ test "a colleague can't tell that someone has resigned" {
 test "a colleague can't tell that someone owns anything, or that it's offered, declined or handed on" {
   set_time_limit(5m)
   two_worlds.run(with_server, worlds => {
-    Office { hana, ann, cy, outsiders, .. } = open_office()
+    WithOutsiders { hana, ann, cy, outsiders, .. } = with_outsiders()
     _ = worlds.secretly(ann.client, outsiders, () => {
       for effort in [1, 2, 4] { _ = register(hana, ann, "Returns", ["tax"], effort) }
       reply = resignation(ann)
@@ -82,20 +46,12 @@ test "a colleague can't tell that someone owns anything, or that it's offered, d
   })
 }
 
-// Lee resigns, so `manager` sees every workload. Returns Lee and his keys, which nobody can take.
-fn add_leaver(hana: Person, manager: Person) -> (Person, Text) {
-  lee = hire(hana, "lee", manager: manager.id)
-  keys = register(hana, lee, "Keys", ["law"])
-  resign(lee)
-  (lee, keys)
-}
-
 test "to another leaver's manager, an offer shows only as workload, which new work would add too" {
   set_time_limit(5m)
 
   // Settling an item on Ann does tell. The last two tests say when.
   two_worlds.run(with_server, except: ["POST /departures/:id/settlements"], scene: worlds => {
-    Office { hana, ann, cy, max, outsiders, .. } = open_office()
+    WithOutsiders { hana, ann, cy, max, outsiders, .. } = with_outsiders()
     _ = add_leaver(hana, max)
     _ = register(hana, ann, "Returns", ["tax"], effort: 3)
     _ = worlds.secretly_either(
@@ -110,7 +66,7 @@ test "to another leaver's manager, an offer shows only as workload, which new wo
 test "another leaver's manager can't tell what someone owns, but only the total effort" {
   set_time_limit(5m)
   two_worlds.run(with_server, worlds => {
-    Office { hana, ann, cy, max, outsiders, .. } = open_office()
+    WithOutsiders { hana, ann, cy, max, outsiders, .. } = with_outsiders()
     _ = add_leaver(hana, max)
     _ = worlds.secretly_either(
       ann.client,
@@ -175,7 +131,7 @@ test "neither the leaver, even in personnel, nor a colleague can tell what a dec
 test "naming a colleague in a decline doesn't tell that they have resigned" {
   set_time_limit(5m)
   two_worlds.run(with_server, worlds => {
-    Office { hana, ann, cy, outsiders, .. } = open_office()
+    WithOutsiders { hana, ann, cy, outsiders, .. } = with_outsiders()
     lee = hire(hana, "lee")
     (pay, _) = (register(hana, lee, "Pay", ["tax"]), register(hana, lee, "Returns", ["tax"]))
     _ = register(hana, ann, "Lawsuits", ["law"])
@@ -221,7 +177,7 @@ test "a decliner can't tell from a report's profile that the colleague they name
 
 test "a decliner who manages a leaver can tell from a workload whether a colleague was passed over" {
   with_server(() => {
-    Office { hana, ann, cy, .. } = open_office()
+    WithOutsiders { hana, ann, cy, .. } = with_outsiders()
     (lee, _) = add_leaver(hana, cy)
     _ = register(hana, lee, "Returns", ["tax"], effort: 3)
     _ = register(hana, ann, "Lawsuits", ["law"])
@@ -234,7 +190,7 @@ test "a decliner who manages a leaver can tell from a workload whether a colleag
 
 test "what a colleague can still learn, as README.md lists it" {
   with_server(() => {
-    Office { hana, ann, cy, max, .. } = open_office()
+    WithOutsiders { hana, ann, cy, max, .. } = with_outsiders()
     di = hire(hana, "di")
     set_manager(hana, cy, di)
     _ = register(hana, ann, "Returns", ["tax"], effort: 3)

@@ -1,9 +1,9 @@
 import json
 import tasks
 import server/scenarios
+import ./companies { three_in_personnel, ThreeInPersonnel }
 import ./scenes {
-  Department, edit_employee, hire_department, invite, join, log_in, Person, refusal, reinvite,
-  reset, with_server,
+  edit_employee, invite, join, log_in, Person, refusal, reinvite, reset, with_server,
 }
 
 with scenarios
@@ -17,7 +17,7 @@ fn profile_shown(reader: Person, id: Str) -> scenarios.Reply {
 
 test "someone's overseers are shown their login, which can't be edited" {
   with_server(() => {
-    Department { hana, mia, bo, .. } = hire_department()
+    ThreeInPersonnel { hana, mia, bo, .. } = three_in_personnel()
     body = json.object().put("login", "ann.lea").put("name", "Ann Lee").put("manager", mia.id)
     hired = hana.client.post("/employees", body.finish())
     id = hired.text_at("id")

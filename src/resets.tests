@@ -2,11 +2,11 @@
 import json
 import tasks
 import server/scenarios { anonymous, as_user, day, wait }
+import ./companies { one_successor, OneSuccessor, three_in_personnel, ThreeInPersonnel }
 import ./invitations { ResetView }
 import ./scenes {
-  answer, Department, Firm, first_offer, hire, hire_department, hire_firm, hire_personnel, invite,
-  join, log_in, Person, refusal, reinvite, reset, resign, restart, set_manager, set_personnel,
-  with_server,
+  answer, first_offer, hire, hire_personnel, invite, join, log_in, Person, refusal, reinvite, reset,
+  resign, restart, set_manager, set_personnel, with_server,
 }
 
 with scenarios
@@ -26,7 +26,7 @@ fn resetters(reader: Person, person: Person) -> List<Text> {
 
 test "a reset shuts out the old password and token, and its code leads back to the same offer" {
   with_server(() => {
-    Firm { hana, ann, bo, .. } = hire_firm()
+    OneSuccessor { hana, ann, bo, .. } = one_successor()
     resign(ann)
     (offer, profile) = (first_offer(bo), bo.client.get("/me").body)
     reply = reset(hana, bo.id)
@@ -48,7 +48,7 @@ test "a reset shuts out the old password and token, and its code leads back to t
 
 test "a reset ends any earlier code, from an invitation or from a reset" {
   with_server(() => {
-    Firm { hana, pat, bo, .. } = hire_firm()
+    OneSuccessor { hana, pat, bo, .. } = one_successor()
     for earlier in [invite(hana, "di"), reset(hana, bo.id)] {
       code = reset(pat, earlier.text_at("id")).text_at("code")
       expect refusal(join("thief", earlier.text_at("code"))) == "403 bad_code"
@@ -59,7 +59,7 @@ test "a reset ends any earlier code, from an invitation or from a reset" {
 
 test "a reset ends the unused codes that the account has sent, for good, and no others" {
   with_server(() => {
-    Department { hana, pat, quin, .. } = hire_department()
+    ThreeInPersonnel { hana, pat, quin, .. } = three_in_personnel()
     sent = [
       pat.client.post("/employees", `{"login":"zed","name":"Zed","is_personnel":true}`),
       reset(pat, quin.id),
@@ -86,7 +86,7 @@ test "a reset ends the unused codes that the account has sent, for good, and no 
 
 test "a change of password ends no code, and a reset leaves those who have joined alone" {
   with_server(() => {
-    Department { hana, pat, .. } = hire_department()
+    ThreeInPersonnel { hana, pat, .. } = three_in_personnel()
     code = invite(pat, "flo").text_at("code")
     change = `{"old_password":"pat password","new_password":"a better password"}`
     expect pat.client.put("/me/password", change).status() == 200
@@ -100,7 +100,7 @@ test "a change of password ends no code, and a reset leaves those who have joine
 
 test "a reset's code ends when its sender leaves personnel, and an invitation replaces it" {
   with_server(() => {
-    Firm { hana, pat, bo, .. } = hire_firm()
+    OneSuccessor { hana, pat, bo, .. } = one_successor()
     code = reset(pat, bo.id).text_at("code")
     set_personnel(hana, pat, false)
     expect refusal(join("thief", code)) == "403 bad_code"
@@ -114,7 +114,7 @@ test "a reset's code ends when its sender leaves personnel, and an invitation re
 
 test "a new invitation is listed as a reset, but only for someone who has had one" {
   with_server(() => {
-    Firm { hana, pat, mia, bo, .. } = hire_firm()
+    OneSuccessor { hana, pat, mia, bo, .. } = one_successor()
     expect reset(pat, bo.id).status() == 201
     expect refusal(reinvite(mia, bo.id)) == "403 not_allowed"
     invited = reinvite(hana, bo.id)
@@ -131,7 +131,7 @@ test "a new invitation is listed as a reset, but only for someone who has had on
 
 test "a reset's code lasts a week, and the old password doesn't come back" {
   with_server(() => {
-    Firm { hana, bo, cy, .. } = hire_firm()
+    OneSuccessor { hana, bo, cy, .. } = one_successor()
     (bos, cys) = (reset(hana, bo.id).text_at("code"), reset(hana, cy.id).text_at("code"))
     wait(day * 7 - 1h)
     expect join("fresh", cys).status() == 204
@@ -143,7 +143,7 @@ test "a reset's code lasts a week, and the old password doesn't come back" {
 
 test "a refused reset changes nothing" {
   with_server(() => {
-    Firm { hana, pat, mia, ann, bo, cy } = hire_firm()
+    OneSuccessor { hana, pat, mia, ann, bo, cy } = one_successor()
     resign(cy)
     for id in [ann.id, mia.id, cy.id, "nobody"] {
       expect refusal(reset(mia, id)) == "403 not_allowed"
@@ -161,7 +161,7 @@ test "a refused reset changes nothing" {
 
 test "the admin keeps their rights but not their invitations, and a restart doesn't restore their password" {
   with_server(() => {
-    Firm { hana, pat, .. } = hire_firm()
+    OneSuccessor { hana, pat, .. } = one_successor()
     invitation = invite(hana, "di").text_at("code")
     code = reset(pat, hana.id).text_at("code")
     restart()
@@ -183,7 +183,7 @@ test "a login that is an address, or has capitals, still works after a reset" {
 
 test "overseers read someone's resets, oldest first, and nobody else does" {
   with_server(() => {
-    Firm { hana, pat, mia, bo, cy, .. } = hire_firm()
+    OneSuccessor { hana, pat, mia, bo, cy, .. } = one_successor()
     (first, second) = (reset(hana, bo.id).text_at("code"), reset(pat, bo.id).text_at("code"))
     expect refusal(join("bo", first)) == "403 bad_code" and join("bo", second).status() == 204
     set_manager(hana, bo, mia)
@@ -205,7 +205,7 @@ test "overseers read someone's resets, oldest first, and nobody else does" {
 
 test "resets come in pages, with their times, and a cursor leads to nobody else's" {
   with_server(() => {
-    Firm { hana, pat, ann, bo, cy, .. } = hire_firm()
+    OneSuccessor { hana, pat, ann, bo, cy, .. } = one_successor()
     for by in [pat, hana] {
       expect reset(by, bo.id).status() == 201
       wait(1h)

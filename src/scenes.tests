@@ -1,4 +1,5 @@
 // Helpers for the tests that run the real server on a simulated network, disk and clock.
+// companies.tests has the companies that they start from.
 import json { Json }
 import server/scenarios { Reply, TestClient, anonymous, as_user, kill, start }
 import ./leftovers { Leftover }
@@ -99,68 +100,6 @@ pub fn resign(leaver: Person) {
 }
 
 pub fn status_of(leaver: Person) -> Text { leaver.client.get("/me").text_at("status") }
-
-// Hana is in personnel. Mia manages Ann, and Bo and Cy both know SQL.
-pub data Team { hana: Person, mia: Person, ann: Person, bo: Person, cy: Person }
-
-pub fn hire_team() -> Team {
-  hana = log_in("hana")
-  mia = hire(hana, "mia")
-  ann = hire(hana, "ann", ["sql"], mia.id)
-  (bo, cy) = (hire(hana, "bo", ["sql"], mia.id), hire(hana, "cy", ["sql", "tax"], mia.id))
-  Team { hana, mia, ann, bo, cy }
-}
-
-// Hana and Pat are in personnel, and Mia manages Ann. The only item is Ann's Billing, of effort 7,
-// and only Bo has its skill.
-pub data Firm { hana: Person, pat: Person, mia: Person, ann: Person, bo: Person, cy: Person }
-
-pub fn hire_firm() -> Firm {
-  hana = log_in("hana")
-  (pat, mia) = (hire_personnel(hana, "pat"), hire(hana, "mia"))
-  ann = hire(hana, "ann", manager: mia.id)
-  _ = register(hana, ann, "Billing", ["sql"], effort: 7)
-  Firm { hana, pat, mia, ann, bo: hire(hana, "bo", ["sql"]), cy: hire(hana, "cy") }
-}
-
-// Hana, Pat and Quin are in personnel, Mia manages Pat, and only Bo knows SQL.
-pub data Department { hana: Person, pat: Person, quin: Person, mia: Person, bo: Person }
-
-pub fn hire_department() -> Department {
-  hana = log_in("hana")
-  mia = hire(hana, "mia")
-  (pat, quin) = (hire_personnel(hana, "pat", manager: mia.id), hire_personnel(hana, "quin"))
-  Department { hana, pat, quin, mia, bo: hire(hana, "bo", ["sql"]) }
-}
-
-// Hana is in personnel, and Mia manages Ann. Bo and Di know SQL, Cy tax too, and Ed law too.
-pub data Agency {
-  hana: Person,
-  mia: Person,
-  ann: Person,
-  bo: Person,
-  cy: Person,
-  di: Person,
-  ed: Person,
-}
-
-pub fn hire_agency() -> Agency {
-  hana = log_in("hana")
-  mia = hire(hana, "mia")
-  ann = hire(hana, "ann", manager: mia.id)
-  (bo, cy) = (hire(hana, "bo", ["sql"]), hire(hana, "cy", ["sql", "tax"]))
-  (di, ed) = (hire(hana, "di", ["sql"]), hire(hana, "ed", ["sql", "law"]))
-  Agency { hana, mia, ann, bo, cy, di, ed }
-}
-
-// Three related items, which need SQL, tax and law.
-pub data Acme { billing: Text, returns: Text, contract: Text }
-
-pub fn register_acme(by: Person, owner: Person) -> Acme {
-  billing = register(by, owner, "Billing", ["sql"], group: "acme")
-  returns = register(by, owner, "Returns", ["tax"], group: "acme")
-  Acme { billing, returns, contract: register(by, owner, "Contract", ["law"], group: "acme") }
-}
 
 // Who has an item, as in "ann", or "ann -> bo" if it's offered to Bo.
 pub fn whereabouts(hana: Person, item: Str) -> Text {
