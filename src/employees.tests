@@ -1,10 +1,10 @@
 import json
 import tasks
 import server/scenarios { kill, start }
-import ./companies { one_successor, OneSuccessor, three_in_personnel, ThreeInPersonnel }
+import ./companies { three_in_personnel, ThreeInPersonnel }
 import ./scenes {
-  answer, first_offer, hire, hire_personnel, invite, join, log_in, Person, refusal, register,
-  reinvite, reset, resign, set_manager, set_personnel, settle, status_of, with_server,
+  answer, first_offer, hire, hire_personnel, invite, join, log_in, refusal, register, reinvite,
+  reset, resign, set_personnel, settle, status_of, with_server,
 }
 
 with scenarios
@@ -131,73 +131,5 @@ test "only personnel edit an employee" {
     seen = ann.client.get(path)
     expect seen.text_at("name") == "Ann Lee" and seen.json_at("skills") == `["sql"]`
     expect not seen.contains(hana.id)
-  })
-}
-
-// The workloads that the directory shows someone, as in "mia 0, ann 7". Each profile has to be the
-// same when it's read by itself.
-fn workloads_shown(reader: Person) -> Text {
-  var shown = List<Text>()
-  page = json.parse(reader.client.get("/employees").body)
-  for entry in page.at("results").items() {
-    expect reader.client.get("/employees/{entry.at("id").text()}").body == entry.json()
-    workload = entry.at("workload").opt_int() else continue
-    shown.push("{entry.at("name").text()} {workload}")
-  }
-
-  shown.join(", ")
-}
-
-test "an offer to someone else changes nothing in a colleague's directory" {
-  with_server(() => {
-    OneSuccessor { hana, ann, bo, cy, .. } = one_successor()
-    paths: List<Text> = ["/employees", "/employees/{ann.id}", "/employees/{bo.id}"]
-    before = paths.map(path => cy.client.get(path).body)
-    resign(ann)
-    expect paths.map(path => cy.client.get(path).body) == before
-    expect workloads_shown(cy) == "cy 0"
-    expect not cy.client.get("/employees/{bo.id}").contains("workload")
-    expect workloads_shown(hana) == "hana 0, pat 0, mia 0, ann 7, bo 7, cy 0"
-  })
-}
-
-test "a manager sees every workload, but no more statuses, until their leaver is cleared" {
-  with_server(() => {
-    OneSuccessor { mia, ann, bo, .. } = one_successor()
-    expect workloads_shown(mia) == "mia 0"
-
-    resign(ann)
-    expect workloads_shown(mia) == "hana 0, pat 0, mia 0, ann 7, bo 7, cy 0"
-    expect not mia.client.get("/employees/{bo.id}").contains("status")
-    expect workloads_shown(ann) == "ann 7"
-
-    expect answer(bo, first_offer(bo), "accept") == 204
-    expect workloads_shown(mia) == "mia 0"
-  })
-}
-
-test "a manager sees their report's workload only while they manage a leaver" {
-  with_server(() => {
-    ThreeInPersonnel { hana, bo, .. } = three_in_personnel()
-    cy = hire(hana, "cy")
-    ed = hire(hana, "ed", manager: cy.id)
-    laptop = register(hana, ed, "Laptop", ["it"], effort: 3)
-    expect workloads_shown(cy) == "cy 0"
-    expect cy.client.get("/employees/{ed.id}/items").text_at("results.0.id") == laptop
-
-    resign(ed)
-    expect workloads_shown(cy) == "hana 0, mia 0, pat 0, quin 0, bo 0, cy 0, ed 3"
-    expect settle(cy, ed, bo, [laptop]).text_at("status") == "cleared"
-    expect workloads_shown(cy) == "cy 0"
-  })
-}
-
-test "a leaver's new manager sees every workload, and the old one stops" {
-  with_server(() => {
-    OneSuccessor { hana, mia, ann, cy, .. } = one_successor()
-    resign(ann)
-    set_manager(hana, ann, cy)
-    expect workloads_shown(cy) == "hana 0, pat 0, mia 0, ann 7, bo 7, cy 0"
-    expect workloads_shown(mia) == "mia 0"
   })
 }

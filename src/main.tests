@@ -4,7 +4,7 @@ import tasks
 import server/access_test { Customer }
 import server/request_search
 import server/scenarios { anonymous }
-import ./companies { Acme, two_successors, TwoSuccessors }
+import ./companies { two_successors, TwoSuccessors }
 import ./scenes {
   answer, answer_part, ask_for_proposals, decline_because, decline_naming, edit_employee,
   first_offer, hire, log_in, mark_conflict, offers_of, register, reinvite, reset, resign, restart,

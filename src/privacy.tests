@@ -1,28 +1,19 @@
 // Most of these play a scene twice, with a secret about Ann and without it. Those who don't oversee
-// her then try every route, and have to be sent the same bytes both times.
-import json
+// her then try every route, and have to be sent the same bytes both times. workloads.tests has the
+// tests of who sees a workload.
 import server/saved_state
-import server/scenarios { Reply }
+import server/scenarios
 import server/two_worlds
-import ./companies { Acme, add_leaver, with_outsiders, WithOutsiders }
+import ./companies { add_leaver, two_successors, TwoSuccessors, with_outsiders, WithOutsiders }
 import ./handover
 import ./scenes {
-  answer, decline_because, decline_naming, first_offer, hire, invite, log_in, mark_conflict, Person,
-  refusal, register, reinvite, resign, set_manager, set_personnel, settle, whereabouts, with_server,
+  answer, decline_because, decline_naming, first_offer, hire, invite, log_in, offers_of, refusal,
+  register, reinvite, resign, resignation, set_manager, set_personnel, settle, with_server,
 }
 import ./state { Description, Employee, Item, max_items_each, Offer }
 import ./states { add_conflict, add_departure, IdsAsLogins }
 
 with scenarios
-
-fn resignation(leaver: Person) -> Reply {
-  leaver.client.post("/employees/{leaver.id}/resignation", "")
-}
-
-fn new_item(hana: Person, owner: Person, name: Str, kind: Str, effort: Int) -> Reply {
-  body = json.object().put("owner", owner.id).put("name", name).put("kind", kind)
-  hana.client.post("/items", body.put("effort", effort).put("group", name.lower_ascii()).finish())
-}
 
 test "a colleague can't tell that someone has resigned" {
   set_time_limit(5m)
@@ -46,44 +37,10 @@ test "a colleague can't tell that someone owns anything, or that it's offered, d
   })
 }
 
-test "to another leaver's manager, an offer shows only as workload, which new work would add too" {
-  set_time_limit(5m)
-
-  // Settling an item on Ann does tell. The last two tests say when.
-  two_worlds.run(with_server, except: ["POST /departures/:id/settlements"], scene: worlds => {
-    WithOutsiders { hana, ann, cy, max, outsiders, .. } = with_outsiders()
-    _ = add_leaver(hana, max)
-    _ = register(hana, ann, "Returns", ["tax"], effort: 3)
-    _ = worlds.secretly_either(
-      ann.client,
-      outsiders,
-      () => resignation(ann),
-      () => new_item(hana, cy, "Audit", "signing_duty", 3),
-    )
-  })
-}
-
-test "another leaver's manager can't tell what someone owns, but only the total effort" {
-  set_time_limit(5m)
-  two_worlds.run(with_server, worlds => {
-    WithOutsiders { hana, ann, cy, max, outsiders, .. } = with_outsiders()
-    _ = add_leaver(hana, max)
-    _ = worlds.secretly_either(
-      ann.client,
-      outsiders + [cy.client],
-      () => new_item(hana, ann, "Acme", "customer", 3),
-      () => {
-        mark_conflict(hana, register(hana, ann, "Pay", ["tax"]), register(hana, ann, "Audit"))
-        new_item(hana, ann, "Laptop", "equipment", 1)
-      },
-    )
-  })
-}
-
 test "a manager's pages of departures have no trace of anyone else's" {
   set_time_limit(5m)
 
-  // Settling an item on Ann does tell. The last two tests say when.
+  // Settling an item on Ann does tell, but only if it would have gone through.
   two_worlds.run(with_server, except: ["POST /departures/:id/settlements"], scene: worlds => {
     hana = log_in("hana")
     max = hire(hana, "max")
@@ -143,51 +100,6 @@ test "naming a colleague in a decline doesn't tell that they have resigned" {
   })
 }
 
-test "a decliner can't tell from a report's profile that the colleague they named has resigned" {
-  with_server(() => {
-    hana = log_in("hana")
-    (mia, cy) = (hire(hana, "mia"), hire(hana, "cy", ["sql"]))
-    (ann, di) = (hire(hana, "ann", manager: mia.id), hire(hana, "di", manager: mia.id))
-    ed = hire(hana, "ed", ["sql"], cy.id)
-    billing = register(hana, ann, "Billing", ["sql"], effort: 7)
-    _ = register(hana, di, "Laptop", ["it"])
-    paths: List<Text> = [
-      "/employees",
-      "/employees/{ed.id}",
-      "/employees/{ed.id}/items",
-      "/employees/{di.id}",
-    ]
-    before = paths.map(path => cy.client.get(path).body)
-
-    is_leaving = each(true, false)
-    if is_leaving { resign(di) }
-    resign(ann)
-    expect decline_naming(cy, di.id).status() == 204
-    expect whereabouts(hana, billing) == if is_leaving { "ann -> ed" } else { "ann -> di" }
-    expect paths.map(path => cy.client.get(path).body) == before
-
-    seen = cy.client.get("/employees/{ed.id}")
-    expect seen.text_at("status") == "employed" and not seen.contains("workload")
-    for reader in [ed, mia, hana] {
-      expect reader.client.get("/employees/{ed.id}").int_at("workload")
-        == if is_leaving { 7 } else { 0 }
-    }
-  })
-}
-
-test "a decliner who manages a leaver can tell from a workload whether a colleague was passed over" {
-  with_server(() => {
-    WithOutsiders { hana, ann, cy, .. } = with_outsiders()
-    (lee, _) = add_leaver(hana, cy)
-    _ = register(hana, lee, "Returns", ["tax"], effort: 3)
-    _ = register(hana, ann, "Lawsuits", ["law"])
-    is_leaving = each(true, false)
-    if is_leaving { resign(ann) }
-    expect decline_naming(cy, ann.id).status() == 204
-    expect cy.client.get("/employees/{ann.id}").int_at("workload") == if is_leaving { 1 } else { 4 }
-  })
-}
-
 test "what a colleague can still learn, as README.md lists it" {
   with_server(() => {
     WithOutsiders { hana, ann, cy, max, .. } = with_outsiders()
@@ -205,6 +117,21 @@ test "what a colleague can still learn, as README.md lists it" {
     expect answer(cy, first_offer(cy), "accept") == 204
     expect max.client.get("/employees/{ann.id}").status() == 404
     expect di.client.get("/employees/{cy.id}/items").text_at("results.0.name") == "Returns"
+  })
+}
+
+test "a reassigned offer can point its new successor to who has resigned" {
+  with_server(() => {
+    TwoSuccessors { hana, ann, bo, cy, .. } = two_successors()
+    for name in ["Billing", "Contract"] { _ = register(hana, ann, name, ["sql"]) }
+    resign(ann)
+    expect offers_of(cy) == ["Contract"]
+
+    // Billing comes late, though nobody has declined it, and only Bo could have had it before.
+    _ = register(hana, bo, "Van", ["driving"])
+    resign(bo)
+    expect offers_of(cy) == ["Billing", "Contract"]
+    expect cy.client.get("/offers").json_at("results.0.items.0.declined_by") == "[]"
   })
 }
 

@@ -95,9 +95,11 @@ pub fn mark_conflict(by: Person, item: Str, other: Str) {
 
 // ## Departures
 
-pub fn resign(leaver: Person) {
-  expect leaver.client.post("/employees/{leaver.id}/resignation", "").status() == 201
+pub fn resignation(leaver: Person) -> Reply {
+  leaver.client.post("/employees/{leaver.id}/resignation", "")
 }
+
+pub fn resign(leaver: Person) { expect resignation(leaver).status() == 201 }
 
 pub fn status_of(leaver: Person) -> Text { leaver.client.get("/me").text_at("status") }
 
