@@ -207,9 +207,10 @@ fn set_up_team(name: Str) -> Customer {
   expect settle(manager, gone, heir, [van]).status() == 200
   expect hana.client.patch("/items/{van}", `{"effort":2}`).status() == 200
 
-  duties = List.filled_by(6, n => register(hana, leaver, "{name}'s duty {n}", [copy name]))
+  duties = List.filled_by(7, n => register(hana, leaver, "{name}'s duty {n}", [copy name]))
   mark_conflict(hana, duties[4], duties[5])
   resign(leaver)
+  expect settle(manager, leaver, manager, [duties[6]]).status() == 200
   expect answer(heir, first_offer(heir), "accept") == 204
   expect decline_because(heir, "{name}'s reason").status() == 204
   expect decline_naming(heir, manager.id).status() == 204
