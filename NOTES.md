@@ -92,7 +92,7 @@ The register
 
 Accounts
 - A login is never freed, so someone who is hired again needs a new one.
-- Nobody can take themselves out of personnel. A resignation doesn't either, until the clearance.
+- Nobody can take themselves out of personnel. A leaver is in it until they're taken out or cleared.
 - A code is an invitation from whoever sent it, even if it came from a reset. It stops working when it's
   replaced, and while its sender isn't in personnel. Whoever holds it can use it, so personnel are
   trusted to pass it on.
